@@ -1,0 +1,29 @@
+# Notes
+
+## Open questions
+The brief is silent on these, so each has an answer for now.
+- **Should anyone learn who wrote a spelling after closing?** No. Results have counts and no names, so that nobody feels marked. In a very small round, people can still work out who wrote what.
+- **May a closed round be reopened?** No, since people who have seen the tallies would no longer be spelling independently. A facilitator copies its words to a new round instead.
+- **Does a speaker who spells more words count for more?** Yes. Every time that someone writes a sound counts once.
+
+## Rules that always hold
+A *round* is one list of test words. It's prepared, then open for spelling, and then closed.
+
+| Who | May |
+|-|-|
+| Someone who has just joined | See nothing but their own account, until a facilitator lets them in |
+| A speaker | Spell the words of an open round, see their own spellings, and see the tallies of a closed round |
+| A committee member | Do all that, and see, compare and draft the candidate alphabets of a closed round |
+| A facilitator | Do all that, prepare, open and close rounds, see how many words each person has spelled, and give out roles |
+
+1. Nobody sees another person's spellings before the round closes, not even a facilitator.
+2. Every spelling is kept exactly as it was written, with its accents, capitals and spaces.
+3. Only I can write or change my spellings, and only while the round is open. Nobody can delete them.
+4. A spelling has one entry for each of its word's sounds.
+5. Only a facilitator changes a round.
+6. A round only moves forward, and its words don't change once it has opened.
+7. A round that has closed, or that anyone has spelled in, is never deleted.
+8. A tally counts every spelling of its sound, once.
+9. Every pair of test words that an alphabet would spell alike is reported, even when their sounds divide differently. No other pair is.
+10. Only the committee and facilitators draft alphabets, and only for a closed round. Only its author changes or deletes one.
+11. An alphabet says how to write each of its round's sounds.
