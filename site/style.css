@@ -20,6 +20,24 @@ h1, h2, h3 { overflow-wrap: anywhere }
 /* This is for anything in the community's language. A ligature would hide where letters divide. */
 .written { font-family: var(--font-written); font-variant-ligatures: none; unicode-bidi: isolate }
 
+/* A sound is always in a round, cool chip, and letters are in a square, warm one. */
+.sound {
+  display: inline-block;
+  min-width: 1.9em;
+  padding: 0.15em 0.5em;
+  border-radius: 1em;
+  background: light-dark(#e0edf0, #1d353c);
+  color: light-dark(#174d5b, #b5dde8);
+  font-family: var(--font-sans);
+  font-weight: 400;
+  line-height: 1.6;
+  text-align: center;
+  white-space: nowrap;
+}
+
+.sound-row { display: inline-flex; flex-wrap: wrap; gap: 0.2rem }
+.sounds-preview { min-height: 2rem }
+
 .logo {
   display: grid;
   flex: none;

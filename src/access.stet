@@ -38,3 +38,12 @@ pub fn round(db: State, user: User, id: Str, action: Action) -> Round {
   if db.rounds.get(id) is some(saved) and may_see(user, saved) { return saved }
   fail calls.not_found("There's no such round. It may have been deleted.")
 }
+
+pub fn round_to_prepare(db: State, user: User, id: Str) -> Round {
+  saved = round(db, user, id, :run_rounds)
+  if saved.stage is not :preparing {
+    fail calls.forbidden("This round has already been opened, so its words can't change.")
+  }
+
+  saved
+}

@@ -2,21 +2,34 @@
 import calls { Edit }
 import server/backend { Tx, User }
 import ../share/round { Details, Stage }
+import ../share/word { Word }
 import ./access
 import ./state { Round, State }
 
-pub data RoundSummary { key id: Text, details: Details, stage: Stage, since: Moment }
-
-fn summary(id: Str, round: Round) -> RoundSummary {
-  RoundSummary { id, details: round.details, stage: round.stage, since: round.since }
+pub data ShownRound {
+  key id: Text,
+  details: Details,
+  stage: Stage,
+  since: Moment,
+  words: List<Word>,
 }
 
-export query list(user: User, db: State) -> List<RoundSummary> {
-  access.rounds(db, user).map(((id, round)) => summary(id, round))
+fn shown(id: Str, round: Round) -> ShownRound {
+  ShownRound {
+    id,
+    details: round.details,
+    stage: round.stage,
+    since: round.since,
+    words: round.words,
+  }
 }
 
-export query one(user: User, db: State, id: Text) -> RoundSummary {
-  summary(id, access.round(db, user, id, :take_part))
+export query list(user: User, db: State) -> List<ShownRound> {
+  access.rounds(db, user).map(((id, round)) => shown(id, round))
+}
+
+export query one(user: User, db: State, id: Text) -> ShownRound {
+  shown(id, access.round(db, user, id, :take_part))
 }
 
 export mutation create(user: User, edit db: State, edit tx: Tx, details: Details) -> Text {

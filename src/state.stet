@@ -4,6 +4,7 @@ import server/members
 import server/saved_state
 import server/store
 import ../share/round { Details, Stage }
+import ../share/word { Word, Words }
 import ./roles { Role }
 
 // A form shows the message that follows each `where`.
@@ -11,7 +12,9 @@ pub type UserName = Text
   where not it.is_blank() and it.char_count() <= 100, "Enter a name of up to 100 characters."
 
 // `since` is when the round reached its stage.
-pub data Round { details: Details, stage: Stage = :preparing, since: Moment }
+pub data Round { details: Details, stage: Stage = :preparing, since: Moment, words: Words = [] }
+
+pub fn Round.word(self, id: Str) -> Word? { @words.first_where(word => word.id == id) }
 
 pub type State {
   // By user id. Show these to others, and not email addresses.

@@ -1,7 +1,7 @@
 // The first screen, which lists the rounds.
 import icons { Icon }
 import ../../src/account
-import ../../src/rounds { RoundSummary }
+import ../../src/rounds { ShownRound }
 import ./layout { Shell }
 import ./round_forms { NewRoundDialog }
 import ./round_header { StageBadge }
@@ -56,7 +56,7 @@ view NoRounds(runs_rounds: Bool) {
   </div>
 }
 
-view RoundCard(round: RoundSummary) {
+view RoundCard(round: ShownRound) {
   <li class="card stack">
     <h2><a href="/rounds/{round.id}">{round.details.title}</a></h2>
     <StageBadge round={round}/>

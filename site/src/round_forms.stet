@@ -3,7 +3,7 @@ import editing { Draft }
 import router
 import widgets/dialog
 import ../../share/round { Details }
-import ../../src/rounds { RoundSummary }
+import ../../src/rounds { ShownRound }
 import ./layout { Field }
 
 pub view NewRoundDialog(on.close) {
@@ -28,7 +28,7 @@ pub view NewRoundDialog(on.close) {
   </dialog.Dialog>
 }
 
-pub view DetailsDialog(round: RoundSummary, on.close) {
+pub view DetailsDialog(round: ShownRound, on.close) {
   var draft = Draft.of(round.details)
 
   <dialog.Dialog aria-label="Round details" on.close={on.close()}>

@@ -3,10 +3,10 @@ import icons { Icon }
 import locale
 import widgets/menus
 import ../../src/account { Me }
-import ../../src/rounds { RoundSummary }
+import ../../src/rounds { ShownRound }
 import ./round_forms { DetailsDialog }
 
-pub view RoundHeader(round: RoundSummary, me: Me) {
+pub view RoundHeader(round: ShownRound, me: Me) {
   <title>{round.details.title}</title>
   <header>
     <hgroup>
@@ -17,7 +17,7 @@ pub view RoundHeader(round: RoundSummary, me: Me) {
   </header>
 }
 
-pub view StageBadge(round: RoundSummary) {
+pub view StageBadge(round: ShownRound) {
   <p class="row">
     match round.stage {
       :preparing => <span class="badge warning">"Being prepared"</span>
@@ -30,7 +30,7 @@ pub view StageBadge(round: RoundSummary) {
   </p>
 }
 
-view RoundMenu(round: RoundSummary) {
+view RoundMenu(round: ShownRound) {
   var is_editing = false
 
   <menus.Menu class="icon" aria-label="Round options">

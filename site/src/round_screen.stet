@@ -2,6 +2,7 @@
 import ../../src/account
 import ../../src/rounds
 import ./layout { Shell }
+import ./preparing { Preparing }
 import ./round_header { RoundHeader }
 
 view RoundScreen(id: Text) at "/rounds/{id}" in Shell {
@@ -9,4 +10,5 @@ view RoundScreen(id: Text) at "/rounds/{id}" in Shell {
   live round = await Server.rounds.one(id)
 
   <RoundHeader round={@round} me={@me}/>
+  <Preparing round={@round}/>
 }

@@ -1,0 +1,44 @@
+// A test word is a meaning and a sequence of sounds. A sound's symbol is whatever the facilitator
+// likes to write for it, such as "ŋ", "tʃ" or "aː".
+import unicode
+
+pub const max_sounds = 16
+pub const max_words = 200
+
+pub type Meaning = Text
+  where not it.is_blank() and it.char_count() <= 80, "Enter a meaning of up to 80 characters."
+
+pub type Sound = Text where 1 <= it.char_count() <= 8
+pub type Sounds = List<Sound> where 1 <= it.size <= max_sounds
+
+pub data Word { key id: Text, meaning: Meaning, sounds: Sounds }
+
+pub type Words = List<Word> where it.size <= max_words
+
+// Splits what a facilitator has typed at its spaces and slashes. Keyboards encode "ã" in two ways,
+// which have to count as one sound.
+pub fn split_sounds(typed: Str) -> List<Text> {
+  unicode.words(typed.replace("/", " ")).map(symbol => unicode.nfc(symbol))
+}
+
+// Returns none if there are no sounds or too many, or if a symbol is too long.
+pub fn read_sounds(typed: Str) -> Sounds? {
+  var sounds = List<Sound>()
+  for symbol in split_sounds(typed) { sounds.push(try Sound.of(symbol)) }
+  Sounds.of(sounds)
+}
+
+// Each sound that the words have, once, in a fixed order.
+pub fn inventory(words: [Word]) -> List<Sound> {
+  var sounds = List<Sound>()
+  for word in words {
+    for sound in word.sounds {
+      if not sounds.has(sound) { sounds.push(sound) }
+    }
+  }
+
+  sounds.sorted_by(sound => unicode.nfd(sound))
+}
+
+expect split_sounds(" /tʃ a\u{303}\u{a0}ŋ/ ") == ["tʃ", "\u{e3}", "ŋ"]
+expect read_sounds(each("", " / ", "abcdefghi", "a b c d e f g h i j k l m n o p q")) is none

@@ -1,0 +1,60 @@
+// Buttons for the letters and accents that an ordinary keyboard lacks.
+import browser
+import unicode
+
+// Each of these goes on the letter before it.
+table Accent | mark: Str | title: Str {
+  acute      | "\u{301}" | "an acute accent"
+  grave      | "\u{300}" | "a grave accent"
+  circumflex | "\u{302}" | "a circumflex"
+  caron      | "\u{30c}" | "a caron"
+  tilde      | "\u{303}" | "a tilde"
+  diaeresis  | "\u{308}" | "two dots"
+  macron     | "\u{304}" | "a line above"
+  line_below | "\u{331}" | "a line below"
+  dot_below  | "\u{323}" | "a dot below"
+  ogonek     | "\u{328}" | "a hook below"
+}
+
+pub const phonetic_keys = "ŋ ɲ ʃ ʒ ʔ ɾ ɣ β θ ð ɬ ɓ ɗ ɛ ɔ ə ɨ ɪ ʊ æ ː ʰ ʷ ʲ"
+
+// `letters` has spaces between its keys. They type in the input whose id is `field_id`.
+pub view Keys(letters: Str, field_id: Str) {
+  // A press leaves the focus in the field, so that a phone's keyboard stays up.
+  <div class="keys" role="group" aria-label="Extra letters and accents" on.mousedown.prevent={}>
+    <div>
+      for i, letter in unicode.words(letters).map(it => Text(it)) key i {
+        <button
+          type="button"
+          class="written"
+          aria-label="Type {letter}"
+          on.click={await insert(field_id, letter)}
+        >
+          {letter}
+        </button>
+      }
+    </div>
+    <div>
+      for accent in Accent.all {
+        <button
+          type="button"
+          class="written"
+          aria-label="Add {accent.title}"
+          title="Add {accent.title}"
+          on.click={await insert(field_id, accent.mark)}
+        >
+          "◌{accent.mark}"
+        </button>
+      }
+    </div>
+  </div>
+}
+
+// Types at the caret, as the keyboard would.
+fn insert(field_id: Str, text: Str) {
+  field = document.get_element_by_id(field_id)?.as<HTMLInputElement>() else return
+  (start, end) = (field.selection_start else 0, field.selection_end else 0)
+  field.set_range_text(text, start, end, :end)
+  _ = await field.dispatch_event(Event("input", bubbles: true))
+  field.focus()
+}
