@@ -1,7 +1,7 @@
 // Rounds, which a facilitator prepares, opens and closes.
-import calls { Edit }
+import calls { Edit, Seen }
 import server/backend { Tx, User }
-import ../share/round { Details, Stage }
+import ../share/round { Details, Stage, Title }
 import ../share/word { Word }
 import ./access
 import ./state { Round, State }
@@ -44,4 +44,33 @@ export mutation describe(user: User, edit db: State, id: Text, change: Edit<Deta
   round.details = change.over(round.details)
   db.rounds.put(id, round)
   round.details
+}
+
+// Starts a new round with the same words, and none of the spellings.
+export mutation duplicate(user: User, edit db: State, edit tx: Tx, id: Text) -> Text {
+  round = access.round(db, user, id, :run_rounds)
+  title = Title.of("{round.details.title} (copy)") else round.details.title
+  details = Details { ..round.details, title }
+  new_id = tx.new_id()
+  db.rounds.insert(new_id, Round { details, since: tx.now, words: round.words })
+  new_id
+}
+
+// This fixes the words, so it's refused if another facilitator has changed them unseen.
+export mutation open(user: User, edit db: State, edit tx: Tx, seen: Seen<ShownRound>) {
+  id = seen.value.id
+  round = access.round_to_prepare(db, user, id)
+  seen.check_unchanged(shown(id, round))
+  if round.words.is_empty() {
+    fail calls.invalid("Add at least one word before you open the round.")
+  }
+
+  db.rounds.put(id, Round { ..round, stage: :open, since: tx.now })
+}
+
+export mutation delete(user: User, edit db: State, seen: Seen<ShownRound>) {
+  id = seen.value.id
+  round = access.round(db, user, id, :run_rounds)
+  seen.check_unchanged(shown(id, round))
+  db.rounds.remove(id)
 }

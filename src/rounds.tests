@@ -1,11 +1,24 @@
 import test_tabs { css }
-import server/scenarios { TestClient, kill, start }
+import server/scenarios { TestClient, becomes_true, kill, start }
 import ./account { signed_in }
 import ./main { play }
 import ./people { invited }
+import ./words { Entry, words_of }
 
 pub fn new_round(facilitator: TestClient, title: Str = "First words") -> Text {
   facilitator.send(Server.rounds.create(Details { title }))
+}
+
+pub fn as_seen(member: TestClient, id: Str) -> Seen<ShownRound> {
+  Seen.of(member.send(Server.rounds.one(id)))
+}
+
+// `words` has lines such as "moon = s a ŋ".
+pub fn opened_round(facilitator: TestClient, words: Str) -> Text {
+  id = new_round(facilitator)
+  facilitator.send(Server.words.add_list(id, words))
+  facilitator.send(Server.rounds.open(as_seen(facilitator, id)))
+  id
 }
 
 test "a facilitator starts a round, and changes its details" with scenarios, test_tabs {
@@ -47,5 +60,68 @@ test "a round is created once, even if it's sent again after the server is kille
     start([])
     expect new_round(same_call) == id
     expect admin.send(Server.rounds.list()).size == 1
+  })
+}
+
+test "a round appears for speakers when it's opened" with scenarios, test_tabs {
+  play(() => {
+    (admin, home) = (signed_in("admin"), invited("ann").0.open_tab("/"))
+    id = new_round(admin)
+    tab = admin.open_tab("/rounds/{id}")
+    expect tab.is_disabled("Open for spelling")
+    expect admin.send(Server.rounds.open(as_seen(admin, id))) fails e
+      and e.message.contains("at least one word")
+
+    tab.type("Meaning", "moon")
+    tab.type("Sounds", "s a ŋ")
+    tab.click("Add word")
+    tab.click("Open for spelling")
+    tab.click("Open it")
+    expect becomes_true(30s, () => home.texts(css("li h2")) == ["First words"])
+  })
+}
+
+test "a round isn't opened or deleted with a word that its facilitator hasn't seen" with scenarios {
+  play(() => {
+    admin = signed_in("admin")
+    id = new_round(admin)
+    seen = as_seen(admin, id)
+    admin.send(Server.words.add_list(id, "moon = s a ŋ"))
+    expect admin.send(Server.rounds.open(seen)) fails e and e.code == "changed_elsewhere"
+    expect admin.send(Server.rounds.delete(seen)) fails e and e.code == "changed_elsewhere"
+  })
+}
+
+test "every change to an open round's words is refused" with scenarios {
+  play(() => {
+    admin = signed_in("admin")
+    id = opened_round(admin, "moon = s a")
+    (word, entry) = (copy words_of(admin, id)[0], Entry { meaning: "moon", sounds: "s a" })
+    replies = [
+      admin.post_call(Server.words.add(id, entry)),
+      admin.post_call(Server.words.add_list(id, "sun = t i")),
+      admin.post_call(Server.words.update(id, word.id, Edit.of(entry, entry))),
+      admin.post_call(Server.words.move(id, word.id, none)),
+      admin.post_call(Server.words.remove(id, Seen.of(word))),
+    ]
+    expect replies.all(reply => reply.contains("already been opened"))
+  })
+}
+
+test "a round with a slip in it can be copied for correcting, and deleted"
+    with scenarios, test_tabs {
+  play(() => {
+    admin = signed_in("admin")
+    id = opened_round(admin, "moon = s a n")
+    tab = admin.open_tab("/rounds/{id}")
+    tab.click("Round options")
+    tab.click("Copy words to a new round")
+    expect tab.is_visible("Being prepared") and tab.is_visible("Edit moon")
+
+    tab.visit("/rounds/{id}")
+    tab.click("Round options")
+    tab.click("Delete round")
+    tab.click("Delete")
+    expect tab.texts(css("li h2")) == ["First words (copy)"]
   })
 }

@@ -52,5 +52,28 @@ pub State is saved_state.Stored {
 
     by_facilitator = rounds.all_changes(before.rounds, (_, _, _) => is_facilitator)
     tx.guard_rule("only a facilitator changes a round", by_facilitator)
+
+    moves_forward = rounds.all_changes(
+      before.rounds,
+      (_, old_round, new_round) => is_step_forward(old_round?.stage, new_round?.stage),
+    )
+    tx.guard_rule("a round only moves forward", moves_forward)
+
+    words_are_fixed = rounds.all_changes(before.rounds, (_, old_round, new_round) => {
+      (some(was), some(now)) = (old_round, new_round) else return true
+      was.stage is :preparing or now.words == was.words
+    })
+
+    tx.guard_rule("a round's words don't change once it has opened", words_are_fixed)
+  }
+}
+
+// A round's stage is none before it's created, and after it's deleted.
+fn is_step_forward(from: Stage?, to: Stage?) -> Bool {
+  match (from, to) {
+    (none, some(:preparing)) | (some(:preparing), some(:open)) | (some(:open), some(:closed)) =>
+      true
+    (_, none) => from != :closed
+    else => from == to
   }
 }

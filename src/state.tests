@@ -2,7 +2,8 @@
 // would notice if a rule were weakened or removed.
 
 fn round_at(stage: Stage) -> Round {
-  Round { details: Details { title: "Words" }, stage, since: Moment.epoch() }
+  word = Word { id: "w", meaning: "sun", sounds: ["s", "a"] }
+  Round { details: Details { title: "Words" }, stage, since: Moment.epoch(), words: [word] }
 }
 
 // There's a round at each stage, whose id is the stage's name.
@@ -32,4 +33,27 @@ test "only a facilitator changes a round" {
   rule = "only a facilitator changes a round"
   expect objection("cy", :committee, db => db.rounds.put("new", round_at(:preparing))) == rule
   expect objection("cy", :committee, db => db.rounds.remove("preparing")) == rule
+}
+
+test "a round only moves forward" {
+  (from, to) = (each(Stage.all), each(Stage.all))
+  found = objection("fay", :facilitator, db => db.rounds.put(from.name, round_at(to)))
+  expect found == if Int(to) - Int(from) is 0 | 1 { "" } else { "a round only moves forward" }
+}
+
+test "a round can't begin closed, and a closed one isn't deleted" {
+  rule = "a round only moves forward"
+  expect objection("fay", :facilitator, db => db.rounds.put("new", round_at(:closed))) == rule
+  expect objection("fay", :facilitator, db => db.rounds.remove("closed")) == rule
+}
+
+test "a round's words don't change once it has opened" {
+  stage = each(Stage.all)
+  changed = Round {
+    ..round_at(stage),
+    words: [Word { id: "w", meaning: "sun", sounds: ["t", "a"] }],
+  }
+
+  found = objection("fay", :facilitator, db => db.rounds.put(stage.name, changed))
+  expect if stage is :preparing { found == "" } else { found.contains("words don't change") }
 }

@@ -1,10 +1,8 @@
 // The top of each of a round's screens.
-import icons { Icon }
 import locale
-import widgets/menus
 import ../../src/account { Me }
 import ../../src/rounds { ShownRound }
-import ./round_forms { DetailsDialog }
+import ./round_actions { RoundActions }
 
 pub view RoundHeader(round: ShownRound, me: Me) {
   <title>{round.details.title}</title>
@@ -13,7 +11,7 @@ pub view RoundHeader(round: ShownRound, me: Me) {
       <h1>{round.details.title}</h1>
       <StageBadge round={round}/>
     </hgroup>
-    if me.allowed.has(:run_rounds) { <RoundMenu round={round}/> }
+    if me.allowed.has(:run_rounds) { <RoundActions round={round}/> }
   </header>
 }
 
@@ -28,16 +26,4 @@ pub view StageBadge(round: ShownRound) {
       <small class="muted">"since {locale.date(day)}"</small>
     }
   </p>
-}
-
-view RoundMenu(round: ShownRound) {
-  var is_editing = false
-
-  <menus.Menu class="icon" aria-label="Round options">
-    view label() { <Icon name={icons.ellipsis}/> }
-    <menus.MenuItem on.click={@is_editing = true}>"Edit details"</menus.MenuItem>
-  </menus.Menu>
-  if @is_editing {
-    <DetailsDialog round={round} on.close={@is_editing = false}/>
-  }
 }
