@@ -2,6 +2,9 @@
 // test the user themselves.
 import calls
 import server/backend { User }
+import server/private_rows
+import ../share/letters { Spelling }
+import ../share/word { Word }
 import ./roles { Role }
 import ./state { Round, State }
 
@@ -46,4 +49,24 @@ pub fn round_to_prepare(db: State, user: User, id: Str) -> Round {
   }
 
   saved
+}
+
+// ## Spellings
+
+pub fn word_to_spell(db: State, user: User, round_id: Str, word_id: Str) -> Word {
+  saved = round(db, user, round_id, :take_part)
+  match saved.stage {
+    :preparing => fail calls.forbidden("This round hasn't opened yet.")
+    :closed => fail calls.forbidden("This round has closed, so that spelling wasn't saved.")
+    :open => saved.word(word_id) else fail calls.not_found("This round has no such word.")
+  }
+}
+
+pub fn own_spelling(db: State, user: User, round_id: Str, word_id: Str) -> Spelling? {
+  claim if result is not none {
+    db.spellings.row((round_id, user.id, word_id))?.owner == user.id
+  }
+
+  stored = try db.spellings.get((round_id, user.id, word_id))
+  stored.read(private_rows.read_as(user.id))
 }

@@ -4,6 +4,8 @@ import server/two_worlds
 import ./account { joined, signed_in }
 import ./main { play }
 import ./people { invited }
+import ./rounds { new_round, opened_round }
+import ./spelling { saving, spell }
 
 // Everyone works on the same rounds, so this tests the roles: each is refused every route that
 // isn't listed for it below, including any that's added later.
@@ -27,18 +29,36 @@ test "only a facilitator can tell what a member's email address is" with scenari
   })
 }
 
+test "while a round is open, nobody else can tell what Ann wrote, whatever their role"
+    with scenarios {
+  set_time_limit(5m)
+  two_worlds.run(play, worlds => {
+    (admin, (ann, _)) = (signed_in("admin"), invited("ann"))
+    ((bo, _), (cy, _)) = (invited("bo"), invited("cy", :committee))
+    id = opened_round(admin, "moon = ŋ a")
+    _ = worlds.secretly_either(
+      owner: ann,
+      outsiders: [copy bo, cy, admin, anonymous()],
+      () => ann.post_call(saving(ann, id, 0, "ng|a")),
+      () => ann.post_call(saving(ann, id, 0, "|á")),
+    )
+    spell(bo, id, ["ng|a"])
+  })
+}
+
 const not_for_newcomers = """
   /_calls/* except /_calls/account/* /_calls/reset/* /_calls/session /_calls/sign_out
   /_calls/rounds/list
   """
 
-const not_for_speakers = "{not_for_newcomers} /_calls/rounds/one"
+const not_for_speakers = "{not_for_newcomers} /_calls/rounds/one /_calls/spelling/*"
 
 // This is called for each of two users, on one server.
 fn set_up_users(name: Str) -> Customer {
   (newcomer, signed_out, admin) = (joined(name), joined("old-{name}"), signed_in("admin"))
   expect signed_out.post("/_calls/sign_out", "").status() == 204
   (speaker, _) = invited("speaker-{name}")
+  spell(admin, opened_round(admin, "{name} = ŋ a"), ["ng|a"])
   Customer {
     people: [admin],
     refused: [

@@ -6,6 +6,7 @@ import ./account_mail
 import ./rounds
 import ./people
 import ./reset
+import ./spelling
 import ./state { database }
 import ./words
 
@@ -20,6 +21,7 @@ pub fn config() -> http.Config {
 pub fn add(edit router: backend.Router) {
   account.add_routes(edit router)
   rounds.add_routes(edit router)
+  spelling.add_routes(edit router)
   words.add_routes(edit router)
   people.add_routes(edit router)
   reset.add_routes(edit router)

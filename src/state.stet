@@ -1,8 +1,10 @@
 // What the server saves, and the rules that it follows. Rows are held in memory, and each change is
 // synced to a log on disk before the reply is sent.
 import server/members
+import server/private_rows { Private }
 import server/saved_state
 import server/store
+import ../share/letters { Spelling }
 import ../share/round { Details, Stage }
 import ../share/word { Word, Words }
 import ./roles { Role }
@@ -20,6 +22,9 @@ pub type State {
   // By user id. Show these to others, and not email addresses.
   pub names: store.Table<Text, UserName> = store.Table(),
   pub rounds: store.Table<Text, Round> = store.Table(),  // by id
+
+  // By round, speaker and word. Each row's owner is its speaker.
+  pub spellings: store.Table<(Text, Text, Text), Private<Spelling>> = store.Table(),
 }
 
 pub State is store.Tables
@@ -44,7 +49,7 @@ pub State is saved_state.Stored {
   // This runs after every change, whichever mutation, job or sign-up made it. If a rule is broken,
   // nothing is saved.
   fn rules(before: State, after: State, edit tx: saved_state.Tx) {
-    State { names, rounds } = after
+    State { names, rounds, spellings } = after
     is_facilitator = tx.role >= Role.facilitator.rank()
 
     only_own_name = names.all_changes(before.names, (member_id, _, _) => member_id == tx.user_id)
@@ -65,6 +70,33 @@ pub State is saved_state.Stored {
     })
 
     tx.guard_rule("a round's words don't change once it has opened", words_are_fixed)
+
+    keeps_spelled_rounds = rounds.all_changes(
+      before.rounds,
+      (id, _, new_round) => new_round is not none or spellings.count_under(id) == 0,
+    )
+    tx.guard_rule("a round that has spellings is never deleted", keeps_spelled_rounds)
+
+    only_own_spellings = spellings.all_changes(before.spellings, (key, _, new_row) => {
+      key.1 == tx.user_id and new_row?.owner == tx.user_id and tx.role >= Role.speaker.rank()
+    })
+
+    tx.guard_rule("only its speaker writes a spelling, and nobody deletes it", only_own_spellings)
+
+    only_while_open = spellings.all_changes(
+      before.spellings,
+      (key, _, _) => before.rounds.get(key.0)?.stage == :open,
+    )
+    tx.guard_rule("spellings only change while their round is open", only_while_open)
+
+    fits_word = spellings.all_changes(before.spellings, (key, _, new_row) => {
+      row = new_row else return true
+      round = rounds.get(key.0) else return false
+      word = round.word(key.2) else return false
+      row.read(private_rows.read_as(row.owner))?.size == word.sounds.size
+    })
+
+    tx.guard_rule("a spelling has an entry for each of its word's sounds", fits_word)
   }
 }
 

@@ -6,11 +6,16 @@ fn round_at(stage: Stage) -> Round {
   Round { details: Details { title: "Words" }, stage, since: Moment.epoch(), words: [word] }
 }
 
-// There's a round at each stage, whose id is the stage's name.
+// There's a round at each stage, whose id is the stage's name. Ann has spelled in the open one.
 fn sample_state() -> State {
   var sample = State {}
   for stage in Stage.all { sample.rounds.insert(stage.name, round_at(stage)) }
+  spell(edit sample, "open", "ann", ["s", "a"])
   sample
+}
+
+fn spell(edit db: State, round_id: Str, speaker: Str, spelling: Spelling) {
+  db.spellings.put((round_id, speaker, "w"), Private(speaker, spelling))
 }
 
 // Returns the name of the rule that stops this person from making the edit, or "" if none does.
@@ -56,4 +61,33 @@ test "a round's words don't change once it has opened" {
 
   found = objection("fay", :facilitator, db => db.rounds.put(stage.name, changed))
   expect if stage is :preparing { found == "" } else { found.contains("words don't change") }
+}
+
+test "a round that has spellings is never deleted" {
+  expect objection("fay", :facilitator, db => db.rounds.remove("preparing")) == ""
+  expect objection("fay", :facilitator, db => db.rounds.remove("open")).contains("never deleted")
+}
+
+test "only its speaker writes a spelling, and nobody deletes it" {
+  rule = "only its speaker writes a spelling, and nobody deletes it"
+  expect objection("ann", :speaker, db => spell(edit db, "open", "ann", ["z", "a"])) == ""
+  expect objection("fay", :facilitator, db => spell(edit db, "open", "ann", ["z", "a"])) == rule
+  expect objection("mal", :waiting, db => spell(edit db, "open", "mal", ["z", "a"])) == rule
+  expect objection("ann", :speaker, db => db.spellings.remove(("open", "ann", "w"))) == rule
+
+  owned_by_bo = Private<Spelling>("bo", ["z", "a"])
+  writer = each("ann", "bo")
+  expect objection(writer, :speaker, db => db.spellings.put(("open", "ann", "w"), owned_by_bo))
+    == rule
+}
+
+test "spellings only change while their round is open" {
+  round_id = each("preparing", "closed")
+  expect objection("ann", :speaker, db => spell(edit db, round_id, "ann", ["z", "a"]))
+    == "spellings only change while their round is open"
+}
+
+test "a spelling has an entry for each of its word's sounds" {
+  expect objection("ann", :speaker, db => spell(edit db, "open", "ann", ["sa"]))
+    .contains("an entry")
 }

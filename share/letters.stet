@@ -1,0 +1,17 @@
+// What people write for sounds.
+import unicode
+import ./word { max_sounds }
+
+// What someone writes for one sound. It's empty if they wouldn't write that sound at all.
+pub type Letters = Text
+  where it.char_count() <= 12 and not has_controls(it),
+    "Use up to 12 letters and accents for one sound."
+
+// One person's spelling of one word, with an entry for each of its sounds.
+pub type Spelling = List<Letters> where it.size <= max_sounds
+
+pub fn has_controls(text: Str) -> Bool {
+  text.chars.any(char => unicode.category(char) is :control)
+}
+
+pub fn is_unwritten(letters: Str) -> Bool { unicode.trim(letters).is_empty() }

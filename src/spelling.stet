@@ -1,0 +1,43 @@
+// A speaker's own spellings.
+import calls { Edit }
+import server/backend { User }
+import server/private_rows { Private }
+import ../share/letters { Spelling, is_unwritten }
+import ../share/word { Word }
+import ./access
+import ./state { State }
+
+// Until the word is spelled, `spelling` has a blank for each sound.
+pub data OwnWord { word: Word, spelling: Spelling, is_spelled: Bool }
+
+fn own_word(db: State, user: User, round_id: Str, word: Word) -> OwnWord {
+  saved = access.own_spelling(db, user, round_id, word.id)
+  blank: Spelling = word.sounds.map(_ => "")
+  OwnWord { word, is_spelled: saved is not none, spelling: saved else blank }
+}
+
+export query mine(user: User, db: State, id: Text) -> List<OwnWord> {
+  access.round(db, user, id, :take_part).words.map(word => own_word(db, user, id, word))
+}
+
+// What was typed is saved as it is. Nothing trims it or normalizes it.
+export mutation save(
+  user: User,
+  edit db: State,
+  id: Text,
+  word_id: Text,
+  change: Edit<Spelling>,
+) -> Spelling {
+  word = access.word_to_spell(db, user, id, word_id)
+  spelling = change.over(own_word(db, user, id, word).spelling)
+  if spelling.size != word.sounds.size {
+    fail calls.invalid("A spelling needs one entry for each of the word's sounds.")
+  }
+
+  if spelling.all(letters => is_unwritten(letters)) {
+    fail calls.invalid("Write at least one letter, or skip this word.")
+  }
+
+  db.spellings.put((id, user.id, word_id), Private(user.id, spelling))
+  spelling
+}

@@ -1,0 +1,104 @@
+import calls { ExportCall }
+import tasks
+import server/scenarios { TestClient, anonymous, kill, start }
+import ./account { joined, signed_in }
+import ./main { play }
+import ./people { invited }
+import ./rounds { as_seen, new_round, opened_round }
+import ./words
+
+// The call that saves a spelling of the word at this position. `typed` has a | between its sounds.
+pub fn saving(speaker: TestClient, id: Str, position: Int, typed: Str) -> ExportCall<Spelling> {
+  own = copy speaker.send(Server.spelling.mine(id))[position]
+  spelling: Spelling = typed.split('|').list().map(letters => Text(letters))
+  Server.spelling.save(id, own.word.id, Edit.of(own.spelling, spelling))
+}
+
+// Spells the round's words in order, and skips any that's given as "".
+pub fn spell(speaker: TestClient, id: Str, words: [Str]) {
+  for position, typed in words {
+    if not typed.is_empty() { _ = speaker.send(saving(speaker, id, position, typed)) }
+  }
+}
+
+fn saved_by(speaker: TestClient, id: Str) -> List<Text> {
+  speaker.send(Server.spelling.mine(id)).map(own => own.spelling.join("|"))
+}
+
+test "a spelling is kept byte for byte, through a restart" with scenarios {
+  play(() => {
+    (id, (ann, _)) = (opened_round(signed_in("admin"), "word = a b c d e f g"), invited("ann"))
+    typed = "\u{e9}|e\u{301}|e\u{301}\u{323}| Ng ||\u{2019}|\u{fb01}\u{200d}"
+    spell(ann, id, [typed])
+    kill()
+    start([])
+    expect saved_by(ann, id) == [typed]
+  })
+}
+
+test "speakers who spell at the same time each get back only their own" with scenarios {
+  play(() => {
+    admin = signed_in("admin")
+    id = opened_round(admin, "moon = ŋ a")
+    speakers = ["ann", "bo", "cy"].map(name => invited(name).0)
+    ways = ["ng|a", "ŋ|á", "n|"]
+    _ = tasks.map_index(3, i => spell(speakers[i], id, [ways[i]]))
+    for i in 0..3 { expect saved_by(speakers[i], id) == [ways[i]] }
+    expect saved_by(admin, id) == ["|"]
+  })
+}
+
+test "a save that arrives late doesn't undo a newer one" with scenarios {
+  play(() => {
+    (id, (ann, _)) = (opened_round(signed_in("admin"), "moon = ŋ a"), invited("ann"))
+    late = saving(ann, id, 0, "n|a")
+    spell(ann, id, ["ng|a"])
+    expect ann.send(late) fails e and e.code == "changed_elsewhere"
+    expect saved_by(ann, id) == ["ng|a"]
+  })
+}
+
+test "a spelling is saved, even if the server crashes or its disk fails meanwhile" with scenarios {
+  play(() => {
+    admin = signed_in("admin")
+    id = opened_round(admin, "moon = ŋ a")
+    (call, same_call) = (saving(admin, id, 0, "ng|á"), admin.with_header("idempotency-key", "k"))
+    _ = simulate(() => same_call.post_call(call))
+    _ = same_call.send(call)
+    expect saved_by(admin, id) == ["ng|á"]
+  })
+}
+
+test "a spelling has to fit its word, and have a letter in it" with scenarios {
+  play(() => {
+    (id, (ann, _)) = (opened_round(signed_in("admin"), "moon = ŋ a"), invited("ann"))
+    for typed in ["nga", "n|g|a"] {
+      expect spell(ann, id, [typed]) fails e and e.message.contains("one entry for each")
+    }
+
+    expect spell(ann, id, [" |"]) fails e and e.message.contains("at least one letter")
+  })
+}
+
+test "nobody spells before the round opens, or before they're let in" with scenarios {
+  play(() => {
+    admin = signed_in("admin")
+    unopened = new_round(admin)
+    admin.send(Server.words.add_list(unopened, "moon = ŋ a"))
+    expect spell(admin, unopened, ["ng|a"]) fails e and e.message.contains("hasn't opened")
+
+    call = saving(admin, opened_round(admin, "moon = ŋ a"), 0, "ng|a")
+    expect joined("mal").send(call) fails e and e.message.contains("let you in")
+    expect anonymous().send(call) fails e and e.kind is :signed_out
+  })
+}
+
+test "a round can't be deleted once anyone has spelled in it" with scenarios {
+  play(() => {
+    admin = signed_in("admin")
+    id = opened_round(admin, "moon = ŋ a")
+    seen = as_seen(admin, id)
+    spell(invited("ann").0, id, ["ng|a"])
+    expect admin.send(Server.rounds.delete(seen)) fails e and e.message.contains("has to be kept")
+  })
+}
