@@ -5,8 +5,8 @@
 
 :root {
   /* These fonts place stacked accents well, and have the phonetic letters. */
-  --font-written: "Charis SIL", "Gentium Plus", "Noto Serif", Cambria, "Times New Roman", serif;
-  --font-heading: var(--font-written);
+  --font-written: "Charis SIL", "Gentium Plus", "Noto Serif", Cambria, "DejaVu Serif", "Times New Roman", serif;
+  --font-heading: Georgia, "Times New Roman", serif;
   --font-size: 1rem;
   --radius: 0.625rem;
   --tile: color-mix(in oklab, #d9a441 14%, var(--card));
@@ -16,6 +16,22 @@ h1 { font-size: 2.125rem }
 h2 { font-size: 1.375rem }
 h1, h2, h3 { overflow-wrap: anywhere }
 .columns { align-items: start }
+.note { white-space: pre-line; overflow-wrap: anywhere }
+progress { width: 100% }
+
+.cards {
+  display: grid;
+  grid-template-columns: repeat(auto-fill, minmax(min(var(--card-width, 20rem), 100%), 1fr));
+  gap: 0.875rem;
+  padding: 0;
+  list-style: none;
+}
+
+/* This link covers its whole card. */
+.card-link { color: inherit; text-decoration: none }
+.card-link::after { content: ""; position: absolute; inset: 0 }
+.card:has(.card-link) { position: relative }
+.card:has(.card-link):hover { border-color: var(--primary) }
 
 /* This is for anything in the community's language. A ligature would hide where letters divide. */
 .written { font-family: var(--font-written); font-variant-ligatures: none; unicode-bidi: isolate }
@@ -33,6 +49,16 @@ h1, h2, h3 { overflow-wrap: anywhere }
   line-height: 1.6;
   text-align: center;
   white-space: nowrap;
+}
+
+.letter-box {
+  --size: var(--box-size, 3rem);
+  width: var(--box-width, var(--size));
+  height: var(--size);
+  padding: 0;
+  background: var(--tile);
+  font-size: calc(var(--size) * 0.42);
+  text-align: center;
 }
 
 .sound-row { display: inline-flex; flex-wrap: wrap; gap: 0.2rem }

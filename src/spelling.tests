@@ -1,6 +1,7 @@
 import calls { ExportCall }
 import tasks
-import server/scenarios { TestClient, anonymous, kill, start }
+import test_tabs { css }
+import server/scenarios { TestClient, anonymous, kill, start, wait }
 import ./account { joined, signed_in }
 import ./main { play }
 import ./people { invited }
@@ -100,5 +101,69 @@ test "a round can't be deleted once anyone has spelled in it" with scenarios {
     seen = as_seen(admin, id)
     spell(invited("ann").0, id, ["ng|a"])
     expect admin.send(Server.rounds.delete(seen)) fails e and e.message.contains("has to be kept")
+  })
+}
+
+// ## Through the page
+
+test "a speaker spells with the extra keys, skips a word, and comes back to correct one"
+    with scenarios, test_tabs {
+  play(() => {
+    (id, (ann, _)) =
+      (opened_round(signed_in("admin"), "moon = ŋ a\nfish = m i\nsun = t u"), invited("ann"))
+    tab = ann.open_tab("/")
+    tab.click("First words")
+    tab.click("Start spelling")
+    tab.click("Type ŋ")
+    tab.press("enter")
+    expect tab.is_focused("Sound 2, a")
+    tab.type("Sound 2, a", "A")
+    tab.click("Add an acute accent")
+    expect tab.texts(css("output")) == ["ŋA\u{301}"]
+    tab.click("Save and go on")
+    expect tab.is_visible("Word 2 of 3") and tab.is_visible("“fish”")
+    tab.click("Skip")
+    tab.click("Skip")
+    expect tab.texts(css(".own-words p")) == ["ŋA\u{301}", "Not spelled", "Not spelled"]
+    expect tab.is_visible("You've spelled 1 of 3 words")
+
+    tab.click("moon")
+    tab.type("Sound 1, ŋ", "\u{f1} ")
+    tab.click("Save and go on")
+    expect saved_by(ann, id) == ["\u{f1} |A\u{301}", "|", "|"]
+    tab.click("Rounds")
+    expect tab.is_visible("You've spelled 1 of 3 words")
+  })
+}
+
+test "a speaker is asked before a box is saved empty, and told if one is too full"
+    with scenarios, test_tabs {
+  play(() => {
+    (id, (ann, _)) = (opened_round(signed_in("admin"), "no = a ʔ"), invited("ann"))
+    tab = ann.open_tab("/rounds/{id}/spell/1")
+    tab.type("Sound 1, a", "a")
+    tab.type("Sound 2, ʔ", "far too many letters")
+    tab.click("Save and go on")
+    expect tab.is_visible("Use up to 12 letters and accents for one sound.")
+    tab.type("Sound 2, ʔ", "")
+    tab.click("Save and go on")
+    expect tab.is_visible("Write nothing for /ʔ/?")
+    tab.click("Go back")
+    expect saved_by(ann, id) == ["|"]
+    tab.click("Save and go on")
+    tab.click("Yes, save it")
+    expect saved_by(ann, id) == ["a|"] and tab.is_visible("You've spelled 1 of 1 word")
+  })
+}
+
+test "a speaker goes on to the next word, whatever the network loses" with scenarios, test_tabs {
+  play(() => {
+    (id, (ann, _)) = (opened_round(signed_in("admin"), "yes = e\nno = o"), invited("ann"))
+    tab = ann.open_tab("/rounds/{id}/spell/1")
+    tab.type("Sound 1, e", "é")
+    tab.set_network(each(:lost_request(1), :lost_reply(1), :repeat(5s)))
+    tab.click("Save and go on")
+    wait(45s)
+    expect saved_by(ann, id) == ["é", ""] and tab.is_visible("Word 2 of 2")
   })
 }

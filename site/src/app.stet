@@ -7,6 +7,7 @@ import ./home_screen
 import ./people_screen
 import ./reset_screens
 import ./round_screen
+import ./spell_screen
 import ./welcome { Welcome }
 
 const config = site.Config {}

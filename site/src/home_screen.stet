@@ -5,6 +5,7 @@ import ../../src/rounds { ShownRound }
 import ./layout { Shell }
 import ./round_forms { NewRoundDialog }
 import ./round_header { StageBadge }
+import ../../src/spelling
 
 view HomeScreen() at "/" in Shell {
   live me = await Server.account.me()
@@ -30,7 +31,7 @@ view HomeScreen() at "/" in Shell {
     }
   </header>
   if @listed.is_empty() { <NoRounds runs_rounds={@runs_rounds}/> }
-  <ul class="rounds">
+  <ul class="cards">
     for round in @listed { <RoundCard round={round}/> }
   </ul>
   if @is_adding { <NewRoundDialog on.close={@is_adding = false}/> }
@@ -57,8 +58,18 @@ view NoRounds(runs_rounds: Bool) {
 }
 
 view RoundCard(round: ShownRound) {
+  live own_words = Server.spelling.mine(round.id)
+  live size = round.words.size.with_noun("word", "words")
+
   <li class="card stack">
-    <h2><a href="/rounds/{round.id}">{round.details.title}</a></h2>
+    <h2><a class="card-link" href="/rounds/{round.id}">{round.details.title}</a></h2>
     <StageBadge round={round}/>
+    if round.stage is :open and @own_words is some(words) {
+      done = words.count(own => own.is_spelled)
+      <p>"You've spelled {done} of {@size}"</p>
+      <progress aria-label="Words spelled" value={done} max={words.size}></progress>
+    } else {
+      <p>{@size}</p>
+    }
   </li>
 }

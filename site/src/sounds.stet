@@ -5,3 +5,15 @@ pub view SoundRow(sounds: [Text]) {
     for i, sound in sounds key i { <span class="sound">{sound}</span> }
   </span>
 }
+
+// A box for the letters of one sound. It stops a phone from capitalizing or correcting them.
+pub view LetterBox(...input) {
+  <input
+    class="letter-box written"
+    autocomplete="off"
+    autocapitalize="off"
+    autocorrect="off"
+    spellcheck="false"
+    ...
+  />
+}
