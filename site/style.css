@@ -18,6 +18,9 @@ h1, h2, h3 { overflow-wrap: anywhere }
 .columns { align-items: start }
 .note { white-space: pre-line; overflow-wrap: anywhere }
 progress { width: 100% }
+.meter { display: inline-flex; gap: 0.75rem; align-items: center; white-space: nowrap }
+.meter progress { width: min(var(--meter-width, 18rem), 25vw) }
+.meter span { min-width: var(--meter-label, 4.5rem); text-align: end }
 
 .cards {
   display: grid;

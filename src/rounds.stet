@@ -68,6 +68,16 @@ export mutation open(user: User, edit db: State, edit tx: Tx, seen: Seen<ShownRo
   db.rounds.put(id, Round { ..round, stage: :open, since: tx.now })
 }
 
+export mutation close(user: User, edit db: State, edit tx: Tx, id: Text) {
+  round = access.round(db, user, id, :run_rounds)
+  if round.stage is :closed { return }
+  if round.stage is :preparing or db.spellings.count_under(id) == 0 {
+    fail calls.invalid("Nobody has spelled a word yet, so there would be nothing to tally.")
+  }
+
+  db.rounds.put(id, Round { ..round, stage: :closed, since: tx.now })
+}
+
 export mutation delete(user: User, edit db: State, seen: Seen<ShownRound>) {
   id = seen.value.id
   round = access.round(db, user, id, :run_rounds)

@@ -5,6 +5,7 @@ import ./account
 import ./account_mail
 import ./rounds
 import ./people
+import ./progress
 import ./reset
 import ./spelling
 import ./state { database }
@@ -24,6 +25,7 @@ pub fn add(edit router: backend.Router) {
   spelling.add_routes(edit router)
   words.add_routes(edit router)
   people.add_routes(edit router)
+  progress.add_routes(edit router)
   reset.add_routes(edit router)
   backend.add_sign_out(edit router, database)
   router.background(() => account_mail.send_codes(database))

@@ -5,6 +5,7 @@ import ./layout { Layout }
 import ./account_screen
 import ./home_screen
 import ./people_screen
+import ./progress_screen
 import ./reset_screens
 import ./round_screen
 import ./spell_screen

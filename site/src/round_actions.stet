@@ -11,10 +11,21 @@ pub view RoundActions(round: ShownRound) {
   live decision = calls.deciding_on(round)
   var is_editing = false
 
-  fn open() {
+  action open() {
+    skip if running
+
     detail = "Everyone can then spell its words, and you can no longer change them."
     if await dialog.confirm("Open this round?", detail: detail, accept: "Open it") {
       await Server.rounds.open(@decision.seen)
+    }
+  }
+
+  action close() {
+    skip if running
+
+    detail = "Nobody can spell after this, and everyone can see the tallies. It can't be reopened."
+    if await dialog.confirm("Close this round?", detail: detail, accept: "Close it") {
+      await Server.rounds.close(round.id)
     }
   }
 
@@ -39,9 +50,12 @@ pub view RoundActions(round: ShownRound) {
   }
 
   if round.stage is :preparing {
-    <button class="primary" disabled={round.words.is_empty()} on.click={await open()}>
+    <button class="primary" disabled={round.words.is_empty()} on.click={open()}>
       "Open for spelling"
     </button>
+  }
+  if round.stage is :open {
+    <button on.click={close()}><Icon name={icons.flag}/>"Close round"</button>
   }
   <menus.Menu class="icon" aria-label="Round options">
     view label() { <Icon name={icons.ellipsis}/> }

@@ -1,8 +1,22 @@
 // The top of each of a round's screens.
 import locale
+import router
+import ../../share/round { Stage }
 import ../../src/account { Me }
 import ../../src/rounds { ShownRound }
 import ./round_actions { RoundActions }
+
+table Part | title: Str {
+  own      | "My spellings"
+  progress | "Progress"
+}
+
+fn parts_for(stage: Stage, me: Me) -> List<Part> {
+  Part.all.filter(part => match part {
+    :own => true
+    :progress => stage is not :preparing and me.allowed.has(:run_rounds)
+  })
+}
 
 pub view RoundHeader(round: ShownRound, me: Me) {
   <title>{round.details.title}</title>
@@ -13,6 +27,18 @@ pub view RoundHeader(round: ShownRound, me: Me) {
     </hgroup>
     if me.allowed.has(:run_rounds) { <RoundActions round={round}/> }
   </header>
+  if round.stage is not :preparing {
+    <nav class="round-nav" aria-label="This round">
+      for part in parts_for(round.stage, me) key part {
+        <a
+          href={if part is :own { "/rounds/{round.id}" } else { "/rounds/{round.id}/{part.name}" }}
+          aria-current={if (router.segments().get(2) else "own") == part.name { "page" }}
+        >
+          {part.title}
+        </a>
+      }
+    </nav>
+  }
 }
 
 pub view StageBadge(round: ShownRound) {
