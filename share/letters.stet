@@ -15,3 +15,7 @@ pub fn has_controls(text: Str) -> Bool {
 }
 
 pub fn is_unwritten(letters: Str) -> Bool { unicode.trim(letters).is_empty() }
+
+// The form under which letters are counted. Keyboards encode "é" in two ways, and a phone may add a
+// space, but neither is the speaker's choice. Accents and capitals are, so they stay.
+pub fn counted_form(letters: Str) -> Text { unicode.nfc(unicode.trim(letters)) }

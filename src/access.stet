@@ -51,6 +51,15 @@ pub fn round_to_prepare(db: State, user: User, id: Str) -> Round {
   saved
 }
 
+pub fn closed_round(db: State, user: User, id: Str, action: Action) -> Round {
+  saved = round(db, user, id, action)
+  if saved.stage is not :closed {
+    fail calls.forbidden("Everyone's spellings stay private until this round closes.")
+  }
+
+  saved
+}
+
 // ## Spellings
 
 pub fn word_to_spell(db: State, user: User, round_id: Str, word_id: Str) -> Word {
@@ -69,4 +78,23 @@ pub fn own_spelling(db: State, user: User, round_id: Str, word_id: Str) -> Spell
 
   stored = try db.spellings.get((round_id, user.id, word_id))
   stored.read(private_rows.read_as(user.id))
+}
+
+// A spelling without its speaker.
+pub data Attempt { word_id: Text, spelling: Spelling }
+
+// Everyone's spellings in a round. This is the only way to another person's.
+pub fn attempts(db: State, user: User, round_id: Str) -> List<Attempt> {
+  claim succeeds == (db.rounds.row(round_id)?.stage == :closed and user.role >= Role.speaker.rank())
+
+  _ = closed_round(db, user, round_id, :take_part)
+  var found = List<Attempt>()
+  for row in db.spellings.all().under(round_id) {
+    stored = row.value()
+    spelling = stored.read(private_rows.read_as(stored.owner)) else panic("its owner can read it")
+    found.push(Attempt { word_id: row.key().2, spelling })
+  }
+
+  // The table is in the order of its speakers, which would give them away.
+  found.sorted_by(attempt => attempt.spelling)
 }

@@ -29,20 +29,47 @@ test "only a facilitator can tell what a member's email address is" with scenari
   })
 }
 
+// Closing is the one call that's meant to tell.
 test "while a round is open, nobody else can tell what Ann wrote, whatever their role"
     with scenarios {
   set_time_limit(5m)
+  two_worlds.run(
+    play,
+    worlds => {
+      (admin, (ann, _)) = (signed_in("admin"), invited("ann"))
+      ((bo, _), (cy, _)) = (invited("bo"), invited("cy", :committee))
+      id = opened_round(admin, "moon = ŋ a")
+      _ = worlds.secretly_either(
+        owner: ann,
+        outsiders: [copy bo, cy, admin, anonymous()],
+        () => ann.post_call(saving(ann, id, 0, "ng|a")),
+        () => ann.post_call(saving(ann, id, 0, "|á")),
+      )
+      spell(bo, id, ["ng|a"])
+    },
+    except: ["POST /_calls/rounds/close"],
+  )
+}
+
+test "after closing, nobody else can tell which spelling was Ann's and which was Bo's"
+    with scenarios {
+  set_time_limit(5m)
   two_worlds.run(play, worlds => {
-    (admin, (ann, _)) = (signed_in("admin"), invited("ann"))
-    ((bo, _), (cy, _)) = (invited("bo"), invited("cy", :committee))
+    (admin, (ann, _), (bo, _)) = (signed_in("admin"), invited("ann"), invited("bo"))
     id = opened_round(admin, "moon = ŋ a")
     _ = worlds.secretly_either(
       owner: ann,
-      outsiders: [copy bo, cy, admin, anonymous()],
-      () => ann.post_call(saving(ann, id, 0, "ng|a")),
-      () => ann.post_call(saving(ann, id, 0, "|á")),
+      outsiders: [copy admin],
+      () => {
+        spell(bo, id, ["ŋ|a"])
+        ann.post_call(saving(ann, id, 0, "ng|a"))
+      },
+      () => {
+        spell(bo, id, ["ng|a"])
+        ann.post_call(saving(ann, id, 0, "ŋ|a"))
+      },
     )
-    spell(bo, id, ["ng|a"])
+    admin.send(Server.rounds.close(id))
   })
 }
 
@@ -51,7 +78,8 @@ const not_for_newcomers = """
   /_calls/rounds/list
   """
 
-const not_for_speakers = "{not_for_newcomers} /_calls/rounds/one /_calls/spelling/*"
+const not_for_speakers =
+  "{not_for_newcomers} /_calls/rounds/one /_calls/spelling/* /_calls/results/of_round"
 
 // This is called for each of two users, on one server.
 fn set_up_users(name: Str) -> Customer {

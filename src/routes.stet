@@ -7,6 +7,7 @@ import ./rounds
 import ./people
 import ./progress
 import ./reset
+import ./results
 import ./spelling
 import ./state { database }
 import ./words
@@ -22,6 +23,7 @@ pub fn config() -> http.Config {
 pub fn add(edit router: backend.Router) {
   account.add_routes(edit router)
   rounds.add_routes(edit router)
+  results.add_routes(edit router)
   spelling.add_routes(edit router)
   words.add_routes(edit router)
   people.add_routes(edit router)

@@ -1,0 +1,79 @@
+// What a closed round found. The server counts it, and the page measures alphabets against it.
+import ./word { Sound, Word }
+
+pub data Count { key letters: Text, times: Size }
+
+pub data SoundTally { key sound: Sound, counts: List<Count> }
+
+// `counts` is for the whole word, and `by_sound` has the counts for each of its sounds in turn.
+pub data WordTally { word: Word, counts: List<Count>, by_sound: List<List<Count>> }
+
+pub data Results { speakers: Int, sounds: List<SoundTally>, words: List<WordTally> }
+
+// Counts how often each text was written, and puts the most common first.
+pub fn tally(written: [Text]) -> List<Count> {
+  claim every count in result { count.times == written.count(text => text == count.letters) }
+  claim every text in written {
+    any count in result { count.letters == text }
+  }
+
+  claim result.sum(count => count.times) == written.size
+  claim every i in 1..result.size { result[i - 1].times >= result[i].times }
+
+  var counts = List<Count>()
+  for done, text in written {
+    invariant every count in counts {
+      count.times == written[..done].count(it => it == count.letters)
+    }
+
+    invariant every seen in written[..done] {
+      any count in counts { count.letters == seen }
+    }
+
+    invariant every i in 0..counts.size {
+      every j in 0..i { counts[i].letters != counts[j].letters }
+    }
+
+    if counts.find_where(count => count.letters == text) is some(at) {
+      counts[at].times += 1
+    } else {
+      counts.push(Count { letters: text, times: 1 })
+    }
+  }
+
+  // Ties go by their letters, since the order of writing could show who wrote what.
+  counts.sort_by(count => (-Int(count.times), count.letters[..]))
+  counts
+}
+
+pub fn total(counts: [Count]) -> Int { counts.sum(count => Int(count.times)) }
+
+// The spellings that were written most often. There's more than one if they tie.
+pub fn favorites(counts: [Count]) -> List<Count> {
+  counts.filter(count => count.times == counts.first()?.times)
+}
+
+// So many out of so many.
+pub data Share { part: Int, whole: Int }
+
+// This is rounded to the nearest, except that 100 always means all and 0 always means none.
+pub fn Share.percent(self) -> Int {
+  if @part <= 0 { return 0 }
+  if @part >= @whole { return 100 }
+  ((200 * @part + @whole) / (2 * @whole)).clamp(1, 99)
+}
+
+// How many of the spellings were the most common one.
+pub fn agreement(counts: [Count]) -> Share {
+  Share { part: counts.first()?.times else 0, whole: total(counts) }
+}
+
+expect tally(["ng", "ŋ", "n", "ŋ"]).map(it => "{it.letters} {it.times}") == ["ŋ 2", "n 1", "ng 1"]
+
+test "a percentage is rounded, but never to all or nothing" {
+  for (part, whole, percent) in [
+    (0, 0, 0), (0, 7, 0), (1, 999, 1), (1, 3, 33), (2, 3, 67), (998, 999, 99), (7, 7, 100),
+  ] {
+    expect Share { part, whole }.percent() == percent
+  }
+}
