@@ -54,6 +54,23 @@ progress { width: 100% }
   white-space: nowrap;
 }
 
+.tile {
+  display: inline-block;
+  min-width: 2.25rem;
+  padding: 0 0.5rem;
+  border-radius: 0.3rem;
+  background: var(--tile);
+  color: var(--foreground);
+  font-size: 1.1875rem;
+  font-weight: 400;
+  line-height: 2.125rem;
+  text-align: center;
+  white-space: pre;
+}
+
+.tile.unwritten { padding-inline: 0.3rem; color: var(--muted-foreground); font-size: 0.75rem; font-style: italic }
+.count-row { display: inline-flex; flex-wrap: wrap; gap: 0.3rem 0.75rem; align-items: center; font-size: 0.875rem; white-space: nowrap }
+
 .letter-box {
   --size: var(--box-size, 3rem);
   width: var(--box-width, var(--size));

@@ -1,3 +1,4 @@
+import test_tabs { css }
 import server/scenarios { TestClient }
 import ../share/tally { Count }
 import ./account { joined, signed_in }
@@ -42,5 +43,57 @@ test "there are no tallies before closing, even for a facilitator" with scenario
     admin = signed_in("admin")
     expect admin.send(Server.results.of_round(opened_round(admin, "yes = e"))) fails e
       and e.message == "Everyone's spellings stay private until this round closes."
+  })
+}
+
+// ## Through the page
+
+test "a speaker sees each sound's letters, with the most divided first" with scenarios, test_tabs {
+  play(() => {
+    tab = village().ann.open_tab("/")
+    tab.click("First words")
+    expect tab.texts(css(".stats dd")) == ["3", "10", "3 of 6"]
+    expect tab.texts(css("h2.sound")) == ["ŋ", "ʔ", "n", "a", "g", "u"]
+    expect tab.texts(css("li .badge"))
+      == ["Leaning", "Leaning", "Agreed", "Agreed", "Agreed", "Nobody spelled this"]
+    expect tab.texts(css(".bars .tile"))
+      == ["ng", "ŋ", "no letter", "'", "n", "N", "a", "\u{e1}", "g"]
+    expect tab.texts(css(".figure")).join(", ")
+      == "67% ×2, 33% ×1, 67% ×2, 33% ×1, 86% ×6, 14% ×1, 87% ×13, 13% ×2, 100% ×2"
+    expect tab.attribute(css("li:first-child .bar.favorite"), "style") is some(style)
+      and style.contains("67%")
+
+    tab.click("n, word by word")
+    expect tab.texts(css("details[open] .place"))
+      == ["root, sound 2 of 4 n ×2", "no, sound 1 of 3 n ×3", "mother, sound 1 of 2 N ×1 n ×1"]
+
+    tab.click("By symbol")
+    expect tab.texts(css("h2.sound")) == ["a", "g", "n", "u", "ŋ", "ʔ"]
+  })
+}
+
+test "a tie is divided, and four in five is agreed" with scenarios, test_tabs {
+  play(() => {
+    admin = signed_in("admin")
+    id = opened_round(admin, "hum = m m m m m e e")
+    spell(admin, id, ["m|m|m|m|n|e|i"])
+    admin.send(Server.rounds.close(id))
+    tab = admin.open_tab("/rounds/{id}/sounds")
+    expect tab.texts(css("li .badge")) == ["Divided", "Agreed"]
+    expect tab.count(css("li:first-child .bar.favorite")) == 2
+  })
+}
+
+test "a speaker sees how each word was written, and can no longer change their own"
+    with scenarios, test_tabs {
+  play(() => {
+    Village { id, ann, .. } = village()
+    tab = ann.open_tab("/rounds/{id}/words")
+    expect tab.texts(css("td .count-row"))
+      == ["anga ×2 aŋa ×1", "anga ×2", "n\u{e1} ×2 na' ×1", "Na ×1 na ×1", "Nobody spelled this."]
+    expect tab.texts(css("td:last-child"))[..4] == ["67%", "100%", "67%", "50%"]
+    tab.click("My spellings")
+    expect tab.texts(css(".own-words p")) == ["anga", "anga", "n\u{e1}", "na", "Not spelled"]
+    expect tab.count(css(".own-words a")) == 0
   })
 }

@@ -8,8 +8,10 @@ import ./people_screen
 import ./progress_screen
 import ./reset_screens
 import ./round_screen
+import ./sounds_screen
 import ./spell_screen
 import ./welcome { Welcome }
+import ./words_screen
 
 const config = site.Config {}
 

@@ -62,7 +62,16 @@ view RoundCard(round: ShownRound) {
   live size = round.words.size.with_noun("word", "words")
 
   <li class="card stack">
-    <h2><a class="card-link" href="/rounds/{round.id}">{round.details.title}</a></h2>
+    <h2>
+      <a
+        class="card-link"
+        href={
+          if round.stage is :closed { "/rounds/{round.id}/sounds" } else { "/rounds/{round.id}" }
+        }
+      >
+        {round.details.title}
+      </a>
+    </h2>
     <StageBadge round={round}/>
     if round.stage is :open and @own_words is some(words) {
       done = words.count(own => own.is_spelled)

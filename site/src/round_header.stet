@@ -7,12 +7,15 @@ import ../../src/rounds { ShownRound }
 import ./round_actions { RoundActions }
 
 table Part | title: Str {
+  sounds   | "Sounds"
+  words    | "Words"
   own      | "My spellings"
   progress | "Progress"
 }
 
 fn parts_for(stage: Stage, me: Me) -> List<Part> {
   Part.all.filter(part => match part {
+    :sounds | :words => stage is :closed
     :own => true
     :progress => stage is not :preparing and me.allowed.has(:run_rounds)
   })

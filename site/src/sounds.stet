@@ -1,4 +1,5 @@
-// How sounds are drawn, so that nobody takes one for a spelling.
+// How sounds and letters are drawn, so that nobody takes one for the other.
+import ../../share/tally { Count }
 
 pub view SoundRow(sounds: [Text]) {
   <span class="sound-row">
@@ -16,4 +17,21 @@ pub view LetterBox(...input) {
     spellcheck="false"
     ...
   />
+}
+
+pub view Tile(letters: Str) {
+  if letters.is_empty() {
+    <span class="tile unwritten">"no letter"</span>
+  } else {
+    <span class="tile written">{letters}</span>
+  }
+}
+
+pub view CountRow(counts: [Count]) {
+  <span class="count-row">
+    for count in counts {
+      <span><Tile letters={count.letters}/><span class="muted">" ×{count.times} "</span></span>
+    }
+    if counts.is_empty() { <span class="muted">"Nobody spelled this."</span> }
+  </span>
 }

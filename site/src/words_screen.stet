@@ -1,0 +1,52 @@
+// How people wrote each whole word.
+import fields
+import extra/data_table
+import ../../share/tally { WordTally, agreement }
+import ../../src/account
+import ../../src/results
+import ../../src/rounds
+import ./layout { Shell }
+import ./round_header { RoundHeader }
+import ./sounds { CountRow, SoundRow }
+
+// What the table sorts and searches. `agreement` is none if nobody spelled the word.
+data Row { position: Size, meaning: Text, sounds: Text, spellings: Text, agreement: Int? }
+
+Row is fields.Fields
+
+fn row_for(position: Size, tally: WordTally) -> Row {
+  Row {
+    position,
+    meaning: tally.word.meaning,
+    sounds: tally.word.sounds.join(""),
+    spellings: tally.counts.map(count => count.letters).join(" "),
+    agreement: if tally.counts.is_empty() { none } else { agreement(tally.counts).percent() },
+  }
+}
+
+view WordsScreen(id: Text) at "/rounds/{id}/words" in Shell {
+  live me = await Server.account.me()
+  live round = await Server.rounds.one(id)
+  live found = await Server.results.of_round(id)
+  live rows = List.filled_by(@found.words.size, i => row_for(i, @found.words[i]))
+  live columns = [
+    data_table.column("meaning", "Meaning", cell_class: "wrap"),
+    data_table.column("sounds", "Sounds"),
+    data_table.column("spellings", "As written", sortable: false, cell_class: "wrap"),
+    data_table.column("agreement", "Agreement", searchable: false),
+  ]
+  live table = data_table.table(@rows, row => "{row.position}", @columns)
+
+  <RoundHeader round={@round} me={@me}/>
+  <data_table.DataTable table={@table} label="Words as written">
+    view cell(row, field) {
+      tally = @found.words.get(row.position) else return
+      match field {
+        "meaning" => "{row.meaning}"
+        "sounds" => <SoundRow sounds={tally.word.sounds}/>
+        "spellings" => <CountRow counts={tally.counts}/>
+        else => if row.agreement is some(percent) { "{percent}%" }
+      }
+    }
+  </data_table.DataTable>
+}
