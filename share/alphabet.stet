@@ -1,0 +1,19 @@
+// A candidate alphabet says how to write each sound.
+import unicode
+import ./letters { Letters }
+import ./word { Sound, Word }
+
+pub data Choice { key sound: Sound, letters: Letters }
+
+// Spaces around a choice aren't part of it, or a stray one could hide two words that look alike.
+pub fn letters_for(choices: [Choice], sound: Str) -> Text {
+  choice = choices.first_where(it => it.sound == sound) else return ""
+  unicode.trim(choice.letters)
+}
+
+// The letters for each of the word's sounds in turn.
+pub fn pieces(choices: [Choice], word: Word) -> List<Text> {
+  word.sounds.map(sound => letters_for(choices, sound))
+}
+
+pub fn spell(choices: [Choice], word: Word) -> Text { pieces(choices, word).join("") }
