@@ -1,9 +1,16 @@
 // A candidate alphabet says how to write each sound.
 import unicode
 import ./letters { Letters }
-import ./word { Sound, Word }
+import ./round { Note, Title }
+import ./word { Sound, Word, inventory }
 
 pub data Choice { key sound: Sound, letters: Letters }
+
+pub data Alphabet { name: Title, note: Note = "", choices: List<Choice> }
+
+pub fn Alphabet.covers(self, words: [Word]) -> Bool {
+  @choices.map(choice => choice.sound) == inventory(words)
+}
 
 // Spaces around a choice aren't part of it, or a stray one could hide two words that look alike.
 pub fn letters_for(choices: [Choice], sound: Str) -> Text {

@@ -6,7 +6,7 @@ import server/private_rows
 import ../share/letters { Spelling }
 import ../share/word { Word }
 import ./roles { Role }
-import ./state { Round, State }
+import ./state { Candidate, Round, State }
 
 // Each action has the lowest role that may take it, and what anyone else is told.
 pub table Action  | least: Role  | refusal: Str {
@@ -97,4 +97,28 @@ pub fn attempts(db: State, user: User, round_id: Str) -> List<Attempt> {
 
   // The table is in the order of its speakers, which would give them away.
   found.sorted_by(attempt => attempt.spelling)
+}
+
+// ## Alphabets
+
+// A round's candidates and their ids, oldest first.
+pub fn candidates(db: State, user: User, round_id: Str) -> List<(Text, Candidate)> {
+  _ = closed_round(db, user, round_id, :draft_alphabets)
+  db.candidates.all().under(round_id).map(row => (row.key().1, row.value()))
+}
+
+pub fn candidate(db: State, user: User, round_id: Str, id: Str) -> Candidate {
+  _ = closed_round(db, user, round_id, :draft_alphabets)
+  db.candidates.get((round_id, id)) else fail calls.not_found("That alphabet has been deleted.")
+}
+
+pub fn may_change(user: User, saved: Candidate) -> Bool { saved.author_id == user.id }
+
+pub fn own_candidate(db: State, user: User, round_id: Str, id: Str) -> Candidate {
+  saved = candidate(db, user, round_id, id)
+  if not may_change(user, saved) {
+    fail calls.forbidden("Only its author can change an alphabet. Make a copy of your own.")
+  }
+
+  saved
 }

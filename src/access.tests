@@ -2,6 +2,7 @@ import server/access_test { Customer }
 import server/scenarios { anonymous }
 import server/two_worlds
 import ./account { joined, signed_in }
+import ./alphabets { alphabet_of, draft }
 import ./main { play }
 import ./people { invited }
 import ./rounds { new_round, opened_round }
@@ -26,6 +27,7 @@ test "only a facilitator can tell what a member's email address is" with scenari
       () => admin.post_call(Server.people.invite("Ann", "ann@example.com", :speaker)),
       () => admin.post_call(Server.people.invite("Ann", "amy@example.com", :speaker)),
     )
+    _ = opened_round(admin, "moon = ŋ a")
   })
 }
 
@@ -81,18 +83,25 @@ const not_for_newcomers = """
 const not_for_speakers =
   "{not_for_newcomers} /_calls/rounds/one /_calls/spelling/* /_calls/results/of_round"
 
+const not_for_committee = "{not_for_speakers} /_calls/alphabets/*"
+
 // This is called for each of two users, on one server.
 fn set_up_users(name: Str) -> Customer {
   (newcomer, signed_out, admin) = (joined(name), joined("old-{name}"), signed_in("admin"))
   expect signed_out.post("/_calls/sign_out", "").status() == 204
   (speaker, _) = invited("speaker-{name}")
-  spell(admin, opened_round(admin, "{name} = ŋ a"), ["ng|a"])
+  (committee, _) = invited("committee-{name}", :committee)
+  (open, closed) = (opened_round(admin, "{name} = ŋ a"), opened_round(admin, "{name} = ŋ a"))
+  for id in [open, copy closed] { spell(admin, id, ["ng|a"]) }
+  admin.send(Server.rounds.close(closed))
+  _ = draft(admin, closed, alphabet_of(name, "a=a,ŋ=ng"))
   Customer {
     people: [admin],
     refused: [
       (signed_out, "/_calls/account/me"),
       (newcomer, not_for_newcomers),
       (speaker, not_for_speakers),
+      (committee, not_for_committee),
     ],
   }
 }

@@ -3,6 +3,7 @@ import server/backend
 import server/http
 import ./account
 import ./account_mail
+import ./alphabets
 import ./rounds
 import ./people
 import ./progress
@@ -24,6 +25,7 @@ pub fn add(edit router: backend.Router) {
   account.add_routes(edit router)
   rounds.add_routes(edit router)
   results.add_routes(edit router)
+  alphabets.add_routes(edit router)
   spelling.add_routes(edit router)
   words.add_routes(edit router)
   people.add_routes(edit router)

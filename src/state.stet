@@ -4,6 +4,7 @@ import server/members
 import server/private_rows { Private }
 import server/saved_state
 import server/store
+import ../share/alphabet { Alphabet }
 import ../share/letters { Spelling }
 import ../share/round { Details, Stage }
 import ../share/word { Word, Words }
@@ -18,6 +19,8 @@ pub data Round { details: Details, stage: Stage = :preparing, since: Moment, wor
 
 pub fn Round.word(self, id: Str) -> Word? { @words.first_where(word => word.id == id) }
 
+pub data Candidate { author_id: Text, alphabet: Alphabet }
+
 pub type State {
   // By user id. Show these to others, and not email addresses.
   pub names: store.Table<Text, UserName> = store.Table(),
@@ -25,6 +28,7 @@ pub type State {
 
   // By round, speaker and word. Each row's owner is its speaker.
   pub spellings: store.Table<(Text, Text, Text), Private<Spelling>> = store.Table(),
+  pub candidates: store.Table<(Text, Text), Candidate> = store.Table(),  // by round and id
 }
 
 pub State is store.Tables
@@ -49,7 +53,7 @@ pub State is saved_state.Stored {
   // This runs after every change, whichever mutation, job or sign-up made it. If a rule is broken,
   // nothing is saved.
   fn rules(before: State, after: State, edit tx: saved_state.Tx) {
-    State { names, rounds, spellings } = after
+    State { names, rounds, spellings, candidates } = after
     is_facilitator = tx.role >= Role.facilitator.rank()
 
     only_own_name = names.all_changes(before.names, (member_id, _, _) => member_id == tx.user_id)
@@ -97,6 +101,22 @@ pub State is saved_state.Stored {
     })
 
     tx.guard_rule("a spelling has an entry for each of its word's sounds", fits_word)
+
+    only_own_alphabets = candidates.all_changes(before.candidates, (_, was, now) => {
+      tx.role >= Role.committee.rank()
+        and (was is none or was?.author_id == tx.user_id)
+        and (now is none or now?.author_id == tx.user_id)
+    })
+
+    tx.guard_rule("only the committee drafts alphabets, and each their own", only_own_alphabets)
+
+    covers_sounds = candidates.all_changes(before.candidates, (key, _, now) => {
+      candidate = now else return true
+      round = rounds.get(key.0) else return false
+      round.stage is :closed and candidate.alphabet.covers(round.words)
+    })
+
+    tx.guard_rule("an alphabet has each sound of a closed round", covers_sounds)
   }
 }
 

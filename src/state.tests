@@ -1,17 +1,24 @@
 // These tests break each rule in `State.rules` on purpose. The mutations never do, so nothing else
 // would notice if a rule were weakened or removed.
+import ./alphabets { alphabet_of }
 
 fn round_at(stage: Stage) -> Round {
   word = Word { id: "w", meaning: "sun", sounds: ["s", "a"] }
   Round { details: Details { title: "Words" }, stage, since: Moment.epoch(), words: [word] }
 }
 
-// There's a round at each stage, whose id is the stage's name. Ann has spelled in the open one.
+// There's a round at each stage, whose id is the stage's name. Ann has spelled in the open one, and
+// Cy has an alphabet for the closed one.
 fn sample_state() -> State {
   var sample = State {}
   for stage in Stage.all { sample.rounds.insert(stage.name, round_at(stage)) }
   spell(edit sample, "open", "ann", ["s", "a"])
+  sample.candidates.insert(("closed", "1"), drafted_by("cy"))
   sample
+}
+
+fn drafted_by(author_id: Str, letters: Str = "a=a,s=s") -> Candidate {
+  Candidate { author_id, alphabet: alphabet_of("Plain", letters) }
 }
 
 fn spell(edit db: State, round_id: Str, speaker: Str, spelling: Spelling) {
@@ -90,4 +97,26 @@ test "spellings only change while their round is open" {
 test "a spelling has an entry for each of its word's sounds" {
   expect objection("ann", :speaker, db => spell(edit db, "open", "ann", ["sa"]))
     .contains("an entry")
+}
+
+test "only the committee drafts alphabets, and each their own" {
+  rule = "only the committee drafts alphabets, and each their own"
+  expect objection("di", :committee, db => db.candidates.put(("closed", "2"), drafted_by("di")))
+    == ""
+  expect objection("ann", :speaker, db => db.candidates.put(("closed", "2"), drafted_by("ann")))
+    == rule
+  expect objection("di", :committee, db => db.candidates.put(("closed", "2"), drafted_by("cy")))
+    == rule
+  expect objection("di", :committee, db => db.candidates.put(("closed", "1"), drafted_by("di")))
+    == rule
+  expect objection("fay", :facilitator, db => db.candidates.remove(("closed", "1"))) == rule
+}
+
+test "an alphabet has each sound of a closed round" {
+  (round_id, letters) = each(("open", "a=a,s=s"), ("missing", "a=a,s=s"), ("closed", "a=a"))
+  expect objection(
+    "cy",
+    :committee,
+    db => db.candidates.put((round_id, "2"), drafted_by("cy", letters)),
+  ) == "an alphabet has each sound of a closed round"
 }

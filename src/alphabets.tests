@@ -1,0 +1,83 @@
+import server/scenarios { TestClient }
+import ../share/alphabet { Choice }
+import ./account { signed_in }
+import ./main { play }
+import ./results { Village, village }
+import ./rounds { opened_round }
+
+// `letters` is as in "ŋ=ng,ʔ=".
+pub fn alphabet_of(name: Str, letters: Str) -> Alphabet {
+  choices = letters.split(',').list().map(entry => {
+    (sound, written) = entry.cut('=')
+    Choice { sound: Text(sound), letters: Text(written else "") }
+  })
+
+  Alphabet { name, choices }
+}
+
+pub fn everyday() -> Alphabet { alphabet_of("Everyday", "a=a,g=g,n=n,u=u,ŋ=ng,ʔ=") }
+pub fn phonetic() -> Alphabet { alphabet_of("Phonetic", "a=a,g=g,n=n,u=u,ŋ=ŋ,ʔ='") }
+
+pub fn draft(member: TestClient, round_id: Str, alphabet: Alphabet) -> Text {
+  member.send(Server.alphabets.create(round_id, alphabet))
+}
+
+test "a speaker can't see or draft an alphabet, and only its author changes one" with scenarios {
+  play(() => {
+    Village { id: round_id, admin, ann, cy } = village()
+    id = draft(cy, round_id, everyday())
+    expect draft(ann, round_id, everyday()) fails e and e.message.contains("only for the committee")
+    expect ann.send(Server.alphabets.list(round_id)) fails e and e.kind is :forbidden
+    expect ann.send(Server.alphabets.one(round_id, id)) fails e and e.kind is :forbidden
+
+    expect admin.send(Server.alphabets.one(round_id, id)).alphabet == everyday()
+    expect admin.send(
+      Server.alphabets.update(round_id, id, Edit.of(everyday(), phonetic()))
+    ) fails e and e.message.contains("Only its author")
+    expect admin.send(Server.alphabets.delete(round_id, id, Seen.of(everyday()))) fails e
+      and e.message.contains("Only its author")
+  })
+}
+
+test "a screen that's behind can't overwrite or delete a newer alphabet" with scenarios {
+  play(() => {
+    Village { id: round_id, cy, .. } = village()
+    id = draft(cy, round_id, everyday())
+    _ = cy.send(Server.alphabets.update(round_id, id, Edit.of(everyday(), phonetic())))
+    late = Edit.of(everyday(), Alphabet { ..everyday(), name: "Plain" })
+    expect cy.send(Server.alphabets.update(round_id, id, late)) fails e
+      and e.code == "changed_elsewhere"
+    expect cy.send(Server.alphabets.delete(round_id, id, Seen.of(everyday()))) fails e
+      and e.code == "changed_elsewhere"
+  })
+}
+
+test "an alphabet can't leave out a sound, or have one twice" with scenarios {
+  play(() => {
+    Village { id: round_id, cy, .. } = village()
+    id = draft(cy, round_id, everyday())
+    for letters in ["a=a,g=g,n=n,u=u,ŋ=ng", "a=a,g=g,n=n,u=u,ŋ=ng,ʔ=,ʔ=q"] {
+      odd = alphabet_of("Odd", letters)
+      expect draft(cy, round_id, odd) fails e and e.message.contains("one entry for each")
+      expect cy.send(Server.alphabets.update(round_id, id, Edit.of(everyday(), odd))) fails e
+        and e.message.contains("one entry for each")
+    }
+  })
+}
+
+test "nobody drafts an alphabet before closing" with scenarios {
+  play(() => {
+    admin = signed_in("admin")
+    expect draft(admin, opened_round(admin, "yes = e"), alphabet_of("Early", "e=e")) fails e
+      and e.kind is :forbidden
+  })
+}
+
+test "each person has room for ten alphabets in a round" with scenarios {
+  play(() => {
+    Village { id, admin, cy, .. } = village()
+    for _ in 0..10 { _ = draft(cy, id, everyday()) }
+    expect draft(cy, id, everyday()) fails e and e.message.contains("Delete one first")
+    _ = draft(admin, id, everyday())
+  })
+}
