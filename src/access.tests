@@ -7,6 +7,7 @@ import ./main { play }
 import ./people { invited }
 import ./rounds { new_round, opened_round }
 import ./spelling { saving, spell }
+import ./words
 
 // Everyone works on the same rounds, so this tests the roles: each is refused every route that
 // isn't listed for it below, including any that's added later.
@@ -23,11 +24,14 @@ test "only a facilitator can tell what a member's email address is" with scenari
     (admin, (bo, _)) = (signed_in("admin"), invited("bo"))
     _ = worlds.secretly_either(
       owner: admin,
-      outsiders: [bo, anonymous()],
+      outsiders: [copy bo, anonymous()],
       () => admin.post_call(Server.people.invite("Ann", "ann@example.com", :speaker)),
       () => admin.post_call(Server.people.invite("Ann", "amy@example.com", :speaker)),
     )
-    _ = opened_round(admin, "moon = ŋ a")
+
+    // The test can't make up a list of words by itself.
+    pasting = Server.words.add_list(new_round(admin), "moon = ŋ a")
+    for caller in [admin, bo, anonymous()] { _ = caller.post_call(pasting) }
   })
 }
 

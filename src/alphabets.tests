@@ -1,3 +1,4 @@
+import test_tabs { css }
 import server/scenarios { TestClient }
 import ../share/alphabet { Choice }
 import ./account { signed_in }
@@ -79,5 +80,26 @@ test "each person has room for ten alphabets in a round" with scenarios {
     for _ in 0..10 { _ = draft(cy, id, everyday()) }
     expect draft(cy, id, everyday()) fails e and e.message.contains("Delete one first")
     _ = draft(admin, id, everyday())
+  })
+}
+
+// ## Through the page
+// Each figure is worked out by hand from `village`, in which people wrote 30 sounds in 10 words.
+
+test "the committee sees each alphabet's fit, best first, and where they differ"
+    with scenarios, test_tabs {
+  play(() => {
+    Village { id, admin, ann, cy } = village()
+    expect not ann.open_tab("/rounds/{id}/sounds").is_visible("Alphabets")
+    tab = cy.open_tab("/rounds/{id}/sounds")
+    tab.click("Alphabets")
+    expect tab.is_visible("No candidate alphabets yet")
+
+    _ = (draft(admin, id, phonetic()), draft(cy, id, everyday()))
+    tab.reload()
+    expect tab.texts(css(".candidate h2")) == ["Everyday", "Phonetic"]
+    expect tab.texts(css(".candidate dd"))
+      == ["25 of 30 83%", "5 of 10 50%", "2 pairs", "23 of 30 77%", "5 of 10 50%", "None"]
+    expect tab.texts(css("td:has(span)")) == ["ŋ", "ng 67%", "ŋ 33%", "ʔ", "no letter 67%", "' 33%"]
   })
 }

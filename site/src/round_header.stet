@@ -6,16 +6,18 @@ import ../../src/account { Me }
 import ../../src/rounds { ShownRound }
 import ./round_actions { RoundActions }
 
-table Part | title: Str {
-  sounds   | "Sounds"
-  words    | "Words"
-  own      | "My spellings"
-  progress | "Progress"
+table Part  | title: Str {
+  sounds    | "Sounds"
+  words     | "Words"
+  alphabets | "Alphabets"
+  own       | "My spellings"
+  progress  | "Progress"
 }
 
 fn parts_for(stage: Stage, me: Me) -> List<Part> {
   Part.all.filter(part => match part {
     :sounds | :words => stage is :closed
+    :alphabets => stage is :closed and me.allowed.has(:draft_alphabets)
     :own => true
     :progress => stage is not :preparing and me.allowed.has(:run_rounds)
   })

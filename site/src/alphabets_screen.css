@@ -1,0 +1,1 @@
+.candidate { display: grid; gap: 1rem; align-content: start }

@@ -1,0 +1,109 @@
+// A round's candidate alphabets, side by side.
+import fields
+import icons { Icon }
+import extra/data_table
+import ../../share/alphabet { letters_for }
+import ../../share/fit { most_common, sound_fit, support }
+import ../../share/letters { counted_form }
+import ../../share/tally { Results }
+import ../../src/account
+import ../../src/alphabets { ShownCandidate }
+import ../../src/results
+import ../../src/rounds
+import ./fit_figures { FitFigures }
+import ./layout { Shell }
+import ./new_alphabet { NewAlphabetDialog }
+import ./round_header { RoundHeader }
+import ./sounds { Tile }
+
+view AlphabetsScreen(id: Text) at "/rounds/{id}/alphabets" in Shell {
+  live me = await Server.account.me()
+  live round = await Server.rounds.one(id)
+  live found = await Server.results.of_round(id)
+  live listed = await Server.alphabets.list(id)
+  live ranked = @listed.sorted_by(it => -sound_fit(it.alphabet.choices, @found).part)
+  var is_adding = false
+
+  <RoundHeader round={@round} me={@me}/>
+  <div class="row">
+    <p class="muted">
+      "The closest to people's habits comes first. Only the committee sees these drafts."
+    </p>
+    <button class="primary end" on.click={@is_adding = true}>
+      <Icon name={icons.plus}/>"New alphabet"
+    </button>
+  </div>
+  if @listed.is_empty() {
+    <div class="empty">
+      <Icon name={icons.case_sensitive}/>
+      <h2>"No candidate alphabets yet"</h2>
+      <p>"Start from the letters that people favor, and see which words would look the same."</p>
+    </div>
+  }
+  <ul class="cards">
+    for candidate in @ranked { <CandidateCard candidate={candidate} found={@found}/> }
+  </ul>
+  if @ranked.size > 1 { <Differences candidates={@ranked} found={@found}/> }
+  if @is_adding {
+    <NewAlphabetDialog
+      round_id={id}
+      choices={most_common(@found)}
+      origin="the most common letters for each sound"
+      on.close={@is_adding = false}
+    />
+  }
+}
+
+view CandidateCard(candidate: ShownCandidate, found: Results) {
+  <li class="card candidate">
+    <hgroup>
+      <h2>{candidate.alphabet.name}</h2>
+      <p>"by {candidate.author}"</p>
+    </hgroup>
+    <FitFigures choices={candidate.alphabet.choices} found={found}/>
+    if not candidate.alphabet.note.is_blank() {
+      <p class="note muted">{candidate.alphabet.note}</p>
+    }
+  </li>
+}
+
+data Row { sound: Text }
+
+Row is fields.Fields
+
+fn is_disputed(candidates: [ShownCandidate], sound: Str) -> Bool {
+  Set.of(candidates.map(it => counted_form(letters_for(it.alphabet.choices, sound)))).size > 1
+}
+
+view Differences(candidates: [ShownCandidate], found: Results) {
+  live rows =
+    found.sounds.filter(it => is_disputed(candidates, it.sound)).map(it => Row { sound: it.sound })
+  live columns = [data_table.column("sound", "Sound", sortable: false)]
+    + candidates.map(it => data_table.column(it.id, it.alphabet.name, has_data: false))
+  live table = data_table.table(@rows, row => row.sound, @columns, is_paged: false)
+
+  <section>
+    <hgroup>
+      <h2>"Where they differ"</h2>
+      <p>"Beside each choice is how often people wrote the sound that way."</p>
+    </hgroup>
+    <data_table.Table
+      table={@table}
+      label="Where they differ"
+      empty="They all have the same letters."
+      cards={false}
+      class="pin-first"
+    >
+      view cell(row, field) {
+        if candidates.first_where(it => it.id == field) is some(candidate) {
+          letters = letters_for(candidate.alphabet.choices, row.sound)
+          tally = found.sounds.first_where(it => it.sound == row.sound) else return
+          <Tile letters={letters}/>
+          <span class="muted">" {support(tally.counts, letters).percent()}%"</span>
+        } else {
+          <span class="sound">{row.sound}</span>
+        }
+      }
+    </data_table.Table>
+  </section>
+}
