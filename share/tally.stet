@@ -10,6 +10,8 @@ pub data WordTally { word: Word, counts: List<Count>, by_sound: List<List<Count>
 
 pub data Results { speakers: Int, sounds: List<SoundTally>, words: List<WordTally> }
 
+pub fn Results.test_words(self) -> List<Word> { @words.map(it => it.word) }
+
 // Counts how often each text was written, and puts the most common first.
 pub fn tally(written: [Text]) -> List<Count> {
   claim every count in result { count.times == written.count(text => text == count.letters) }

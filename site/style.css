@@ -22,6 +22,15 @@ progress { width: 100% }
 .meter progress { width: min(var(--meter-width, 18rem), 25vw) }
 .meter span { min-width: var(--meter-label, 4.5rem); text-align: end }
 
+.back { display: inline-flex; gap: 0.4rem; align-items: center; text-decoration: none }
+
+/* This has a main column, and an aside that goes under it on a phone. */
+.beside { display: grid; grid-template-columns: minmax(0, 1fr); gap: 2rem; align-items: start }
+
+@media (min-width: 60rem) {
+  .beside { grid-template-columns: minmax(0, 1fr) 25rem }
+}
+
 .cards {
   display: grid;
   grid-template-columns: repeat(auto-fill, minmax(min(var(--card-width, 20rem), 100%), 1fr));

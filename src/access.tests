@@ -5,7 +5,7 @@ import ./account { joined, signed_in }
 import ./alphabets { alphabet_of, draft }
 import ./main { play }
 import ./people { invited }
-import ./rounds { new_round, opened_round }
+import ./rounds { as_seen, new_round, opened_round }
 import ./spelling { saving, spell }
 import ./words
 
@@ -29,9 +29,12 @@ test "only a facilitator can tell what a member's email address is" with scenari
       () => admin.post_call(Server.people.invite("Ann", "amy@example.com", :speaker)),
     )
 
-    // The test can't make up a list of words by itself.
-    pasting = Server.words.add_list(new_round(admin), "moon = ŋ a")
-    for caller in [admin, bo, anonymous()] { _ = caller.post_call(pasting) }
+    // The test can't make up these two calls by itself.
+    id = new_round(admin)
+    for caller in [bo, anonymous(), copy admin] {
+      _ = caller.post_call(Server.words.add_list(id, "moon = ŋ a"))
+      _ = caller.post_call(Server.rounds.open(as_seen(admin, id)))
+    }
   })
 }
 

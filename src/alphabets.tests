@@ -103,3 +103,52 @@ test "the committee sees each alphabet's fit, best first, and where they differ"
     expect tab.texts(css("td:has(span)")) == ["ŋ", "ng 67%", "ŋ 33%", "ʔ", "no letter 67%", "' 33%"]
   })
 }
+
+test "an alphabet's page has its chart, its words, and each set that looks alike"
+    with scenarios, test_tabs {
+  play(() => {
+    Village { id, cy, .. } = village()
+    _ = draft(cy, id, everyday())
+    tab = cy.open_tab("/rounds/{id}/alphabets")
+    tab.click("Everyday")
+    expect tab.texts(css(".chart .letter")) == ["a", "g", "n", "u", "ng", "no letter"]
+    expect tab.texts(css(".chart small")) == ["moon", "root", "no", "owl", "moon", "no"]
+    expect tab.texts(css(".word-list li"))
+      == ["anga moon", "anga root", "na no", "na mother", "u owl"]
+    expect tab.texts(css(".look-alikes :is(h3, strong, small)")) == [
+      "anga",
+      "moon",
+      "root",
+      "The same letters divide into different sounds.",
+      "na",
+      "no",
+      "mother",
+      "A sound that tells them apart isn't written.",
+    ]
+    expect tab.texts(css(".pieces .written"))[..7] == ["a", "ng", "a", "a", "n", "g", "a"]
+  })
+}
+
+test "three words that look alike are three pairs" with scenarios, test_tabs {
+  play(() => {
+    Village { id: round_id, cy, .. } = village()
+    id = draft(cy, round_id, alphabet_of("Odd", "a=a,g=g,n=n,u=na,ŋ=ŋ,ʔ="))
+    tab = cy.open_tab("/rounds/{round_id}/alphabets/{id}")
+    expect tab.texts(css(".look-alikes strong")) == ["no", "mother", "owl"]
+    expect tab.is_visible("3 pairs")
+  })
+}
+
+test "only its author is offered a way to delete an alphabet" with scenarios, test_tabs {
+  play(() => {
+    Village { id, admin, cy, .. } = village()
+    address = "/rounds/{id}/alphabets/{draft(cy, id, everyday())}"
+    (other, own) = (admin.open_tab(address), cy.open_tab(address))
+    other.click("Alphabet options")
+    expect other.is_visible("Print") and not other.is_visible("Delete alphabet")
+    own.click("Alphabet options")
+    own.click("Delete alphabet")
+    own.click("Delete")
+    expect own.is_visible("No candidate alphabets yet")
+  })
+}

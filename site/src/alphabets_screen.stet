@@ -41,7 +41,9 @@ view AlphabetsScreen(id: Text) at "/rounds/{id}/alphabets" in Shell {
     </div>
   }
   <ul class="cards">
-    for candidate in @ranked { <CandidateCard candidate={candidate} found={@found}/> }
+    for candidate in @ranked {
+      <CandidateCard round_id={id} candidate={candidate} found={@found}/>
+    }
   </ul>
   if @ranked.size > 1 { <Differences candidates={@ranked} found={@found}/> }
   if @is_adding {
@@ -54,10 +56,14 @@ view AlphabetsScreen(id: Text) at "/rounds/{id}/alphabets" in Shell {
   }
 }
 
-view CandidateCard(candidate: ShownCandidate, found: Results) {
+view CandidateCard(round_id: Text, candidate: ShownCandidate, found: Results) {
   <li class="card candidate">
     <hgroup>
-      <h2>{candidate.alphabet.name}</h2>
+      <h2>
+        <a class="card-link" href="/rounds/{round_id}/alphabets/{candidate.id}">
+          {candidate.alphabet.name}
+        </a>
+      </h2>
       <p>"by {candidate.author}"</p>
     </hgroup>
     <FitFigures choices={candidate.alphabet.choices} found={found}/>

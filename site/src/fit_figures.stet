@@ -5,7 +5,7 @@ import ../../share/look_alikes { count_pairs, look_alikes }
 import ../../share/tally { Results, Share }
 
 pub view FitFigures(choices: [Choice], found: Results) {
-  live pairs = count_pairs(look_alikes(choices, found.words.map(tally => tally.word)))
+  live pairs = count_pairs(look_alikes(choices, found.test_words()))
 
   <dl class="figures">
     <Figure title="Sounds as people wrote them" share={sound_fit(choices, found)}/>

@@ -25,7 +25,7 @@ view SpellScreen(id: Text, number: u16) at "/rounds/{id}/spell/{number}" in Shel
   <title>{@round.details.title}</title>
   <div class="stack sheet">
     <div class="row">
-      <a class="button ghost" href="/rounds/{id}"><Icon name={icons.arrow_left}/>"All my words"</a>
+      <a class="back" href="/rounds/{id}"><Icon name={icons.arrow_left}/>"All my words"</a>
       <span class="muted end">"Word {number} of {@words.size}"</span>
     </div>
     <progress

@@ -1,0 +1,115 @@
+// One candidate alphabet, laid out to be read or printed for a meeting.
+import calls
+import icons { Icon }
+import router
+import widgets/dialog
+import widgets/menus
+import ../../share/alphabet { Choice, letters_for, spell }
+import ../../share/word { Word }
+import ../../src/alphabets { ShownCandidate }
+import ../../src/results
+import ./fit_figures { FitFigures }
+import ./layout { Shell }
+import ./look_alike_list { LookAlikeList }
+import ./new_alphabet { NewAlphabetDialog }
+
+view AlphabetScreen(round_id: Text, id: Text) at "/rounds/{round_id}/alphabets/{id}" in Shell {
+  live candidate = await Server.alphabets.one(round_id, id)
+  live found = await Server.results.of_round(round_id)
+  live shown = @candidate.alphabet
+  live words = @found.test_words()
+
+  <title>{@shown.name}</title>
+  <nav>
+    <a class="back" href="/rounds/{round_id}/alphabets">
+      <Icon name={icons.arrow_left}/>"All alphabets"
+    </a>
+  </nav>
+  <header>
+    <hgroup>
+      <h1>{@shown.name}</h1>
+      <p>"A candidate alphabet by {@candidate.author}"</p>
+    </hgroup>
+    <Actions round_id={round_id} candidate={@candidate}/>
+  </header>
+  if not @shown.note.is_blank() { <p class="note">{@shown.note}</p> }
+  <div class="beside">
+    <div class="stack">
+      <h2>"The letters"</h2>
+      <Chart choices={@shown.choices} words={@words}/>
+      <h2 class="later">"The test words in this alphabet"</h2>
+      <ul class="word-list">
+        for word in @words {
+          <li>
+            <span class="written">{spell(@shown.choices, word)}</span>
+            <span class="muted">" {word.meaning}"</span>
+          </li>
+        }
+      </ul>
+    </div>
+    <aside class="stack">
+      <h2>"How it fits"</h2>
+      <div class="card"><FitFigures choices={@shown.choices} found={@found}/></div>
+      <LookAlikeList choices={@shown.choices} words={@words}/>
+    </aside>
+  </div>
+}
+
+view Actions(round_id: Text, candidate: ShownCandidate) {
+  live decision = calls.deciding_on(candidate.alphabet)
+  var is_copying = false
+
+  action delete() {
+    skip if running
+
+    if await dialog.confirm("Delete this alphabet?", accept: "Delete", is_destructive: true) {
+      await Server.alphabets.delete(round_id, candidate.id, @decision.seen)
+      router.replace("/rounds/{round_id}/alphabets")
+    }
+  }
+
+  <div class="row actions">
+    <button on.click={@is_copying = true}><Icon name={icons.copy_plus}/>"Make a copy"</button>
+    <menus.Menu class="icon" aria-label="Alphabet options">
+      view label() { <Icon name={icons.ellipsis}/> }
+      <menus.MenuItem on.click={Window.print()}>"Print"</menus.MenuItem>
+      if candidate.may_change {
+        <menus.MenuItem on.click={delete()}>"Delete alphabet"</menus.MenuItem>
+      }
+    </menus.Menu>
+  </div>
+  if @is_copying {
+    <NewAlphabetDialog
+      round_id={round_id}
+      choices={candidate.alphabet.choices}
+      origin="the letters of “{candidate.alphabet.name}”"
+      on.close={@is_copying = false}
+    />
+  }
+}
+
+// Each letter has a key word, as on a classroom's wall chart.
+view Chart(choices: [Choice], words: [Word]) {
+  <ul class="cards chart">
+    for choice in choices {
+      letters = letters_for(choices, choice.sound)
+      word = key_word(words, choice.sound) else continue
+      <li>
+        <span class="sound">{choice.sound}</span>
+        if letters.is_empty() {
+          <span class="letter unwritten">"no letter"</span>
+        } else {
+          <span class="letter written">{letters}</span>
+        }
+        <span class="key-word written">{spell(choices, word)}</span>
+        <small>{word.meaning}</small>
+      </li>
+    }
+  </ul>
+}
+
+// A sound is easiest to hear at the start of a word.
+fn key_word(words: [Word], sound: Text) -> Word? {
+  if words.first_where(word => word.sounds[0] == sound) is some(starting) { return starting }
+  words.first_where(word => word.sounds.any(other => other == sound))
+}
