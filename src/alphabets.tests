@@ -152,3 +152,49 @@ test "only its author is offered a way to delete an alphabet" with scenarios, te
     expect own.is_visible("No candidate alphabets yet")
   })
 }
+
+test "an author starts from the favorites, and watches the fit change with each letter"
+    with scenarios, test_tabs {
+  play(() => {
+    Village { id, cy, .. } = village()
+    tab = cy.open_tab("/rounds/{id}/alphabets")
+    tab.click("New alphabet")
+    tab.type("What will you call it?", "Phonetic")
+    tab.click("Create alphabet")
+    expect tab.value("Letters for ŋ") == "ng" and tab.value("Letters for u") == "u"
+    expect tab.texts(css("aside dd")) == ["25 of 30 83%", "5 of 10 50%", "2 pairs"]
+
+    tab.click("Write ʔ as '")
+    expect tab.texts(css("aside dd")) == ["24 of 30 80%", "6 of 10 60%", "1 pair"]
+    expect tab.texts(css(".look-alikes strong")) == ["moon", "root"]
+    tab.type("Letters for a", "a\u{301}")
+    expect tab.texts(css("aside dd")) == ["13 of 30 43%", "0 of 10 0%", "1 pair"]
+    tab.type("Letters for a", "far too many letters")
+    expect tab.count(css("aside dd")) == 0 and not tab.is_visible("No two test words look alike.")
+    tab.click("Write a as a")
+
+    tab.type("Letters for ŋ", "n")
+    expect tab.texts(css(".choices .badge")) == ["Same as /ŋ/", "Same as /n/"]
+    tab.type("Letters for ŋ", "")
+    tab.click("Type ŋ")
+    tab.click("Save")
+    expect tab.is_visible("No two test words look alike.") and tab.is_visible("Change letters")
+    expect cy.send(Server.alphabets.list(id)).map(it => it.alphabet) == [phonetic()]
+  })
+}
+
+test "someone else's alphabet can be copied, and stays as it was" with scenarios, test_tabs {
+  play(() => {
+    Village { id, admin, cy, .. } = village()
+    tab = admin.open_tab("/rounds/{id}/alphabets/{draft(cy, id, phonetic())}")
+    expect not tab.is_visible("Change letters")
+    tab.click("Make a copy")
+    tab.type("What will you call it?", "Everyday")
+    tab.click("Create alphabet")
+    expect tab.value("Letters for ŋ") == "ŋ"
+    tab.click("Write ŋ as ng")
+    tab.click("Leave ʔ unwritten")
+    tab.click("Save")
+    expect cy.send(Server.alphabets.list(id)).map(it => it.alphabet) == [phonetic(), everyday()]
+  })
+}

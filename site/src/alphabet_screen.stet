@@ -69,6 +69,11 @@ view Actions(round_id: Text, candidate: ShownCandidate) {
   }
 
   <div class="row actions">
+    if candidate.may_change {
+      <a class="button primary" href="/rounds/{round_id}/alphabets/{candidate.id}/edit">
+        "Change letters"
+      </a>
+    }
     <button on.click={@is_copying = true}><Icon name={icons.copy_plus}/>"Make a copy"</button>
     <menus.Menu class="icon" aria-label="Alphabet options">
       view label() { <Icon name={icons.ellipsis}/> }

@@ -3,6 +3,7 @@ import calls { CallError }
 import site
 import ./layout { Layout }
 import ./account_screen
+import ./alphabet_editor
 import ./alphabet_screen
 import ./alphabets_screen
 import ./home_screen

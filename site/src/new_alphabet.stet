@@ -1,4 +1,5 @@
 // The dialog in which a committee member starts an alphabet.
+import router
 import widgets/dialog
 import ../../share/alphabet { Alphabet, Choice }
 import ../../share/round { Title }
@@ -10,8 +11,8 @@ pub view NewAlphabetDialog(round_id: Text, choices: List<Choice>, origin: Str, o
   action create(name: Title) {
     skip if running
 
-    _ = await Server.alphabets.create(round_id, Alphabet { name, choices })
-    await on.close()
+    id = await Server.alphabets.create(round_id, Alphabet { name, choices })
+    router.push("/rounds/{round_id}/alphabets/{id}/edit")
   }
 
   <dialog.Dialog aria-label="Draft an alphabet" on.close={on.close()}>

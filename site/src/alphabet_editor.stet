@@ -1,0 +1,133 @@
+// Where an author tries out letters. The fit and the look-alikes follow each key press.
+import editing { Draft }
+import router
+import ../../share/alphabet { Alphabet, Choice }
+import ../../share/fit { support }
+import ../../share/letters { Letters, counted_form }
+import ../../share/tally { Count, Results }
+import ../../src/alphabets { ShownCandidate }
+import ../../src/results
+import ../../src/rounds { ShownRound }
+import ./fit_figures { FitFigures }
+import ./keys { Keys }
+import ./layout { Field, Shell }
+import ./look_alike_list { LookAlikeList }
+import ./sounds { LetterBox, Tile }
+
+view EditorScreen(round_id: Text, id: Text) at "/rounds/{round_id}/alphabets/{id}/edit" in Shell {
+  live candidate = await Server.alphabets.one(round_id, id)
+  live round = await Server.rounds.one(round_id)
+  live found = await Server.results.of_round(round_id)
+
+  <title>{@candidate.alphabet.name}</title>
+  <hgroup>
+    <h1>{@candidate.alphabet.name}</h1>
+    <p>
+      "Type the letters for each sound, or pick from what people wrote. An empty box leaves a sound unwritten."
+    </p>
+  </hgroup>
+  if @candidate.may_change {
+    <Editor round={@round} candidate={@candidate} found={@found}/>
+  } else {
+    <p class="alert warning">"Only {@candidate.author} can change this alphabet."</p>
+  }
+}
+
+view Editor(round: ShownRound, candidate: ShownCandidate, found: Results) {
+  var draft = Draft.of(candidate.alphabet)
+  var focused = 0
+  live choices = @draft.choices.filter_map(choice => choice.value())
+
+  fn leave() { router.push("/rounds/{round.id}/alphabets/{candidate.id}") }
+
+  <form
+    class="beside"
+    edits={edit @draft}
+    key={candidate.id}
+    on.submit={
+      await Server.alphabets.update(round.id, candidate.id, form)
+      leave()
+    }
+  >
+    <div class="stack">
+      <div class="about">
+        <Field label="Name" value={edit @draft.name} required autocomplete="off"/>
+        <div>
+          <label>
+            "The idea behind it" <textarea rows="1" value={edit @draft.note}></textarea>
+          </label>
+        </div>
+      </div>
+      <ul class="choices">
+        for i, _ in @draft.choices key i {
+          tally = found.sounds.get(i) else continue
+          <li>
+            <span class="sound">{tally.sound}</span>
+            <LetterBox
+              id="letters-{i}"
+              aria-label="Letters for {tally.sound}"
+              value={edit @draft.choices[i].letters}
+              on.focus={@focused = i}
+            />
+            <Suggestions
+              sound={tally.sound}
+              counts={tally.counts}
+              typed={edit @draft.choices[i].letters}
+            />
+            <SharedWith choices={@choices} sound={tally.sound}/>
+          </li>
+        }
+      </ul>
+      <div class="toolbar">
+        <Keys letters={round.details.keys} field_id="letters-{@focused}"/>
+        <div class="row end">
+          <button type="button" on.click={leave()}>"Cancel"</button>
+          <button class="primary">"Save"</button>
+        </div>
+      </div>
+    </div>
+    <aside>
+      if @choices.size == found.sounds.size {
+        <div class="card"><FitFigures choices={@choices} found={found}/></div>
+        <LookAlikeList choices={@choices} words={found.test_words()}/>
+      } else {
+        <p class="alert warning">
+          "One of the boxes has too much in it. Shorten it to see the fit."
+        </p>
+      }
+    </aside>
+  </form>
+}
+
+const max_suggestions = 5
+
+view Suggestions(sound: Str, counts: [Count], edit typed: Draft<Letters>) {
+  <div class="suggestions">
+    for count in counts[..min(max_suggestions, counts.size)] {
+      letters = Letters.of(count.letters) else continue
+      <button
+        type="button"
+        class="plain"
+        aria-label={
+          if letters.is_empty() { "Leave {sound} unwritten" } else { "Write {sound} as {letters}" }
+        }
+        aria-pressed={counted_form(@typed.text()) == letters}
+        on.click={@typed.set(letters)}
+      >
+        <Tile letters={letters}/>
+        "{support(counts, letters).percent()}%"
+      </button>
+    }
+  </div>
+}
+
+// Two sounds with the same letters can confuse readers, even if no two test words show it.
+view SharedWith(choices: [Choice], sound: Str) {
+  own = choices.first_where(choice => choice.sound == sound) else return
+  letters = counted_form(own.letters)
+  others = choices.filter(it => it.sound != sound and counted_form(it.letters) == letters)
+
+  if not letters.is_empty() and not others.is_empty() {
+    <span class="badge warning">"Same as {others.map(it => "/{it.sound}/").join(" and ")}"</span>
+  }
+}
