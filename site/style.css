@@ -16,11 +16,10 @@ h1 { font-size: 2.125rem }
 h2 { font-size: 1.375rem }
 h1, h2, h3 { overflow-wrap: anywhere }
 .columns { align-items: start }
+.stats { grid-template-columns: repeat(3, 1fr); gap: 0.875rem }
+.stats > div { align-content: space-between; padding: 0.75rem clamp(0.6rem, 2vw, 1.25rem); border: 0; border-radius: var(--radius); background: var(--tile) }
 .note { white-space: pre-line; overflow-wrap: anywhere }
 progress { width: 100% }
-.meter { display: inline-flex; gap: 0.75rem; align-items: center; white-space: nowrap }
-.meter progress { width: min(var(--meter-width, 18rem), 25vw) }
-.meter span { min-width: var(--meter-label, 4.5rem); text-align: end }
 
 .back { display: inline-flex; gap: 0.4rem; align-items: center; text-decoration: none }
 
@@ -74,6 +73,7 @@ progress { width: 100% }
   font-weight: 400;
   line-height: 2.125rem;
   text-align: center;
+  vertical-align: middle;
   white-space: pre;
 }
 
@@ -99,11 +99,11 @@ progress { width: 100% }
   place-content: center;
   width: 2rem;
   height: 2rem;
-  padding-bottom: 0.4rem;
+  padding-bottom: 0.25rem;
   border-radius: 0.5rem;
   background: var(--primary);
   color: var(--primary-foreground);
-  font: 1.5rem/1 var(--font-written);
+  font: 1.3rem/1 var(--font-written);
 }
 
 .account-link { display: flex; gap: 0.5rem; align-items: center; color: inherit; text-decoration: none }

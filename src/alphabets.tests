@@ -167,6 +167,9 @@ test "an author starts from the favorites, and watches the fit change with each 
     tab.click("Write ʔ as '")
     expect tab.texts(css("aside dd")) == ["24 of 30 80%", "6 of 10 60%", "1 pair"]
     expect tab.texts(css(".look-alikes strong")) == ["moon", "root"]
+    tab.resize(390, 800)
+    expect tab.is_visible("80% fit, 1 pair alike")
+    tab.resize(1280, 800)
     tab.type("Letters for a", "a\u{301}")
     expect tab.texts(css("aside dd")) == ["13 of 30 43%", "0 of 10 0%", "1 pair"]
     tab.type("Letters for a", "far too many letters")

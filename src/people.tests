@@ -24,7 +24,9 @@ test "someone who joins waits until a facilitator lets them in" with scenarios, 
     tab = open_tab("/")
     join_by_form(tab, "ann")
     expect tab.is_visible("You're on the list")
-    signed_in("admin").open_tab("/people").click("Let in ann@example.com")
+    office = signed_in("admin").open_tab("/")
+    office.click("1 person is waiting to be let in")
+    office.click("Let in ann@example.com")
     expect becomes_true(30s, () => tab.is_visible("No rounds yet"))
   })
 }

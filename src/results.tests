@@ -51,6 +51,7 @@ test "there are no tallies before closing, even for a facilitator" with scenario
 test "a speaker sees each sound's letters, with the most divided first" with scenarios, test_tabs {
   play(() => {
     tab = village().ann.open_tab("/")
+    expect tab.is_visible("5 words, 6 sounds")
     tab.click("First words")
     expect tab.texts(css(".stats dd")) == ["3", "10", "3 of 6"]
     expect tab.texts(css("h2.sound")) == ["ŋ", "ʔ", "n", "a", "g", "u"]

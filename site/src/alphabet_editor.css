@@ -41,3 +41,10 @@ aside { display: grid; gap: 0.75rem }
 @media (min-width: 60rem) {
   aside { position: sticky; top: 4.5rem; max-height: calc(100dvh - 5.5rem); overflow-y: auto }
 }
+
+/* On a phone the keys scroll sideways, above the bar at the bottom. */
+@media (max-width: 40rem) {
+  .toolbar { bottom: 3.5rem }
+  .toolbar :global(.keys) { display: flex; width: 100%; overflow-x: auto }
+  .toolbar :global(.keys div) { flex-wrap: nowrap }
+}

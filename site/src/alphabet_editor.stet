@@ -8,7 +8,7 @@ import ../../share/tally { Count, Results }
 import ../../src/alphabets { ShownCandidate }
 import ../../src/results
 import ../../src/rounds { ShownRound }
-import ./fit_figures { FitFigures }
+import ./fit_figures { FitFigures, FitInBrief }
 import ./keys { Keys }
 import ./layout { Field, Shell }
 import ./look_alike_list { LookAlikeList }
@@ -37,6 +37,7 @@ view Editor(round: ShownRound, candidate: ShownCandidate, found: Results) {
   var draft = Draft.of(candidate.alphabet)
   var focused = 0
   live choices = @draft.choices.filter_map(choice => choice.value())
+  live is_complete = @choices.size == found.sounds.size
 
   fn leave() { router.push("/rounds/{round.id}/alphabets/{candidate.id}") }
 
@@ -61,13 +62,12 @@ view Editor(round: ShownRound, candidate: ShownCandidate, found: Results) {
       <ul class="choices">
         for i, _ in @draft.choices key i {
           tally = found.sounds.get(i) else continue
-          <li>
+          <li on.focusin={@focused = i}>
             <span class="sound">{tally.sound}</span>
             <LetterBox
               id="letters-{i}"
               aria-label="Letters for {tally.sound}"
               value={edit @draft.choices[i].letters}
-              on.focus={@focused = i}
             />
             <Suggestions
               sound={tally.sound}
@@ -80,6 +80,7 @@ view Editor(round: ShownRound, candidate: ShownCandidate, found: Results) {
       </ul>
       <div class="toolbar">
         <Keys letters={round.details.keys} field_id="letters-{@focused}"/>
+        if @is_complete { <FitInBrief choices={@choices} found={found}/> }
         <div class="row end">
           <button type="button" on.click={leave()}>"Cancel"</button>
           <button class="primary">"Save"</button>
@@ -87,7 +88,7 @@ view Editor(round: ShownRound, candidate: ShownCandidate, found: Results) {
       </div>
     </div>
     <aside>
-      if @choices.size == found.sounds.size {
+      if @is_complete {
         <div class="card"><FitFigures choices={@choices} found={found}/></div>
         <LookAlikeList choices={@choices} words={found.test_words()}/>
       } else {

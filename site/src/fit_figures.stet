@@ -19,6 +19,15 @@ pub view FitFigures(choices: [Choice], found: Results) {
   </dl>
 }
 
+// A phone has no room for the figures beside the letters that are being changed.
+pub view FitInBrief(choices: [Choice], found: Results) {
+  live pairs = count_pairs(look_alikes(choices, found.test_words()))
+
+  <p class="narrow-only brief">
+    "{sound_fit(choices, found).percent()}% fit, {@pairs.with_noun("pair", "pairs")} alike"
+  </p>
+}
+
 view Figure(title: Str, share: Share) {
   <div>
     <dt>{title}</dt>

@@ -1,10 +1,15 @@
 // The first screen, which lists the rounds.
 import icons { Icon }
+import ../../share/round { Stage }
+import ../../share/word { inventory }
 import ../../src/account
+import ../../src/people
 import ../../src/rounds { ShownRound }
 import ./layout { Shell }
+import ./people_screen { is_waiting }
 import ./round_forms { NewRoundDialog }
 import ./round_header { StageBadge }
+import ./sounds { SoundRow }
 import ../../src/spelling
 
 view HomeScreen() at "/" in Shell {
@@ -30,9 +35,10 @@ view HomeScreen() at "/" in Shell {
       </button>
     }
   </header>
+  if @runs_rounds { <Newcomers/> }
   if @listed.is_empty() { <NoRounds runs_rounds={@runs_rounds}/> }
   <ul class="cards">
-    for round in @listed { <RoundCard round={round}/> }
+    for round in @listed.sorted_by(it => it.stage is not :open) { <RoundCard round={round}/> }
   </ul>
   if @is_adding { <NewRoundDialog on.close={@is_adding = false}/> }
 }
@@ -57,28 +63,59 @@ view NoRounds(runs_rounds: Bool) {
   </div>
 }
 
-view RoundCard(round: ShownRound) {
-  live own_words = Server.spelling.mine(round.id)
-  live size = round.words.size.with_noun("word", "words")
+view Newcomers() {
+  live everyone = Server.people.list()
+  live waiting = (@everyone else []).count(person => is_waiting(person))
 
-  <li class="card stack">
-    <h2>
-      <a
-        class="card-link"
-        href={
-          if round.stage is :closed { "/rounds/{round.id}/sounds" } else { "/rounds/{round.id}" }
-        }
-      >
-        {round.details.title}
-      </a>
-    </h2>
-    <StageBadge round={round}/>
-    if round.stage is :open and @own_words is some(words) {
-      done = words.count(own => own.is_spelled)
-      <p>"You've spelled {done} of {@size}"</p>
-      <progress aria-label="Words spelled" value={done} max={words.size}></progress>
+  if @waiting > 0 {
+    <p class="alert warning">
+      <Icon name={icons.user_plus}/>
+      <a href="/people">"{@waiting.with_noun("person is", "people are")} waiting to be let in"</a>
+    </p>
+  }
+}
+
+table next_step(stage: Stage) -> Str {
+  :preparing => "Enter the words"
+  :open      => "Spell the words"
+  :closed    => "See what people wrote"
+}
+
+view RoundCard(round: ShownRound) {
+  live sounds = inventory(round.words)
+
+  <li class="card">
+    <hgroup>
+      <h2>
+        <a
+          class="card-link"
+          href={
+            if round.stage is :closed { "/rounds/{round.id}/sounds" } else { "/rounds/{round.id}" }
+          }
+        >
+          {round.details.title}
+        </a>
+      </h2>
+      <StageBadge round={round}/>
+    </hgroup>
+    <SoundRow sounds={@sounds}/>
+    if round.stage is :open {
+      <OwnProgress round_id={round.id}/>
     } else {
-      <p>{@size}</p>
+      <p>
+        "{round.words.size.with_noun("word", "words")}, {@sounds.size.with_noun("sound", "sounds")}"
+      </p>
     }
+    <p class="next-step">{next_step(round.stage)}<Icon name={icons.arrow_right}/></p>
   </li>
+}
+
+view OwnProgress(round_id: Text) {
+  live own_words = Server.spelling.mine(round_id)
+
+  if @own_words is some(words) {
+    done = words.count(own => own.is_spelled)
+    <p>"You've spelled {done} of {words.size.with_noun("word", "words")}"</p>
+    <progress aria-label="Words spelled" value={done} max={words.size}></progress>
+  }
 }

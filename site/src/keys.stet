@@ -41,7 +41,7 @@ pub view Keys(letters: Str, field_id: Str) {
           class="written"
           aria-label="Add {accent.title}"
           title="Add {accent.title}"
-          on.click={await insert(field_id, accent.mark)}
+          on.click={await insert(field_id, accent.mark, replaces: false)}
         >
           "◌{accent.mark}"
         </button>
@@ -50,10 +50,12 @@ pub view Keys(letters: Str, field_id: Str) {
   </div>
 }
 
-// Types at the caret, as the keyboard would.
-fn insert(field_id: Str, text: Str) {
+// Types at the caret, as the keyboard would. An accent goes on the selected letter, and doesn't
+// replace it.
+fn insert(field_id: Str, text: Str, replaces: Bool = true) {
   field = document.get_element_by_id(field_id)?.as<HTMLInputElement>() else return
-  (start, end) = (field.selection_start else 0, field.selection_end else 0)
+  end = field.selection_end else 0
+  start = if replaces { field.selection_start else 0 } else { end }
   field.set_range_text(text, start, end, :end)
   _ = await field.dispatch_event(Event("input", bubbles: true))
   field.focus()

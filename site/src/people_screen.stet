@@ -17,7 +17,7 @@ table role_title(role: Role) -> Str {
   :facilitator => "Facilitator"
 }
 
-fn is_waiting(person: Person) -> Bool { person.role is :waiting and not person.is_disabled }
+pub fn is_waiting(person: Person) -> Bool { person.role is :waiting and not person.is_disabled }
 
 view PeopleScreen() at "/people" in Shell {
   live everyone = await Server.people.list()
@@ -76,7 +76,7 @@ view PersonRow(person: Person) {
     } else {
       <span class="badge">{role_title(person.role)}</span>
     }
-    if person.may_change { <PersonMenu person={person}/> }
+    if person.may_change { <PersonMenu person={person}/> } else { <small class="you">"You"</small> }
   </li>
 }
 

@@ -24,6 +24,8 @@ fn parts_for(stage: Stage, me: Me) -> List<Part> {
 }
 
 pub view RoundHeader(round: ShownRound, me: Me) {
+  live parts = parts_for(round.stage, me)
+
   <title>{round.details.title}</title>
   <header>
     <hgroup>
@@ -32,9 +34,9 @@ pub view RoundHeader(round: ShownRound, me: Me) {
     </hgroup>
     if me.allowed.has(:run_rounds) { <RoundActions round={round}/> }
   </header>
-  if round.stage is not :preparing {
+  if @parts.size > 1 {
     <nav class="round-nav" aria-label="This round">
-      for part in parts_for(round.stage, me) key part {
+      for part in @parts key part {
         <a
           href={if part is :own { "/rounds/{round.id}" } else { "/rounds/{round.id}/{part.name}" }}
           aria-current={if (router.segments().get(2) else "own") == part.name { "page" }}

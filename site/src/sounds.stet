@@ -1,4 +1,5 @@
 // How sounds and letters are drawn, so that nobody takes one for the other.
+import unicode
 import ../../share/tally { Count }
 
 pub view SoundRow(sounds: [Text]) {
@@ -22,9 +23,18 @@ pub view LetterBox(...input) {
 pub view Tile(letters: Str) {
   if letters.is_empty() {
     <span class="tile unwritten">"no letter"</span>
+  } else if starts_with_accent(letters) {
+    <span class="tile written">"◌{letters}"</span>
   } else {
     <span class="tile written">{letters}</span>
   }
+}
+
+// Someone may write a tone or a vowel's length as just an accent, which needs something to sit on.
+fn starts_with_accent(letters: Str) -> Bool {
+  (accents, _) =
+    unicode.split_prefix_where(letters, char => unicode.mark_category(char) is not none)
+  not accents.is_empty()
 }
 
 pub view CountRow(counts: [Count]) {

@@ -87,7 +87,7 @@ view SpellingForm(round: ShownRound, own: OwnWord, on.done) {
     <output class="written" aria-label="Your spelling">{@typed.join("")}</output>
     <Keys letters={round.details.keys} field_id="letters-{@focused}"/>
     <small class="muted">
-      "Type one or more letters under each sound. If you wouldn't write a sound, leave its box empty."
+      "Type one or more letters under each sound, and press an accent after its letter. If you wouldn't write a sound, leave its box empty."
     </small>
     <footer>
       <button type="button" class="ghost" on.click={on.done()}>"Skip"</button>
