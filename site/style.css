@@ -18,6 +18,8 @@ h1, h2, h3 { overflow-wrap: anywhere }
 .columns { align-items: start }
 .stats { grid-template-columns: repeat(3, 1fr); gap: 0.875rem }
 .stats > div { align-content: space-between; padding: 0.75rem clamp(0.6rem, 2vw, 1.25rem); border: 0; border-radius: var(--radius); background: var(--tile) }
+.stats dd { font-size: clamp(1.25rem, 5vw, 2.125rem) }
+.alert { max-width: none }
 .note { white-space: pre-line; overflow-wrap: anywhere }
 progress { width: 100% }
 

@@ -27,7 +27,7 @@ export query of_round(user: User, db: State, id: Text) -> Results {
   Results { speakers: count_speakers(db, id), sounds, words }
 }
 
-fn group_by_word(attempts: [Attempt]) -> Map<Text, List<Spelling>> {
+pub fn group_by_word(attempts: [Attempt]) -> Map<Text, List<Spelling>> {
   var by_word = Map<Text, List<Spelling>>()
   for attempt in attempts {
     by_word.get_or_insert(attempt.word_id, []).push(attempt.spelling)

@@ -9,6 +9,7 @@ import ./people
 import ./progress
 import ./reset
 import ./results
+import ./sheet
 import ./spelling
 import ./state { database }
 import ./words
@@ -26,6 +27,7 @@ pub fn add(edit router: backend.Router) {
   rounds.add_routes(edit router)
   results.add_routes(edit router)
   alphabets.add_routes(edit router)
+  sheet.add_routes(edit router)
   spelling.add_routes(edit router)
   words.add_routes(edit router)
   people.add_routes(edit router)

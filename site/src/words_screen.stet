@@ -1,10 +1,13 @@
 // How people wrote each whole word.
+import browser
 import fields
+import icons { Icon }
 import extra/data_table
 import ../../share/tally { WordTally, agreement }
 import ../../src/account
 import ../../src/results
 import ../../src/rounds
+import ../../src/sheet
 import ./layout { Shell }
 import ./round_header { RoundHeader }
 import ./sounds { CountRow, SoundRow }
@@ -37,8 +40,16 @@ view WordsScreen(id: Text) at "/rounds/{id}/words" in Shell {
   ]
   live table = data_table.table(@rows, row => "{row.position}", @columns)
 
+  fn download() {
+    text = await Server.sheet.of_round(id)
+    Files.download(File([text], "spellings.csv"))
+  }
+
   <RoundHeader round={@round} me={@me}/>
   <data_table.DataTable table={@table} label="Words as written">
+    view buttons() {
+      <button on.click={await download()}><Icon name={icons.download}/>"Download"</button>
+    }
     view cell(row, field) {
       tally = @found.words.get(row.position) else return
       match field {
