@@ -82,7 +82,7 @@ export mutation delete(user: User, edit db: State, seen: Seen<ShownRound>) {
   id = seen.value.id
   round = access.round(db, user, id, :run_rounds)
   seen.check_unchanged(shown(id, round))
-  if db.spellings.count_under(id) > 0 {
+  if round.stage is :closed or db.spellings.count_under(id) > 0 {
     fail calls.forbidden("Someone has spelled in this round, so it has to be kept.")
   }
 

@@ -28,6 +28,13 @@ export mutation save(
   word_id: Text,
   change: Edit<Spelling>,
 ) -> Spelling {
+  // `over` gives what was typed whenever it succeeds, so this says that just that is stored.
+  claim if succeeds {
+    db.spellings.row((id, user.id, word_id)) == Private(user.id, result) and every seen: Spelling {
+      (change.over(seen) catch _ { result }) == result
+    }
+  }
+
   word = access.word_to_spell(db, user, id, word_id)
   spelling = change.over(own_word(db, user, id, word).spelling)
   if spelling.size != word.sounds.size {

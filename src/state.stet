@@ -9,6 +9,7 @@ import ../share/letters { Spelling }
 import ../share/round { Details, Stage }
 import ../share/word { Word, Words }
 import ./roles { Role }
+import ./rules
 
 // A form shows the message that follows each `where`.
 pub type UserName = Text
@@ -53,79 +54,57 @@ pub State is saved_state.Stored {
   // This runs after every change, whichever mutation, job or sign-up made it. If a rule is broken,
   // nothing is saved.
   fn rules(before: State, after: State, edit tx: saved_state.Tx) {
-    State { names, rounds, spellings, candidates } = after
-    is_facilitator = tx.role >= Role.facilitator.rank()
+    // A new table won't compile until it's listed here, as a reminder to give it a rule.
+    State { names: _, rounds, spellings, candidates: _ } = after
 
-    only_own_name = names.all_changes(before.names, (member_id, _, _) => member_id == tx.user_id)
-    tx.guard_rule("only a facilitator sets someone else's name", only_own_name or is_facilitator)
+    by_owner = rules.names_by_owner(before, after, tx)
+    tx.guard_rule("only a facilitator sets someone else's name", by_owner)
 
-    by_facilitator = rounds.all_changes(before.rounds, (_, _, _) => is_facilitator)
-    tx.guard_rule("only a facilitator changes a round", by_facilitator)
+    by_facilitator = rules.rounds_by_facilitator(before, after, tx)
+    kept_by_facilitator = tx.keeps_rule("only a facilitator changes a round", by_facilitator)
+    proved require kept_by_facilitator
 
-    moves_forward = rounds.all_changes(
-      before.rounds,
-      (_, old_round, new_round) => is_step_forward(old_round?.stage, new_round?.stage),
-    )
-    tx.guard_rule("a round only moves forward", moves_forward)
+    moves_forward = rules.rounds_move_forward(before, after)
+    kept_moves_forward = tx.keeps_rule("a round only moves forward", moves_forward)
+    proved require kept_moves_forward
 
-    words_are_fixed = rounds.all_changes(before.rounds, (_, old_round, new_round) => {
-      (some(was), some(now)) = (old_round, new_round) else return true
-      was.stage is :preparing or now.words == was.words
-    })
+    words_fixed = rules.words_are_fixed(before, after)
+    kept_words_fixed = tx.keeps_rule("a round's words don't change once it has opened", words_fixed)
+    proved require kept_words_fixed
 
-    tx.guard_rule("a round's words don't change once it has opened", words_are_fixed)
+    rounds_stay = rules.spelled_rounds_stay(before, after)
+    kept_rounds_stay = tx.keeps_rule("a round that has spellings is never deleted", rounds_stay)
+    proved require kept_rounds_stay
 
-    keeps_spelled_rounds = rounds.all_changes(
-      before.rounds,
-      (id, _, new_round) => new_round is not none or spellings.count_under(id) == 0,
-    )
-    tx.guard_rule("a round that has spellings is never deleted", keeps_spelled_rounds)
+    by_speaker = rules.spellings_by_speaker(before, after, tx)
+    kept_by_speaker =
+      tx.keeps_rule("only its speaker writes a spelling, and nobody deletes it", by_speaker)
+    proved require kept_by_speaker
 
-    only_own_spellings = spellings.all_changes(before.spellings, (key, _, new_row) => {
-      key.1 == tx.user_id and new_row?.owner == tx.user_id and tx.role >= Role.speaker.rank()
-    })
+    while_open = rules.spellings_while_open(before, after)
+    kept_while_open = tx.keeps_rule("spellings only change while their round is open", while_open)
+    proved require kept_while_open
 
-    tx.guard_rule("only its speaker writes a spelling, and nobody deletes it", only_own_spellings)
-
-    only_while_open = spellings.all_changes(
-      before.spellings,
-      (key, _, _) => before.rounds.get(key.0)?.stage == :open,
-    )
-    tx.guard_rule("spellings only change while their round is open", only_while_open)
-
-    fits_word = spellings.all_changes(before.spellings, (key, _, new_row) => {
-      row = new_row else return true
-      round = rounds.get(key.0) else return false
-      word = round.word(key.2) else return false
+    // This one is written out here, since it looks inside private rows.
+    fits_word = spellings.all_changes(before.spellings, ((round_id, _, word_id), _, now) => {
+      row = now else return true
+      round = rounds.get(round_id) else return false
+      word = round.word(word_id) else return false
       row.read(private_rows.read_as(row.owner))?.size == word.sounds.size
     })
 
-    tx.guard_rule("a spelling has an entry for each of its word's sounds", fits_word)
+    kept_fits_word =
+      tx.keeps_rule("a spelling has an entry for each of its word's sounds", fits_word)
+    proved require kept_fits_word
 
-    only_own_alphabets = candidates.all_changes(before.candidates, (_, was, now) => {
-      tx.role >= Role.committee.rank()
-        and (was is none or was?.author_id == tx.user_id)
-        and (now is none or now?.author_id == tx.user_id)
-    })
+    by_author = rules.alphabets_by_author(before, after, tx)
+    kept_by_author =
+      tx.keeps_rule("only the committee drafts alphabets, and each their own", by_author)
+    proved require kept_by_author
 
-    tx.guard_rule("only the committee drafts alphabets, and each their own", only_own_alphabets)
-
-    covers_sounds = candidates.all_changes(before.candidates, (key, _, now) => {
-      candidate = now else return true
-      round = rounds.get(key.0) else return false
-      round.stage is :closed and candidate.alphabet.covers(round.words)
-    })
-
-    tx.guard_rule("an alphabet has each sound of a closed round", covers_sounds)
-  }
-}
-
-// A round's stage is none before it's created, and after it's deleted.
-fn is_step_forward(from: Stage?, to: Stage?) -> Bool {
-  match (from, to) {
-    (none, some(:preparing)) | (some(:preparing), some(:open)) | (some(:open), some(:closed)) =>
-      true
-    (_, none) => from != :closed
-    else => from == to
+    covers_sounds = rules.alphabets_cover_sounds(before, after)
+    kept_covers_sounds =
+      tx.keeps_rule("an alphabet has each sound of a closed round", covers_sounds)
+    proved require kept_covers_sounds
   }
 }
