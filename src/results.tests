@@ -98,3 +98,13 @@ test "a speaker sees how each word was written, and can no longer change their o
     expect tab.count(css(".own-words a")) == 0
   })
 }
+
+test "an accent that's written by itself is shown on a dotted circle" with scenarios, test_tabs {
+  play(() => {
+    admin = signed_in("admin")
+    id = opened_round(admin, "high = a H")
+    spell(admin, id, ["a|\u{301}"])
+    admin.send(Server.rounds.close(id))
+    expect admin.open_tab("/rounds/{id}/sounds").texts(css(".bars .tile")) == ["◌\u{301}", "a"]
+  })
+}

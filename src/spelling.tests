@@ -167,3 +167,14 @@ test "a speaker goes on to the next word, whatever the network loses" with scena
     expect saved_by(ann, id) == ["é", ""] and tab.is_visible("Word 2 of 2")
   })
 }
+
+test "an accent goes on a selected letter, and doesn't replace it" with scenarios, test_tabs {
+  play(() => {
+    (id, (ann, _)) = (opened_round(signed_in("admin"), "yes = e"), invited("ann"))
+    spell(ann, id, ["e"])
+    tab = ann.open_tab("/rounds/{id}/spell/1")
+    tab.press_in("Sound 1, e", "ctrl+a")
+    tab.click("Add a tilde")
+    expect tab.value("Sound 1, e") == "e\u{303}"
+  })
+}

@@ -1,0 +1,22 @@
+import ./tally { tally }
+
+type Way = Int where 0 <= it <= 3
+
+const ways: [Str] = ["", "e", "E", "\u{e9}"]
+
+test "fit is a plain count of matches, and no alphabet beats the most common letters" (
+  for_e: List<Way>,
+  for_i: List<Way>,
+  e: Way,
+  i: Way,
+) {
+  sounds: List<SoundTally> = [
+    SoundTally { sound: "e", counts: tally(for_e.map(way => Text(ways[way]))) },
+    SoundTally { sound: "i", counts: tally(for_i.map(way => Text(ways[way]))) },
+  ]
+  found = Results { speakers: 1, sounds, words: [] }
+  choices = [Choice { sound: "e", letters: ways[e] }, Choice { sound: "i", letters: ways[i] }]
+  matches = for_e.count(way => way == e) + for_i.count(way => way == i)
+  expect sound_fit(choices, found) == Share { part: matches, whole: for_e.size + for_i.size }
+  expect sound_fit(most_common(found), found).part >= matches
+}
