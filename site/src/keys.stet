@@ -40,7 +40,7 @@ pub view Keys(letters: Str, field_id: Str) {
           type="button"
           class="written"
           aria-label="Add {accent.title}"
-          title="Add {accent.title}"
+          data-tip="Add {accent.title}"
           on.click={await insert(field_id, accent.mark, replaces: false)}
         >
           "◌{accent.mark}"
