@@ -27,3 +27,16 @@ A *round* is one list of test words. It's prepared, then open for spelling, and 
 9. Every pair of test words that an alphabet would spell alike is reported, even when their sounds divide differently. No other pair is.
 10. Only the committee and facilitators draft alphabets, and only for a closed round. Only its author changes or deletes one.
 11. An alphabet says how to write each of its round's sounds.
+
+## Other rules that a user would notice
+- A round has up to 200 words. A word has up to 16 sounds, whose symbols have up to 8 characters and are separated by spaces or slashes. One sound's letters have up to 12 characters, with no control characters.
+- A pasted list of words is added whole, or not at all.
+- A round needs a word to open, and a spelling to close. Its title, message and extra letters can change at any time.
+- A speaker may skip words, and may leave a sound's box empty, which is tallied as "no letter". A spelled word needs at least one letter.
+- Tallies and fit count the two encodings of "é" as one, and ignore spaces around a spelling. Accents and capitals always count. The download has each spelling untouched, between ⟨ and ⟩.
+- The spellings of someone who has been disabled still count.
+- An alphabet's fit is the share of all written sounds that it would write the same way, and likewise of all written words. A figure shows 100% only for all, and 0% only for none.
+- Words look alike if their whole spellings match, ignoring encoding, invisible characters, and a short list of twins, such as ' and ’, or a Latin and a Cyrillic "a". Words that also sound the same are reported too. Three or more are shown together, and counted in pairs.
+- An alphabet may leave a sound unwritten, or give two sounds the same letters. Spaces around its letters are ignored.
+- A new alphabet starts with each sound's most common spelling. A tie goes to the first in Unicode's order, and a sound that nobody spelled gets its own symbol.
+- Each person may have 10 alphabets in a round.
