@@ -27,7 +27,7 @@ fn listed(counts: [Count]) -> Text { counts.map(it => "{it.letters}={it.times}")
 test "every spelling of each sound is tallied, and none from another round" with scenarios {
   play(() => {
     Village { id, admin, ann, .. } = village()
-    spell(ann, opened_round(admin, "another = a"), ["aa"])
+    spell(invited("di").0, opened_round(admin, "another = a"), ["aa"])
     results = ann.send(Server.results.of_round(id))
     expect results.speakers == 3
     expect results.sounds.map(it => "{it.sound}: {listed(it.counts)}")

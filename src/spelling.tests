@@ -127,6 +127,9 @@ test "a speaker spells with the extra keys, skips a word, and comes back to corr
     expect tab.texts(css(".own-words p")) == ["ŋA\u{301}", "Not spelled", "Not spelled"]
     expect tab.is_visible("You've spelled 1 of 3 words")
 
+    tab.click("Keep spelling")
+    expect tab.is_visible("Word 2 of 3") and tab.attribute(css("progress"), "value") == "1"
+    tab.click("All my words")
     tab.click("moon")
     tab.type("Sound 1, ŋ", "\u{f1} ")
     tab.click("Save and go on")
