@@ -3,3 +3,7 @@
 .word .row { flex: 1 }
 .word strong { min-width: 10rem; overflow-wrap: anywhere }
 .inventory small { margin-inline-start: 0.2rem }
+
+@media (max-width: 40rem) {
+  .word strong { min-width: 100% }
+}

@@ -13,6 +13,10 @@
 .round-nav a:hover { color: var(--foreground) }
 .round-nav a[aria-current] { border-color: var(--primary); color: var(--foreground) }
 
+@media (max-width: 40rem) {
+  .round-nav { gap: 0.8rem; font-size: 0.875rem }
+}
+
 @media print {
   .round-nav { display: none }
 }
