@@ -7,6 +7,7 @@ import ../share/letters { Spelling }
 import ../share/word { Word }
 import ./roles { Role }
 import ./state { Candidate, Round, State }
+import ./written
 
 // Each action has the lowest role that may take it, and what anyone else is told.
 pub table Action  | least: Role  | refusal: Str {
@@ -83,20 +84,36 @@ pub fn own_spelling(db: State, user: User, round_id: Str, word_id: Str) -> Spell
 // A spelling without its speaker.
 pub data Attempt { word_id: Text, spelling: Spelling }
 
+pub Attempt is Ordered
+
 // Everyone's spellings in a round. This is the only way to another person's.
 pub fn attempts(db: State, user: User, round_id: Str) -> List<Attempt> {
   claim succeeds == (db.rounds.row(round_id)?.stage == :closed and user.role >= Role.speaker.rank())
 
-  _ = closed_round(db, user, round_id, :take_part)
-  var found = List<Attempt>()
-  for row in db.spellings.all().under(round_id) {
-    stored = row.value()
-    spelling = stored.read(private_rows.read_as(stored.owner)) else panic("its owner can read it")
-    found.push(Attempt { word_id: row.key().2, spelling })
-  }
+  // It has each of this round's spellings once, just as it was saved, and none from another round.
+  claim if succeeds { is_permutation(result, written.saved_in(db, round_id)) }
 
   // The table is in the order of its speakers, which would give them away.
-  found.sorted_by(attempt => attempt.spelling)
+  claim if succeeds { result.sorted((a, b) => a < b) }
+
+  _ = closed_round(db, user, round_id, :take_part)
+  rows = db.spellings.all().under(round_id).to_list()
+  found = rows.map(((key, stored)) => {
+    spelling = stored.read(private_rows.read_as(stored.owner)) else panic("its owner can read it")
+    Attempt { word_id: key.2, spelling }
+  })
+
+  proof written.are_rows_in(db, round_id, rows)
+  proof permutation_map(rows, written.rows_in(db, round_id), written.attempt_in)
+  prove identical(found, rows.map(written.attempt_in))
+  in_order(found)
+}
+
+fn in_order(take found: List<Attempt>) -> List<Attempt> {
+  claim is_permutation(result, old found) and result.sorted((a, b) => a < b)
+
+  found.sort()
+  found
 }
 
 // ## Alphabets

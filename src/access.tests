@@ -5,7 +5,7 @@ import ./account { joined, signed_in }
 import ./alphabets { alphabet_of, draft }
 import ./main { play }
 import ./people { invited }
-import ./rounds { as_seen, new_round, opened_round }
+import ./rounds { as_seen, new_round, opened_copy, opened_round }
 import ./spelling { saving, spell }
 import ./words
 
@@ -38,7 +38,8 @@ test "only a facilitator can tell what a member's email address is" with scenari
   })
 }
 
-// Closing is the one call that's meant to tell.
+// Closing is the one call that's meant to tell. The round is a copy of a closed one, whose tallies
+// and download anyone may ask for.
 test "while a round is open, nobody else can tell what Ann wrote, whatever their role"
     with scenarios {
   set_time_limit(5m)
@@ -47,7 +48,10 @@ test "while a round is open, nobody else can tell what Ann wrote, whatever their
     worlds => {
       (admin, (ann, _)) = (signed_in("admin"), invited("ann"))
       ((bo, _), (cy, _)) = (invited("bo"), invited("cy", :committee))
-      id = opened_round(admin, "moon = ŋ a")
+      closed = opened_round(admin, "moon = ŋ a")
+      spell(admin, closed, ["ŋ|a"])
+      admin.send(Server.rounds.close(closed))
+      id = opened_copy(admin, closed)
       _ = worlds.secretly_either(
         owner: ann,
         outsiders: [copy bo, cy, admin, anonymous()],

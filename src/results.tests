@@ -4,8 +4,10 @@ import ../share/tally { Count }
 import ./account { joined, signed_in }
 import ./main { play }
 import ./people { invited }
-import ./rounds { opened_round }
+import ./rounds { opened_copy, opened_round }
+import ./sheet { downloaded }
 import ./spelling { spell }
+import ./sheet
 
 // Ann is a speaker, and Cy is on the committee.
 pub data Village { id: Text, admin: TestClient, ann: TestClient, cy: TestClient }
@@ -35,6 +37,25 @@ test "every spelling of each sound is tallied, and none from another round" with
     expect results.words.map(it => listed(it.counts))
       == ["anga=2 aŋa=1", "anga=2", "n\u{e1}=2 na'=1", "Na=1 na=1", ""]
     expect joined("mal").send(Server.results.of_round(id)) fails e and e.kind is :forbidden
+  })
+}
+
+test "a round and its copy keep their spellings apart, whichever closes first" with scenarios {
+  play(() => {
+    (admin, (ann, _)) = (signed_in("admin"), invited("ann"))
+    original = opened_round(admin, "moon = ŋ a")
+    copied = opened_copy(admin, original)
+    (closed, open) = if each(true, false) { (original, copied) } else { (copied, original) }
+    spell(admin, closed, ["ng|a"])
+    admin.send(Server.rounds.close(closed))
+    spell(ann, open, ["secret|o"])
+
+    results = admin.send(Server.results.of_round(closed))
+    expect results.speakers == 1
+    expect results.sounds.map(it => listed(it.counts)) == ["a=1", "ng=1"]
+    expect results.words.map(it => listed(it.counts)) == ["nga=1"]
+    expect downloaded(admin, closed) == [["moon", "/ŋ a/", "⟨nga⟩", "⟨ng⟩ ⟨a⟩"]]
+    expect not ann.send(Server.spelling.mine(closed))[0].is_spelled
   })
 }
 

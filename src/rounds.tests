@@ -21,6 +21,14 @@ pub fn opened_round(facilitator: TestClient, words: Str) -> Text {
   id
 }
 
+// A copy's words have the same ids as the original's, so only the round tells their spellings
+// apart.
+pub fn opened_copy(facilitator: TestClient, original_id: Str) -> Text {
+  id = facilitator.send(Server.rounds.duplicate(original_id))
+  facilitator.send(Server.rounds.open(as_seen(facilitator, id)))
+  id
+}
+
 test "a facilitator starts a round, and changes its details" with scenarios, test_tabs {
   play(() => {
     tab = signed_in("admin").open_tab("/")

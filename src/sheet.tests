@@ -1,9 +1,14 @@
 import test_tabs
-import server/scenarios
+import server/scenarios { TestClient }
 import ./account { signed_in }
 import ./main { play }
 import ./results { Village, village }
 import ./rounds { opened_round }
+
+// The download's rows, without its heading.
+pub fn downloaded(member: TestClient, id: Str) -> List<List<Text>> {
+  csv.rows(member.send(Server.sheet.of_round(id)), ',')[1..].list()
+}
 
 test "the download has every spelling exactly as it was typed" with scenarios, test_tabs {
   play(() => {
