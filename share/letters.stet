@@ -18,4 +18,13 @@ pub fn is_unwritten(letters: Str) -> Bool { unicode.trim(letters).is_empty() }
 
 // The form under which letters are counted. Keyboards encode "é" in two ways, and a phone may add a
 // space, but neither is the speaker's choice. Accents and capitals are, so they stay.
-pub fn counted_form(letters: Str) -> Text { unicode.nfc(unicode.trim(letters)) }
+pub fn counted_form(letters: Str) -> Text {
+  claim every form: Text { counts_as(letters, form) == (result == form) }
+
+  unicode.nfc(unicode.trim(letters))
+}
+
+// The limit on the size is true of any real text.
+pub spec fn counts_as(letters: Str, form: Str) -> Bool {
+  letters.size <= Size.max_items() and unicode.nfc_spec(unicode.trim(letters)) == form.bytes
+}

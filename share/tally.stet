@@ -15,6 +15,11 @@ pub fn Results.test_words(self) -> List<Word> { @words.map(it => it.word) }
 // Counts how often each text was written, and puts the most common first.
 pub fn tally(written: [Text]) -> List<Count> {
   claim every count in result { count.times == written.count(text => text == count.letters) }
+  claim every letters: Text {
+    tallied(result, letters) == written.count(text => text == letters)
+  }
+
+  claim is_tidy(result)
   claim every text in written {
     any count in result { count.letters == text }
   }
@@ -46,6 +51,16 @@ pub fn tally(written: [Text]) -> List<Count> {
   // Ties go by their letters, since the order of writing could show who wrote what.
   counts.sort_by(count => (-Int(count.times), count.letters[..]))
   counts
+}
+
+// The figure that a tally shows for these letters.
+pub spec fn tallied(counts: [Count], letters: Str) -> Int {
+  counts.first_where(count => count.letters == letters)?.times else 0
+}
+
+// Whether a tally lists only what was written, and each spelling just once.
+pub spec fn is_tidy(counts: [Count]) -> Bool {
+  counts.all_distinct(count => count.letters) and every count in counts { count.times > 0 }
 }
 
 pub fn total(counts: [Count]) -> Int { counts.sum(count => Int(count.times)) }

@@ -30,9 +30,22 @@ pub fn read_sounds(typed: Str) -> Sounds? {
 
 // Each sound that the words have, once, in a fixed order.
 pub fn inventory(words: [Word]) -> List<Sound> {
+  claim result.all_distinct(sound => sound)
+  claim every word in words {
+    every sound in word.sounds { result.has(sound) }
+  }
+
+  claim every sound in result {
+    any word in words { word.sounds.has(sound) }
+  }
+
   var sounds = List<Sound>()
   for word in words {
+    invariant sounds.all_distinct(it => it)
+
     for sound in word.sounds {
+      invariant sounds.all_distinct(it => it)
+
       if not sounds.has(sound) { sounds.push(sound) }
     }
   }
