@@ -14,6 +14,7 @@ import server/private_rows
 import server/saved_state
 import ./access
 import ./people
+import ./privacy
 import ./routes
 import ./state { database }
 
@@ -23,6 +24,8 @@ claim never uses private_rows.read_as except [
   access.attempts,
   state.State.rules,
 ]
+
+claim never uses private_rows.Private.read_for_index
 
 fn main() {
   system.private_file_modes()  // so that this machine's other users can't read what it saves

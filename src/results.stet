@@ -19,9 +19,11 @@ export query of_round(user: User, db: State, id: Text) -> Results {
       and counting.are_tallies(result, saved.words, written.saved_in(db, id))
   }
 
+  claim if succeeds { result.speakers == speakers_in(db, id).size }
+
   round = access.round(db, user, id, :take_part)
   attempts = access.attempts(db, user, id)
-  found = results_of(round.words, attempts, count_speakers(db, id))
+  found = results_of(round.words, attempts, speakers_in(db, id).size)
   proof counting.order_is_ignored(found, round.words, attempts, written.saved_in(db, id))
   found
 }
@@ -124,6 +126,20 @@ fn letters_at(spellings: [Spelling], position: Int) -> List<Text> {
   spellings.map(spelling => counted_form(spelling[position]))
 }
 
-fn count_speakers(db: State, id: Str) -> Int {
-  Set.of(db.spellings.all().under(id).keys().map(key => key.1)).size
+pub fn speakers_in(db: State, id: Str) -> Set<Text> {
+  claim every speaker: Text {
+    result.has(speaker) == any row in written.rows_in(db, id) { row.0.1 == speaker }
+  }
+
+  keys = db.spellings.all().under(id).keys()
+  prove every key in keys {
+    any row in db.spellings.entries() { row.0 == key and key.0 == id }
+  }
+
+  prove every key in keys {
+    any row in written.rows_in(db, id) { row.0 == key }
+  }
+
+  prove every row in written.rows_in(db, id) { keys.has(row.0) }
+  Set.of(keys.map(key => key.1))
 }

@@ -4,15 +4,20 @@ import server/backend { User }
 import ../share/letters { Spelling }
 import ../share/word { Word }
 import ./access
+import ./access { Attempt }
 import ./results { group_by_word }
 import ./state { State }
 
 export query of_round(user: User, db: State, id: Text) -> Text {
   round = access.round(db, user, id, :take_part)
-  by_word = group_by_word(access.attempts(db, user, id))
+  sheet_of(round.words, access.attempts(db, user, id))
+}
+
+fn sheet_of(words: [Word], attempts: [Attempt]) -> Text {
+  by_word = group_by_word(attempts)
   var sheet = csv.Writer.for_people(',', [:words, :words, :words, :words])
   sheet.write_row(["Meaning", "Sounds", "Written", "Sound by sound"])
-  for word in round.words {
+  for word in words {
     for spelling in by_word.get(word.id) else [] { sheet.write_row(row_for(word, spelling)) }
   }
 

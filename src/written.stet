@@ -63,3 +63,17 @@ proof fn at_most_once(rows: [Row], row: Row) {
     count_of_positive(rows[..rows.size - 1], row)
   }
 }
+
+// A change to other rounds leaves this one's spellings as they were.
+pub proof fn same_rows(a: State, b: State, round_id: Str) {
+  require every key: (Text, Text, Text) {
+    if key.0 == round_id { identical(a.spellings.row(key), b.spellings.row(key)) }
+  }
+
+  claim is_permutation(rows_in(a, round_id), rows_in(b, round_id))
+  claim is_permutation(saved_in(a, round_id), saved_in(b, round_id))
+
+  filter_is(a.spellings.entries(), row => row.0.0 == round_id)
+  are_rows_in(b, round_id, rows_in(a, round_id))
+  permutation_map(rows_in(a, round_id), rows_in(b, round_id), attempt_in)
+}
