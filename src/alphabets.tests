@@ -5,6 +5,7 @@ import ./account { signed_in }
 import ./main { play }
 import ./results { Village, village }
 import ./rounds { opened_round }
+import ./spelling { spell }
 
 // `letters` is as in "ŋ=ng,ʔ=".
 pub fn alphabet_of(name: Str, letters: Str) -> Alphabet {
@@ -136,6 +137,64 @@ test "three words that look alike are three pairs" with scenarios, test_tabs {
     tab = cy.open_tab("/rounds/{round_id}/alphabets/{id}")
     expect tab.texts(css(".look-alikes strong")) == ["no", "mother", "owl"]
     expect tab.is_visible("3 pairs")
+  })
+}
+
+// A closed round with as many words as it has room for. If /b/ is written "p" and /ʔ/ is left out,
+// then each "pN" looks like "bN", far down the list, and the twelve "aN" all look alike.
+fn crowded_round(admin: TestClient) -> Text {
+  var lines = List<Text>()
+  for n in 10..100 { lines.push("p{n} = p {n / 10} {n % 10}") }
+  for n in 0..8 { lines.push("unlike{n} = {n}") }
+  for n in 0..12 { lines.push("a{n} = a{" ʔ".repeat(n)}") }
+  for n in 10..100 { lines.push("b{n} = b {n / 10} {n % 10}") }
+  id = opened_round(admin, lines.join("\n"))
+  spell(admin, id, ["p|1|0"])
+  admin.send(Server.rounds.close(id))
+  id
+}
+
+test "every look-alike in the largest round is shown, on the alphabet's page and in its editor"
+    with scenarios, test_tabs {
+  set_time_limit(2m)
+  play(() => {
+    admin = signed_in("admin")
+    round_id = crowded_round(admin)
+    digits = List.filled_by(10, n => "{n}={n}").join(",")
+    id = draft(admin, round_id, alphabet_of("Crowded", "{digits},a=a,b=p,p=p,ʔ="))
+
+    // Each set is its spelling, and then the meanings of its words.
+    var sets = List.filled_by(90, i => "p{i + 10} p{i + 10} b{i + 10}")
+    sets.push("a {List.filled_by(12, n => "a{n}").join(" ")}")
+    for screen in ["", "/edit"] {
+      tab = admin.open_tab("/rounds/{round_id}/alphabets/{id}{screen}")
+      for width in [1280, 390] {
+        tab.resize(width, 800)
+        expect tab.texts(css(".look-alikes :is(h3, strong)")).join(" ") == sets.join(" ")
+        expect tab.is_visible("156 pairs")  // 90, and 66 among the twelve
+      }
+    }
+  })
+}
+
+test "words that sound the same, or are left unwritten, are shown too" with scenarios, test_tabs {
+  play(() => {
+    admin = signed_in("admin")
+    round_id = opened_round(admin, "bank = a\nbank = a\nhm = h\nuh = ʔ")
+    spell(admin, round_id, ["a"])
+    admin.send(Server.rounds.close(round_id))
+    id = draft(admin, round_id, alphabet_of("Sparse", "a=a,h=,ʔ="))
+    tab = admin.open_tab("/rounds/{round_id}/alphabets/{id}")
+    expect tab.texts(css(".look-alikes :is(h3, strong, small)")) == [
+      "a",
+      "bank",
+      "bank",
+      "They sound the same too, so no alphabet can tell them apart.",
+      "(nothing written)",
+      "hm",
+      "uh",
+      "Different sounds have the same letters.",
+    ]
   })
 }
 
