@@ -36,7 +36,8 @@ A *round* is one list of test words. It's prepared, then open for spelling, and 
 - Tallies and fit count the two encodings of "é" as one, and ignore spaces around a spelling. Accents and capitals always count. The download has each spelling untouched, between ⟨ and ⟩.
 - The spellings of someone who has been disabled still count.
 - An alphabet's fit is the share of all written sounds that it would write the same way, and likewise of all written words. A figure shows 100% only for all, and 0% only for none.
-- Words look alike if their whole spellings match, ignoring encoding, invisible characters, and a short list of twins, such as ' and ’, or a Latin and a Cyrillic "a". Words that also sound the same are reported too. Three or more are shown together, and counted in pairs.
+- Words look alike if their whole spellings match, ignoring encoding, invisible characters, and twins. Words that also sound the same are reported too. Three or more are shown together, and counted in pairs.
+- The twins are ' with ’ (U+2019), ʼ (U+02BC) and the saltillo ꞌ (U+A78C); ə with a turned e and the Cyrillic schwa; ɛ with the Greek epsilon; g with the phonetic ɡ; o with the Greek omicron; and the small Latin a, c, e, i, j, o, p, x and y with the Cyrillic letters of the same shape. Capitals have no twins.
 - An alphabet may leave a sound unwritten, or give two sounds the same letters. Spaces around its letters are ignored.
 - A new alphabet starts with each sound's most common spelling. A tie goes to the first in Unicode's order, and a sound that nobody spelled gets its own symbol.
 - Each person may have 10 alphabets in a round.

@@ -23,6 +23,9 @@ pub fn look_alikes(choices: [Choice], words: [Word]) -> List<Group> {
     }
   }
 
+  // A set has two or more of the words, and no word is listed twice.
+  claim are_separate(result, words.size)
+
   group_equals(words.map(word => appearance(spell(choices, word))))
 }
 
@@ -30,13 +33,23 @@ spec fn are_grouped(groups: [Group], i: Size, j: Size) -> Bool {
   any group in groups { group.has(i) and group.has(j) }
 }
 
+spec fn are_separate(groups: [Group], word_count: Int) -> Bool {
+  every g, group in groups {
+    group.size >= 2 and group.all_distinct(it => it) and every position in group {
+      position < word_count and every h in 0..g { not groups[h].has(position) }
+    }
+  }
+}
+
 fn group_equals(texts: [Text]) -> List<Group> {
+  claim are_separate(result, texts.size)
   claim every i in 0..texts.size {
     every j in 0..i { are_grouped(result, i, j) == (texts[i] == texts[j]) }
   }
 
   var groups = List<Group>()
   for at, text in texts {
+    invariant are_separate(groups, texts.size)
     invariant every group in groups {
       any first in 0..at { is_group_of(group, texts, texts[first]) }
     }
@@ -61,9 +74,11 @@ spec fn is_group_of(group: [Size], texts: [Text], wanted: Str) -> Bool {
 
 fn positions_of(texts: [Text], wanted: Str) -> Group {
   claim is_group_of(result, texts, wanted)
+  claim result.all_distinct(it => it) and every position in result { position < texts.size }
 
   var positions = List<Size>()
   for at, text in texts {
+    invariant positions.all_distinct(it => it) and every position in positions { position < at }
     invariant every i in 0..texts.size { positions.has(i) == (i < at and texts[i] == wanted) }
 
     if text == wanted { positions.push(at) }

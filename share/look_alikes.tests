@@ -44,6 +44,50 @@ test "nothing that a reader can't see keeps words apart" {
   }
 }
 
+// Each has a letter and then its twins. This repeats `usual_twin` on purpose, from NOTES.md.
+const twins: [Str] = [
+  "'\u{2019}\u{2bc}\u{a78c}", "\u{259}\u{1dd}\u{4d9}", "\u{25b}\u{3b5}", "g\u{261}",
+  "o\u{3bf}\u{43e}", "a\u{430}", "c\u{441}", "e\u{435}", "i\u{456}", "j\u{458}", "p\u{440}",
+  "x\u{445}", "y\u{443}",
+]
+
+fn characters(text: Str) -> List<Text> { text.chars.map(char => "{char}") }
+
+test "a letter looks like each of its twins, with or without an accent" {
+  for family in twins.map(it => characters(it)) {
+    for i in 0..family.size {
+      for j in 0..i {
+        for accent in ["", "\u{301}", "\u{308}"] {
+          (first, second) = (unicode.nfc("{family[i]}{accent}"), unicode.nfc("{family[j]}{accent}"))
+          expect report("x={first},y={second},t=t", "t x t", "t y t") == [:shared_letters]
+        }
+      }
+    }
+  }
+}
+
+test "no other character has a twin" {
+  listed = Set.of(twins.flat_map(family => family.chars.list()[1..].list()))
+  for code in 0..=0x10ffff {
+    char = Char.of(code) else continue
+    if usual_twin(char) != char { expect listed.has(char) }
+  }
+}
+
+test "the ordinary letters and the extra keys all look different, with or without an accent" {
+  letters = characters("abcdefghijklmnopqrstuvwxyzABCDEFGHIJKLMNOPQRSTUVWXYZ'-:ŋɲʃʒʔɛɔəɨ")
+  accents = characters("\u{301}\u{300}\u{302}\u{30c}\u{303}\u{308}\u{304}\u{331}\u{323}\u{328}")
+  ways = letters + letters.flat_map(letter => accents.map(accent => "{letter}{accent}"))
+  choices = List.filled_by(ways.size, i => Choice { sound: "{i}", letters: ways[i] })
+  expect look_alikes(choices, choices.map(choice => word_with(choice.sound))).is_empty()
+}
+
+test "an invisible character doesn't keep words apart, even between two accents" {
+  invisible = each("\u{ad}", "\u{34f}", "\u{200b}", "\u{200c}", "\u{200d}", "\u{2060}", "\u{feff}")
+  expect report("x=ng,y=n{invisible}g", "x", "y") == [:shared_letters]
+  expect report("x=e\u{323}\u{301},y=e\u{301}{invisible}\u{323}", "x", "y") == [:shared_letters]
+}
+
 test "an accent that stands for a sound of its own joins the letter before it" {
   expect report("a=a,H=\u{301},aː=\u{e1}", "a H", "aː") == [:divided_differently]
 }
