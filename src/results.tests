@@ -8,6 +8,7 @@ import ./rounds { opened_copy, opened_round }
 import ./sheet { downloaded }
 import ./spelling { spell }
 import ./sheet
+import ./progress
 
 // Ann is a speaker, and Cy is on the committee.
 pub data Village { id: Text, admin: TestClient, ann: TestClient, cy: TestClient }
@@ -56,6 +57,32 @@ test "a round and its copy keep their spellings apart, whichever closes first" w
     expect results.words.map(it => listed(it.counts)) == ["nga=1"]
     expect downloaded(admin, closed) == [["moon", "/ŋ a/", "⟨nga⟩", "⟨ng⟩ ⟨a⟩"]]
     expect not ann.send(Server.spelling.mine(closed))[0].is_spelled
+  })
+}
+
+test "the spellings of someone who has been disabled, or sent back to wait, still count"
+    with scenarios {
+  play(() => {
+    (admin, (ann, ann_id)) = (signed_in("admin"), invited("ann"))
+    id = opened_round(admin, "moon = ŋ a")
+    spell(ann, id, ["ng|a"])
+    spell(admin, id, ["ŋ|a"])
+    if each(true, false) { admin.send(Server.rounds.close(id)) }
+    if each(true, false) {
+      admin.send(Server.people.set_disabled(ann_id, true))
+    } else {
+      admin.send(Server.people.set_role(ann_id, :waiting))
+    }
+
+    admin.send(Server.rounds.close(id))
+    results = admin.send(Server.results.of_round(id))
+    expect results.speakers == 2
+    expect results.sounds.map(it => listed(it.counts)) == ["a=2", "ng=1 ŋ=1"]
+    expect results.words.map(it => listed(it.counts)) == ["nga=1 ŋa=1"]
+    expect downloaded(admin, id).map(row => row[2]) == ["⟨nga⟩", "⟨ŋa⟩"]
+    expect admin.send(Server.progress.list(id)).map(it => "{it.name} {it.spelled}")
+      == ["Facilitator 1", "ann 1"]
+    expect ann.send(Server.results.of_round(id)) fails e and e.kind is :signed_out | :forbidden
   })
 }
 
