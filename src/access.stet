@@ -31,13 +31,25 @@ fn may_see(user: User, saved: Round) -> Bool {
   may(user, if saved.stage is :preparing { :run_rounds } else { :take_part })
 }
 
+// The same rule as NOTES.md gives it, for claims.
+pub spec fn is_shown_to(user: User, saved: Round) -> Bool {
+  user.role >= Role.facilitator.rank()
+    or (user.role >= Role.speaker.rank() and saved.stage != :preparing)
+}
+
 // The rounds that the user may see and their ids, newest first.
 pub fn rounds(db: State, user: User) -> List<(Text, Round)> {
+  claim every (_, saved) in result { is_shown_to(user, saved) }
+
   db.rounds.all().reversed().to_list().filter(((_, saved)) => may_see(user, saved))
 }
 
 // Returns the round if the user may do `action` in it. Otherwise the page shows why they may not.
 pub fn round(db: State, user: User, id: Str, action: Action) -> Round {
+  claim if succeeds {
+    identical(db.rounds.row(id), some(result)) and is_shown_to(user, result)
+  }
+
   permit(user, action)
   if db.rounds.get(id) is some(saved) and may_see(user, saved) { return saved }
   fail calls.not_found("There's no such round. It may have been deleted.")
@@ -75,6 +87,12 @@ pub fn word_to_spell(db: State, user: User, round_id: Str, word_id: Str) -> Word
 pub fn own_spelling(db: State, user: User, round_id: Str, word_id: Str) -> Spelling? {
   claim if result is not none {
     db.spellings.row((round_id, user.id, word_id))?.owner == user.id
+  }
+
+  // It's the user's own row, as it was saved.
+  claim match db.spellings.row((round_id, user.id, word_id)) {
+    some(row) if row.owner == user.id => result == written.inside(row)
+    else => result is none
   }
 
   stored = try db.spellings.get((round_id, user.id, word_id))
@@ -120,11 +138,21 @@ fn in_order(take found: List<Attempt>) -> List<Attempt> {
 
 // A round's candidates and their ids, oldest first.
 pub fn candidates(db: State, user: User, round_id: Str) -> List<(Text, Candidate)> {
+  claim succeeds
+    == (db.rounds.row(round_id)?.stage == :closed and user.role >= Role.committee.rank())
+  claim if succeeds {
+    every (id, saved) in result { db.candidates.row((round_id, id)) == saved }
+  }
+
   _ = closed_round(db, user, round_id, :draft_alphabets)
-  db.candidates.all().under(round_id).map(row => (row.key().1, row.value()))
+  db.candidates.all().under(round_id).to_list().map(((key, saved)) => (key.1, saved))
 }
 
 pub fn candidate(db: State, user: User, round_id: Str, id: Str) -> Candidate {
+  claim if succeeds {
+    user.role >= Role.committee.rank() and db.candidates.row((round_id, id)) == result
+  }
+
   _ = closed_round(db, user, round_id, :draft_alphabets)
   db.candidates.get((round_id, id)) else fail calls.not_found("That alphabet has been deleted.")
 }

@@ -16,6 +16,7 @@ import ./access
 import ./people
 import ./privacy
 import ./routes
+import ./spelling
 import ./state { database }
 
 // Only these can look inside a saved spelling.
@@ -26,6 +27,9 @@ claim never uses private_rows.read_as except [
 ]
 
 claim never uses private_rows.Private.read_for_index
+
+// Only a save makes a spelling's row, so no other route can tidy up what someone wrote.
+claim never uses private_rows.Private.new except [spelling.save]
 
 fn main() {
   system.private_file_modes()  // so that this machine's other users can't read what it saves

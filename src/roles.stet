@@ -12,6 +12,11 @@ pub table Role.rank(self) -> Int {
   :facilitator => 5
 }
 
+// Claims name roles by their ranks, so this keeps a slip in the table from loosening them all. A
+// new account's rank is 0.
+claim Role.waiting.rank() == 0
+claim every i in 1..Role.all.size { Role.all[i - 1].rank() < Role.all[i].rank() }
+
 pub fn with_rank(rank: Int) -> Role {
   Role.all.filter(role => role.rank() <= rank).max_by(role => role.rank()) else :waiting
 }

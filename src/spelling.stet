@@ -5,6 +5,7 @@ import server/private_rows { Private }
 import ../share/letters { Spelling, is_unwritten }
 import ../share/word { Word }
 import ./access
+import ./roles { Role }
 import ./state { State }
 
 // Until the word is spelled, `spelling` has a blank for each sound.
@@ -17,6 +18,19 @@ fn own_word(db: State, user: User, round_id: Str, word: Word) -> OwnWord {
 }
 
 export query mine(user: User, db: State, id: Text) -> List<OwnWord> {
+  // Whatever `save` has stored for one of the round's words reads back the same.
+  claim if succeeds {
+    db.rounds.row(id) is some(saved)
+      and result.size == saved.words.size
+      and every i, word in saved.words {
+        result[i].word == word and every typed: Spelling {
+          if db.spellings.row((id, user.id, word.id)) == Private(user.id, typed) {
+            result[i].is_spelled and result[i].spelling == typed
+          }
+        }
+      }
+  }
+
   access.round(db, user, id, :take_part).words.map(word => own_word(db, user, id, word))
 }
 
@@ -32,6 +46,23 @@ export mutation save(
   claim if succeeds {
     db.spellings.row((id, user.id, word_id)) == Private(user.id, result) and every seen: Spelling {
       (change.over(seen) catch _ { result }) == result
+    }
+  }
+
+  // It touches no other spelling.
+  claim if succeeds {
+    db.spellings.differs_only_at(old db.spellings, (id, user.id, word_id))
+  }
+
+  // A speaker's spelling is accepted, unless it doesn't fit its word or is from a screen that's
+  // behind.
+  claim if user.role >= Role.speaker.rank()
+      and (old db).rounds.row(id) is some(saved)
+      and saved.stage is :open
+      and saved.word(word_id) is some(asked) {
+    if change.over(own_word(old db, user, id, asked).spelling) returns typed {
+      succeeds
+        == (typed.size == asked.sounds.size and any letters in typed { not is_unwritten(letters) })
     }
   }
 
