@@ -23,7 +23,7 @@ A *round* is one list of test words. It's prepared, then open for spelling, and 
 5. Only a facilitator changes a round.
 6. A round only moves forward, and its words don't change once it has opened.
 7. A round that has closed, or that anyone has spelled in, is never deleted.
-8. A tally counts every spelling of its sound, once.
+8. A tally counts every spelling of its sound in its round, once.
 9. Every pair of test words that an alphabet would spell alike is reported, even when their sounds divide differently. No other pair is.
 10. Only the committee and facilitators draft alphabets, and only for a closed round. Only its author changes or deletes one.
 11. An alphabet says how to write each of its round's sounds.

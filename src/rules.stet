@@ -36,6 +36,15 @@ pub fn words_are_fixed(before: State, after: State) -> Bool {
   })
 }
 
+// Spellings are saved under their word's id, so two words that shared one would each count them.
+pub fn words_have_own_ids(before: State, after: State) -> Bool {
+  after.rounds.all_new_values(
+    before.rounds,
+    round => round.words,
+    words => Set.of(words.map(word => word.id)).size == words.size,
+  )
+}
+
 pub fn spelled_rounds_stay(before: State, after: State) -> Bool {
   after.rounds.all_changes(
     before.rounds,

@@ -58,7 +58,8 @@ pub State is saved_state.Stored {
     State { names: _, rounds, spellings, candidates: _ } = after
 
     by_owner = rules.names_by_owner(before, after, tx)
-    tx.guard_rule("only a facilitator sets someone else's name", by_owner)
+    kept_by_owner = tx.keeps_rule("only a facilitator sets someone else's name", by_owner)
+    proved require kept_by_owner
 
     by_facilitator = rules.rounds_by_facilitator(before, after, tx)
     kept_by_facilitator = tx.keeps_rule("only a facilitator changes a round", by_facilitator)
@@ -71,6 +72,9 @@ pub State is saved_state.Stored {
     words_fixed = rules.words_are_fixed(before, after)
     kept_words_fixed = tx.keeps_rule("a round's words don't change once it has opened", words_fixed)
     proved require kept_words_fixed
+
+    // This is only checked, since a proof can't tell that a new id differs from the saved ones.
+    tx.guard_rule("each of a round's words has its own id", rules.words_have_own_ids(before, after))
 
     rounds_stay = rules.spelled_rounds_stay(before, after)
     kept_rounds_stay = tx.keeps_rule("a round that has spellings is never deleted", rounds_stay)

@@ -70,6 +70,14 @@ test "a round's words don't change once it has opened" {
   expect if stage is :preparing { found == "" } else { found.contains("words don't change") }
 }
 
+test "each of a round's words has its own id" {
+  id = each("w", "other")
+  var round = round_at(:preparing)
+  round.words = round.words + [Word { id, meaning: "moon", sounds: ["m", "a"] }]
+  expect objection("fay", :facilitator, db => db.rounds.put("preparing", round))
+    == if id == "w" { "each of a round's words has its own id" } else { "" }
+}
+
 test "a round that has spellings is never deleted" {
   expect objection("fay", :facilitator, db => db.rounds.remove("preparing")) == ""
   expect objection("fay", :facilitator, db => db.rounds.remove("open")).contains("never deleted")
@@ -96,6 +104,12 @@ test "spellings only change while their round is open" {
 
 test "a spelling has an entry for each of its word's sounds" {
   expect objection("ann", :speaker, db => spell(edit db, "open", "ann", ["sa"]))
+    .contains("an entry")
+  expect objection("ann", :speaker, db => spell(edit db, "open", "ann", ["s", "a", "a"]))
+    .contains("an entry")
+
+  for_no_word = Private<Spelling>("ann", ["s", "a"])
+  expect objection("ann", :speaker, db => db.spellings.put(("open", "ann", "x"), for_no_word))
     .contains("an entry")
 }
 
