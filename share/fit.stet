@@ -1,21 +1,36 @@
 // How well an alphabet fits what people wrote.
 import ./alphabet { Choice, letters_for, spell }
 import ./letters { Letters, counted_form }
-import ./tally { Count, Results, Share, SoundTally, total }
+import ./tally { Count, Results, Share, SoundTally, tallied, total }
 
 // How many of the counted spellings were these letters.
 pub fn support(counts: [Count], letters: Str) -> Share {
+  claim result.part == tallied(counts, counted_form(letters))
+    and result.whole == counts.sum(it => it.times)
+
+  // No alphabet is said to fit more spellings than there are.
+  claim 0 <= result.part <= result.whole
+
   wanted = counted_form(letters)
   Share { part: counts.first_where(it => it.letters == wanted)?.times else 0, whole: total(counts) }
 }
 
 // Of all the times that anyone wrote a sound, how many were as this alphabet would write it.
 pub fn sound_fit(choices: [Choice], found: Results) -> Share {
+  claim result.part
+    == found.sounds.sum(it => support(it.counts, letters_for(choices, it.sound)).part)
+  claim result.whole == found.sounds.sum(it => it.counts.sum(count => count.times))
+  claim 0 <= result.part <= result.whole
+
   combined(found.sounds.map(it => support(it.counts, letters_for(choices, it.sound))))
 }
 
 // The same for whole words, wherever their writers divided the letters.
 pub fn word_fit(choices: [Choice], found: Results) -> Share {
+  claim result.part == found.words.sum(it => support(it.counts, spell(choices, it.word)).part)
+  claim result.whole == found.words.sum(it => it.counts.sum(count => count.times))
+  claim 0 <= result.part <= result.whole
+
   combined(found.words.map(it => support(it.counts, spell(choices, it.word))))
 }
 

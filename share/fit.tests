@@ -20,3 +20,13 @@ test "fit is a plain count of matches, and no alphabet beats the most common let
   expect sound_fit(choices, found) == Share { part: matches, whole: for_e.size + for_i.size }
   expect sound_fit(most_common(found), found).part >= matches
 }
+
+test "a new alphabet breaks a tie by Unicode's order, and keeps the symbol of an unspelled sound" {
+  sounds: List<SoundTally> = [
+    SoundTally { sound: "ŋ", counts: tally(["ŋ", "ng", "n", "ng", "ŋ"]) },
+    SoundTally { sound: "ʔ", counts: tally(["'", "", "h"]) },
+    SoundTally { sound: "aː", counts: [] },
+  ]
+  found = Results { speakers: 5, sounds, words: [] }
+  expect most_common(found).map(choice => choice.letters) == ["ng", "", "aː"]
+}

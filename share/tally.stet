@@ -75,6 +75,13 @@ pub data Share { part: Int, whole: Int }
 
 // This is rounded to the nearest, except that 100 always means all and 0 always means none.
 pub fn Share.percent(self) -> Int {
+  claim 0 <= result <= 100
+  claim if 0 <= @part <= @whole and @whole > 0 {
+    (result == 100) == (@part == @whole) and (result == 0) == (@part == 0)
+  }
+
+  claim if 1 < result < 99 { (200 * @part - 2 * result * @whole).abs() <= @whole }
+
   if @part <= 0 { return 0 }
   if @part >= @whole { return 100 }
   ((200 * @part + @whole) / (2 * @whole)).clamp(1, 99)
