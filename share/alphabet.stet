@@ -15,7 +15,9 @@ pub fn Alphabet.covers(self, words: [Word]) -> Bool {
 // Spaces around a choice aren't part of it, or a stray one could hide two words that look alike.
 pub fn letters_for(choices: [Choice], sound: Str) -> Text {
   claim if choices.all_distinct(it => it.sound) {
-    every it in choices { if it.sound == sound { result == unicode.trim(it.letters) } }
+    every it in choices {
+      if it.sound == sound { result == unicode.trim(it.letters) }
+    }
   }
 
   choice = choices.first_where(it => it.sound == sound) else return ""

@@ -28,3 +28,6 @@ pub fn counted_form(letters: Str) -> Text {
 pub spec fn counts_as(letters: Str, form: Str) -> Bool {
   letters.size <= Size.max_items() and unicode.nfc_spec(unicode.trim(letters)) == form.bytes
 }
+
+expect Letters.of(each("", " ", "ŋ".repeat(12))) is not none
+expect Letters.of(each("a".repeat(13), "a\n", "\t", "\u{7f}", "\u{85}")) is none

@@ -55,3 +55,4 @@ pub fn inventory(words: [Word]) -> List<Sound> {
 
 expect split_sounds(" /tʃ a\u{303}\u{a0}ŋ/ ") == ["tʃ", "\u{e3}", "ŋ"]
 expect read_sounds(each("", " / ", "abcdefghi", "a b c d e f g h i j k l m n o p q")) is none
+expect read_sounds(each("ŋŋŋŋŋŋŋŋ", "a b c d e f g h i j k l m n o p")) is not none

@@ -4,7 +4,7 @@ import ../share/alphabet { Choice }
 import ./account { signed_in }
 import ./main { play }
 import ./results { Village, village }
-import ./rounds { opened_round }
+import ./rounds { opened_copy, opened_round }
 import ./spelling { spell }
 
 // `letters` is as in "ŋ=ng,ʔ=".
@@ -81,6 +81,13 @@ test "each person has room for ten alphabets in a round" with scenarios {
     for _ in 0..10 { _ = draft(cy, id, everyday()) }
     expect draft(cy, id, everyday()) fails e and e.message.contains("Delete one first")
     _ = draft(admin, id, everyday())
+
+    // Another round has a list of its own.
+    other = opened_copy(admin, id)
+    spell(admin, other, ["a|ng|a"])
+    admin.send(Server.rounds.close(other))
+    _ = draft(cy, other, phonetic())
+    expect cy.send(Server.alphabets.list(other)).map(it => it.alphabet) == [phonetic()]
   })
 }
 

@@ -1,5 +1,5 @@
 import test_tabs { css }
-import server/scenarios { TestClient }
+import server/scenarios { TestClient, becomes_true }
 import ../share/tally { Count }
 import ./account { joined, signed_in }
 import ./main { play }
@@ -86,6 +86,18 @@ test "the spellings of someone who has been disabled, or sent back to wait, stil
   })
 }
 
+test "a space inside a word counts in the word's tally, but not in its sound's" with scenarios {
+  play(() => {
+    admin = signed_in("admin")
+    id = opened_round(admin, "moon = ŋ a")
+    spell(admin, id, [" ng |a "])
+    admin.send(Server.rounds.close(id))
+    results = admin.send(Server.results.of_round(id))
+    expect results.sounds.map(it => listed(it.counts)) == ["a=1", "ng=1"]
+    expect results.words.map(it => listed(it.counts)) == ["ng a=1"]
+  })
+}
+
 test "there are no tallies before closing, even for a facilitator" with scenarios {
   play(() => {
     admin = signed_in("admin")
@@ -144,6 +156,29 @@ test "a speaker sees how each word was written, and can no longer change their o
     tab.click("My spellings")
     expect tab.texts(css(".own-words p")) == ["anga", "anga", "n\u{e1}", "na", "Not spelled"]
     expect tab.count(css(".own-words a")) == 0
+  })
+}
+
+test "every sound and every spelling is shown, however many there are" with scenarios, test_tabs {
+  set_time_limit(2m)
+  play(() => {
+    admin = signed_in("admin")
+    sounds = List.filled_by(60, n => "s{n + 10}")
+    id = opened_round(admin, sounds.map(sound => "word {sound} = {sound}").join("\n"))
+    ways = List.filled_by(12, n => "way{n + 10}")
+    for way in ways { spell(invited(way).0, id, [way]) }
+    admin.send(Server.rounds.close(id))
+
+    tab = admin.open_tab("/rounds/{id}/sounds")
+    expect tab.texts(css("h2.sound")) == sounds
+    expect tab.texts(css(".bars .tile")) == ways
+    tab.click("s10, word by word")
+    expect tab.texts(css("details[open] .tile")) == ways
+
+    tab.click("Words")
+    expect tab.texts(css("td .tile")) == ways
+    tab.type(css("input[type=search]"), "word s69")
+    expect becomes_true(5s, () => tab.texts(css("td .sound")) == ["s69"])
   })
 }
 

@@ -3,6 +3,7 @@ import server/scenarios { TestClient, becomes_true, kill, start }
 import ./account { signed_in }
 import ./main { play }
 import ./people { invited }
+import ./spelling { spell }
 import ./words { Entry, words_of }
 
 pub fn new_round(facilitator: TestClient, title: Str = "First words") -> Text {
@@ -47,6 +48,20 @@ test "a facilitator starts a round, and changes its details" with scenarios, tes
     tab.click("Save")
     tab.click("Rounds")
     expect tab.texts(css("li h2")) == ["River words"]
+  })
+}
+
+test "a round's details can change after it has opened or closed, and nothing else does"
+    with scenarios {
+  play(() => {
+    admin = signed_in("admin")
+    id = opened_round(admin, "moon = ŋ a")
+    spell(admin, id, ["ng|a"])
+    if each(true, false) { admin.send(Server.rounds.close(id)) }
+    before = admin.send(Server.rounds.one(id))
+    details = Details { title: "River words", instructions: "Take your time.", keys: "ŋ" }
+    _ = admin.send(Server.rounds.describe(id, Edit.of(before.details, details)))
+    expect admin.send(Server.rounds.one(id)) == ShownRound { ..before, details }
   })
 }
 

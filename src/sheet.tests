@@ -4,6 +4,7 @@ import ./account { signed_in }
 import ./main { play }
 import ./results { Village, village }
 import ./rounds { opened_round }
+import ./spelling { spell }
 
 // The download's rows, without its heading.
 pub fn downloaded(member: TestClient, id: Str) -> List<List<Text>> {
@@ -32,6 +33,33 @@ test "the download has every spelling exactly as it was typed" with scenarios, t
       "mother,/n a/,⟨Na⟩,⟨N⟩ ⟨a⟩",
       "mother,/n a/,⟨na⟩,⟨n⟩ ⟨a⟩",
     ]
+  })
+}
+
+// Returns the download's cell for a word of one sound that was spelled this way.
+fn cell_for(typed: Str) -> Text {
+  admin = signed_in("admin")
+  id = opened_round(admin, "no = ʔ")
+  spell(admin, id, [typed])
+  admin.send(Server.rounds.close(id))
+  [[_, _, written, by_sound]] = downloaded(admin, id) else panic("not one row")
+  expect written == by_sound
+  written
+}
+
+test "signs that mean something to a spreadsheet come through as they were typed" with scenarios {
+  play(() => {
+    typed = each("'a", "-a", "=1+1", "@", "007", "a,b", "a;b", "a\"b")
+    expect cell_for(typed) == "⟨{typed}⟩"
+  })
+}
+
+// This is the one exception, which NOTES.md has as an open question. A spreadsheet that splits its
+// cells at semicolons would otherwise run what a speaker typed.
+test "a formula's sign after a comma or a semicolon gets an apostrophe" with scenarios {
+  play(() => {
+    (typed, cell) = each(("a;=1+1", "⟨a;'=1+1⟩"), ("a,-", "⟨a,'-⟩"))
+    expect cell_for(typed) == cell and csv.unescape_formula(cell) == "⟨{typed}⟩"
   })
 }
 
