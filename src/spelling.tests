@@ -1,8 +1,8 @@
 import calls { ExportCall }
 import tasks
-import test_tabs { css }
-import server/scenarios { TestClient, anonymous, kill, start, wait }
-import ./account { joined, signed_in }
+import test_tabs { css, open_tab }
+import server/scenarios { TestClient, anonymous, becomes_true, kill, start, wait }
+import ./account { joined, sign_in_by_form, signed_in }
 import ./main { play }
 import ./people { invited }
 import ./rounds { as_seen, new_round, opened_round }
@@ -179,5 +179,32 @@ test "an accent goes on a selected letter, and doesn't replace it" with scenario
     tab.press_in("Sound 1, e", "ctrl+a")
     tab.click("Add a tilde")
     expect tab.value("Sound 1, e") == "e\u{303}"
+  })
+}
+
+test "the next person on a shared device sees nothing of what was typed there"
+    with scenarios, test_tabs {
+  play(() => {
+    (admin, (_, ann_id), _) = (signed_in("admin"), invited("ann"), invited("bo"))
+    id = opened_round(admin, "yes = e\nno = o")
+    tab = open_tab("/rounds/{id}/spell/1")
+    sign_in_by_form(tab, "ann", "a-password")
+    tab.type("Sound 1, e", "saved")
+    tab.click("Save and go on")
+    tab.type("Sound 1, o", "unsaved")
+    wait(5s)
+    if each(true, false) {
+      tab.click("Sign out")
+    } else {
+      admin.send(Server.people.set_disabled(ann_id, true))
+      expect becomes_true(2m, () => tab.is_visible("Your session has ended."))
+    }
+
+    sign_in_by_form(tab, "bo", "a-password")
+    expect not tab.screen().contains("saved")
+    for (number, box) in [(2, "Sound 1, o"), (1, "Sound 1, e")] {
+      tab.visit("/rounds/{id}/spell/{number}")
+      expect tab.value(box) == ""
+    }
   })
 }
