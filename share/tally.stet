@@ -25,7 +25,6 @@ pub fn tally(written: [Text]) -> List<Count> {
   }
 
   claim result.sum(count => count.times) == written.size
-  claim every i in 1..result.size { result[i - 1].times >= result[i].times }
 
   var counts = List<Count>()
   for done, text in written {
@@ -58,9 +57,11 @@ pub spec fn tallied(counts: [Count], letters: Str) -> Int {
   counts.first_where(count => count.letters == letters)?.times else 0
 }
 
-// Whether a tally lists only what was written, and each spelling just once.
+// Whether a tally lists only what was written, each spelling just once, and the most common first.
 pub spec fn is_tidy(counts: [Count]) -> Bool {
-  counts.all_distinct(count => count.letters) and every count in counts { count.times > 0 }
+  counts.all_distinct(count => count.letters)
+    and every count in counts { count.times > 0 }
+    and every i in 1..counts.size { counts[i - 1].times >= counts[i].times }
 }
 
 pub fn total(counts: [Count]) -> Int { counts.sum(count => Int(count.times)) }
