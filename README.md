@@ -15,17 +15,32 @@ That needs Node 22.15 or later. Open http://127.0.0.1:8081, and sign in as the f
 NOTES.md has the rules. The server is in src/: start at state.stet for what's saved, and access.stet for who may see it. The page is in site/, and share/ has the tallies, the fit and the search for look-alikes.
 
 ## What's proved, and what's only tested
-`stet prove --thorough` proves these, taking the word of Stet's store and sign-in:
-- The server opens a spelling for anyone but its writer only if the round has closed, and they've been let in. That no count or refusal gives one away is only tested, and so is that the results don't say who wrote what.
-- A save that succeeds stores exactly the spelling that was sent. That the page sends what was typed, and that it reads back the same after a restart, are only tested.
-- No change to the saved data, by any route, breaks these:
-  - Only its speaker writes a spelling, only while the round is open, and with an entry for each sound. Nobody deletes one.
-  - Only a facilitator changes a round. It only moves forward, its words are fixed once it opens, and it isn't deleted once it has spellings or has closed.
-  - Only the committee and facilitators draft alphabets, for a closed round, and each changes only their own. An alphabet has an entry for each sound on the round's list. Making that list is only tested.
-- Given how an alphabet spells each word, every two words that are spelled the same are reported together. More exactly, a pair is reported if and only if the two have the same `appearance`. Spelling a word, what `appearance` ignores, and drawing the report are only tested.
-- A tally has every spelling that it's given, with the right count, and the most common first. Gathering a sound's spellings for it is only tested.
+`stet prove --thorough` proves the following. It takes the word of Stet's store, sign-in and Unicode library, and says nothing of a call that panics.
 
-Everything else is only tested, including the figures for fit, the download and all of the page. `stet test --thorough --scripts` runs the tests. Some of them use Chromium, and one script needs Python 3.
+**Privacy** (src/privacy.stet and src/access.stet)
+- Until a round closes, nothing that someone else has written in it makes any difference to the tallies or the download of any round, or to my spellings, the rounds, the alphabets or my account. That holds for every role, and for refusals too. The same is only tested for the Progress and People screens, which may show how many words someone has spelled, and for the replies to changes. Nothing checks how long a reply takes.
+- After it closes, its tallies and download are the same whoever wrote which spelling, given how many people spelled.
+- The server opens a spelling for anyone but its writer only if that spelling's own round has closed, and they've been let in.
+- The functions that hand out rounds give none to someone who's waiting, and an unopened one only to a facilitator. Those that hand out alphabets refuse anyone below the committee. That each route goes through them is only tested.
+
+**Spellings** (src/spelling.stet)
+- A save that succeeds stores exactly the spelling that was sent, and touches no other. No other route makes one, and its speaker reads back just what was stored. That the page sends what was typed, and that it survives a restart, are only tested.
+- A speaker's save in an open round is accepted if it fits its word, has a letter, and isn't from a screen that's behind. What counts as a letter is only tested.
+
+**Changes to the saved data** (src/state.stet). No route can break these. They cover this build's changes, and not rows that another build saved.
+- Only its speaker writes a spelling, only while the round is open, and with an entry for each sound. Nobody deletes one.
+- Only a facilitator changes a round. It only moves forward, its words are fixed once it opens, and it isn't deleted once it has spellings or has closed.
+- Only the committee and facilitators draft alphabets, for a closed round, and each changes only their own. An alphabet has one entry for each of its round's sounds.
+- Only a facilitator sets someone else's name.
+
+**Tallies and fit** (src/results.stet, src/counting.stet and share/fit.stet)
+- Anyone who has been let in gets the tallies of a closed round. They list each of its sounds and words, and every count is a plain count of the spellings that are saved for that round, whoever wrote them, with the most common first. So is the number of people who spelled. That no two words share an id, which would count their spellings twice, is checked at run time on every change.
+- Given how an alphabet spells each word, its fit is the number of tallied spellings that match it, out of all of them. A percentage is 100 only for all, and 0 only for none.
+
+**Look-alikes** (share/look_alikes.stet)
+- Given how an alphabet spells each word, every two words that are spelled the same are reported together, and no word is listed twice. More exactly, a pair is reported if and only if the two have the same `appearance`. Joining a word's letters, what `appearance` ignores, the count of pairs and the reasons are only tested. The tests cover each twin, and that no other character has one.
+
+Everything else is only tested, including the download's rows, a new alphabet's first letters, and all of the page. The tests read back every look-alike of a 200-word round from the page, and compare the server with a plain model (src/model.tests). `stet test --thorough --scripts` runs them. Some use Chromium, and one script needs Python 3.
 
 Whoever can read the server's data folder can see who wrote what.
 
