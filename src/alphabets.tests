@@ -137,6 +137,18 @@ test "an alphabet's page has its chart, its words, and each set that looks alike
   })
 }
 
+test "a stray space in a box doesn't stop a word from fitting" with scenarios, test_tabs {
+  play(() => {
+    admin = signed_in("admin")
+    round_id = opened_round(admin, "moon = ŋ a\nno = a ʔ a")
+    spell(admin, round_id, ["ng |a ", "a| |a"])
+    admin.send(Server.rounds.close(round_id))
+    id = draft(admin, round_id, alphabet_of("Plain", "a=a,ŋ=ng,ʔ="))
+    tab = admin.open_tab("/rounds/{round_id}/alphabets/{id}")
+    expect tab.texts(css(".figures dd")) == ["5 of 5 100%", "2 of 2 100%", "None"]
+  })
+}
+
 test "three words that look alike are three pairs" with scenarios, test_tabs {
   play(() => {
     Village { id: round_id, cy, .. } = village()
