@@ -1,5 +1,6 @@
 // What a round's tallies have to be, as plain counts. None of this is built, and results.stet is
 // proved against it.
+import unicode
 import ../share/letters { Spelling, counts_as }
 import ../share/tally { Count, Results, WordTally, is_tidy, tallied }
 import ../share/word { Word }
@@ -64,8 +65,9 @@ pub spec fn times_at(spellings: [Spelling], position: Int, form: Text) -> Int {
   spellings.count(spelling => spelling.get(position) is some(letters) and counts_as(letters, form))
 }
 
+// A word is made of its sounds' letters, without the spaces around them.
 pub spec fn times_whole(spellings: [Spelling], form: Text) -> Int {
-  spellings.count(spelling => counts_as(spelling.join(""), form))
+  spellings.count(spelling => counts_as(spelling.map(it => Text(unicode.trim(it))).join(""), form))
 }
 
 // ## The order of the spellings makes no difference

@@ -1,5 +1,7 @@
 import test_tabs { css }
 import server/scenarios { TestClient, becomes_true }
+import ../share/alphabet { Choice }
+import ../share/fit { sound_fit, word_fit }
 import ../share/tally { Count }
 import ./account { joined, signed_in }
 import ./main { play }
@@ -96,6 +98,46 @@ test "a space inside a word counts in the word's tally, but not in its sound's" 
     expect results.sounds.map(it => listed(it.counts)) == ["a=1", "ng=1"]
     expect results.words.map(it => listed(it.counts)) == ["ng a=1"]
   })
+}
+
+type Way = Int where 0 <= it <= 4
+type Encoding = Int where 0 <= it <= 1
+type Padding = Int where 0 <= it <= 2
+
+// Each pair has the same letters, as two keyboards might send them.
+const encodings: [[Str; 2]] = [
+  ["", ""],
+  ["n", "n"],
+  ["n g", "n g"],
+  ["\u{e9}", "e\u{301}"],
+  ["\u{323}", "\u{323}"],
+]
+
+const paddings: [Str] = ["", " ", "\u{a0} "]
+
+data Keyed { encoding: Encoding, before: Padding, after: Padding }
+
+fn Keyed.typed(self, way: Way) -> Text {
+  "{paddings[@before]}{encodings[way][@encoding]}{paddings[@after]}"
+}
+
+test "people who write each sound as an alphabet does all write its word, whatever their keyboard" (
+  chosen: [Way; 3],
+  author: [Keyed; 3],
+  speakers: List<[Keyed; 3]>,
+) {
+  word = Word { id: "w", meaning: "a word", sounds: ["x", "y", "z"] }
+  choices =
+    List.filled_by(3, i => Choice { sound: word.sounds[i], letters: author[i].typed(chosen[i]) })
+  attempts = speakers.map(boxes => Attempt {
+    word_id: word.id,
+    spelling: List.filled_by(3, i => boxes[i].typed(chosen[i])),
+  })
+
+  found = results_of([word], attempts, speakers.size)
+  expect sound_fit(choices, found).part == 3 * speakers.size
+  expect word_fit(choices, found).part == speakers.size
+  expect found.words[0].counts.size <= 1
 }
 
 test "there are no tallies before closing, even for a facilitator" with scenarios {
