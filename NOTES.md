@@ -5,6 +5,7 @@ The brief is silent on these, so each has an answer for now.
 - **Should anyone learn who wrote a spelling after closing?** No. Results have counts and no names, so that nobody feels marked. In a very small round, people can still work out who wrote what.
 - **May a closed round be reopened?** No, since people who have seen the tallies would no longer be spelling independently. A facilitator copies its words to a new round instead.
 - **Does a speaker who spells more words count for more?** Yes. Every time that someone writes a sound counts once.
+- **Is a space between two sounds a choice?** No, since it can't be told from one that a phone added, and no alphabet could match it. So "a nga" is tallied as "anga", and only the download shows the space.
 - **Should the download be exact even where that's unsafe?** No. If a spelling has a comma or a semicolon and then =, +, - or @, the download puts an apostrophe before that sign, since some spreadsheets would run the rest as a formula. What's saved, and the tallies, aren't affected.
 
 ## Rules that always hold
@@ -34,7 +35,7 @@ A *round* is one list of test words. It's prepared, then open for spelling, and 
 - A pasted list of words is added whole, or not at all.
 - A round needs a word to open, and a spelling to close. Its title, message and extra letters can change at any time.
 - A speaker may skip words, and may leave a sound's box empty, which is tallied as "no letter". A spelled word needs at least one letter.
-- Tallies and fit count the two encodings of "é" as one, and ignore spaces around a spelling. Accents and capitals always count. A space between two sounds counts in the word's tally and fit, but not in either sound's.
+- Tallies and fit count the two encodings of "é" as one, and ignore spaces around each sound's letters, both for the sound and for its word. Accents and capitals always count.
 - The download has each spelling between ⟨ and ⟩, untouched but for the apostrophe in the last open question.
 - The spellings of someone who has been disabled, or has lost their role, still count.
 - An alphabet's fit is the share of all written sounds that it would write the same way, and likewise of all written words. A figure shows 100% only for all, and 0% only for none.

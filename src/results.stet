@@ -1,4 +1,5 @@
 // The tallies of a closed round.
+import unicode
 import server/backend { User }
 import ../share/letters { Spelling, counted_form }
 import ../share/tally { Count, Results, SoundTally, WordTally, tally }
@@ -96,7 +97,7 @@ fn whole_words(spellings: [Spelling]) -> List<Text> {
     result.count(text => text == form) == counting.times_whole(spellings, form)
   }
 
-  spellings.map(spelling => counted_form(spelling.join("")))
+  spellings.map(spelling => counted_form(spelling.map(it => Text(unicode.trim(it))).join("")))
 }
 
 // How often `form` is among what has been gathered for this sound.

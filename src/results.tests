@@ -88,15 +88,17 @@ test "the spellings of someone who has been disabled, or sent back to wait, stil
   })
 }
 
-test "a space inside a word counts in the word's tally, but not in its sound's" with scenarios {
+test "a space is tallied only if it's between one sound's letters, and is always kept"
+    with scenarios {
   play(() => {
     admin = signed_in("admin")
     id = opened_round(admin, "moon = ŋ a")
-    spell(admin, id, [" ng |a "])
+    spell(admin, id, [" n g |a "])
     admin.send(Server.rounds.close(id))
     results = admin.send(Server.results.of_round(id))
-    expect results.sounds.map(it => listed(it.counts)) == ["a=1", "ng=1"]
-    expect results.words.map(it => listed(it.counts)) == ["ng a=1"]
+    expect results.sounds.map(it => listed(it.counts)) == ["a=1", "n g=1"]
+    expect results.words.map(it => listed(it.counts)) == ["n ga=1"]
+    expect downloaded(admin, id).map(row => row[2]) == ["⟨ n g a ⟩"]
   })
 }
 
