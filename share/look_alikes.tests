@@ -44,6 +44,18 @@ test "nothing that a reader can't see keeps words apart" {
   }
 }
 
+test "capitals, a tone on a dotless i, and spaces don't hide words that look identical" {
+  letters = each(
+    "x=A,y=\u{410}",
+    "x=s,y=\u{455}",
+    "x=a:,y=a\u{a789}",
+    "x=\u{ed},y=\u{131}\u{301}",
+    "x=n g,y=n\u{a0}g",
+    "x=e,y=e \u{200e}",
+  )
+  expect report("{letters},t=t", "t x", "t y") == [:shared_letters]
+}
+
 // Each has a letter and then its twins. This repeats `usual_twin` on purpose, from NOTES.md.
 const twins: [Str] = [
   "'\u{2019}\u{2bc}\u{a78c}", "\u{259}\u{1dd}\u{4d9}", "\u{25b}\u{3b5}", "g\u{261}",
