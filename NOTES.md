@@ -39,8 +39,8 @@ A *round* is one list of test words. It's prepared, then open for spelling, and 
 - The download has each spelling between ⟨ and ⟩, untouched but for the apostrophe in the last open question.
 - The spellings of someone who has been disabled, or has lost their role, still count.
 - An alphabet's fit is the share of all written sounds that it would write the same way, and likewise of all written words. A figure shows 100% only for all, and 0% only for none.
-- Words look alike if their whole spellings match, ignoring encoding, invisible characters, and twins. Words that also sound the same are reported too. Three or more are shown together, and counted in pairs.
-- The twins are ' with ’ (U+2019), ʼ (U+02BC) and the saltillo ꞌ (U+A78C); ə with a turned e and the Cyrillic schwa; ɛ with the Greek epsilon; g with the phonetic ɡ; o with the Greek omicron; and the small Latin a, c, e, i, j, o, p, x and y with the Cyrillic letters of the same shape. Capitals have no twins.
+- Words look alike if their whole spellings match, ignoring encoding, invisible characters, the kind or number of spaces, and twins. An i looks like a dotless ı when both have an accent above. Words that also sound the same are reported too. Three or more are shown together, and counted in pairs.
+- The twins are ' with ’ (U+2019), ʼ (U+02BC) and the saltillo ꞌ (U+A78C); ‘ with the ʻokina; the colon, ! and | with the letters of those shapes; the hyphens; ə with a turned e; g with the phonetic ɡ; and Đ with capital eth and African D. So are these Latin letters with the Cyrillic or Greek ones of the same shape: a c e h i j o p q s w x y ə ɛ ɩ æ ɵ ʒ, and A B C E H I J K M N O P Q S T W X Y Z Ə Ɛ Æ Ɵ.
 - An alphabet may leave a sound unwritten, or give two sounds the same letters. Spaces around its letters are ignored.
 - A new alphabet starts with each sound's most common spelling. A tie goes to the first in Unicode's order, and a sound that nobody spelled gets its own symbol.
 - Each person may have 10 alphabets in a round.

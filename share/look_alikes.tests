@@ -58,9 +58,15 @@ test "capitals, a tone on a dotless i, and spaces don't hide words that look ide
 
 // Each has a letter and then its twins. This repeats `usual_twin` on purpose, from NOTES.md.
 const twins: [Str] = [
-  "'\u{2019}\u{2bc}\u{a78c}", "\u{259}\u{1dd}\u{4d9}", "\u{25b}\u{3b5}", "g\u{261}",
-  "o\u{3bf}\u{43e}", "a\u{430}", "c\u{441}", "e\u{435}", "i\u{456}", "j\u{458}", "p\u{440}",
-  "x\u{445}", "y\u{443}",
+  "'\u{2019}\u{2bc}\u{a78c}", "\u{2018}\u{2bb}", ":\u{a789}", "!\u{1c3}", "|\u{1c0}",
+  "-\u{2010}\u{2011}", "\u{259}\u{1dd}\u{4d9}", "\u{25b}\u{3b5}\u{511}", "\u{269}\u{3b9}",
+  "\u{e6}\u{4d5}", "\u{275}\u{4e9}", "\u{292}\u{4e1}", "g\u{261}", "o\u{3bf}\u{43e}", "a\u{430}",
+  "c\u{441}", "e\u{435}", "h\u{4bb}", "i\u{456}", "j\u{458}", "p\u{440}", "q\u{51b}", "s\u{455}",
+  "w\u{51d}", "x\u{445}", "y\u{443}", "A\u{391}\u{410}", "B\u{392}\u{412}", "C\u{421}",
+  "E\u{395}\u{415}", "H\u{397}\u{41d}", "I\u{399}\u{406}\u{4c0}", "J\u{408}", "K\u{39a}\u{41a}",
+  "M\u{39c}\u{41c}", "N\u{39d}", "O\u{39f}\u{41e}", "P\u{3a1}\u{420}", "Q\u{51a}", "S\u{405}",
+  "T\u{3a4}\u{422}", "W\u{51c}", "X\u{3a7}\u{425}", "Y\u{3a5}\u{4ae}", "Z\u{396}", "\u{18f}\u{4d8}",
+  "\u{190}\u{510}", "\u{c6}\u{4d4}", "\u{19f}\u{4e8}", "\u{110}\u{d0}\u{189}",
 ]
 
 fn characters(text: Str) -> List<Text> { text.chars.map(char => "{char}") }
@@ -88,7 +94,7 @@ test "no other character has a twin" {
 
 test "the ordinary letters and the extra keys all look different, with or without an accent" {
   letters = characters("abcdefghijklmnopqrstuvwxyzABCDEFGHIJKLMNOPQRSTUVWXYZ'-:ŋɲʃʒʔɛɔəɨ")
-  accents = characters("\u{301}\u{300}\u{302}\u{30c}\u{303}\u{308}\u{304}\u{331}\u{323}\u{328}")
+  accents = characters("{accents_above}{accents_below}")
   ways = letters + letters.flat_map(letter => accents.map(accent => "{letter}{accent}"))
   choices = List.filled_by(ways.size, i => Choice { sound: "{i}", letters: ways[i] })
   expect look_alikes(choices, choices.map(choice => word_with(choice.sound))).is_empty()
@@ -98,6 +104,28 @@ test "an invisible character doesn't keep words apart, even between two accents"
   invisible = each("\u{ad}", "\u{34f}", "\u{200b}", "\u{200c}", "\u{200d}", "\u{2060}", "\u{feff}")
   expect report("x=ng,y=n{invisible}g", "x", "y") == [:shared_letters]
   expect report("x=e\u{323}\u{301},y=e\u{301}{invisible}\u{323}", "x", "y") == [:shared_letters]
+}
+
+const accents_above = "\u{301}\u{300}\u{302}\u{30c}\u{303}\u{308}\u{304}"
+const accents_below = "\u{331}\u{323}\u{328}"
+
+test "an i looks like a dotless one just when an accent takes the place of its dot" {
+  for above in characters(accents_above) + [""] {
+    for below in characters(accents_below) + [""] {
+      letters = "x=i{below},y=\u{131}{below},H={above},a=a\u{301}"
+      expect report(letters, "x H a", "y H a").is_empty() == above.is_empty()
+    }
+  }
+}
+
+test "any run of spaces looks like one, and like none at the end of a word" {
+  for code in 0x20..=0x3000 {
+    space = Char.of(code) else continue
+    if not space.is_space() or unicode.category(space) is :control { continue }
+    expect report("x=n g,y=n{space}{space}g", "x", "y") == [:shared_letters]
+    expect report("x=n,y=n{space}\u{200e}", "x", "y") == [:shared_letters]
+    expect report("x=ng,y=n{space}g", "x", "y").is_empty()
+  }
 }
 
 test "an accent that stands for a sound of its own joins the letter before it" {
