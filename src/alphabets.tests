@@ -264,6 +264,20 @@ test "an author starts from the favorites, and watches the fit change with each 
   })
 }
 
+test "an author is warned when two sounds' letters look the same" with scenarios, test_tabs {
+  play(() => {
+    Village { id, cy, .. } = village()
+    tab = cy.open_tab("/rounds/{id}/alphabets/{draft(cy, id, phonetic())}/edit")
+    for letters in ["'", "\u{2019}", " \u{2bc}", "'\u{200b}"] {
+      tab.type("Letters for u", letters)
+      expect tab.texts(css(".choices .badge")) == ["Same as /ʔ/", "Same as /u/"]
+    }
+
+    tab.type("Letters for u", "''")
+    expect tab.count(css(".choices .badge")) == 0
+  })
+}
+
 test "someone else's alphabet can be copied, and stays as it was" with scenarios, test_tabs {
   play(() => {
     Village { id, admin, cy, .. } = village()
