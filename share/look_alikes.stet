@@ -93,7 +93,7 @@ pub fn count_pairs(groups: [Group]) -> Int {
 
 // Two texts have the same appearance if they differ only in how their accents are encoded, in
 // invisible characters, in twins, in an i's hidden dot, or in the kind or number of their spaces.
-fn appearance(text: Str) -> Text {
+pub fn appearance(text: Str) -> Text {
   var visible = ""
   for char in unicode.nfd(text).chars {
     if not unicode.is_default_ignorable(char) { visible.push_char(usual_twin(char)) }

@@ -1,9 +1,10 @@
 // Where an author tries out letters. The fit and the look-alikes follow each key press.
 import editing { Draft }
 import router
-import ../../share/alphabet { Alphabet, Choice }
+import ../../share/alphabet { Alphabet }
 import ../../share/fit { support }
 import ../../share/letters { Letters, counted_form }
+import ../../share/look_alikes { appearance }
 import ../../share/tally { Count, Results }
 import ../../src/alphabets { ShownCandidate }
 import ../../src/results
@@ -38,6 +39,7 @@ view Editor(round: ShownRound, candidate: ShownCandidate, found: Results) {
   var focused = 0
   live choices = @draft.choices.filter_map(choice => choice.value())
   live is_complete = @choices.size == found.sounds.size
+  live looks = @choices.map(choice => Look { sound: choice.sound, shape: appearance(choice.letters) })
 
   fn leave() { router.push("/rounds/{round.id}/alphabets/{candidate.id}") }
 
@@ -74,7 +76,7 @@ view Editor(round: ShownRound, candidate: ShownCandidate, found: Results) {
               counts={tally.counts}
               typed={edit @draft.choices[i].letters}
             />
-            <SharedWith choices={@choices} sound={tally.sound}/>
+            <SharedWith looks={@looks} sound={tally.sound}/>
           </li>
         }
       </ul>
@@ -122,13 +124,15 @@ view Suggestions(sound: Str, counts: [Count], edit typed: Draft<Letters>) {
   </div>
 }
 
-// Two sounds with the same letters can confuse readers, even if no two test words show it.
-view SharedWith(choices: [Choice], sound: Str) {
-  own = choices.first_where(choice => choice.sound == sound) else return
-  letters = counted_form(own.letters)
-  others = choices.filter(it => it.sound != sound and counted_form(it.letters) == letters)
+// How a sound's letters look to a reader.
+data Look { sound: Text, shape: Text }
 
-  if not letters.is_empty() and not others.is_empty() {
+// Two sounds whose letters look the same can confuse readers, even if no two test words show it.
+view SharedWith(looks: [Look], sound: Str) {
+  own = looks.first_where(look => look.sound == sound) else return
+  others = looks.filter(it => it.sound != sound and it.shape == own.shape)
+
+  if not own.shape.is_empty() and not others.is_empty() {
     <span class="badge warning">"Same as {others.map(it => "/{it.sound}/").join(" and ")}"</span>
   }
 }
