@@ -182,6 +182,22 @@ test "an accent goes on a selected letter, and doesn't replace it" with scenario
   })
 }
 
+test "someone with only a keyboard puts an extra letter in the first box"
+    with scenarios, test_tabs {
+  play(() => {
+    (id, (ann, _)) = (opened_round(signed_in("admin"), "moon = ŋ a"), invited("ann"))
+    tab = ann.open_tab("/rounds/{id}/spell/1")
+    tab.type("Sound 2, a", "a")
+    tab.press_in("Sound 1, ŋ", "down")
+    for _ in 0..5 {
+      if not tab.is_focused("Type ŋ") { tab.press("tab") }
+    }
+
+    tab.press("enter")
+    expect tab.texts(css("output")) == ["ŋa"] and tab.is_focused("Sound 1, ŋ")
+  })
+}
+
 test "the next person on a shared device sees nothing of what was typed there"
     with scenarios, test_tabs {
   play(() => {

@@ -1,7 +1,6 @@
 // Where an author tries out letters. The fit and the look-alikes follow each key press.
 import editing { Draft }
 import router
-import ../../share/alphabet { Alphabet }
 import ../../share/fit { support }
 import ../../share/letters { Letters, counted_form }
 import ../../share/look_alikes { appearance }
@@ -39,7 +38,8 @@ view Editor(round: ShownRound, candidate: ShownCandidate, found: Results) {
   var focused = 0
   live choices = @draft.choices.filter_map(choice => choice.value())
   live is_complete = @choices.size == found.sounds.size
-  live looks = @choices.map(choice => Look { sound: choice.sound, shape: appearance(choice.letters) })
+  live looks =
+    @choices.map(choice => Look { sound: choice.sound, shape: appearance(choice.letters) })
 
   fn leave() { router.push("/rounds/{round.id}/alphabets/{candidate.id}") }
 
