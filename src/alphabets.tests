@@ -278,6 +278,37 @@ test "an author is warned when two sounds' letters look the same" with scenarios
   })
 }
 
+test "from any box on any screen, a keyboard reaches every key, and changes just that box"
+    with scenarios, test_tabs {
+  set_time_limit(2m)
+  play(() => {
+    Village { id, admin, cy, .. } = village()
+    tab = cy.open_tab(
+      if each(true, false) {
+        "/rounds/{id}/alphabets/{draft(cy, id, everyday())}/edit"
+      } else {
+        "/rounds/{opened_copy(admin, id)}/spell/2"
+      }
+    )
+
+    boxes = List.filled_by(tab.count(css(".letter-box")), i => css("#letters-{i}"))
+    keys = tab.texts(css(".keys button")).map(label => label.replace("◌", ""))
+    expect boxes.size >= 4 and keys.size == 17
+    for box in boxes { tab.type(box, "x") }
+    for position, letter in keys {
+      box = boxes[position % boxes.size]
+      tab.press_in(box, "end")
+      tab.press("down")
+      for _ in 0..position { tab.press("tab") }
+      tab.press("space")
+      expect tab.is_focused(box)
+      expect boxes.map(it => tab.value(it))
+        == boxes.map(it => if it == box { "x{letter}" } else { "x" })
+      tab.type(box, "x")
+    }
+  })
+}
+
 test "someone else's alphabet can be copied, and stays as it was" with scenarios, test_tabs {
   play(() => {
     Village { id, admin, cy, .. } = village()
