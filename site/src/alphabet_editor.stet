@@ -9,7 +9,7 @@ import ../../src/alphabets { ShownCandidate }
 import ../../src/results
 import ../../src/rounds { ShownRound }
 import ./fit_figures { FitFigures, FitInBrief }
-import ./keys { Keys }
+import ./keys { Keys, keyboard_advice }
 import ./layout { Field, Shell }
 import ./look_alike_list { LookAlikeList }
 import ./sounds { LetterBox, Tile }
@@ -24,6 +24,7 @@ view EditorScreen(round_id: Text, id: Text) at "/rounds/{round_id}/alphabets/{id
     <h1>{@candidate.alphabet.name}</h1>
     <p>
       "Type the letters for each sound, or pick from what people wrote. An empty box leaves a sound unwritten."
+      <span class="wide-only">" {keyboard_advice}"</span>
     </p>
   </hgroup>
   if @candidate.may_change {

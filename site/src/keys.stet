@@ -50,6 +50,14 @@ pub view Keys(letters: Str, field_id: Str) {
   </div>
 }
 
+// Tab would reach the keys by way of every later box, and they'd then type in the last.
+pub fn focus_first_key() {
+  first = document.query_selector(".keys button")?.as<HTMLElement>() else return
+  first.focus()
+}
+
+pub const keyboard_advice = "Without a mouse, press ↓ in a box to reach the extra letters."
+
 // Types at the caret, as the keyboard would. An accent goes on the selected letter, and doesn't
 // replace it.
 fn insert(field_id: Str, text: Str, replaces: Bool = true) {

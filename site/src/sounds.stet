@@ -1,6 +1,7 @@
 // How sounds and letters are drawn, so that nobody takes one for the other.
 import unicode
 import ../../share/tally { Count }
+import ./keys
 
 pub view SoundRow(sounds: [Text]) {
   <span class="sound-row">
@@ -16,6 +17,7 @@ pub view LetterBox(...input) {
     autocapitalize="off"
     autocorrect="off"
     spellcheck="false"
+    on.keydown.down.prevent={keys.focus_first_key()}
     ...
   />
 }

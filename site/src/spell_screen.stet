@@ -6,7 +6,7 @@ import widgets/dialog
 import ../../share/letters { Spelling, is_unwritten }
 import ../../src/rounds { ShownRound }
 import ../../src/spelling { OwnWord }
-import ./keys { Keys }
+import ./keys { Keys, keyboard_advice }
 import ./layout { Shell }
 import ./sounds { LetterBox }
 
@@ -88,6 +88,7 @@ view SpellingForm(round: ShownRound, own: OwnWord, on.done) {
     <Keys letters={round.details.keys} field_id="letters-{@focused}"/>
     <small class="muted">
       "Type one or more letters under each sound, and press an accent after its letter. If you wouldn't write a sound, leave its box empty."
+      <span class="wide-only">" {keyboard_advice}"</span>
     </small>
     <footer>
       <button type="button" class="ghost" on.click={on.done()}>"Skip"</button>
