@@ -1,5 +1,5 @@
 import test_tabs { css }
-import server/scenarios { TestClient }
+import server/scenarios { TestClient, wait }
 import ../share/alphabet { Choice }
 import ./account { signed_in }
 import ./main { play }
@@ -306,6 +306,18 @@ test "from any box on any screen, a keyboard reaches every key, and changes just
         == boxes.map(it => if it == box { "x{letter}" } else { "x" })
       tab.type(box, "x")
     }
+  })
+}
+
+test "an author's unsaved letters are still there after a reload" with scenarios, test_tabs {
+  play(() => {
+    Village { id, cy, .. } = village()
+    tab = cy.open_tab("/rounds/{id}/alphabets/{draft(cy, id, everyday())}/edit")
+    tab.type("Letters for a", "aa")
+    tab.click("Write ŋ as ŋ")
+    wait(3s)
+    tab.reload()
+    expect tab.value("Letters for a") == "aa" and tab.value("Letters for ŋ") == "ŋ"
   })
 }
 
