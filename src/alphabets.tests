@@ -321,6 +321,45 @@ test "an author's unsaved letters are still there after a reload" with scenarios
   })
 }
 
+type Detour = reload | back | link | new_tab
+
+test "however an author edits and comes back, the work stays until it's saved or canceled"
+    with scenarios, test_tabs {
+  set_time_limit(2m)
+  play(() => {
+    Village { id, cy, .. } = village()
+    address = "/rounds/{id}/alphabets/{draft(cy, id, everyday())}/edit"
+    var tab = cy.open_tab(address)
+    tab.type("Name", "Phonetic")
+    tab.click("Write ʔ as '")
+    tab.type("Letters for ŋ", "")
+    tab.click("Type ŋ")
+    wait(3s)
+    match each(Detour.all) {
+      :reload => tab.reload()
+      :back => {
+        tab.click("Rounds")
+        tab.back()
+      }
+      :link => {
+        tab.click("Rounds")
+        for link in ["First words", "Alphabets", "Everyday", "Change letters"] { tab.click(link) }
+      }
+      :new_tab => {
+        tab.close()
+        tab = cy.open_tab(address)
+      }
+    }
+
+    expect tab.texts(css("aside dd")) == ["23 of 30 77%", "5 of 10 50%", "None"]
+    (button, kept) = each(("Save", phonetic()), ("Cancel", everyday()))
+    tab.click(button)
+    expect cy.send(Server.alphabets.list(id)).map(it => it.alphabet) == [kept]
+    tab.click("Change letters")
+    expect kept.choices.all(it => tab.value("Letters for {it.sound}") == it.letters)
+  })
+}
+
 test "someone else's alphabet can be copied, and stays as it was" with scenarios, test_tabs {
   play(() => {
     Village { id, admin, cy, .. } = village()
