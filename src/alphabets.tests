@@ -1,7 +1,7 @@
-import test_tabs { css }
+import test_tabs { css, open_tab }
 import server/scenarios { TestClient, wait }
 import ../share/alphabet { Choice }
-import ./account { signed_in }
+import ./account { sign_in_by_form, signed_in }
 import ./main { play }
 import ./results { Village, village }
 import ./rounds { opened_copy, opened_round }
@@ -357,6 +357,23 @@ test "however an author edits and comes back, the work stays until it's saved or
     expect cy.send(Server.alphabets.list(id)).map(it => it.alphabet) == [kept]
     tab.click("Change letters")
     expect kept.choices.all(it => tab.value("Letters for {it.sound}") == it.letters)
+  })
+}
+
+test "the next person on a shared device isn't shown an author's unsaved work"
+    with scenarios, test_tabs {
+  play(() => {
+    Village { id, cy, .. } = village()
+    address = "/rounds/{id}/alphabets/{draft(cy, id, everyday())}/edit"
+    tab = open_tab(address)
+    sign_in_by_form(tab, "cy", "a-password")
+    tab.type("Name", "Half-baked")
+    wait(3s)
+    tab.click("Sign out")
+    sign_in_by_form(tab, "admin", "a-password")
+    tab.visit(address)
+    expect tab.is_visible("Only cy can change this alphabet.")
+    expect not tab.screen().contains("Half-baked")
   })
 }
 

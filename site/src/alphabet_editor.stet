@@ -1,4 +1,5 @@
 // Where an author tries out letters. The fit and the look-alikes follow each key press.
+import drafts
 import editing { Draft }
 import router
 import ../../share/fit { support }
@@ -54,6 +55,7 @@ view Editor(round: ShownRound, candidate: ShownCandidate, found: Results) {
     }
   >
     <div class="stack">
+      <drafts.Autosave name="alphabet"/>
       <div class="about">
         <Field label="Name" value={edit @draft.name} required autocomplete="off"/>
         <div>
@@ -85,7 +87,15 @@ view Editor(round: ShownRound, candidate: ShownCandidate, found: Results) {
         <Keys letters={round.details.keys} field_id="letters-{@focused}"/>
         if @is_complete { <FitInBrief choices={@choices} found={found}/> }
         <div class="row end">
-          <button type="button" on.click={leave()}>"Cancel"</button>
+          <button
+            type="button"
+            on.click={
+              form.reset()
+              leave()
+            }
+          >
+            "Cancel"
+          </button>
           <button class="primary">"Save"</button>
         </div>
       </div>
