@@ -50,6 +50,19 @@ test "a pasted list is added whole or not at all, and its sounds are counted"
   })
 }
 
+test "a pasted list with a third column is refused, and one that's lined up with tabs is read"
+    with scenarios {
+  play(() => {
+    admin = signed_in("admin")
+    id = new_round(admin)
+    expect admin.send(Server.words.add_list(id, "moon\tŋ a\tnoun")) fails e
+      and e.message.starts_with("Line 1 ")
+    admin.send(Server.words.add_list(id, "moon\t= ŋ a"))
+    expect words_of(admin, id).map(word => "{word.meaning}: {word.sounds.join(" ")}")
+      == ["moon: ŋ a"]
+  })
+}
+
 test "a facilitator puts the words in order" with scenarios, test_tabs {
   play(() => {
     admin = signed_in("admin")
