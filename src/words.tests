@@ -63,6 +63,35 @@ test "a pasted list with a third column is refused, and one that's lined up with
   })
 }
 
+type Pick = Int where 0 <= it <= 3
+
+const meanings: [Str] = ["moon", "to go, to leave", "his=dog", "1 = one"]
+const sound_lists: [Str] = ["a", "tʃ a ŋ a", "m aː", "ʔ ʔ"]
+const gaps: [Str] = ["", " ", "\t", " \t\t"]
+
+test "however a line is laid out, its meaning and its sounds are read back" (
+  meaning: Pick,
+  sounds: Pick,
+  spacing: [Pick; 4],
+  has_sign: Bool,
+) {
+  [start, before, after, end] = spacing.map(pick => Text(gaps[pick])) else panic("four gaps")
+  between: Text = "{before}{if has_sign { "=" } else { "\t" }}{after}"
+  [(found, symbols)] = read_list("{start}{meanings[meaning]}{between}{sound_lists[sounds]}{end}")
+    else panic("not one word")
+  expect found == meanings[meaning] and symbols.join(" ") == sound_lists[sounds]
+}
+
+test "a row with a cell too many is refused, wherever that cell is" (
+  meaning: Pick,
+  sounds: Pick,
+  extra: Pick,
+) {
+  var cells: List<Text> = [meanings[meaning], sound_lists[sounds]]
+  cells.insert(each(0..3), each(meanings[extra], sound_lists[extra]))
+  expect read_list(cells.join("\t")) fails _
+}
+
 test "a facilitator puts the words in order" with scenarios, test_tabs {
   play(() => {
     admin = signed_in("admin")
