@@ -83,7 +83,7 @@ fn read_list(text: Str) -> List<(Meaning, Sounds)> {
   var words = List<(Meaning, Sounds)>()
   for index, line in text.lines() {
     if line.is_blank() { continue }
-    advice = "Line {index + 1} needs a short meaning, then =, then 1 to {max_sounds} sounds with spaces between them."
+    advice = "Line {index + 1} needs a short meaning, then =, then 1 to {max_sounds} sounds with spaces between them, and no other column."
     words.push(read_line(line) else fail calls.invalid(advice, field: "lines"))
   }
 
@@ -91,6 +91,22 @@ fn read_list(text: Str) -> List<(Meaning, Sounds)> {
 }
 
 fn read_line(line: Str) -> (Meaning, Sounds)? {
-  (meaning, sounds) = line.trim().cut_last(if line.trim().has('\t') { '\t' } else { '=' })
-  (try Meaning.of(unicode.trim(meaning)), try read_sounds(try sounds))
+  (meaning, sounds) = try halves(line)
+  (try Meaning.of(meaning), try read_sounds(sounds))
+}
+
+// Tabs beside an = only line it up. Any others divide cells, and it takes just two of those.
+fn halves(line: Str) -> (Str, Str)? {
+  if line.cut_last('=') is (before, some(after))
+      and cells(before).size <= 1
+      and cells(after).size <= 1 {
+    return (unicode.trim(before), after)
+  }
+
+  [meaning, sounds] = cells(line) else return none
+  (meaning, sounds)
+}
+
+fn cells(text: Str) -> List<Str> {
+  text.split('\t').list().map(cell => unicode.trim(cell)).filter(cell => not cell.is_empty())
 }

@@ -82,6 +82,8 @@ test "however a line is laid out, its meaning and its sounds are read back" (
   expect found == meanings[meaning] and symbols.join(" ") == sound_lists[sounds]
 }
 
+expect read_list(each("moon", "moon =", "moon\t=", "=\tŋ a", "\tŋ a")) fails _
+
 test "a row with a cell too many is refused, wherever that cell is" (
   meaning: Pick,
   sounds: Pick,
