@@ -142,6 +142,18 @@ test "people who write each sound as an alphabet does all write its word, whatev
   expect found.words[0].counts.size <= 1
 }
 
+test "an invisible character that was pasted with a sound doesn't split its tally" with scenarios {
+  play(() => {
+    admin = signed_in("admin")
+    id = opened_round(admin, "moon = ŋ a\u{200e}\nsun = \u{200f} a")
+    expect admin.send(Server.rounds.one(id)).words.map(word => word.sounds.size) == [2, 1]
+    spell(admin, id, ["ng|a", "a"])
+    admin.send(Server.rounds.close(id))
+    expect admin.send(Server.results.of_round(id)).sounds.map(it => listed(it.counts))
+      == ["a=2", "ng=1"]
+  })
+}
+
 test "there are no tallies before closing, even for a facilitator" with scenarios {
   play(() => {
     admin = signed_in("admin")
