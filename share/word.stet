@@ -56,3 +56,14 @@ pub fn inventory(words: [Word]) -> List<Sound> {
 expect split_sounds(" /tʃ a\u{303}\u{a0}ŋ/ ") == ["tʃ", "\u{e3}", "ŋ"]
 expect read_sounds(each("", " / ", "abcdefghi", "a b c d e f g h i j k l m n o p q")) is none
 expect read_sounds(each("ŋŋŋŋŋŋŋŋ", "a b c d e f g h i j k l m n o p")) is not none
+
+test "no invisible character changes which sounds are read, wherever it is" {
+  typed = "tʃ a\u{303}/ŋ"
+  for code in 0..=0x10ffff {
+    char = Char.of(code) else continue
+    if not unicode.is_default_ignorable(char) { continue }
+    for (at, _) in unicode.char_indices("{typed} ") {
+      expect split_sounds("{typed[..at]}{char}{typed[at..]}") == ["tʃ", "\u{e3}", "ŋ"]
+    }
+  }
+}
