@@ -31,7 +31,7 @@ A *round* is one list of test words. It's prepared, then open for spelling, and 
 11. An alphabet says how to write each of its round's sounds.
 
 ## Other rules that a user would notice
-- A round has up to 200 words. A word has up to 16 sounds, whose symbols have up to 8 characters and are separated by spaces or slashes. One sound's letters have up to 12 characters, with no control characters.
+- A round has up to 200 words. A word has up to 16 sounds, whose symbols have up to 8 characters and are separated by spaces or slashes. Invisible characters in a symbol are dropped. One sound's letters have up to 12 characters, with no control characters.
 - A pasted list of words is added whole, or not at all. One from a spreadsheet needs just two filled cells in each row.
 - A round needs a word to open, and a spelling to close. Its title, message and extra letters can change at any time.
 - A speaker may skip words, and may leave a sound's box empty, which is tallied as "no letter". A spelled word needs at least one letter.

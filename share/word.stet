@@ -16,9 +16,18 @@ pub data Word { key id: Text, meaning: Meaning, sounds: Sounds }
 pub type Words = List<Word> where it.size <= max_words
 
 // Splits what a facilitator has typed at its spaces and slashes. Keyboards encode "ã" in two ways,
-// which have to count as one sound.
+// and pasted text may have invisible characters, but neither makes a different sound.
 pub fn split_sounds(typed: Str) -> List<Text> {
-  unicode.words(typed.replace("/", " ")).map(symbol => unicode.nfc(symbol))
+  unicode.words(visible_part(typed).replace("/", " ")).map(symbol => unicode.nfc(symbol))
+}
+
+fn visible_part(text: Str) -> Text {
+  var visible = ""
+  for char in text.chars {
+    if not unicode.is_default_ignorable(char) { visible.push_char(char) }
+  }
+
+  visible
 }
 
 // Returns none if there are no sounds or too many, or if a symbol is too long.
