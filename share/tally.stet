@@ -1,4 +1,5 @@
 // What a closed round found. The server counts it, and the page measures alphabets against it.
+import ./word
 import ./word { Sound, Word }
 
 pub data Count { key letters: Text, times: Size }
@@ -94,6 +95,13 @@ pub fn agreement(counts: [Count]) -> Share {
 }
 
 expect tally(["ng", "ŋ", "n", "ŋ"]).map(it => "{it.letters} {it.times}") == ["ŋ 2", "n 1", "ng 1"]
+
+// A search of the counts for each spelling would take minutes.
+test "a sound is tallied quickly, even if 100 people never wrote it the same way twice" {
+  set_time_limit(30s)
+  written = List.filled_by(100 * word.max_words * word.max_sounds, n => "{n}")
+  expect tally(written).size == written.size
+}
 
 test "a percentage is rounded, but never to all or nothing" {
   for (part, whole, percent) in [
