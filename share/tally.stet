@@ -27,26 +27,19 @@ pub fn tally(written: [Text]) -> List<Count> {
 
   claim result.sum(count => count.times) == written.size
 
-  var counts = List<Count>()
+  var times = Map<Text, Size>()
   for done, text in written {
-    invariant every count in counts {
-      count.times == written[..done].count(it => it == count.letters)
+    invariant every letters: Text {
+      (times.get(letters) else 0) == written[..done].count(it => it == letters)
     }
 
-    invariant every seen in written[..done] {
-      any count in counts { count.letters == seen }
-    }
+    invariant every _, n in times { n > 0 }
+    invariant times.values().sum() == done
 
-    invariant every i in 0..counts.size {
-      every j in 0..i { counts[i].letters != counts[j].letters }
-    }
-
-    if counts.find_where(count => count.letters == text) is some(at) {
-      counts[at].times += 1
-    } else {
-      counts.push(Count { letters: text, times: 1 })
-    }
+    times.get_or_insert(text, 0) += 1
   }
+
+  var counts = times.map((letters, n) => Count { letters, times: n })
 
   // Ties go by their letters, since the order of writing could show who wrote what.
   counts.sort_by(count => (-Int(count.times), count.letters[..]))
