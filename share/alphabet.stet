@@ -20,7 +20,7 @@ pub fn letters_for(choices: [Choice], sound: Str) -> Text {
     }
   }
 
-  choice = choices.first_where(it => it.sound == sound) else return ""
+  choice = choices.first_where(it => it.sound == sound) else panic("an alphabet has every sound")
   unicode.trim(choice.letters)
 }
 
