@@ -75,6 +75,7 @@ pub fn Share.percent(self) -> Int {
     (result == 100) == (@part == @whole) and (result == 0) == (@part == 0)
   }
 
+  claim if 0 <= @part <= @whole and @whole > 0 { (100 * @part - result * @whole).abs() < @whole }
   claim if 1 < result < 99 { (200 * @part - 2 * result * @whole).abs() <= @whole }
 
   if @part <= 0 { return 0 }

@@ -40,6 +40,11 @@ pub spec fn is_shown_to(user: User, saved: Round) -> Bool {
 // The rounds that the user may see and their ids, newest first.
 pub fn rounds(db: State, user: User) -> List<(Text, Round)> {
   claim every (_, saved) in result { is_shown_to(user, saved) }
+  claim every id: Text {
+    if db.rounds.row(id) is some(saved) and is_shown_to(user, saved) {
+      any (listed_id, _) in result { listed_id == id }
+    }
+  }
 
   db.rounds.all().reversed().to_list().filter(((_, saved)) => may_see(user, saved))
 }

@@ -18,6 +18,15 @@ fn own_word(db: State, user: User, round_id: Str, word: Word) -> OwnWord {
 }
 
 export query mine(user: User, db: State, id: Text) -> List<OwnWord> {
+  claim succeeds == (db.rounds.row(id) is some(saved) and access.is_shown_to(user, saved))
+
+  // Nobody is told that they've spelled a word when they haven't.
+  claim if succeeds {
+    every own in result {
+      if own.is_spelled { db.spellings.row((id, user.id, own.word.id)) is not none }
+    }
+  }
+
   // Whatever `save` has stored for one of the round's words reads back the same.
   claim if succeeds {
     db.rounds.row(id) is some(saved)
