@@ -2,7 +2,10 @@
 
 ## Open questions
 The brief is silent on these, so each has an answer for now.
-- **Should anyone learn who wrote a spelling after closing?** No. Results have counts and no names, so that nobody feels marked. In a very small round, people can still work out who wrote what.
+- **Should letters that look the same be tallied together?** No. The twins below, and invisible characters, count as different spellings, since a committee may be choosing between them. That can change the favorite: two ' and two ’ lose to three h. Likewise g and the phonetic ɡ are two sounds if a facilitator enters both.
+- **Should anyone learn who wrote a spelling after closing?** No. Results have counts and no names, so that nobody feels marked. But people can work it out in a very small round. In a round of any size, a facilitator can tell from Progress who wrote a word that only the one person who finished has spelled. To stop that, Progress would have to lose its counts, or such words be hidden.
+- **Which different characters look identical?** Just those listed below, which were picked by hand, and it depends on the font. So "rn" and "m", or "l" and "I", aren't reported. Invisible characters are always ignored, so words in Persian or Mongolian script may be reported though a joiner changes their shape.
+- **Should one account's calls be limited?** Only by Stet's own 100,000 changes a day. Anyone can join, and can then hold about 25 MB of memory by saving their name over and over, which also makes every open screen reload its data. A facilitator can disable them.
 - **May a closed round be reopened?** No, since people who have seen the tallies would no longer be spelling independently. A facilitator copies its words to a new round instead.
 - **Does a speaker who spells more words count for more?** Yes. Every time that someone writes a sound counts once.
 - **Is a space between two sounds a choice?** No, since it can't be told from one that a phone added, and no alphabet could match it. So "a nga" is tallied as "anga", and only the download shows the space.
@@ -34,7 +37,7 @@ A *round* is one list of test words. It's prepared, then open for spelling, and 
 - A round has up to 200 words. A word has up to 16 sounds, whose symbols have up to 8 characters and are separated by spaces or slashes. Invisible characters in a symbol are dropped. One sound's letters have up to 12 characters, with no control characters.
 - A pasted list of words is added whole, or not at all. One from a spreadsheet needs just two filled cells in each row.
 - A round needs a word to open, and a spelling to close. Its title, message and extra letters can change at any time.
-- A speaker may skip words, and may leave a sound's box empty, which is tallied as "no letter". A spelled word needs at least one letter.
+- A speaker may skip words, and may leave a sound's box empty, which is tallied as "no letter". A spelled word needs at least one letter, and anything but a space counts as one.
 - Tallies and fit count the two encodings of "é" as one, and ignore spaces around each sound's letters, both for the sound and for its word. Accents and capitals always count.
 - The download has each spelling between ⟨ and ⟩, untouched but for the apostrophe in the last open question.
 - The spellings of someone who has been disabled, or has lost their role, still count.
@@ -42,6 +45,6 @@ A *round* is one list of test words. It's prepared, then open for spelling, and 
 - Words look alike if their whole spellings match, ignoring encoding, invisible characters, the kind or number of spaces, and twins. An i looks like a dotless ı when both have an accent above. Words that also sound the same are reported too. Three or more are shown together, and counted in pairs.
 - The twins are ' with ’ (U+2019), ʼ (U+02BC) and the saltillo ꞌ (U+A78C); ‘ with the ʻokina; the colon, ! and | with the letters of those shapes; the hyphens; ə with a turned e; g with the phonetic ɡ; and Đ with capital eth and African D. So are these Latin letters with the Cyrillic or Greek ones of the same shape: a c e h i j o p q s w x y ə ɛ ɩ æ ɵ ʒ, and A B C E H I J K M N O P Q S T W X Y Z Ə Ɛ Æ Ɵ.
 - An alphabet may leave a sound unwritten, or give two sounds the same letters. Spaces around its letters are ignored.
-- A new alphabet starts with each sound's most common spelling. A tie goes to the first in Unicode's order, and a sound that nobody spelled gets its own symbol.
+- A new alphabet starts with each sound's most common spelling. A tie goes to the first in Unicode's order, and a sound that nobody spelled gets its own symbol. The box starts empty if those letters wouldn't fit in it, as can happen when their accents are encoded separately.
 - Unsaved changes to an alphabet stay on that device, for their author alone, until they're saved or canceled. An unsaved spelling isn't kept in that way, since it's private.
 - Each person may have 10 alphabets in a round.

@@ -19,12 +19,12 @@ NOTES.md has the rules. The server is in src/: start at state.stet for what's sa
 
 **Privacy** (src/privacy.stet and src/access.stet)
 - Until a round closes, nothing that someone else has written in it makes any difference to the tallies or the download of any round, or to my spellings, the rounds, the alphabets or my account. That holds for every role, and for refusals too. The same is only tested for the Progress and People screens, which may show how many words someone has spelled, and for the replies to changes. Nothing checks how long a reply takes.
-- After it closes, its tallies and download are the same whoever wrote which spelling, given how many people spelled.
+- After it closes, its tallies and download are the same whoever wrote which spelling, given how many people spelled. That doesn't cover what a facilitator can work out with the Progress screen (see NOTES.md).
 - The server opens a spelling for anyone but its writer only if that spelling's own round has closed, and they've been let in.
-- The functions that hand out rounds give none to someone who's waiting, and an unopened one only to a facilitator. Those that hand out alphabets refuse anyone below the committee. That each route goes through them is only tested.
+- The functions that hand out rounds give none to someone who's waiting, and an unopened one only to a facilitator. The list has all the others. Those that hand out alphabets refuse anyone below the committee. That each route goes through them is only tested.
 
 **Spellings** (src/spelling.stet)
-- A save that succeeds stores exactly the spelling that was sent, and touches no other. No other route makes one, and its speaker reads back just what was stored. That the page sends what was typed, and that it survives a restart, are only tested.
+- A save that succeeds stores exactly the spelling that was sent, and touches no other. No other route makes one, and its speaker reads back just what was stored, for as long as they're let in. That the page sends what was typed, and that it survives a restart, are only tested.
 - A speaker's save in an open round is accepted if it fits its word, has a letter, and isn't from a screen that's behind. What counts as a letter is only tested.
 
 **Changes to the saved data** (src/state.stet). No route can break these. They cover this build's changes, and not rows that another build saved.
@@ -35,17 +35,17 @@ NOTES.md has the rules. The server is in src/: start at state.stet for what's sa
 
 **Tallies and fit** (src/results.stet, src/counting.stet and share/fit.stet)
 - Anyone who has been let in gets the tallies of a closed round. They list each of its sounds and words, and every count is a plain count of the spellings that are saved for that round, whoever wrote them, with the most common first. So is the number of people who spelled. That no two words share an id, which would count their spellings twice, is checked at run time on every change.
-- Given how an alphabet spells each word, its fit is the number of tallied spellings that match it, out of all of them. A percentage is 100 only for all, and 0 only for none.
+- Given how an alphabet spells each word, its fit is the number of tallied spellings that match it, out of all of them. That people who write every sound as it does also match its word is only tested. A percentage is less than one point out, and is 100 only for all, and 0 only for none.
 
 **Look-alikes** (share/look_alikes.stet)
 - Given how an alphabet spells each word, every two words that are spelled the same are reported together, and no word is listed twice. More exactly, a pair is reported if and only if the two have the same `appearance`. Joining a word's letters, what `appearance` ignores, the count of pairs and the reasons are only tested. The tests cover each twin, and that no other character has one.
 
-Everything else is only tested, including the download's rows, a new alphabet's first letters, and all of the page. The tests read back every look-alike of a 200-word round from the page, and compare the server with a plain model (src/model.tests). `stet test --thorough --scripts` runs them. Some use Chromium, and one script needs Python 3.
+Everything else is only tested, including how sounds and pasted lists are read, the download's rows, a new alphabet's first letters, and all of the page. The tests read back every look-alike of a 200-word round from the page, and compare the server with a plain model (src/model.tests). `stet test --thorough --scripts` runs them. Some use Chromium, and one script needs Python 3.
 
 Whoever can read the server's data folder can see who wrote what.
 
 ## Stet's parts
-The page uses the starter's look, data_table, sortable, icons, avatars, dialogs, menus, toasts and tooltips. It leaves two that might fit:
+The page uses the starter's look, data_table, sortable, icons, avatars, dialogs, drafts, menus, toasts and tooltips. It leaves two that might fit:
 - **tabs**, since each part of a round is a screen with its own address and permissions, so those are links.
 - **combobox**, since a word can have a sound twice, which doesn't suit a MultiSelect, and an alphabet's suggestions should stay in view for comparing.
 
