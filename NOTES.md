@@ -1,15 +1,7 @@
 # Notes
 
 ## Open questions
-The brief is silent on these, so each has an answer for now.
-- **Should letters that look the same be tallied together?** No. The twins below, and invisible characters, count as different spellings, since a committee may be choosing between them. That can change the favorite: two ' and two ’ lose to three h. Likewise g and the phonetic ɡ are two sounds if a facilitator enters both.
-- **Should anyone learn who wrote a spelling after closing?** No. Results have counts and no names, so that nobody feels marked. But people can work it out in a very small round. In a round of any size, a facilitator can tell from Progress who wrote a word that only the one person who finished has spelled. To stop that, Progress would have to lose its counts, or such words be hidden.
-- **Which different characters look identical?** Just those listed below, which were picked by hand, and it depends on the font. So "rn" and "m", or "l" and "I", aren't reported. Invisible characters are always ignored, so words in Persian or Mongolian script may be reported though a joiner changes their shape.
-- **Should one account's calls be limited?** Only by Stet's own 100,000 changes a day. Anyone can join, and can then hold about 25 MB of memory by saving their name over and over, which also makes every open screen reload its data. A facilitator can disable them.
-- **May a closed round be reopened?** No, since people who have seen the tallies would no longer be spelling independently. A facilitator copies its words to a new round instead.
-- **Does a speaker who spells more words count for more?** Yes. Every time that someone writes a sound counts once.
-- **Is a space between two sounds a choice?** No, since it can't be told from one that a phone added, and no alphabet could match it. So "a nga" is tallied as "anga", and only the download shows the space.
-- **Should the download be exact even where that's unsafe?** No. If a spelling has a comma or a semicolon and then =, +, - or @, the download puts an apostrophe before that sign, since some spreadsheets would run the rest as a formula. What's saved, and the tallies, aren't affected.
+None.
 
 ## Rules that always hold
 A *round* is one list of test words. It's prepared, then open for spelling, and then closed.
@@ -26,25 +18,32 @@ A *round* is one list of test words. It's prepared, then open for spelling, and 
 3. Only I can write or change my spellings, and only while the round is open. Nobody can delete them.
 4. A spelling has one entry for each of its word's sounds.
 5. Only a facilitator changes a round.
-6. A round only moves forward, and its words don't change once it has opened.
+6. A round only moves forward, so a closed one is never reopened. Its words don't change once it has opened.
 7. A round that has closed, or that anyone has spelled in, is never deleted.
 8. A tally counts every spelling of its sound in its round, once.
 9. Every pair of test words that an alphabet would spell alike is reported, even when their sounds divide differently. No other pair is.
 10. Only the committee and facilitators draft alphabets, and only for a closed round. Only its author changes or deletes one.
 11. An alphabet says how to write each of its round's sounds.
+12. Results have counts and no names.
 
 ## Other rules that a user would notice
 - A round has up to 200 words. A word has up to 16 sounds, whose symbols have up to 8 characters and are separated by spaces or slashes. Invisible characters in a symbol are dropped. One sound's letters have up to 12 characters, with no control characters.
 - A pasted list of words is added whole, or not at all. One from a spreadsheet needs just two filled cells in each row.
 - A round needs a word to open, and a spelling to close. Its title, message and extra letters can change at any time.
 - A speaker may skip words, and may leave a sound's box empty, which is tallied as "no letter". A spelled word needs at least one letter, and anything but a space counts as one.
+- Progress keeps its counts, and no word is hidden from the results, so people can sometimes work out who wrote a spelling. In an open round, a speaker's list of words says: "If only a few people spell a word, others may be able to guess who wrote it."
+- Each written sound counts once, so a speaker who spells more words counts for more.
+- A space between two sounds isn't a choice. So "a nga" is tallied as "anga", and only the download and the speaker's own list show the space.
 - Tallies and fit count the two encodings of "é" as one, and ignore spaces around each sound's letters, both for the sound and for its word. Accents and capitals always count.
-- The download has each spelling between ⟨ and ⟩, untouched but for the apostrophe in the last open question.
+- The download has each spelling between ⟨ and ⟩, untouched, with one exception. Where a comma or a semicolon is followed by =, +, - or @, it may put an apostrophe before that sign, since some spreadsheets would run the rest as a formula.
+- When the download would add an apostrophe to any spelling, a notice beside its button names those words by their meanings, and says that the screen shows what was really written. Otherwise there's no notice.
 - The spellings of someone who has been disabled, or has lost their role, still count.
 - An alphabet's fit is the share of all written sounds that it would write the same way, and likewise of all written words. A figure shows 100% only for all, and 0% only for none.
 - Words look alike if their whole spellings match, ignoring encoding, invisible characters, the kind or number of spaces, and twins. An i looks like a dotless ı when both have an accent above. Words that also sound the same are reported too. Three or more are shown together, and counted in pairs.
-- The twins are ' with ’ (U+2019), ʼ (U+02BC) and the saltillo ꞌ (U+A78C); ‘ with the ʻokina; the colon, ! and | with the letters of those shapes; the hyphens; ə with a turned e; g with the phonetic ɡ; and Đ with capital eth and African D. So are these Latin letters with the Cyrillic or Greek ones of the same shape: a c e h i j o p q s w x y ə ɛ ɩ æ ɵ ʒ, and A B C E H I J K M N O P Q S T W X Y Z Ə Ɛ Æ Ɵ.
+- The twins are ' with ’ (U+2019), ʼ (U+02BC) and the saltillo ꞌ (U+A78C); ‘ with the ʻokina; the colon, ! and | with the letters of those shapes; the hyphens; ə with a turned e; g with the phonetic ɡ; and Đ with capital eth and African D. So are these Latin letters with the Cyrillic or Greek ones of the same shape: a c e h i j o p q s w x y ə ɛ ɩ æ ɵ ʒ, and A B C E H I J K M N O P Q S T W X Y Z Ə Ɛ Æ Ɵ. There are no others, so "rn" isn't "m", and "l" isn't "I".
+- Invisible characters are always ignored, even a joiner that changes a shape in Persian or Mongolian script.
 - An alphabet may leave a sound unwritten, or give two sounds the same letters. Spaces around its letters are ignored.
 - A new alphabet starts with each sound's most common spelling. A tie goes to the first in Unicode's order, and a sound that nobody spelled gets its own symbol. The box starts empty if those letters wouldn't fit in it, as can happen when their accents are encoded separately.
 - Unsaved changes to an alphabet stay on that device, for their author alone, until they're saved or canceled. An unsaved spelling isn't kept in that way, since it's private.
 - Each person may have 10 alphabets in a round.
+- An account's calls have no limit but Stet's own, of 100,000 changes a day. A facilitator can disable an account.

@@ -39,6 +39,7 @@ NOTES.md has the rules. The server is in src/: start at state.stet for what's sa
 
 **Look-alikes** (share/look_alikes.stet)
 - Given how an alphabet spells each word, every two words that are spelled the same are reported together, and no word is listed twice. More exactly, a pair is reported if and only if the two have the same `appearance`. Joining a word's letters, what `appearance` ignores, the count of pairs and the reasons are only tested. The tests cover each twin, and that no other character has one.
+- The twins are the ones that NOTES.md lists. That list can't be complete, since it was made by hand, and what looks identical depends on the font.
 
 Everything else is only tested, including how sounds and pasted lists are read, the download's rows, a new alphabet's first letters, and all of the page. The tests read back every look-alike of a 200-word round from the page, and compare the server with a plain model (src/model.tests). `stet test --thorough --scripts` runs them. Some use Chromium, and one script needs Python 3.
 

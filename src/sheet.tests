@@ -54,8 +54,8 @@ test "signs that mean something to a spreadsheet come through as they were typed
   })
 }
 
-// This is the one exception, which NOTES.md has as an open question. A spreadsheet that splits its
-// cells at semicolons would otherwise run what a speaker typed.
+// This is the one exception. A spreadsheet that splits its cells at semicolons would otherwise run
+// what a speaker typed.
 test "a formula's sign after a comma or a semicolon gets an apostrophe" with scenarios {
   play(() => {
     (typed, cell) = each(("a;=1+1", "⟨a;'=1+1⟩"), ("a,-", "⟨a,'-⟩"))
