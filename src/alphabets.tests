@@ -1,9 +1,11 @@
-import test_tabs { css, open_tab }
+import test_tabs { BrowserTab, css, open_tab }
 import server/scenarios { TestClient, wait }
 import ../share/alphabet { Choice }
 import ./account { sign_in_by_form, signed_in }
 import ./main { play }
-import ./results { Village, village }
+import ./results {
+  Village, hidden_differences, round_of_no, three_apostrophes, two_keyboards, village,
+}
 import ./rounds { opened_copy, opened_round }
 import ./spelling { spell }
 
@@ -146,6 +148,53 @@ test "a stray space in a box doesn't stop a word from fitting" with scenarios, t
     id = draft(admin, round_id, alphabet_of("Plain", "a=a,ŋ=ng,ʔ="))
     tab = admin.open_tab("/rounds/{round_id}/alphabets/{id}")
     expect tab.texts(css(".figures dd")) == ["5 of 5 100%", "2 of 2 100%", "None"]
+  })
+}
+
+test "an apostrophe fits every spelling that looks the same, even if nobody typed that one"
+    with scenarios, test_tabs {
+  play(() => {
+    admin = signed_in("admin")
+    id = round_of_no(admin, two_keyboards)
+    for letters in ["h", "'", "\u{2019}", "\u{2bc}"] {
+      _ = draft(admin, id, alphabet_of("With {letters}", "a=a,ʔ={letters}"))
+    }
+
+    tab = admin.open_tab("/rounds/{id}/alphabets")
+    expect tab.texts(css(".candidate dd")).join(", ")
+      == "11 of 14 79%, 4 of 7 57%, None, ".repeat(3) + "10 of 14 71%, 3 of 7 43%, None"
+    expect tab.texts(css("td:has(span)")) == ["ʔ", "' 57%", "\u{2019} 57%", "\u{2bc} 57%", "h 43%"]
+  })
+}
+
+// Starts a new alphabet, and leaves its editor open.
+fn new_alphabet(member: TestClient, round_id: Str) -> BrowserTab {
+  tab = member.open_tab("/rounds/{round_id}/alphabets")
+  tab.click("New alphabet")
+  tab.type("What will you call it?", "New")
+  tab.click("Create alphabet")
+  tab
+}
+
+test "a new alphabet and its suggestions count together the spellings that look the same"
+    with scenarios, test_tabs {
+  play(() => {
+    admin = signed_in("admin")
+    tab = new_alphabet(admin, round_of_no(admin, two_keyboards))
+    expect tab.value("Letters for ʔ") == "'"
+    expect tab.texts(css(".suggestions button")) == ["a 100%", "' 57%", "h 43%"]
+    tab.type("Letters for ʔ", "\u{2bc}")
+    expect tab.texts(css(".suggestions [aria-pressed=true] .tile")) == ["a", "'"]
+  })
+}
+
+test "a new alphabet breaks a tie by the form shown, and has no invisible letter"
+    with scenarios, test_tabs {
+  play(() => {
+    admin = signed_in("admin")
+    (ways, letters) = each((three_apostrophes, "h"), (hidden_differences, ""))
+    tab = new_alphabet(admin, round_of_no(admin, ways))
+    expect tab.value("Letters for ʔ") == letters and tab.value("Letters for a") == "a"
   })
 }
 

@@ -247,3 +247,81 @@ test "an accent that's written by itself is shown on a dotted circle" with scena
     expect admin.open_tab("/rounds/{id}/sounds").texts(css(".bars .tile")) == ["◌\u{301}", "a"]
   })
 }
+
+// ## Spellings that look the same
+
+// A closed round whose one word is "no", /ʔ a/. Each of `ways` is one speaker's spelling of it.
+pub fn round_of_no(admin: TestClient, ways: [Str]) -> Text {
+  id = opened_round(admin, "no = ʔ a")
+  for i, way in ways { spell(invited("speaker{i}").0, id, [way]) }
+  admin.send(Server.rounds.close(id))
+  id
+}
+
+// Four speakers write an apostrophe, on two kinds of keyboard, and three write h.
+pub const two_keyboards: [Str] = ["'|a", "'|a", "\u{2019}|a", "\u{2019}|a", "h|a", "h|a", "h|a"]
+
+pub const three_apostrophes: [Str] = [
+  "\u{2019}|a",
+  "\u{2019}|a",
+  "'|a",
+  "\u{2018}|a",
+  "h|a",
+  "h|a",
+  "h|a",
+]
+
+pub const hidden_differences: [Str] = [
+  "|a",
+  "\u{200b}|\u{430}",
+  "\u{200b}|a\u{200b}",
+  "h|A",
+  "h|\u{e1}",
+]
+
+test "the majority's letter wins, though two keyboards typed it" with scenarios, test_tabs {
+  play(() => {
+    admin = signed_in("admin")
+    tab = admin.open_tab("/rounds/{round_of_no(admin, two_keyboards)}/sounds")
+    expect tab.texts(css("li .badge")) == ["Leaning", "Agreed"]
+    expect tab.texts(css(".bars .tile")) == ["'", "h", "a"]
+    expect tab.texts(css(".figure")) == ["57% ×4", "43% ×3", "100% ×7"]
+    tab.click("ʔ, word by word")
+    expect tab.texts(css("details[open] .count-row")) == ["' ×4 h ×3"]
+    tab.click("Words")
+    expect tab.texts(css("td .count-row")) == ["'a ×4 ha ×3"]
+    expect tab.texts(css("td:last-child")) == ["57%"]
+  })
+}
+
+test "a row shows its most common form, and tied rows go in that form's order" with scenarios {
+  play(() => {
+    admin = signed_in("admin")
+    results = admin.send(Server.results.of_round(round_of_no(admin, three_apostrophes)))
+    expect results.sounds.map(it => listed(it.counts)) == ["a=7", "h=3 \u{2019}=3 \u{2018}=1"]
+  })
+}
+
+test "invisible characters and twins don't split a tally, but accents and capitals do"
+    with scenarios, test_tabs {
+  play(() => {
+    admin = signed_in("admin")
+    tab = admin.open_tab("/rounds/{round_of_no(admin, hidden_differences)}/sounds")
+    expect tab.texts(css(".bars .tile")) == ["a", "A", "\u{e1}", "no letter", "h"]
+    expect tab.texts(css(".figure")) == ["60% ×3", "20% ×1", "20% ×1", "60% ×3", "40% ×2"]
+    tab.click("Words")
+    expect tab.texts(css("td .count-row")) == ["a ×3 hA ×1 h\u{e1} ×1"]
+  })
+}
+
+test "two sounds whose symbols look the same are still tallied apart" with scenarios {
+  play(() => {
+    admin = signed_in("admin")
+    id = opened_round(admin, "egg = g \u{261}")
+    spell(admin, id, ["g|g"])
+    admin.send(Server.rounds.close(id))
+    expect admin.send(Server.results.of_round(id)).sounds
+        .map(it => "{it.sound}: {listed(it.counts)}")
+      == ["g: g=1", "\u{261}: g=1"]
+  })
+}
