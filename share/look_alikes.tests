@@ -57,7 +57,7 @@ test "capitals, a tone on a dotless i, and spaces don't hide words that look ide
 }
 
 // Each has a letter and then its twins. This repeats `usual_twin` on purpose, from NOTES.md.
-const twins: [Str] = [
+pub const twins: [Str] = [
   "'\u{2019}\u{2bc}\u{a78c}", "\u{2018}\u{2bb}", ":\u{a789}", "!\u{1c3}", "|\u{1c0}",
   "-\u{2010}\u{2011}", "\u{259}\u{1dd}\u{4d9}", "\u{25b}\u{3b5}\u{511}", "\u{269}\u{3b9}",
   "\u{e6}\u{4d5}", "\u{275}\u{4e9}", "\u{292}\u{4e1}", "g\u{261}", "o\u{3bf}\u{43e}", "a\u{430}",
@@ -69,7 +69,7 @@ const twins: [Str] = [
   "\u{190}\u{510}", "\u{c6}\u{4d4}", "\u{19f}\u{4e8}", "\u{110}\u{d0}\u{189}",
 ]
 
-fn characters(text: Str) -> List<Text> { text.chars.map(char => "{char}") }
+pub fn characters(text: Str) -> List<Text> { text.chars.map(char => "{char}") }
 
 test "a letter looks like each of its twins, with or without an accent" {
   for family in twins.map(it => characters(it)) {

@@ -1,4 +1,5 @@
 // What a closed round found. The server counts it, and the page measures alphabets against it.
+import ./look_alikes { appearance }
 import ./word
 import ./word { Sound, Word }
 
@@ -19,6 +20,9 @@ pub fn tally(written: [Text]) -> List<Count> {
   claim every letters: Text {
     tallied(result, letters) == written.count(text => text == letters)
   }
+
+  // No keyboard can split a row.
+  claim result.all_distinct(count => appearance(count.letters))
 
   claim is_tidy(result)
   claim every text in written {

@@ -3,6 +3,7 @@
 import calls { Edit }
 import server/scenarios { TestClient, kill, start }
 import ../share/letters { Spelling }
+import ../share/tally { Count, Results }
 import ../share/word { Word }
 import ./account { signed_in }
 import ./main { play }
@@ -14,16 +15,21 @@ import ./sheet { downloaded }
 import ./spelling
 
 type Person = ann | bo
-type Slot = Int where 0 <= it <= 1
+pub type Slot = Int where 0 <= it <= 1
 
-// What's typed, and what it's counted as.
-table Way  | typed: Str | counted: Str {
-  plain    | "e"        | "e"
-  spaced   | " e "      | "e"
-  capital  | "E"        | "E"
-  composed | "\u{e9}"   | "\u{e9}"
-  accented | "e\u{301}" | "\u{e9}"
-  nothing  | ""         | ""
+// What's typed, the form that it's counted as, and what a reader takes it for.
+pub table Way | typed: Str  | form: Str   | look: Str {
+  plain       | "e"         | "e"         | "e"
+  spaced      | " e "       | "e"         | "e"
+  cyrillic    | "\u{435}"   | "\u{435}"   | "e"
+  marked      | "\u{200e}e" | "\u{200e}e" | "e"
+  capital     | "E"         | "E"         | "E"
+  composed    | "\u{e9}"    | "\u{e9}"    | "\u{e9}"
+  accented    | "e\u{301}"  | "\u{e9}"    | "\u{e9}"
+  straight    | "'"         | "'"         | "'"
+  curly       | "\u{2019}"  | "\u{2019}"  | "'"
+  invisible   | "\u{200b}"  | "\u{200b}"  | ""
+  nothing     | ""          | ""          | ""
 }
 
 type Step =
@@ -37,7 +43,7 @@ type Steps = List<Step> where it.size <= 12
 
 // There are two open rounds at first, and one is a copy of the other.
 const word_list = "one = a b a\ntwo = b c c"
-const sounds: [[Str; 3]] = [["a", "b", "a"], ["b", "c", "c"]]
+pub const sounds: [[Str; 3]] = [["a", "b", "a"], ["b", "c", "c"]]
 
 data Entry { person: Person, round: Slot, word: Slot, ways: [Way; 3] }
 
@@ -90,7 +96,7 @@ fn Model.spelling(self, person: Person, round: Slot, word: Slot) -> Spelling {
   as_typed(entry.ways)
 }
 
-fn as_typed(ways: [Way; 3]) -> Spelling { ways.map(way => Text(way.typed)) }
+pub fn as_typed(ways: [Way; 3]) -> Spelling { ways.map(way => Text(way.typed)) }
 
 fn take_step(site: Site, edit model: Model, step: Step) {
   match step {
@@ -145,21 +151,49 @@ fn compare(site: Site, model: Model, round: Slot) {
 }
 
 fn compare_results(admin: TestClient, id: Str, entries: [Entry]) {
-  var expected = List<Text>()
-  for entry in entries {
-    for i, way in entry.ways { expected.push("{sounds[entry.word][i]}={way.counted}") }
-  }
-
   results = admin.send(Server.results.of_round(id))
-  var found = List<Text>()
-  for tally in results.sounds {
-    for count in tally.counts {
-      found.extend(List.filled(count.times, "{tally.sound}={count.letters}"))
-    }
-  }
-
-  expect found.sorted() == expected.sorted()
+  compare_tallies(results, entries.map(it => (it.word, it.ways)))
   expect results.speakers == Person.all.count(person => entries.any(it => it.person == person))
   rows = entries.map(it => it.ways.map(way => "⟨{way.typed}⟩").join(" "))
   expect downloaded(admin, id).map(row => row[3]).sorted() == rows.sorted()
+}
+
+// `spelled` has the word and the boxes of each spelling in the round.
+pub fn compare_tallies(found: Results, spelled: [(Slot, [Way; 3])]) {
+  expect found.sounds.map(it => it.sound) == ["a", "b", "c"] and found.words.size == 2
+  for tally in found.sounds {
+    var written = List<Written>()
+    for (word, ways) in spelled {
+      for i in 0..3 {
+        if sounds[word][i] == tally.sound { written.push(written_as([ways[i]])) }
+      }
+    }
+
+    compare_rows(tally.counts, written)
+  }
+
+  for word, tally in found.words {
+    spellings = spelled.filter(it => it.0 == word).map(it => it.1)
+    compare_rows(tally.counts, spellings.map(ways => written_as(ways)))
+    for i in 0..3 {
+      compare_rows(tally.by_sound[i], spellings.map(ways => written_as([ways[i]])))
+    }
+  }
+}
+
+pub data Written { form: Text, look: Text }
+
+pub fn written_as(ways: [Way]) -> Written {
+  Written { form: ways.map(way => way.form).join(""), look: ways.map(way => way.look).join("") }
+}
+
+fn compare_rows(counts: [Count], written: [Written]) {
+  var rows = List<(Text, Size)>()
+  for look in Set.of(written.map(it => it.look)) {
+    typed = written.filter(it => it.look == look).map(it => it.form)
+    forms = typed.sorted_by(form => (-Int(typed.count(it => it == form)), form[..]))
+    rows.push((if look == "" { "" } else { forms[0] }, typed.size))
+  }
+
+  expect counts.map(it => (it.letters, it.times)) == rows.sorted_by(it => (-Int(it.1), it.0[..]))
 }

@@ -2,9 +2,11 @@ import test_tabs { css }
 import server/scenarios { TestClient, becomes_true }
 import ../share/alphabet { Choice }
 import ../share/fit { sound_fit, word_fit }
-import ../share/tally { Count }
+import ../share/look_alikes { characters, twins }
+import ../share/tally { Count, Share }
 import ./account { joined, signed_in }
 import ./main { play }
+import ./model
 import ./people { invited }
 import ./rounds { opened_copy, opened_round }
 import ./sheet { downloaded }
@@ -312,6 +314,52 @@ test "invisible characters and twins don't split a tally, but accents and capita
     tab.click("Words")
     expect tab.texts(css("td .count-row")) == ["a ×3 hA ×1 h\u{e1} ×1"]
   })
+}
+
+test "every tally and every fit goes by how spellings look, as in the plain model" (
+  spelled: List<(model.Slot, [model.Way; 3])>,
+  chosen: [model.Way; 3],
+) {
+  words = List.filled_by(2, i => Word {
+    id: "{i}",
+    meaning: "a word",
+    sounds: model.sounds[i].map(sound => Text(sound)),
+  })
+
+  attempts =
+    spelled.map(((word, ways)) => Attempt { word_id: "{word}", spelling: model.as_typed(ways) })
+  found = results_of(words, attempts, spelled.size)
+  model.compare_tallies(found, spelled)
+
+  var sounds_matched = 0, words_matched = 0
+  for (word, ways) in spelled {
+    wanted = model.sounds[word].map(sound => chosen[Int(sound[0] - 'a')])
+    sounds_matched += [0, 1, 2].count(i => ways[i].look == wanted[i].look)
+    if model.written_as(ways).look == model.written_as(wanted).look { words_matched += 1 }
+  }
+
+  choices = List.filled_by(3, i => Choice { sound: ["a", "b", "c"][i], letters: chosen[i].typed })
+  expect sound_fit(choices, found) == Share { part: sounds_matched, whole: 3 * spelled.size }
+  expect word_fit(choices, found) == Share { part: words_matched, whole: spelled.size }
+}
+
+test "swapping an alphabet's letter for its twin never changes its fit" {
+  word = Word { id: "w", meaning: "a word", sounds: ["x", "y"] }
+  for family in twins.map(it => characters(it)) {
+    for accent in ["", "\u{301}", "\u{308}"] {
+      ways = family.map(letter => unicode.nfc("{letter}{accent}"))
+      for typed in ways {
+        attempts =
+          [copy typed, "t"].map(it => Attempt { word_id: word.id, spelling: [it, "\u{323}"] })
+        found = results_of([word], attempts, 2)
+        for letters in ways {
+          choices = [Choice { sound: "x", letters }, Choice { sound: "y", letters: "\u{323}" }]
+          expect sound_fit(choices, found) == Share { part: 3, whole: 4 }
+          expect word_fit(choices, found) == Share { part: 1, whole: 2 }
+        }
+      }
+    }
+  }
 }
 
 test "two sounds whose symbols look the same are still tallied apart" with scenarios {
