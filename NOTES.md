@@ -1,7 +1,7 @@
 # Notes
 
 ## Open questions
-None.
+- **Should an invisible character be able to hide a space at the edge of a box?** For now it can, as it does in the look-alike report, which mustn't change. So boxes with "ng", a space and U+200B, and then "a", count as "ng" for the sound, but as "ng a" for the word.
 
 ## Rules that always hold
 A *round* is one list of test words. It's prepared, then open for spelling, and then closed.
@@ -20,11 +20,12 @@ A *round* is one list of test words. It's prepared, then open for spelling, and 
 5. Only a facilitator changes a round.
 6. A round only moves forward, so a closed one is never reopened. Its words don't change once it has opened.
 7. A round that has closed, or that anyone has spelled in, is never deleted.
-8. A tally counts every spelling of its sound in its round, once.
+8. Every spelling is counted in exactly one row of each tally that it belongs to: for its sound, for that sound in its word, and for the whole word. Two share a row if and only if they look the same, and a row's forms add up to its count.
 9. Every pair of test words that an alphabet would spell alike is reported, even when their sounds divide differently. No other pair is.
 10. Only the committee and facilitators draft alphabets, and only for a closed round. Only its author changes or deletes one.
 11. An alphabet says how to write each of its round's sounds.
 12. Results have counts and no names.
+13. Swapping an alphabet's letter for its twin never changes its fit.
 
 ## Other rules that a user would notice
 - A round has up to 200 words. A word has up to 16 sounds, whose symbols have up to 8 characters and are separated by spaces or slashes. Invisible characters in a symbol are dropped. One sound's letters have up to 12 characters, with no control characters.
@@ -34,14 +35,18 @@ A *round* is one list of test words. It's prepared, then open for spelling, and 
 - Progress keeps its counts, and no word is hidden from the results, so people can sometimes work out who wrote a spelling. In an open round, a speaker's list of words says: "If only a few people spell a word, others may be able to guess who wrote it."
 - Each written sound counts once, so a speaker who spells more words counts for more.
 - A space between two sounds isn't a choice. So "a nga" is tallied as "anga", and only the download and the speaker's own list show the space.
-- Tallies and fit count the two encodings of "é" as one, and ignore spaces around each sound's letters, both for the sound and for its word. Accents and capitals always count.
+- Tallies and fit count spellings together when they look the same, by the rule for look-alike words below, in every closed round. Accents and capitals always count. Sounds' symbols aren't merged, so g and the phonetic ɡ are two sounds if a facilitator enters both.
+- The *forms* in a row are the ways in which it was typed. Those that differ only in encoding, or in spaces around a box, are one form. A row shows the form that was typed most often. A tie goes to the first in Unicode's order, and rows with equal counts go in that order of the form shown.
+- A row with nothing visible shows as "no letter", comes first among rows with its count, and gives an alphabet an empty box.
+- The search on the Words screen finds a word by any of its forms.
 - The download has each spelling between ⟨ and ⟩, untouched, with one exception. Where a comma or a semicolon is followed by =, +, - or @, it may put an apostrophe before that sign, since some spreadsheets would run the rest as a formula.
 - When the download would add an apostrophe to any spelling, a notice beside its button names those words by their meanings, and says that the screen shows what was really written. Otherwise there's no notice.
 - The spellings of someone who has been disabled, or has lost their role, still count.
-- An alphabet's fit is the share of all written sounds that it would write the same way, and likewise of all written words. A figure shows 100% only for all, and 0% only for none.
+- An alphabet's fit is the share of all written sounds that look the same as it would write them, even if nobody typed its form, and likewise of all written words. A figure shows 100% only for all, and 0% only for none.
 - Words look alike if their whole spellings match, ignoring encoding, invisible characters, the kind or number of spaces, and twins. An i looks like a dotless ı when both have an accent above. Words that also sound the same are reported too. Three or more are shown together, and counted in pairs.
 - The twins are ' with ’ (U+2019), ʼ (U+02BC) and the saltillo ꞌ (U+A78C); ‘ with the ʻokina; the colon, ! and | with the letters of those shapes; the hyphens; ə with a turned e; g with the phonetic ɡ; and Đ with capital eth and African D. So are these Latin letters with the Cyrillic or Greek ones of the same shape: a c e h i j o p q s w x y ə ɛ ɩ æ ɵ ʒ, and A B C E H I J K M N O P Q S T W X Y Z Ə Ɛ Æ Ɵ. There are no others, so "rn" isn't "m", and "l" isn't "I".
 - Invisible characters are always ignored, even a joiner that changes a shape in Persian or Mongolian script.
+- "Where they differ" still lists a sound that two alphabets write with twins, since a committee may be choosing between them.
 - An alphabet may leave a sound unwritten, or give two sounds the same letters. Spaces around its letters are ignored.
 - A new alphabet starts with each sound's most common spelling. A tie goes to the first in Unicode's order, and a sound that nobody spelled gets its own symbol. The box starts empty if those letters wouldn't fit in it, as can happen when their accents are encoded separately.
 - Unsaved changes to an alphabet stay on that device, for their author alone, until they're saved or canceled. An unsaved spelling isn't kept in that way, since it's private.

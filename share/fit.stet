@@ -1,18 +1,19 @@
 // How well an alphabet fits what people wrote.
 import ./alphabet { Choice, letters_for, spell }
-import ./letters { Letters, counted_form }
+import ./letters { Letters }
+import ./look_alikes { appearance }
 import ./tally { Count, Results, Share, SoundTally, tallied, total }
 
-// How many of the counted spellings were these letters.
+// How many of the counted spellings look the same as these letters.
 pub fn support(counts: [Count], letters: Str) -> Share {
-  claim result.part == tallied(counts, counted_form(letters))
+  claim result.part == tallied(counts, appearance(letters))
     and result.whole == counts.sum(it => it.times)
 
   // No alphabet is said to fit more spellings than there are.
   claim 0 <= result.part <= result.whole
 
-  wanted = counted_form(letters)
-  Share { part: counts.first_where(it => it.letters == wanted)?.times else 0, whole: total(counts) }
+  wanted = appearance(letters)
+  Share { part: counts.first_where(it => it.look == wanted)?.times else 0, whole: total(counts) }
 }
 
 // Of all the times that anyone wrote a sound, how many were as this alphabet would write it.

@@ -16,8 +16,8 @@ pub fn has_controls(text: Str) -> Bool {
 
 pub fn is_unwritten(letters: Str) -> Bool { unicode.trim(letters).is_empty() }
 
-// The form under which letters are counted. Keyboards encode "é" in two ways, and a phone may add a
-// space, but neither is the speaker's choice. Accents and capitals are, so they stay.
+// The form under which letters are listed in their row of a tally. Keyboards encode "é" in two
+// ways, and a phone may add a space, but neither is a form that a committee could choose.
 pub fn counted_form(letters: Str) -> Text {
   claim every form: Text { counts_as(letters, form) == (result == form) }
 

@@ -3,7 +3,11 @@ import ./look_alikes { appearance }
 import ./word
 import ./word { Sound, Word }
 
-pub data Count { key letters: Text, times: Size }
+// One exact way of typing some letters.
+pub data Form { key letters: Text, times: Size }
+
+// A row of a tally, for all the forms whose `appearance` is `look`. It's shown as `letters`.
+pub data Count { key look: Text, letters: Text, times: Size, forms: List<Form> }
 
 pub data SoundTally { key sound: Sound, counts: List<Count> }
 
@@ -14,22 +18,48 @@ pub data Results { speakers: Int, sounds: List<SoundTally>, words: List<WordTall
 
 pub fn Results.test_words(self) -> List<Word> { @words.map(it => it.word) }
 
-// Counts how often each text was written, and puts the most common first.
+// Counts together the texts that look the same, and puts the most common first.
 pub fn tally(written: [Text]) -> List<Count> {
-  claim every count in result { count.times == written.count(text => text == count.letters) }
-  claim every letters: Text {
-    tallied(result, letters) == written.count(text => text == letters)
+  claim every look: Text {
+    tallied(result, look) == written.count(text => appearance(text) == look)
+  }
+
+  claim every form: Text {
+    times_typed(result, form) == written.count(text => text == form)
   }
 
   // No keyboard can split a row.
   claim result.all_distinct(count => appearance(count.letters))
 
   claim is_tidy(result)
-  claim every text in written {
-    any count in result { count.letters == text }
+  claim result.sum(count => count.times) == written.size
+
+  var by_look = Map<Text, List<Form>>()
+  for form in count_forms(written) {
+    by_look.get_or_insert(appearance(form.letters), []).push(form)
   }
 
-  claim result.sum(count => count.times) == written.size
+  var counts = by_look.map((look, forms) => Count {
+    look,
+    letters: if look.is_empty() { "" } else { forms[0].letters },
+    times: forms.sum(form => form.times),
+    forms,
+  })
+
+  // Ties go by their letters, since the order of writing could show who wrote what.
+  counts.sort_by(count => (-Int(count.times), count.letters[..]))
+  counts
+}
+
+// Counts how often each text was written, in the same order as a tally's rows.
+fn count_forms(written: [Text]) -> List<Form> {
+  claim every form in result { form.times == written.count(text => text == form.letters) }
+  claim every letters: Text {
+    times_in(result, letters) == written.count(text => text == letters)
+  }
+
+  claim are_tidy(result)
+  claim result.sum(form => form.times) == written.size
 
   var times = Map<Text, Size>()
   for done, text in written {
@@ -43,23 +73,47 @@ pub fn tally(written: [Text]) -> List<Count> {
     times.get_or_insert(text, 0) += 1
   }
 
-  var counts = times.map((letters, n) => Count { letters, times: n })
-
-  // Ties go by their letters, since the order of writing could show who wrote what.
-  counts.sort_by(count => (-Int(count.times), count.letters[..]))
-  counts
+  var forms = times.map((letters, n) => Form { letters, times: n })
+  forms.sort_by(form => (-Int(form.times), form.letters[..]))
+  forms
 }
 
-// The figure that a tally shows for these letters.
-pub spec fn tallied(counts: [Count], letters: Str) -> Int {
-  counts.first_where(count => count.letters == letters)?.times else 0
+// The figure that a tally shows for spellings with this appearance.
+pub spec fn tallied(counts: [Count], look: Str) -> Int {
+  counts.first_where(count => count.look == look)?.times else 0
 }
 
-// Whether a tally lists only what was written, each spelling just once, and the most common first.
+// The figure that a tally shows for just this form, in the row that it looks like.
+pub spec fn times_typed(counts: [Count], form: Text) -> Int {
+  row = counts.first_where(count => count.look == appearance(form)) else return 0
+  times_in(row.forms, form)
+}
+
+spec fn times_in(forms: [Form], letters: Str) -> Int {
+  forms.first_where(form => form.letters == letters)?.times else 0
+}
+
+// Whether a tally has just one row for each appearance, with the most common first.
 pub spec fn is_tidy(counts: [Count]) -> Bool {
-  counts.all_distinct(count => count.letters)
-    and every count in counts { count.times > 0 }
+  counts.all_distinct(count => count.look)
+    and every count in counts { is_row(count) }
     and every i in 1..counts.size { counts[i - 1].times >= counts[i].times }
+}
+
+// Whether a row's forms all look the same and add up to its count, and it shows the most common.
+spec fn is_row(count: Count) -> Bool {
+  are_tidy(count.forms)
+    and every form in count.forms { appearance(form.letters) == count.look }
+    and count.times == count.forms.sum(form => form.times)
+    and count.forms.size > 0
+    and count.letters == if count.look == "" { "" } else { count.forms[0].letters }
+}
+
+// Whether these list only what was typed, each form just once, and the most common first.
+spec fn are_tidy(forms: [Form]) -> Bool {
+  forms.all_distinct(form => form.letters)
+    and every form in forms { form.times > 0 }
+    and every i in 1..forms.size { forms[i - 1].times >= forms[i].times }
 }
 
 pub fn total(counts: [Count]) -> Int { counts.sum(count => Int(count.times)) }

@@ -2,7 +2,7 @@
 // proved against it.
 import unicode
 import ../share/letters { Spelling, counts_as }
-import ../share/tally { Count, Results, WordTally, is_tidy, tallied }
+import ../share/tally { Count, Results, WordTally, is_tidy, times_typed }
 import ../share/word { Word }
 import ./access { Attempt }
 
@@ -29,22 +29,25 @@ spec fn has_each_sound_once(found: Results, words: [Word]) -> Bool {
 
 spec fn is_sound_tally(counts: [Count], attempts: [Attempt], words: [Word], sound: Text) -> Bool {
   is_tidy(counts) and every form: Text {
-    tallied(counts, form) == times_for_sound(attempts, words, sound, form)
+    times_typed(counts, form) == times_for_sound(attempts, words, sound, form)
   }
 }
 
 pub spec fn is_word_tally(tally: WordTally, word: Word, spellings: [Spelling]) -> Bool {
   identical(tally.word, word)
     and is_tidy(tally.counts)
-    and every form: Text { tallied(tally.counts, form) == times_whole(spellings, form) }
+    and every form: Text {
+      times_typed(tally.counts, form) == times_whole(spellings, form)
+    }
     and tally.by_sound.size == word.sounds.size
     and every i in 0..word.sounds.size { is_column_tally(tally.by_sound[i], spellings, i) }
 }
 
 // The tally for the sound at one position in a word.
 pub spec fn is_column_tally(counts: [Count], spellings: [Spelling], position: Int) -> Bool {
-  is_tidy(counts)
-    and every form: Text { tallied(counts, form) == times_at(spellings, position, form) }
+  is_tidy(counts) and every form: Text {
+    times_typed(counts, form) == times_at(spellings, position, form)
+  }
 }
 
 pub spec fn spellings_of(attempts: [Attempt], word: Word) -> [Spelling] {

@@ -3,7 +3,7 @@
 import calls { Edit }
 import server/scenarios { TestClient, kill, start }
 import ../share/letters { Spelling }
-import ../share/tally { Count, Results }
+import ../share/tally { Count, Form, Results }
 import ../share/word { Word }
 import ./account { signed_in }
 import ./main { play }
@@ -188,12 +188,18 @@ pub fn written_as(ways: [Way]) -> Written {
 }
 
 fn compare_rows(counts: [Count], written: [Written]) {
-  var rows = List<(Text, Size)>()
+  var rows = List<(Text, Size, List<Form>)>()
   for look in Set.of(written.map(it => it.look)) {
     typed = written.filter(it => it.look == look).map(it => it.form)
-    forms = typed.sorted_by(form => (-Int(typed.count(it => it == form)), form[..]))
-    rows.push((if look == "" { "" } else { forms[0] }, typed.size))
+    var forms = List<Form>()
+    for letters in Set.of(typed) {
+      forms.push(Form { letters, times: typed.count(it => it == letters) })
+    }
+
+    forms.sort_by(form => (-Int(form.times), form.letters[..]))
+    rows.push((if look == "" { "" } else { forms[0].letters }, typed.size, forms))
   }
 
-  expect counts.map(it => (it.letters, it.times)) == rows.sorted_by(it => (-Int(it.1), it.0[..]))
+  expect counts.map(it => (it.letters, it.times, it.forms))
+    == rows.sorted_by(it => (-Int(it.1), it.0[..]))
 }

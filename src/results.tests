@@ -296,6 +296,17 @@ test "the majority's letter wins, though two keyboards typed it" with scenarios,
   })
 }
 
+test "a word is found by any of its forms" with scenarios, test_tabs {
+  play(() => {
+    admin = signed_in("admin")
+    tab = admin.open_tab("/rounds/{round_of_no(admin, ["'|a", "\u{a78c}|a"])}/words")
+    tab.type(css("input[type=search]"), "ha")
+    expect becomes_true(5s, () => tab.count(css("td .tile")) == 0)
+    tab.type(css("input[type=search]"), "\u{a78c}a")
+    expect becomes_true(5s, () => tab.texts(css("td .tile")) == ["'a"])
+  })
+}
+
 test "a row shows its most common form, and tied rows go in that form's order" with scenarios {
   play(() => {
     admin = signed_in("admin")

@@ -14,7 +14,8 @@ import unicodedata
 import urllib.request
 
 PEOPLE, WORDS, SOUNDS_PER_WORD = 8, 200, 16
-WAYS = ["e", "E", "e ", "\u00e9", "e\u0301", "ng", "ŋ" * 12, "'", ""]
+WAYS = ["e", "E", "e ", "\u00e9", "e\u0301", "ng", "ŋ" * 12, "'", "\u2019", "", "\u200b"]
+LOOKS = {"\u2019": "'", "\u200b": ""}
 PASSWORD = "a-long-password"
 LOG = pathlib.Path("server.log")
 
@@ -92,10 +93,19 @@ def check():
     print(f"Tallying took {time.monotonic() - started:.3f} s.")
     assert results["speakers"] == PEOPLE
     assert expected == {
-        (tally["sound"], count["letters"]): count["times"]
+        (tally["sound"], form["letters"]): form["times"]
         for tally in results["sounds"]
         for count in tally["counts"]
+        for form in count["forms"]
     }
+    rows = collections.Counter()
+    for (sound, form), times in expected.items():
+        rows[sound, LOOKS.get(form, form)] += times
+    assert sorted(rows.items()) == sorted(
+        ((tally["sound"], LOOKS.get(count["letters"], count["letters"])), count["times"])
+        for tally in results["sounds"]
+        for count in tally["counts"]
+    )
     assert len(facilitator("sheet/of_round", id=round_id).splitlines()) == 1 + PEOPLE * WORDS
 
 

@@ -3,7 +3,7 @@ import drafts
 import editing { Draft }
 import router
 import ../../share/fit { support }
-import ../../share/letters { Letters, counted_form }
+import ../../share/letters { Letters }
 import ../../share/look_alikes { appearance }
 import ../../share/tally { Count, Results }
 import ../../src/alphabets { ShownCandidate }
@@ -125,7 +125,7 @@ view Suggestions(sound: Str, counts: [Count], edit typed: Draft<Letters>) {
         aria-label={
           if letters.is_empty() { "Leave {sound} unwritten" } else { "Write {sound} as {letters}" }
         }
-        aria-pressed={counted_form(@typed.text()) == letters}
+        aria-pressed={appearance(@typed.text()) == count.look}
         on.click={@typed.set(letters)}
       >
         <Tile letters={letters}/>

@@ -22,7 +22,7 @@ fn row_for(position: Size, tally: WordTally) -> Row {
     position,
     meaning: tally.word.meaning,
     sounds: tally.word.sounds.join(""),
-    spellings: tally.counts.map(count => count.letters).join(" "),
+    spellings: tally.counts.flat_map(count => count.forms.map(form => form.letters)).join(" "),
     agreement: if tally.counts.is_empty() { none } else { agreement(tally.counts).percent() },
   }
 }
