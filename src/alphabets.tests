@@ -3,6 +3,7 @@ import server/scenarios { TestClient, wait }
 import ../share/alphabet { Choice }
 import ./account { sign_in_by_form, signed_in }
 import ./main { play }
+import ./people { invited }
 import ./results {
   Village, hidden_differences, round_of_no, three_apostrophes, two_keyboards, village,
 }
@@ -439,5 +440,20 @@ test "someone else's alphabet can be copied, and stays as it was" with scenarios
     tab.click("Leave ʔ unwritten")
     tab.click("Save")
     expect cy.send(Server.alphabets.list(id)).map(it => it.alphabet) == [phonetic(), everyday()]
+  })
+}
+
+test "a new alphabet doesn't leave out a sound whose favorite is too long for a box"
+    with scenarios, test_tabs {
+  play(() => {
+    (admin, (ann, _), (bo, _)) = (signed_in("admin"), invited("ann"), invited("bo"))
+    id = opened_round(admin, "one = k a")
+
+    // Each of these is two characters once it's normalized.
+    for speaker in [ann, bo] { spell(speaker, id, ["{"\u{958}".repeat(7)}|a"]) }
+    (third, letters) = each(("q|a", "q"), ("", "k"))
+    spell(admin, id, [third])
+    admin.send(Server.rounds.close(id))
+    expect new_alphabet(admin, id).value("Letters for k") == letters
   })
 }
