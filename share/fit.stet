@@ -45,5 +45,10 @@ pub fn most_common(found: Results) -> List<Choice> {
 }
 
 fn favorite(tally: SoundTally) -> Letters {
+  // A sound starts unwritten only if someone left it so, unless even its symbol can't go in a box.
+  claim if result == "" and Letters.of(tally.sound) is not none {
+    any count in tally.counts { count.letters == "" }
+  }
+
   Letters.of(tally.counts.first()?.letters else tally.sound) else ""
 }

@@ -30,3 +30,16 @@ test "a new alphabet breaks a tie by Unicode's order, and keeps the symbol of an
   found = Results { speakers: 5, sounds, words: [] }
   expect most_common(found).map(choice => choice.letters) == ["ng", "", "aː"]
 }
+
+// The last two are too long for a box.
+const lengths: [Int] = [0, 12, 13, 36]
+
+test "a new alphabet starts with the most common letters that fit in a box, or else the symbol" (
+  drawn: List<Way>,
+) {
+  counts = tally(drawn.map(way => "q".repeat(lengths[way])))
+  found = Results { speakers: 1, sounds: [SoundTally { sound: "k", counts }], words: [] }
+  (blank, full) = (drawn.count(way => way == 0), drawn.count(way => way == 1))
+  expected = if full > blank { "q".repeat(12) } else if blank > 0 { "" } else { "k" }
+  expect most_common(found).map(choice => choice.letters) == [expected]
+}
