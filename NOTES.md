@@ -48,7 +48,7 @@ A *round* is one list of test words. It's prepared, then open for spelling, and 
 - Invisible characters are always ignored, even a joiner that changes a shape in Persian or Mongolian script.
 - "Where they differ" still lists a sound that two alphabets write with twins, since a committee may be choosing between them.
 - An alphabet may leave a sound unwritten, or give two sounds the same letters. Spaces around its letters are ignored.
-- A new alphabet starts with each sound's most common spelling. A tie goes to the first in Unicode's order, and a sound that nobody spelled gets its own symbol. The box starts empty if those letters wouldn't fit in it, as can happen when their accents are encoded separately.
+- A new alphabet starts with the first row of each sound's tally that fits in a box, as that row is shown, or else with the sound's own symbol. Letters can grow too long for a box when they're normalized, as seven क़ (U+0958) do. A symbol with a control character can't go in a box, which then starts empty.
 - Unsaved changes to an alphabet stay on that device, for their author alone, until they're saved or canceled. An unsaved spelling isn't kept in that way, since it's private.
 - Each person may have 10 alphabets in a round.
 - An account's calls have no limit but Stet's own, of 100,000 changes a day. A facilitator can disable an account.

@@ -39,7 +39,7 @@ fn combined(shares: [Share]) -> Share {
   Share { part: shares.sum(share => share.part), whole: shares.sum(share => share.whole) }
 }
 
-// Gives each sound its most common spelling, or its own symbol if nobody spelled it.
+// Gives each sound its most common spelling that fits in a box, or else its own symbol.
 pub fn most_common(found: Results) -> List<Choice> {
   found.sounds.map(tally => Choice { sound: tally.sound, letters: favorite(tally) })
 }
@@ -50,5 +50,10 @@ fn favorite(tally: SoundTally) -> Letters {
     any count in tally.counts { count.letters == "" }
   }
 
-  Letters.of(tally.counts.first()?.letters else tally.sound) else ""
+  // Letters that fitted a speaker's box can be longer once they're normalized.
+  for count in tally.counts {
+    if Letters.of(count.letters) is some(letters) { return letters }
+  }
+
+  Letters.of(tally.sound) else ""
 }
