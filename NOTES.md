@@ -37,6 +37,7 @@ A *round* is one list of test words. It's prepared, then open for spelling, and 
 - A space between two sounds isn't a choice. So "a nga" is tallied as "anga", and only the download and the speaker's own list show the space.
 - Tallies and fit count spellings together when they look the same, by the rule for look-alike words below, in every closed round. Accents and capitals always count. Sounds' symbols aren't merged, so g and the phonetic ɡ are two sounds if a facilitator enters both.
 - The *forms* in a row are the ways in which it was typed. Those that differ only in encoding, or in spaces around a box, are one form. A row shows the form that was typed most often. A tie goes to the first in Unicode's order, and rows with equal counts go in that order of the form shown.
+- On the Sounds and Words screens, a row with several forms has a button that shows each with its count and its code points, as they are once normalized (NFC). Other rows have none.
 - A row with nothing visible shows as "no letter", comes first among rows with its count, and gives an alphabet an empty box.
 - The search on the Words screen finds a word by any of its forms.
 - The download has each spelling between ⟨ and ⟩, untouched, with one exception. Where a comma or a semicolon is followed by =, +, - or @, it may put an apostrophe before that sign, since some spreadsheets would run the rest as a formula.

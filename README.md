@@ -46,7 +46,7 @@ Everything else is only tested, including how sounds and pasted lists are read, 
 Whoever can read the server's data folder can see who wrote what.
 
 ## Stet's parts
-The page uses the starter's look, data_table, sortable, icons, avatars, dialogs, drafts, menus, toasts and tooltips. It leaves two that might fit:
+The page uses the starter's look, data_table, sortable, icons, avatars, dialogs, drafts, menus, popovers, toasts and tooltips. It leaves two that might fit:
 - **tabs**, since each part of a round is a screen with its own address and permissions, so those are links.
 - **combobox**, since a word can have a sound twice, which doesn't suit a MultiSelect, and an alphabet's suggestions should stay in view for comparing.
 

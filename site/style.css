@@ -81,6 +81,12 @@ progress { width: 100% }
 
 .tile.unwritten { padding-inline: 0.3rem; color: var(--muted-foreground); font-size: 0.75rem; font-style: italic }
 .count-row { display: inline-flex; flex-wrap: wrap; gap: 0.3rem 0.75rem; align-items: center; font-size: 0.875rem; white-space: nowrap }
+.with-forms { display: inline-flex; flex-wrap: wrap; column-gap: 0.3rem; align-items: center }
+button.forms { min-height: 2rem; font-size: 0.8125rem }
+.form-list { display: grid; gap: 0.4rem; margin-top: 0.6rem; padding: 0; list-style: none }
+.form-list li { display: flex; gap: 0.6rem; align-items: center; margin: 0; white-space: nowrap }
+.form-list .tile { max-width: 45%; overflow-wrap: anywhere; white-space: pre-wrap }
+.code-points { flex: 1; font-family: var(--font-mono); font-size: 0.8125rem; white-space: normal }
 
 .letter-box {
   --size: var(--box-size, 3rem);

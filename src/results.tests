@@ -289,10 +289,62 @@ test "the majority's letter wins, though two keyboards typed it" with scenarios,
     expect tab.texts(css(".bars .tile")) == ["'", "h", "a"]
     expect tab.texts(css(".figure")) == ["57% ×4", "43% ×3", "100% ×7"]
     tab.click("ʔ, word by word")
-    expect tab.texts(css("details[open] .count-row")) == ["' ×4 h ×3"]
+    expect tab.texts(css("details[open] .count-row")) == ["' ×4 2 forms h ×3"]
     tab.click("Words")
-    expect tab.texts(css("td .count-row")) == ["'a ×4 ha ×3"]
+    expect tab.texts(css("td .count-row")) == ["'a ×4 2 forms ha ×3"]
     expect tab.texts(css("td:last-child")) == ["57%"]
+  })
+}
+
+test "a row with several forms shows each one's code points, by touch or by keyboard"
+    with scenarios, test_tabs {
+  play(() => {
+    admin = signed_in("admin")
+    id = round_of_no(admin, two_keyboards)
+    of_sound: List<Text> = ["' U+0027 ×2", "\u{2019} U+2019 ×2"]
+    of_word: List<Text> = ["'a U+0027 U+0061 ×2", "\u{2019}a U+2019 U+0061 ×2"]
+    for (screen, place, forms) in [
+      ("sounds", ".bars", copy of_sound),
+      ("sounds", ".place", of_sound),
+      ("words", "td", of_word),
+    ] {
+      tab = admin.open_tab("/rounds/{id}/{screen}")
+      if place == ".place" { tab.click("ʔ, word by word") }
+      button = css("{place} .forms")
+      for width in [1280, 390] {
+        tab.resize(width, 800)
+        expect tab.texts(button) == ["2 forms"] and tab.count(css(".form-list")) == 0
+        tab.tap(button)
+        expect tab.texts(css(".form-list li")) == forms
+        tab.press("escape")
+        tab.press("shift+tab")
+        tab.press("tab")
+        expect tab.is_focused(button) and tab.count(css(".form-list")) == 0
+        tab.press("enter")
+        expect tab.texts(css(".form-list li")) == forms
+        tab.press("escape")
+      }
+    }
+  })
+}
+
+test "forms that differ only in invisible characters can be told apart" with scenarios, test_tabs {
+  play(() => {
+    admin = signed_in("admin")
+    tab = admin.open_tab("/rounds/{round_of_no(admin, hidden_differences)}/sounds")
+    tab.click("2 forms of no letter")
+    expect tab.texts(css(".form-list li")) == ["no letter U+200B ×2", "no letter nothing typed ×1"]
+    tab.press("escape")
+    tab.click("3 forms of a")
+    expect tab.texts(css(".code-points")) == ["U+0061", "U+0061 U+200B", "U+0430"]
+  })
+}
+
+test "an accent's encoding, or a space around a box, doesn't give a row a second form"
+    with scenarios, test_tabs {
+  play(() => {
+    Village { id, ann, .. } = village()
+    expect ann.open_tab("/rounds/{id}/{each("sounds", "words")}").count(css(".forms")) == 0
   })
 }
 
@@ -323,7 +375,7 @@ test "invisible characters and twins don't split a tally, but accents and capita
     expect tab.texts(css(".bars .tile")) == ["a", "A", "\u{e1}", "no letter", "h"]
     expect tab.texts(css(".figure")) == ["60% ×3", "20% ×1", "20% ×1", "60% ×3", "40% ×2"]
     tab.click("Words")
-    expect tab.texts(css("td .count-row")) == ["a ×3 hA ×1 h\u{e1} ×1"]
+    expect tab.texts(css("td .count-row")) == ["a ×3 3 forms hA ×1 h\u{e1} ×1"]
   })
 }
 

@@ -6,6 +6,7 @@ h2.sound { font-size: 1.5rem }
 .bar { display: block; height: 100%; background: var(--input) }
 .bar.favorite { background: var(--primary) }
 .figure { font-size: 0.875rem; font-variant-numeric: tabular-nums; text-align: end }
+.under { grid-column: 1 / -1; margin-top: -0.4rem }
 details { margin-top: auto; padding: 0; border: 0 }
 summary { padding-block: 0; color: var(--muted-foreground); font-size: 0.875rem; font-weight: 400 }
 .place { display: grid; gap: 0.15rem; margin-top: 0.6rem }

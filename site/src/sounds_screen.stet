@@ -5,7 +5,7 @@ import ../../src/results
 import ../../src/rounds
 import ./layout { Shell }
 import ./round_header { RoundHeader }
-import ./sounds { CountRow, Tile }
+import ./sounds { CountRow, Forms, Tile }
 
 // They're in the order in which they need the committee's attention.
 table Verdict | title: Str            | tone: Literal {
@@ -82,6 +82,7 @@ view SoundCard(tally: SoundTally, words: [WordTally]) {
           ></span>
         </span>
         <span class="figure">"{percent}% " <span class="muted">"×{count.times}"</span></span>
+        if count.forms.size > 1 { <div class="under"><Forms count={count}/></div> }
       }
     </div>
     <WordByWord sound={tally.sound} words={words}/>
@@ -95,12 +96,12 @@ view WordByWord(sound: Str, words: [WordTally]) {
     for tally in words key tally.word.id {
       for position, counts in tally.by_sound key position {
         if tally.word.sounds.get(position) != sound { continue }
-        <p class="place">
+        <div class="place">
           <small class="muted">
             "{tally.word.meaning}, sound {position + 1} of {tally.by_sound.size} "
           </small>
           <CountRow counts={counts}/>
-        </p>
+        </div>
       }
     }
   </details>
