@@ -91,7 +91,7 @@ const not_for_newcomers = """
   /_calls/rounds/list
   """
 
-const not_for_speakers = "{not_for_newcomers} /_calls/rounds/one /_calls/spelling/* /_calls/results/of_round /_calls/sheet/of_round"
+const not_for_speakers = "{not_for_newcomers} /_calls/rounds/one /_calls/spelling/* /_calls/results/of_round /_calls/sheet/of_round /_calls/sheet/altered_words"
 
 const not_for_committee = "{not_for_speakers} /_calls/alphabets/*"
 

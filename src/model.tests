@@ -139,6 +139,7 @@ fn compare(site: Site, model: Model, round: Slot) {
     may_see_results = model.may_take_part(person) and model.is_closed[round]
     expect (client.post_call(Server.results.of_round(id)).status() == 200) == may_see_results
     expect (client.post_call(Server.sheet.of_round(id)).status() == 200) == may_see_results
+    expect (client.post_call(Server.sheet.altered_words(id)).status() == 200) == may_see_results
     if model.may_take_part(person) {
       expect client.send(Server.spelling.mine(id)).map(own => own.spelling)
         == List.filled_by(2, word => model.spelling(person, round, word))

@@ -89,7 +89,8 @@ fn same<T, E>(a: State, b: State, ask: fn(State) -> T fails E) -> ProofOnly<Bool
 fn same_results(a: State, b: State, user: User, id: Text) -> ProofOnly<Bool> {
   tallies = same(a, b, it => results.of_round(user, it, id))
   download = same(a, b, it => sheet.of_round(user, it, id))
-  proof_only(tallies and download)
+  notice = same(a, b, it => sheet.altered_words(user, it, id))
+  proof_only(tallies and download and notice)
 }
 
 // ## After it closes

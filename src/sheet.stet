@@ -2,7 +2,7 @@
 import csv
 import server/backend { User }
 import ../share/letters { Spelling }
-import ../share/word { Word }
+import ../share/word { Meaning, Word }
 import ./access
 import ./access { Attempt }
 import ./results { group_by_word }
@@ -13,9 +13,34 @@ export query of_round(user: User, db: State, id: Text) -> Text {
   sheet_of(round.words, access.attempts(db, user, id))
 }
 
+// The meanings of the words that have a spelling to which the download adds an apostrophe. It does
+// so wherever a spreadsheet might run a formula, but here one reads as a glottal stop.
+export query altered_words(user: User, db: State, id: Text) -> List<Meaning> {
+  round = access.round(db, user, id, :take_part)
+  altered_in(round.words, access.attempts(db, user, id))
+}
+
+fn altered_in(words: [Word], attempts: [Attempt]) -> List<Meaning> {
+  by_word = group_by_word(attempts)
+  words
+    .filter(word => (by_word.get(word.id) else []).any(spelling => is_altered(word, spelling)))
+    .map(word => word.meaning)
+}
+
+// Only the writer knows its rules, so this writes the row and reads back the spelling's two cells.
+fn is_altered(word: Word, spelling: Spelling) -> Bool {
+  row = row_for(word, spelling)
+  var sheet = new_sheet()
+  sheet.write_row(row)
+  read_back = csv.rows(sheet.take_text(), ',') catch _ { panic("the writer's own row is valid") }
+  read_back[0][2..] != row[2..]
+}
+
+fn new_sheet() -> csv.Writer { csv.Writer.for_people(',', [:words, :words, :words, :words]) }
+
 fn sheet_of(words: [Word], attempts: [Attempt]) -> Text {
   by_word = group_by_word(attempts)
-  var sheet = csv.Writer.for_people(',', [:words, :words, :words, :words])
+  var sheet = new_sheet()
   sheet.write_row(["Meaning", "Sounds", "Written", "Sound by sound"])
   for word in words {
     for spelling in by_word.get(word.id) else [] { sheet.write_row(row_for(word, spelling)) }

@@ -1,8 +1,9 @@
-import test_tabs
+import test_tabs { css }
 import server/scenarios { TestClient }
 import ./account { signed_in }
 import ./main { play }
-import ./results { Village, village }
+import ./people { invited }
+import ./results { Village, round_of_no, two_keyboards, village }
 import ./rounds { opened_round }
 import ./spelling { spell }
 
@@ -61,6 +62,61 @@ test "a formula's sign after a comma or a semicolon gets an apostrophe" with sce
     (typed, cell) = each(("a;=1+1", "⟨a;'=1+1⟩"), ("a,-", "⟨a,'-⟩"))
     expect cell_for(typed) == cell and csv.unescape_formula(cell) == "⟨{typed}⟩"
   })
+}
+
+test "a notice names the words that the download adds an apostrophe to" with scenarios, test_tabs {
+  play(() => {
+    (admin, (ann, _)) = (signed_in("admin"), invited("ann"))
+    id = opened_round(admin, "one = k a\ntwo = k a\nthree = k a")
+    spell(ann, id, ["k;=|a", "k,|-a", "-k|a"])
+    admin.send(Server.rounds.close(id))
+    expect downloaded(ann, id).map(row => row[2]) == ["⟨k;'=a⟩", "⟨k,'-a⟩", "⟨-ka⟩"]
+
+    tab = ann.open_tab("/rounds/{id}/words")
+    expect tab.texts(css("td .tile")) == ["k;=a", "k,-a", "-ka"]
+    expect tab.texts(css("#download-notice")) == [
+      "So that it's safe to open, the download adds an apostrophe to some spellings of “one”, “two”. It isn't a glottal stop. This screen shows what was really written.",
+    ]
+  })
+}
+
+test "people's own apostrophes are kept as typed, and bring no notice" with scenarios, test_tabs {
+  play(() => {
+    admin = signed_in("admin")
+    id = round_of_no(admin, two_keyboards)
+    expect downloaded(admin, id).map(row => row[2]).join(" ")
+      == "⟨'a⟩ ⟨'a⟩ ⟨ha⟩ ⟨ha⟩ ⟨ha⟩ ⟨\u{2019}a⟩ ⟨\u{2019}a⟩"
+
+    tab = signed_in("speaker2").open_tab("/rounds/{id}")
+    expect tab.texts(css(".own-words p")) == ["\u{2019}a"]
+    tab.click("Words")
+    expect tab.is_visible("Download") and tab.count(css(".alert")) == 0
+  })
+}
+
+type Sign = Int where 0 <= it <= 11
+
+// The Greek question mark is tallied as a semicolon, but isn't one in the download.
+const signs: [Str] = [",", ";", "=", "-", "+", "@", "'", "\"", " ", "1", "\u{37e}", ""]
+
+test "a word is named just when the download changes one of its spellings, and not its meaning" (
+  drawn: List<(Bool, [[Sign; 2]; 2])>,
+) {
+  words = ["-ish", "\u{feff}a,\"=b\r"].map(it => Word { id: it, meaning: it, sounds: ["-", "=,@"] })
+  attempts = drawn.map(((is_first, boxes)) => Attempt {
+    word_id: words[if is_first { 0 } else { 1 }].id,
+    spelling: boxes.map(box => box.map(sign => signs[sign]).join("")),
+  })
+
+  var expected = List<Meaning>()
+  for word in words {
+    typed = attempts.filter(it => it.word_id == word.id).map(it => it.spelling)
+    exact = typed.map(it => "⟨{it[0]}{it[1]}⟩⟨{it[0]}⟩ ⟨{it[1]}⟩")
+    rows = csv.rows(sheet_of([word], attempts), ',')
+    if rows[1..].map(row => row[2] + row[3]) != exact { expected.push(word.meaning) }
+  }
+
+  expect altered_in(words, attempts) == expected
 }
 
 test "there's no download before closing" with scenarios {

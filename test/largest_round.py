@@ -107,6 +107,7 @@ def check():
         for count in tally["counts"]
     )
     assert len(facilitator("sheet/of_round", id=round_id).splitlines()) == 1 + PEOPLE * WORDS
+    assert facilitator("sheet/altered_words", id=round_id) == []
 
 
 settings = {"ADMIN_EMAIL": "admin@example.com", "ADMIN_PASSWORD": PASSWORD, "SMTP": "log"}

@@ -31,6 +31,7 @@ view WordsScreen(id: Text) at "/rounds/{id}/words" in Shell {
   live me = await Server.account.me()
   live round = await Server.rounds.one(id)
   live found = await Server.results.of_round(id)
+  live altered = await Server.sheet.altered_words(id)
   live rows = List.filled_by(@found.words.size, i => row_for(i, @found.words[i]))
   live columns = [
     data_table.column("meaning", "Meaning", cell_class: "wrap"),
@@ -48,7 +49,13 @@ view WordsScreen(id: Text) at "/rounds/{id}/words" in Shell {
   <RoundHeader round={@round} me={@me}/>
   <data_table.DataTable table={@table} label="Words as written">
     view buttons() {
-      <button on.click={await download()}><Icon name={icons.download}/>"Download"</button>
+      <button
+        aria-describedby={if not @altered.is_empty() { "download-notice" }}
+        on.click={await download()}
+      >
+        <Icon name={icons.download}/>"Download"
+      </button>
+      if not @altered.is_empty() { <DownloadNotice meanings={@altered}/> }
     }
     view cell(row, field) {
       tally = @found.words.get(row.position) else return
@@ -60,4 +67,12 @@ view WordsScreen(id: Text) at "/rounds/{id}/words" in Shell {
       }
     }
   </data_table.DataTable>
+}
+
+view DownloadNotice(meanings: [Text]) {
+  <p id="download-notice" class="alert warning">
+    "So that it's safe to open, the download adds an apostrophe to some spellings of "
+    {meanings.map(meaning => "“{meaning}”").join(", ")}
+    ". It isn't a glottal stop. This screen shows what was really written."
+  </p>
 }
