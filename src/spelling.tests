@@ -139,6 +139,17 @@ test "a speaker spells with the extra keys, skips a word, and comes back to corr
   })
 }
 
+test "a speaker is told that others may guess who wrote a word" with scenarios, test_tabs {
+  play(() => {
+    (id, (ann, _)) = (opened_round(signed_in("admin"), "no = ʔ a"), invited("ann"))
+    expect ann.open_tab("/rounds/{id}")
+      .texts(css(".privacy"))[0]
+      .ends_with(
+        "shown without your name. If only a few people spell a word, others may be able to guess who wrote it."
+      )
+  })
+}
+
 test "a speaker is asked before a box is saved empty, and told if one is too full"
     with scenarios, test_tabs {
   play(() => {

@@ -45,7 +45,7 @@ view Invitation(round: ShownRound, words: [OwnWord]) {
     }
     <p class="muted privacy">
       <Icon name={icons.lock}/>
-      "There are no wrong answers. Nobody sees what you write until the round closes, and then it's shown without your name."
+      "There are no wrong answers. Nobody sees what you write until the round closes, and then it's shown without your name. If only a few people spell a word, others may be able to guess who wrote it."
     </p>
   </div>
 }
