@@ -35,6 +35,13 @@ pub fn word_fit(choices: [Choice], found: Results) -> Share {
   combined(found.words.map(it => support(it.counts, spell(choices, it.word))))
 }
 
+// Letters that look the same fit the same spellings, so it makes no difference which twin is used.
+pub proof fn twins_fit_alike(counts: [Count], letters: Str, twin: Str) {
+  claim if appearance(letters) == appearance(twin) {
+    support(counts, letters) == support(counts, twin)
+  }
+}
+
 fn combined(shares: [Share]) -> Share {
   Share { part: shares.sum(share => share.part), whole: shares.sum(share => share.whole) }
 }

@@ -1,3 +1,4 @@
+import ./letters { counted_form }
 import ./word { read_sounds }
 
 fn word_with(sounds: Str) -> Word {
@@ -153,4 +154,17 @@ test "each pair that's spelled alike is reported once, and no other is" (
   }
 
   expect count_pairs(groups) == pairs
+}
+
+type Oddity = Int where 0 <= it <= 11
+
+const oddities: [Str] = [
+  " ", "\u{2000}", "\u{feff}", "\u{200b}", "\u{34f}", "\u{301}", "\u{323}", "\u{131}", "\u{435}",
+  "\u{451}", "\u{958}", "\u{600}",
+]
+
+// Tallies rely on this, since they only keep the form.
+test "letters look the same as the form that they're counted under" (drawn: List<Oddity>) {
+  typed = drawn.map(it => oddities[it]).join("")
+  expect appearance(counted_form(typed)) == appearance(typed)
 }
