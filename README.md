@@ -4,7 +4,7 @@ A web app for a community that's choosing an alphabet for its language, written 
 
 1. A **facilitator** enters test words, each as a meaning and a sequence of sounds, and opens the round.
 2. **Speakers** privately type the letters that they'd use for each sound.
-3. The facilitator closes the round, and everyone sees the tallies for each sound and each word.
+3. The facilitator closes the round, and everyone sees the tallies for each sound and each word. Spellings that look the same, such as ' and ’, are counted together.
 4. **Committee members** draft alphabets. As they type, they see how well one fits people's habits, and which words would look the same and why.
 
 ## Starting it
@@ -18,8 +18,8 @@ NOTES.md has the rules. The server is in src/: start at state.stet for what's sa
 `stet prove --thorough` proves the following. It takes the word of Stet's store, sign-in and Unicode library, and says nothing of a call that panics.
 
 **Privacy** (src/privacy.stet and src/access.stet)
-- Until a round closes, nothing that someone else has written in it makes any difference to the tallies or the download of any round, or to my spellings, the rounds, the alphabets or my account. That holds for every role, and for refusals too. The same is only tested for the Progress and People screens, which may show how many words someone has spelled, and for the replies to changes. Nothing checks how long a reply takes.
-- After it closes, its tallies and download are the same whoever wrote which spelling, given how many people spelled. That doesn't cover what a facilitator can work out with the Progress screen (see NOTES.md).
+- Until a round closes, nothing that someone else has written in it makes any difference to the tallies, the download or the download's notice of any round, or to my spellings, the rounds, the alphabets or my account. That holds for every role, and for refusals too. The same is only tested for the Progress and People screens, which may show how many words someone has spelled, and for the replies to changes. Nothing checks how long a reply takes.
+- After it closes, its tallies, download and notice are the same whoever wrote which spelling, given how many people spelled. That doesn't cover what a facilitator can work out with the Progress screen (see NOTES.md).
 - The server opens a spelling for anyone but its writer only if that spelling's own round has closed, and they've been let in.
 - The functions that hand out rounds give none to someone who's waiting, and an unopened one only to a facilitator. The list has all the others. Those that hand out alphabets refuse anyone below the committee. That each route goes through them is only tested.
 
@@ -33,15 +33,17 @@ NOTES.md has the rules. The server is in src/: start at state.stet for what's sa
 - Only the committee and facilitators draft alphabets, for a closed round, and each changes only their own. An alphabet has one entry for each of its round's sounds.
 - Only a facilitator sets someone else's name.
 
-**Tallies and fit** (src/results.stet, src/counting.stet and share/fit.stet)
-- Anyone who has been let in gets the tallies of a closed round. They list each of its sounds and words, and every count is a plain count of the spellings that are saved for that round, whoever wrote them, with the most common first. So is the number of people who spelled. That no two words share an id, which would count their spellings twice, is checked at run time on every change.
-- Given how an alphabet spells each word, its fit is the number of tallied spellings that match it, out of all of them. That people who write every sound as it does also match its word is only tested. A percentage is less than one point out, and is 100 only for all, and 0 only for none.
+**Tallies and fit** (src/results.stet, src/counting.stet, share/tally.stet and share/fit.stet)
+- Anyone who has been let in gets the tallies of a closed round. They list each of its sounds and words, and each form's count is a plain count of the spellings that are saved for that round, whoever wrote them. So is the number of people who spelled. That no two words share an id, which would count their spellings twice, is checked at run time on every change.
+- Each form is in just one row of its tally, two share a row if and only if they have the same `appearance`, and a row's forms add up to its count. A row shows its most common form, or no letter if its appearance is empty. Rows and forms go with the most common first, and then in Unicode's order. What `appearance` ignores is only tested, and so is that a spelling looks the same as its form.
+- Given how an alphabet spells each word, its fit is the number of tallied spellings with the same `appearance`, out of all of them. So letters that look the same fit the same spellings of a sound. That a twin doesn't change the fit of a whole word, and that people who type every sound as the alphabet does also match its word, are only tested. A percentage is less than one point out, and is 100 only for all, and 0 only for none.
+- A new alphabet leaves a sound unwritten only if its tally has a row with no letter, or its symbol can't go in a box. Which letters it starts with is only tested.
 
 **Look-alikes** (share/look_alikes.stet)
 - Given how an alphabet spells each word, every two words that are spelled the same are reported together, and no word is listed twice. More exactly, a pair is reported if and only if the two have the same `appearance`. Joining a word's letters, what `appearance` ignores, the count of pairs and the reasons are only tested. The tests cover each twin, and that no other character has one.
 - The twins are the ones that NOTES.md lists. That list can't be complete, since it was made by hand, and what looks identical depends on the font.
 
-Everything else is only tested, including how sounds and pasted lists are read, the download's rows, a new alphabet's first letters, and all of the page. The tests read back every look-alike of a 200-word round from the page, and compare the server with a plain model (src/model.tests). `stet test --thorough --scripts` runs them. Some use Chromium, and one script needs Python 3.
+Everything else is only tested, including how sounds and pasted lists are read, the download's rows, which words its notice names, and all of the page. The tests read back every look-alike of a 200-word round from the page, and compare the server with a plain model (src/model.tests). `stet test --thorough --scripts` runs them. Some use Chromium, and one script needs Python 3.
 
 Whoever can read the server's data folder can see who wrote what.
 
