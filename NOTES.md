@@ -40,7 +40,7 @@ A *round* is one list of test words. It's prepared, then open for spelling, and 
 - On the Sounds and Words screens, a row with several forms has a button that shows each with its count and its code points, as they are once normalized (NFC). Other rows have none.
 - A row with nothing visible shows as "no letter", comes first among rows with its count, and gives an alphabet an empty box.
 - The search on the Words screen finds a word by any of its forms.
-- The download has each spelling between ⟨ and ⟩, untouched, with one exception. Where a comma or a semicolon is followed by =, +, - or @, it may put an apostrophe before that sign, since some spreadsheets would run the rest as a formula.
+- The download has each spelling between ⟨ and ⟩, untouched, with one exception. Where a comma or a semicolon is followed by a formula's sign, such as =, +, - or @, even with quote marks between them, it may put an apostrophe before that sign, since some spreadsheets would run the rest as a formula.
 - When the download would add an apostrophe to any spelling, a notice beside its button names those words by their meanings, and says that the screen shows what was really written. Otherwise there's no notice, even if a meaning gets one.
 - The spellings of someone who has been disabled, or has lost their role, still count.
 - An alphabet's fit is the share of all written sounds that look the same as it would write them, even if nobody typed its form, and likewise of all written words. A figure shows 100% only for all, and 0% only for none.
