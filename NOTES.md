@@ -1,10 +1,10 @@
 # Notes
 
 ## Open questions
-- **Should an invisible character be able to hide a space at the edge of a box?** For now it can, as it does in the look-alike report, which mustn't change. So boxes with "ng", a space and U+200B, and then "a", count as "ng" for the sound, but as "ng a" for the word.
+None.
 
 ## Rules that always hold
-A *round* is one list of test words. It's prepared, then open for spelling, and then closed.
+A *round* is one list of test words. It's prepared, then open for spelling, and then closed. A *place* is one sound of one test word. An alphabet gives each sound its *usual letters*, and may give it *exceptions*, which are other letters for places with certain neighbors.
 
 | Who | May |
 |-|-|
@@ -21,11 +21,13 @@ A *round* is one list of test words. It's prepared, then open for spelling, and 
 6. A round only moves forward, so a closed one is never reopened. Its words don't change once it has opened.
 7. A round that has closed, or that anyone has spelled in, is never deleted.
 8. Every spelling is counted in exactly one row of each tally that it belongs to: for its sound, for that sound in its word, and for the whole word. Two share a row if and only if they look the same, and a row's forms add up to its count.
-9. Every pair of test words that an alphabet would spell alike is reported, even when their sounds divide differently. No other pair is.
+9. Every pair of test words that an alphabet would spell alike, exceptions included, is reported, even when their sounds divide differently. No other pair is.
 10. Only the committee and facilitators draft alphabets, and only for a closed round. Only its author changes or deletes one.
-11. An alphabet says how to write each of its round's sounds.
+11. An alphabet says how to write each of its round's sounds. A sound has up to six exceptions, each of which has a side, and names only the round's sounds.
 12. Results have counts and no names.
 13. Swapping an alphabet's letter for its twin never changes its fit.
+14. Each place is written by its sound's first matching exception, or else by its usual letters, and every screen and figure uses that same spelling.
+15. An exception that's never used changes no spelling or figure. An alphabet without exceptions writes each sound the same way everywhere, and fits it as the sound's own tally says.
 
 ## Other rules that a user would notice
 - A round has up to 200 words. A word has up to 16 sounds, whose symbols have up to 8 characters and are separated by spaces or slashes. Invisible characters in a symbol are dropped. One sound's letters have up to 12 characters, with no control characters.
@@ -35,21 +37,35 @@ A *round* is one list of test words. It's prepared, then open for spelling, and 
 - Progress keeps its counts, and no word is hidden from the results, so people can sometimes work out who wrote a spelling. In an open round, a speaker's list of words says: "If only a few people spell a word, others may be able to guess who wrote it."
 - Each written sound counts once, so a speaker who spells more words counts for more.
 - A space between two sounds isn't a choice. So "a nga" is tallied as "anga", and only the download and the speaker's own list show the space.
+- An invisible character can hide a space at a box's edge. So boxes with "ng", a space and U+200B, and then "a", count as "ng" for the sound, but as "ng a" for the word.
 - Tallies and fit count spellings together when they look the same, by the rule for look-alike words below, in every closed round. Accents and capitals always count. Sounds' symbols aren't merged, so g and the phonetic ɡ are two sounds if a facilitator enters both.
 - The *forms* in a row are the ways in which it was typed. Those that differ only in encoding, or in spaces around a box, are one form. A row shows the form that was typed most often. A tie goes to the first in Unicode's order, and rows with equal counts go in that order of the form shown.
 - On the Sounds and Words screens, a row with several forms has a button that shows each with its count and its code points, as they are once normalized (NFC). Other rows have none.
 - A row with nothing visible shows as "no letter", comes first among rows with its count, and gives an alphabet an empty box.
+- At desktop width, the Words screen has room for eight sounds on a line.
 - The search on the Words screen finds a word by any of its forms.
 - The download has each spelling between ⟨ and ⟩, untouched, with one exception. Where a comma or a semicolon is followed by a formula's sign, such as =, +, - or @, even with quote marks between them, it may put an apostrophe before that sign, since some spreadsheets would run the rest as a formula.
 - When the download would add an apostrophe to any spelling, a notice beside its button names those words by their meanings, and says that the screen shows what was really written. Otherwise there's no notice, even if a meaning gets one.
 - The spellings of someone who has been disabled, or has lost their role, still count.
-- An alphabet's fit is the share of all written sounds that look the same as it would write them, even if nobody typed its form, and likewise of all written words. A figure shows 100% only for all, and 0% only for none.
+- An alphabet's fit is the share of all written sounds that look the same as it would write them in their places, even if nobody typed its form, and likewise of all written words. A figure shows 100% only for all, and 0% only for none.
 - Words look alike if their whole spellings match, ignoring encoding, invisible characters, the kind or number of spaces, and twins. An i looks like a dotless ı when both have an accent above. Words that also sound the same are reported too. Three or more are shown together, and counted in pairs.
 - The twins are ' with ’ (U+2019), ʼ (U+02BC) and the saltillo ꞌ (U+A78C); ‘ with the ʻokina; the colon, ! and | with the letters of those shapes; the hyphens; ə with a turned e; g with the phonetic ɡ; and Đ with capital eth and African D. So are these Latin letters with the Cyrillic or Greek ones of the same shape: a c e h i j o p q s w x y ə ɛ ɩ æ ɵ ʒ, and A B C E H I J K M N O P Q S T W X Y Z Ə Ɛ Æ Ɵ. There are no others, so "rn" isn't "m", and "l" isn't "I".
 - Invisible characters are always ignored, even a joiner that changes a shape in Persian or Mongolian script.
-- "Where they differ" still lists a sound that two alphabets write with twins, since a committee may be choosing between them.
+- "Where they differ" lists a sound that two alphabets write differently in any place, even with twins, since a committee may be choosing between them. It shows their exceptions, and each one's percentage over all of that sound's places.
 - An alphabet may leave a sound unwritten, or give two sounds the same letters. Spaces around its letters are ignored.
-- A new alphabet starts with the first row of each sound's tally that fits in a box, as that row is shown, or else with the sound's own symbol. Letters can grow too long for a box when they're normalized, as seven क़ (U+0958) do. A symbol with a control character can't go in a box, which then starts empty.
-- Unsaved changes to an alphabet stay on that device, for their author alone, until they're saved or canceled. An unsaved spelling isn't kept in that way, since it's private.
+- A new alphabet starts with the first row of each sound's tally that fits in a box, as that row is shown, or else with the sound's own symbol. Letters can grow too long for a box when they're normalized, as seven क़ (U+0958) do. A symbol with a control character can't go in a box, which then starts empty. It starts with no exceptions, but a copy keeps them.
+- Unsaved changes to an alphabet, with its exceptions, stay on that device, for their author alone, until they're saved or canceled. An unsaved spelling isn't kept in that way, since it's private.
 - Each person may have 10 alphabets in a round.
 - An account's calls have no limit but Stet's own, of 100,000 changes a day. A facilitator can disable an account.
+
+### Exceptions and habits
+- An exception has letters, with any box's limits, and a left side, a right side or both. A side is one or more of the round's sounds, or the word's edge, or a mix, and names each just once.
+- It matches where every side that it has names the sound's immediate neighbor. Neighbors are sounds, never letters, and an unwritten sound is still a neighbor.
+- It reads in words, such as "at the start or after /a/, and before /e/ or /i/". Its sounds go in the order of "By symbol".
+- The editor won't add a seventh exception, or save one with no side, and says why. Until an exception has a side, it decides no place.
+- Each exception, and the usual letters, have their own suggestions, tallied from just the places that they decide. Any that decide no place may be saved, but are marked "Never used".
+- "Same as" compares the letters that decide some place with those of other sounds that do.
+- The chart gives each exception under its sound. An exception's key word, or that of the usual letters, is the first test word that starts with a place that it decides, or else the first that has one. Each such place in the word is underlined. An accent is underlined with the letter that it sits on, and a caret shows where a sound is left out.
+- A sound has a *habit* beside one neighbor or edge, on one side, if people spelled it there in at least two test words, and at least two in three of those spellings look the same, but unlike the first row of the sound's tally.
+- A sound's card lists its habits. The one whose letters were written most often goes first, then left before right, then the edge, then the order of "By symbol".
+- The editor offers every habit, even one that has been added. Picking one adds it as the last exception. If its letters are too long for a box, they have to be shortened before saving.
