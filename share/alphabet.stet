@@ -1,10 +1,19 @@
-// A candidate alphabet says how to write each sound.
+// A candidate alphabet says how to write each sound, which may depend on its place in a word.
 import unicode
 import ./letters { Letters }
 import ./round { Note, Title }
-import ./word { Sound, Word, inventory }
+import ./word { Neighbors, Sound, Word, inventory }
 
-pub data Choice { key sound: Sound, letters: Letters }
+pub const max_exceptions = 6
+
+// The neighbors that an exception asks for on one side. If it names none, any will do.
+pub data Side { has_edge: Bool = false, sounds: List<Sound> = [] }
+
+// The id only lets the editor follow an exception as it's moved.
+pub data Exception { key id: Int, letters: Letters, left: Side, right: Side }
+
+// `letters` are the usual ones, for each place that no exception matches.
+pub data Choice { key sound: Sound, letters: Letters, exceptions: List<Exception> = [] }
 
 pub data Alphabet { name: Title, note: Note = "", choices: List<Choice> }
 
@@ -12,21 +21,53 @@ pub fn Alphabet.covers(self, words: [Word]) -> Bool {
   @choices.map(choice => choice.sound) == inventory(words)
 }
 
-// Spaces around a choice aren't part of it, or a stray one could hide two words that look alike.
-pub fn letters_for(choices: [Choice], sound: Str) -> Text {
-  claim if choices.all_distinct(it => it.sound) {
-    every it in choices {
-      if it.sound == sound { result == unicode.trim(it.letters) }
-    }
-  }
+// ## Which letters decide a place
 
-  choice = choices.first_where(it => it.sound == sound) else panic("an alphabet has every sound")
-  unicode.trim(choice.letters)
+pub fn Side.is_empty(self) -> Bool { not @has_edge and @sounds.is_empty() }
+
+fn Side.allows(self, neighbor: Sound?) -> Bool {
+  @is_empty() or if neighbor is some(sound) { @sounds.has(sound) } else { @has_edge }
+}
+
+pub fn Exception.has_side(self) -> Bool { not (@left.is_empty() and @right.is_empty()) }
+
+// One with no side is still being written in the editor, so it matches nowhere.
+fn Exception.matches(self, neighbors: Neighbors) -> Bool {
+  @has_side() and @left.allows(neighbors.left) and @right.allows(neighbors.right)
+}
+
+// A sound's *ways* of being written are numbered in the order that they're tried: its exceptions,
+// and then its usual letters. This gives the one that decides a place.
+pub fn Choice.way_at(self, neighbors: Neighbors) -> Size {
+  @exceptions.find_where(exception => exception.matches(neighbors)) else @usual_way()
+}
+
+pub fn Choice.usual_way(self) -> Size { @exceptions.size }
+
+// Spaces around the letters aren't part of them, or a stray one could hide two words that look
+// alike.
+pub fn Choice.letters_of(self, way: Size) -> Text {
+  unicode.trim(if way == @usual_way() { @letters } else { @exceptions[way].letters })
+}
+
+pub fn Choice.letters_at(self, neighbors: Neighbors) -> Text { @letters_of(@way_at(neighbors)) }
+
+// ## Spelling a word
+
+pub fn choice_for(choices: [Choice], sound: Str) -> read Choice {
+  from choices
+
+  choices.first_where(it => it.sound == sound) else panic("an alphabet has every sound")
+}
+
+// The letters for the sound at this position.
+pub fn piece(choices: [Choice], word: Word, position: Size) -> Text {
+  choice_for(choices, word.sounds[position]).letters_at(word.neighbors(position))
 }
 
 // The letters for each of the word's sounds in turn.
 pub fn pieces(choices: [Choice], word: Word) -> List<Text> {
-  word.sounds.map(sound => letters_for(choices, sound))
+  List.filled_by(word.sounds.size, position => piece(choices, word, position))
 }
 
 pub fn spell(choices: [Choice], word: Word) -> Text { pieces(choices, word).join("") }

@@ -1,8 +1,8 @@
 // How well an alphabet fits what people wrote.
-import ./alphabet { Choice, letters_for, spell }
+import ./alphabet { Choice, piece, spell }
 import ./letters { Letters }
 import ./look_alikes { appearance }
-import ./tally { Count, Results, Share, SoundTally, tallied, total }
+import ./tally { Count, Results, Share, SoundTally, WordTally, tallied, total }
 
 // How many of the counted spellings look the same as these letters.
 pub fn support(counts: [Count], letters: Str) -> Share {
@@ -16,14 +16,21 @@ pub fn support(counts: [Count], letters: Str) -> Share {
   Share { part: counts.first_where(it => it.look == wanted)?.times else 0, whole: total(counts) }
 }
 
-// Of all the times that anyone wrote a sound, how many were as this alphabet would write it.
+// Of all the times that anyone wrote a sound, how many were as this alphabet would write it there.
 pub fn sound_fit(choices: [Choice], found: Results) -> Share {
   claim result.part
-    == found.sounds.sum(it => support(it.counts, letters_for(choices, it.sound)).part)
-  claim result.whole == found.sounds.sum(it => it.counts.sum(count => count.times))
+    == found.words.sum(it => range_list(0, it.by_sound.size).sum(i => fit_at(choices, it, i).part))
+  claim result.whole
+    == found.words.sum(it => it.by_sound.sum(counts => counts.sum(count => count.times)))
   claim 0 <= result.part <= result.whole
 
-  combined(found.sounds.map(it => support(it.counts, letters_for(choices, it.sound))))
+  combined(
+    found.words.map(it => combined(List.filled_by(it.by_sound.size, i => fit_at(choices, it, i))))
+  )
+}
+
+fn fit_at(choices: [Choice], tally: WordTally, position: Size) -> Share {
+  support(tally.by_sound[position], piece(choices, tally.word, position))
 }
 
 // The same for whole words, wherever their writers divided the letters.

@@ -1,8 +1,14 @@
 import ./tally { tally }
+import ./word { Word }
 
 type Way = Int where 0 <= it <= 3
 
 const ways: [Str] = ["", "e", "E", "\u{e9}"]
+
+fn word_of_just(tally: SoundTally) -> WordTally {
+  word = Word { id: tally.sound, meaning: "a word", sounds: [tally.sound] }
+  WordTally { word, counts: tally.counts, by_sound: [tally.counts] }
+}
 
 test "fit is a plain count of matches, and no alphabet beats the most common letters" (
   for_e: List<Way>,
@@ -14,7 +20,7 @@ test "fit is a plain count of matches, and no alphabet beats the most common let
     SoundTally { sound: "e", counts: tally(for_e.map(way => Text(ways[way]))) },
     SoundTally { sound: "i", counts: tally(for_i.map(way => Text(ways[way]))) },
   ]
-  found = Results { speakers: 1, sounds, words: [] }
+  found = Results { speakers: 1, sounds, words: sounds.map(it => word_of_just(it)) }
   choices = [Choice { sound: "e", letters: ways[e] }, Choice { sound: "i", letters: ways[i] }]
   matches = for_e.count(way => way == e) + for_i.count(way => way == i)
   expect sound_fit(choices, found) == Share { part: matches, whole: for_e.size + for_i.size }

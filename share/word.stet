@@ -15,6 +15,13 @@ pub data Word { key id: Text, meaning: Meaning, sounds: Sounds }
 
 pub type Words = List<Word> where it.size <= max_words
 
+// The sounds on either side of one in a word. None stands for the word's edge.
+pub data Neighbors { left: Sound?, right: Sound? }
+
+pub fn Word.neighbors(self, position: Size) -> Neighbors {
+  Neighbors { left: @sounds.get(position - 1), right: @sounds.get(position + 1) }
+}
+
 // Splits what a facilitator has typed at its spaces and slashes. Keyboards encode "ã" in two ways,
 // and pasted text may have invisible characters, but neither makes a different sound.
 pub fn split_sounds(typed: Str) -> List<Text> {

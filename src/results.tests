@@ -29,6 +29,9 @@ pub fn village() -> Village {
   Village { id, admin, ann, cy }
 }
 
+// What the server would find in these spellings.
+pub fn found_in(words: [Word], attempts: [Attempt]) -> Results { results_of(words, attempts, 1) }
+
 fn listed(counts: [Count]) -> Text { counts.map(it => "{it.letters}={it.times}").join(" ") }
 
 test "every spelling of each sound is tallied, and none from another round" with scenarios {

@@ -4,7 +4,7 @@ import icons { Icon }
 import router
 import widgets/dialog
 import widgets/menus
-import ../../share/alphabet { Choice, letters_for, spell }
+import ../../share/alphabet { Choice, spell }
 import ../../share/word { Word }
 import ../../src/alphabets { ShownCandidate }
 import ../../src/results
@@ -97,7 +97,7 @@ view Actions(round_id: Text, candidate: ShownCandidate) {
 view Chart(choices: [Choice], words: [Word]) {
   <ul class="cards chart">
     for choice in choices {
-      letters = letters_for(choices, choice.sound)
+      letters = choice.letters_of(choice.usual_way())
       word = key_word(words, choice.sound) else continue
       <li>
         <span class="sound">{choice.sound}</span>

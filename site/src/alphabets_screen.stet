@@ -2,7 +2,7 @@
 import fields
 import icons { Icon }
 import extra/data_table
-import ../../share/alphabet { letters_for }
+import ../../share/alphabet { choice_for }
 import ../../share/fit { most_common, sound_fit, support }
 import ../../share/letters { counted_form }
 import ../../share/tally { Results }
@@ -78,7 +78,7 @@ data Row { sound: Text }
 Row is fields.Fields
 
 fn is_disputed(candidates: [ShownCandidate], sound: Str) -> Bool {
-  Set.of(candidates.map(it => counted_form(letters_for(it.alphabet.choices, sound)))).size > 1
+  Set.of(candidates.map(it => counted_form(choice_for(it.alphabet.choices, sound).letters))).size > 1
 }
 
 view Differences(candidates: [ShownCandidate], found: Results) {
@@ -102,7 +102,8 @@ view Differences(candidates: [ShownCandidate], found: Results) {
     >
       view cell(row, field) {
         if candidates.first_where(it => it.id == field) is some(candidate) {
-          letters = letters_for(candidate.alphabet.choices, row.sound)
+          choice = choice_for(candidate.alphabet.choices, row.sound)
+          letters = choice.letters_of(choice.usual_way())
           tally = found.sounds.first_where(it => it.sound == row.sound) else return
           <Tile letters={letters}/>
           <span class="muted">" {support(tally.counts, letters).percent()}%"</span>

@@ -1,6 +1,6 @@
 // The words that an alphabet would spell alike, with the letters under each of their sounds.
 import icons { Icon }
-import ../../share/alphabet { Choice, letters_for, spell }
+import ../../share/alphabet { Choice, piece, spell }
 import ../../share/look_alikes { Cause, causes, look_alikes }
 import ../../share/word { Word }
 
@@ -36,7 +36,7 @@ view LookAlikes(choices: [Choice], words: [Word]) {
             for i, sound in word.sounds key i {
               <span>
                 <span class="sound">{sound}</span>
-                <span class="written">{letters_for(choices, sound)}</span>
+                <span class="written">{piece(choices, word, i)}</span>
               </span>
             }
           </span>

@@ -1,0 +1,120 @@
+// Alphabets that write a sound by its place, in a round that's small enough to count by hand.
+import test_tabs { BrowserTab, css }
+import server/scenarios { TestClient }
+import ../share/alphabet { Alphabet, Exception, Side }
+import ./account { signed_in }
+import ./alphabets { alphabet_of, draft }
+import ./main { play }
+import ./people { invited }
+import ./results
+import ./rounds { opened_round }
+import ./spelling { spell }
+
+// Ann is a speaker, and Cy is on the committee.
+data Town { id: Text, admin: TestClient, ann: TestClient, cy: TestClient }
+
+table TestWord | line: Str           | by_two: Str | by_third: Str {
+  house        | "house = k a s a"   | "c|a|s|a"   | "k|a|s|a"
+  cheese       | "cheese = k e s o"  | "qu|e|s|o"  | "k|e|s|o"
+  here         | "here = a k i"      | "a|qu|i"    | "a|k|i"
+  hill         | "hill = k i s"      | "qu|i|s"    | "k|i|s"
+  coconut      | "coconut = k o k o" | "c|o|c|o"   | "k|o|k|o"
+  squash       | "squash = k w i s"  | "c|u|i|s"   | "k|u|i|s"
+  no           | "no = ʔ a ʔ a"      | "|a|'|a"    | "'|a|'|a"
+  bird         | "bird = ʔ i"        | "|i"        | "'|i"
+  also         | "and = i"           | "i"         | "i"
+  sack         | "sack = s a k"      | "s|a|c"     | "s|a|k"
+}
+
+// A closed round, in which two of the three speakers were schooled in Spanish.
+fn town() -> Town {
+  (admin, (ann, _), (cy, _)) = (signed_in("admin"), invited("ann"), invited("cy", :committee))
+  id = opened_round(admin, TestWord.all.map(it => Text(it.line)).join("\n"))
+  for speaker in [copy ann, copy cy] { spell(speaker, id, TestWord.all.map(it => it.by_two)) }
+  spell(admin, id, TestWord.all.map(it => it.by_third))
+  admin.send(Server.rounds.close(id))
+  Town { id, admin, ann, cy }
+}
+
+// Each side is as in "# e i", where # is the word's edge.
+fn exception(letters: Str, after: Str = "", before: Str = "") -> Exception {
+  Exception { id: 0, letters, left: side_of(after), right: side_of(before) }
+}
+
+fn side_of(names: Str) -> Side {
+  sounds = names.split(' ').list().filter(it => it is not "" | "#")
+  Side { has_edge: names.contains("#"), sounds: sounds.map(it => Text(it)) }
+}
+
+// Replaces a sound's exceptions, and gives each its own id.
+fn with_exceptions(take alphabet: Alphabet, sound: Str, exceptions: [Exception]) -> Alphabet {
+  at = alphabet.choices.find_where(it => it.sound == sound) else panic("no such sound")
+  alphabet.choices[at].exceptions =
+    List.filled_by(exceptions.size, i => Exception { ..exceptions[i], id: 10 * at + i })
+  alphabet
+}
+
+fn plain() -> Alphabet { alphabet_of("Plain", "a=a,e=e,i=i,k=c,o=o,s=s,w=u,ʔ='") }
+fn qu() -> Exception { exception("qu", before: "e i") }
+
+fn school(for_k: [Exception] = [qu()]) -> Alphabet {
+  named = Alphabet { ..plain(), name: "School" }
+  with_exceptions(with_exceptions(named, "k", for_k), "ʔ", [exception("", after: "#")])
+}
+
+fn k_at_start() -> Exception { exception("k", after: "#") }
+fn s_between() -> Exception { exception("s", after: "a", before: "i") }
+
+// Saves an alphabet as Cy's, and opens its page.
+fn Town.open(self, alphabet: Alphabet, screen: Str = "") -> BrowserTab {
+  @cy.open_tab("/rounds/{@id}/alphabets/{draft(@cy, @id, alphabet)}{screen}")
+}
+
+fn figures(tab: BrowserTab) -> Text { tab.texts(css("aside dd")).join(", ") }
+fn spellings(tab: BrowserTab) -> Text { tab.texts(css(".word-list .written")).join(" ") }
+fn alikes(tab: BrowserTab) -> List<Text> { tab.texts(css(".look-alikes :is(h3, strong, small)")) }
+
+const school_figures = "86 of 96 90%, 21 of 30 70%, 1 pair"
+const bird_and: List<Text> = ["i", "bird", "and", "A sound that tells them apart isn't written."]
+
+// ## Spelling and fit
+
+test "School spells every word as the two speakers did" with scenarios, test_tabs {
+  play(() => {
+    tab = town().open(school())
+    expect spellings(tab) == "casa queso aqui quis coco cuis a'a i i sac"
+    expect figures(tab) == school_figures and alikes(tab) == bird_and
+  })
+}
+
+test "an exception can make words look alike, though their letters divide differently"
+    with scenarios, test_tabs {
+  play(() => {
+    tab = town().open(school([qu(), exception("q", before: "w")]))
+    expect figures(tab) == "84 of 96 88%, 19 of 30 63%, 2 pairs"
+    expect alikes(tab)
+      == ["quis", "hill", "squash", "The same letters divide into different sounds."] + bird_and
+    expect tab.texts(css(".pieces .written"))[..7] == ["qu", "i", "s", "q", "u", "i", "s"]
+  })
+}
+
+test "the first exception that matches decides a place" with scenarios, test_tabs {
+  play(() => {
+    here = town()
+    last = here.open(school([qu(), k_at_start()]))
+    expect spellings(last) == "kasa queso aqui quis koco kuis a'a i i sac"
+    expect figures(last) == "83 of 96 86%, 17 of 30 57%, 1 pair"
+    first = here.open(school([k_at_start(), qu()]))
+    expect spellings(first) == "kasa keso aqui kis koco kuis a'a i i sac"
+    expect figures(first) == "81 of 96 84%, 15 of 30 50%, 1 pair"
+  })
+}
+
+test "both sides have to match, and an unwritten sound is still a neighbor"
+    with scenarios, test_tabs {
+  play(() => {
+    tab = town().open(with_exceptions(school(), "i", [exception("y", after: "#", before: "#")]))
+    expect spellings(tab) == "casa queso aqui quis coco cuis a'a i y sac"
+    expect figures(tab) == "83 of 96 86%, 18 of 30 60%, None"
+  })
+}

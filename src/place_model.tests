@@ -1,0 +1,150 @@
+// Generates small rounds and alphabets with exceptions, and compares what the app makes of them
+// with a plain model. The model is written from NOTES.md, and calls none of the app's code.
+import ../share/alphabet { Choice, Exception, Side, pieces }
+import ../share/fit { sound_fit, word_fit }
+import ../share/look_alikes { look_alikes }
+import ../share/tally { Results, Share }
+import ../share/word { Word }
+import ./access { Attempt }
+import ./model { Way, written_as }
+import ./results { found_in }
+
+type Symbol = a | b | c
+type Symbols = List<Symbol> where 1 <= it.size <= 4
+
+// Each spelling has boxes to spare if the word is short.
+data TestWord { symbols: Symbols, spellings: List<[Way; 4]> }
+
+type Round = List<TestWord> where it.size <= 8
+
+// An empty side is one that the exception doesn't have.
+type Names = List<Symbol?> where it.size <= 2
+data Rule { way: Way, left: Names, right: Names }
+type Rules = List<Rule> where it.size <= 6
+data Entry { usual: Way, rules: Rules }
+
+// One sound of one word. `written` has what each speaker typed for it.
+data Spot {
+  word: Size,
+  position: Size,
+  symbol: Symbol,
+  left: Symbol?,
+  right: Symbol?,
+  written: List<Way>,
+}
+
+fn spots_in(round: Round) -> List<Spot> {
+  var spots = List<Spot>()
+  for word, it in round {
+    for position, symbol in it.symbols {
+      spots.push(Spot {
+        word,
+        position,
+        symbol,
+        left: if position == 0 { none } else { it.symbols[position - 1] },
+        right: if position == it.symbols.size - 1 { none } else { it.symbols[position + 1] },
+        written: it.spellings.map(ways => ways[position]),
+      })
+    }
+  }
+
+  spots
+}
+
+// Which rule decides this spot, or none for the usual letters.
+fn decider(entries: [Entry; 3], spot: Spot) -> Size? {
+  for i, rule in entries[Int(spot.symbol)].rules {
+    if rule.left.is_empty() and rule.right.is_empty() { continue }
+    if not rule.left.is_empty() and not rule.left.has(spot.left) { continue }
+    if not rule.right.is_empty() and not rule.right.has(spot.right) { continue }
+    return i
+  }
+
+  none
+}
+
+fn way_for(entries: [Entry; 3], spot: Spot) -> Way {
+  entry = entries[Int(spot.symbol)]
+  if decider(entries, spot) is some(i) { entry.rules[i].way } else { entry.usual }
+}
+
+// ## The same data, as the app has it
+
+fn results_for(round: Round) -> Results {
+  var words = List<Word>(), attempts = List<Attempt>()
+  for i, it in round {
+    words.push(Word { id: "{i}", meaning: "a word", sounds: it.symbols.map(s => Text(s.name)) })
+    for ways in it.spellings {
+      attempts.push(Attempt {
+        word_id: "{i}",
+        spelling: ways[..it.symbols.size].map(way => Text(way.typed)),
+      })
+    }
+  }
+
+  found_in(words, attempts)
+}
+
+fn choices_for(entries: [Entry; 3]) -> List<Choice> {
+  Symbol.all.map(symbol => Choice {
+    sound: symbol.name,
+    letters: entries[Int(symbol)].usual.typed,
+    exceptions: entries[Int(symbol)].rules.map(rule => Exception {
+      id: 0,
+      letters: rule.way.typed,
+      left: side_for(rule.left),
+      right: side_for(rule.right),
+    }),
+  })
+}
+
+fn side_for(names: Names) -> Side {
+  Side { has_edge: names.has(none), sounds: names.filter_map(it => it.map(s => Text(s.name))) }
+}
+
+// ## Tests
+
+test "spellings, fit and look-alikes follow the exceptions" (round: Round, entries: [Entry; 3]) {
+  (found, choices, spots) = (results_for(round), choices_for(entries), spots_in(round))
+  var looks = List<Text>()
+  var sounds = Share { part: 0, whole: 0 }
+  var words = Share { part: 0, whole: 0 }
+  for spot in spots {
+    sounds.part += spot.written.count(way => way.look == way_for(entries, spot).look)
+    sounds.whole += spot.written.size
+  }
+
+  for i, word in round {
+    ways = spots.filter(spot => spot.word == i).map(spot => way_for(entries, spot))
+    expect pieces(choices, found.words[i].word) == ways.map(way => Text(way.typed.trim()))
+    looks.push(written_as(ways).look)
+    words.part += word.spellings.count(it => written_as(it[..ways.size]).look == looks[i])
+    words.whole += word.spellings.size
+  }
+
+  expect sound_fit(choices, found) == sounds and word_fit(choices, found) == words
+  groups = look_alikes(choices, found.test_words())
+  for i in 0..round.size {
+    for j in 0..i {
+      expect groups.any(group => group.has(i) and group.has(j)) == (looks[i] == looks[j])
+    }
+  }
+}
+
+test "an alphabet without exceptions fits each sound as that sound's own tally says" (
+  round: Round,
+  usual: [Way; 3],
+) {
+  found = results_for(round)
+  var expected = Share { part: 0, whole: 0 }
+  for tally in found.sounds {
+    alike = Way.all.filter(way => way.look == usual[Int(tally.sound[0] - 'a')].look)
+    for count in tally.counts {
+      if alike.any(way => way.form == count.letters) { expected.part += count.times }
+      expected.whole += count.times
+    }
+  }
+
+  choices = Symbol.all.map(it => Choice { sound: it.name, letters: usual[Int(it)].typed })
+  expect sound_fit(choices, found) == expected
+}
