@@ -6,6 +6,10 @@ import ./word { Neighbors, Sound, Word, inventory }
 
 pub const max_exceptions = 6
 
+pub fn too_many_exceptions(sound: Str) -> Text {
+  "/{sound}/ can have up to {max_exceptions} exceptions. Remove one to make room for another."
+}
+
 // The neighbors that an exception asks for on one side. If it names none, any will do.
 pub data Side { has_edge: Bool = false, sounds: List<Sound> = [] }
 

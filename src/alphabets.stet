@@ -1,7 +1,8 @@
 // The committee's candidate alphabets.
 import calls { Edit, Seen }
 import server/backend { Tx, User }
-import ../share/alphabet { Alphabet }
+import ../share/alphabet { Alphabet, Choice, max_exceptions, too_many_exceptions }
+import ../share/word { Sound, inventory }
 import ./access
 import ./account
 import ./state { Candidate, Round, State }
@@ -34,7 +35,7 @@ export mutation create(
   round_id: Text,
   alphabet: Alphabet,
 ) -> Text {
-  check_covers(access.closed_round(db, user, round_id, :draft_alphabets), alphabet)
+  check_alphabet(access.closed_round(db, user, round_id, :draft_alphabets), alphabet)
   own = access.candidates(db, user, round_id).count(((_, saved)) => access.may_change(user, saved))
   if own >= max_per_author {
     fail calls.invalid("You have {max_per_author} alphabets in this round. Delete one first.")
@@ -54,7 +55,7 @@ export mutation update(
 ) -> Alphabet {
   saved = access.own_candidate(db, user, round_id, id)
   alphabet = change.over(saved.alphabet)
-  check_covers(access.closed_round(db, user, round_id, :draft_alphabets), alphabet)
+  check_alphabet(access.closed_round(db, user, round_id, :draft_alphabets), alphabet)
   db.candidates.put((round_id, id), Candidate { ..saved, alphabet })
   alphabet
 }
@@ -64,8 +65,33 @@ export mutation delete(user: User, edit db: State, round_id: Text, id: Text, see
   db.candidates.remove((round_id, id))
 }
 
-fn check_covers(round: Round, alphabet: Alphabet) {
+fn check_alphabet(round: Round, alphabet: Alphabet) {
   if not alphabet.covers(round.words) {
     fail calls.invalid("An alphabet needs one entry for each of the round's sounds.")
   }
+
+  sounds = Set.of(inventory(round.words))
+  for choice in alphabet.choices { check_exceptions(choice, sounds) }
+  ids = alphabet.choices.flat_map(choice => choice.exceptions.map(exception => exception.id))
+  if has_repeats(ids) { fail calls.invalid("Each exception needs its own id.") }
 }
+
+fn check_exceptions(choice: Choice, sounds: Set<Sound>) {
+  if choice.exceptions.size > max_exceptions { fail calls.invalid(too_many_exceptions(choice.sound)) }
+  for i, exception in choice.exceptions {
+    name = "Exception {i + 1} of /{choice.sound}/"
+    if not exception.has_side() {
+      fail calls.invalid("{name} needs a side. Choose what it comes after or before, or remove it.")
+    }
+
+    for named in [exception.left.sounds, exception.right.sounds] {
+      if named.first_where(sound => not sounds.has(sound)) is some(unknown) {
+        fail calls.invalid("{name} names /{unknown}/, which isn't one of this round's sounds.")
+      }
+
+      if has_repeats(named) { fail calls.invalid("{name} names a sound twice on one side.") }
+    }
+  }
+}
+
+fn has_repeats<T: Key + Copy>(items: [T]) -> Bool { Set.of(items).size < items.size }

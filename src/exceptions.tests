@@ -1,12 +1,12 @@
 // Alphabets that write a sound by its place, in a round that's small enough to count by hand.
+import calls { Edit }
 import test_tabs { BrowserTab, css }
-import server/scenarios { TestClient }
+import server/scenarios { TestClient, kill, start }
 import ../share/alphabet { Alphabet, Exception, Side }
 import ./account { signed_in }
 import ./alphabets { alphabet_of, draft }
 import ./main { play }
 import ./people { invited }
-import ./results
 import ./rounds { opened_round }
 import ./spelling { spell }
 
@@ -37,7 +37,7 @@ fn town() -> Town {
 }
 
 // Each side is as in "# e i", where # is the word's edge.
-fn exception(letters: Str, after: Str = "", before: Str = "") -> Exception {
+pub fn exception(letters: Str, after: Str = "", before: Str = "") -> Exception {
   Exception { id: 0, letters, left: side_of(after), right: side_of(before) }
 }
 
@@ -47,7 +47,7 @@ fn side_of(names: Str) -> Side {
 }
 
 // Replaces a sound's exceptions, and gives each its own id.
-fn with_exceptions(take alphabet: Alphabet, sound: Str, exceptions: [Exception]) -> Alphabet {
+pub fn with_exceptions(take alphabet: Alphabet, sound: Str, exceptions: [Exception]) -> Alphabet {
   at = alphabet.choices.find_where(it => it.sound == sound) else panic("no such sound")
   alphabet.choices[at].exceptions =
     List.filled_by(exceptions.size, i => Exception { ..exceptions[i], id: 10 * at + i })
@@ -116,5 +116,57 @@ test "both sides have to match, and an unwritten sound is still a neighbor"
     tab = town().open(with_exceptions(school(), "i", [exception("y", after: "#", before: "#")]))
     expect spellings(tab) == "casa queso aqui quis coco cuis a'a i y sac"
     expect figures(tab) == "83 of 96 86%, 18 of 30 60%, None"
+  })
+}
+
+// ## Saving
+
+fn Town.saved(self) -> List<Alphabet> {
+  @cy.send(Server.alphabets.list(@id)).map(it => it.alphabet)
+}
+
+test "the server refuses exceptions that it shouldn't save, and School stays as it was"
+    with scenarios {
+  play(() => {
+    here = town()
+    id = draft(here.cy, here.id, school())
+    var same_ids = school([qu(), k_at_start()])
+    same_ids.choices[3].exceptions[1].id = same_ids.choices[3].exceptions[0].id
+    for (odd, reason) in [
+      (school(List.filled(7, qu())), "/k/ can have up to 6 exceptions."),
+      (school([qu(), exception("k")]), "Exception 2 of /k/ needs a side."),
+      (school([exception("k", before: "z")]), "names /z/, which isn't one of this round's"),
+      (school([exception("k", after: "# a z")]), "names /z/, which isn't one of this round's"),
+      (school([exception("k", before: "e e")]), "names a sound twice"),
+      (same_ids, "its own id"),
+    ] {
+      expect draft(here.cy, here.id, odd) fails e and e.message.contains(reason)
+      expect here.cy.send(Server.alphabets.update(here.id, id, Edit.of(school(), odd))) fails e
+        and e.message.contains(reason)
+      expect here.saved() == [school()]
+    }
+
+    six = school(List.filled(6, qu()))
+    change = Server.alphabets.update(here.id, id, Edit.of(school(), six))
+    expect invited("di", :committee).0.send(change) fails e
+      and e.message.contains("Only its author")
+    expect here.saved() == [school()]
+    expect here.cy.send(change) == six
+  })
+}
+
+test "School is the same after a restart, and so is another member's copy"
+    with scenarios, test_tabs {
+  play(() => {
+    here = town()
+    id = draft(here.cy, here.id, school())
+    tab = invited("di", :committee).0.open_tab("/rounds/{here.id}/alphabets/{id}")
+    tab.click("Make a copy")
+    tab.type("What will you call it?", "School")
+    tab.click("Create alphabet")
+    tab.click("Save")
+    kill()
+    start([])
+    expect here.saved() == [school(), school()]
   })
 }

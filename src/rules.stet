@@ -1,6 +1,8 @@
 // The tests behind `State.rules`. Each compares the State before a change with the State after it.
 import server/saved_state { Tx }
+import ../share/alphabet { Exception }
 import ../share/round { Stage }
+import ../share/word { Sound, inventory }
 import ./roles { Role }
 import ./state { State }
 
@@ -83,4 +85,22 @@ pub fn alphabets_cover_sounds(before: State, after: State) -> Bool {
     round = after.rounds.get(round_id) else return false
     round.stage is :closed and candidate.alphabet.covers(round.words)
   })
+}
+
+pub fn exceptions_suit_round(before: State, after: State) -> Bool {
+  after.candidates.all_changes(before.candidates, ((round_id, _), _, now) => {
+    candidate = now else return true
+    round = after.rounds.get(round_id) else return false
+    sounds = Set.of(inventory(round.words))
+    candidate.alphabet.choices.all(choice => {
+      choice.exceptions.size <= 6 and choice.exceptions.all(it => has_proper_sides(it, sounds))
+    })
+  })
+}
+
+fn has_proper_sides(exception: Exception, sounds: Set<Sound>) -> Bool {
+  Exception { left, right, .. } = exception
+  (left.has_edge or right.has_edge or left.sounds.size + right.sounds.size > 0)
+    and left.sounds.all(sound => sounds.has(sound))
+    and right.sounds.all(sound => sounds.has(sound))
 }

@@ -110,5 +110,12 @@ pub State is saved_state.Stored {
     kept_covers_sounds =
       tx.keeps_rule("an alphabet has each sound of a closed round", covers_sounds)
     proved require kept_covers_sounds
+
+    suit_round = rules.exceptions_suit_round(before, after)
+    kept_suit_round = tx.keeps_rule(
+      "a sound has up to six exceptions, each with a side, and naming only the round's sounds",
+      suit_round,
+    )
+    proved require kept_suit_round
   }
 }

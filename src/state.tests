@@ -1,6 +1,7 @@
 // These tests break each rule in `State.rules` on purpose. The mutations never do, so nothing else
 // would notice if a rule were weakened or removed.
 import ./alphabets { alphabet_of }
+import ./exceptions { exception, with_exceptions }
 
 fn round_at(stage: Stage) -> Round {
   word = Word { id: "w", meaning: "sun", sounds: ["s", "a"] }
@@ -133,4 +134,21 @@ test "an alphabet has each sound of a closed round" {
     :committee,
     db => db.candidates.put((round_id, "2"), drafted_by("cy", letters)),
   ) == "an alphabet has each sound of a closed round"
+}
+
+test "a sound has up to six exceptions, each with a side, and naming only the round's sounds" {
+  (after, before, times, is_allowed) = each(
+    ("#", "", 6, true),
+    ("", "# a s", 1, true),
+    ("#", "", 7, false),
+    ("", "", 1, false),
+    ("a z", "a", 1, false),
+    ("a", "a z", 1, false),
+  )
+
+  var candidate = drafted_by("cy")
+  exceptions = List.filled(times, exception("x", after: after, before: before))
+  candidate.alphabet = with_exceptions(candidate.alphabet, "s", exceptions)
+  found = objection("cy", :committee, db => db.candidates.put(("closed", "1"), candidate))
+  expect if is_allowed { found == "" } else { found.contains("up to six exceptions") }
 }
