@@ -105,6 +105,21 @@ fn count_forms(written: [Text]) -> List<Form> {
   forms
 }
 
+// Makes one tally from the rows of several, as if their spellings had been counted together.
+pub fn pooled(rows: [Count]) -> List<Count> {
+  rows
+    .group_by(row => row.look)
+    .map((look, alike) => row_of(look, pooled_forms(alike.flat_map(row => row.forms))))
+    .sorted_by(count => (-Int(count.times), count.letters[..]))
+}
+
+fn pooled_forms(forms: [Form]) -> List<Form> {
+  forms
+    .group_by(form => form.letters)
+    .map((letters, same) => Form { letters, times: same.sum(form => form.times) })
+    .sorted_by(form => (-Int(form.times), form.letters[..]))
+}
+
 pub fn total(counts: [Count]) -> Int { counts.sum(count => Int(count.times)) }
 
 // The spellings that were written most often. There's more than one if they tie.
@@ -211,6 +226,15 @@ proof fn same_figures(counts: [Count], forms: [Form]) {
 // ## Tests
 
 expect tally(["ng", "ŋ", "n", "ŋ"]).map(it => "{it.letters} {it.times}") == ["ŋ 2", "n 1", "ng 1"]
+
+type Way = Int where 0 <= it <= 6
+
+const ways: [Str] = ["", "\u{200b}", "'", "\u{2019}", "\u{2bc}", "h", "\u{2018}"]
+
+test "pooling tallies is the same as tallying all their spellings" (drawn: List<List<Way>>) {
+  written = drawn.map(part => part.map(way => Text(ways[way])))
+  expect pooled(written.flat_map(part => tally(part))) == tally(written.flatten())
+}
 
 // A search of the counts for each spelling would take minutes.
 test "a sound is tallied quickly, even if 100 people never wrote it the same way twice" {

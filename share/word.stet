@@ -66,8 +66,11 @@ pub fn inventory(words: [Word]) -> List<Sound> {
     }
   }
 
-  sounds.sorted_by(sound => unicode.nfd(sound))
+  sounds.sorted_by(sound => symbol_order(sound))
 }
+
+// What sounds are sorted by, so that one with an accent comes just after its letter.
+pub fn symbol_order(sound: Str) -> Text { unicode.nfd(sound) }
 
 expect split_sounds(" /tʃ a\u{303}\u{a0}ŋ/ ") == ["tʃ", "\u{e3}", "ŋ"]
 expect read_sounds(each("", " / ", "abcdefghi", "a b c d e f g h i j k l m n o p q")) is none

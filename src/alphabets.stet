@@ -77,7 +77,10 @@ fn check_alphabet(round: Round, alphabet: Alphabet) {
 }
 
 fn check_exceptions(choice: Choice, sounds: Set<Sound>) {
-  if choice.exceptions.size > max_exceptions { fail calls.invalid(too_many_exceptions(choice.sound)) }
+  if choice.exceptions.size > max_exceptions {
+    fail calls.invalid(too_many_exceptions(choice.sound))
+  }
+
   for i, exception in choice.exceptions {
     name = "Exception {i + 1} of /{choice.sound}/"
     if not exception.has_side() {
@@ -89,7 +92,9 @@ fn check_exceptions(choice: Choice, sounds: Set<Sound>) {
         fail calls.invalid("{name} names /{unknown}/, which isn't one of this round's sounds.")
       }
 
-      if has_repeats(named) { fail calls.invalid("{name} names a sound twice on one side.") }
+      if has_repeats(named) {
+        fail calls.invalid("{name} names a sound twice on one side.")
+      }
     }
   }
 }

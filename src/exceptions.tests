@@ -1,6 +1,6 @@
 // Alphabets that write a sound by its place, in a round that's small enough to count by hand.
 import calls { Edit }
-import test_tabs { BrowserTab, css }
+import test_tabs { BrowserTab, css, in_row }
 import server/scenarios { TestClient, kill, start }
 import ../share/alphabet { Alphabet, Exception, Side }
 import ./account { signed_in }
@@ -76,6 +76,53 @@ fn alikes(tab: BrowserTab) -> List<Text> { tab.texts(css(".look-alikes :is(h3, s
 
 const school_figures = "86 of 96 90%, 21 of 30 70%, 1 pair"
 const bird_and: List<Text> = ["i", "bird", "and", "A sound that tells them apart isn't written."]
+
+// ## Habits
+
+fn habits_of(tab: BrowserTab, sound: Str) -> List<Text> {
+  tab.texts(in_row(sound, css(".habits li")))
+}
+
+test "a sound's card lists its habits, beside the tally that it had" with scenarios, test_tabs {
+  play(() => {
+    here = town()
+    tab = here.ann.open_tab("/rounds/{here.id}/sounds")
+    expect tab.texts(in_row("k", css(".bars :is(.tile, .muted)"))).join(" ") == "c ×10 k ×8 qu ×6"
+    expect tab.texts(in_row("ʔ", css(".bars :is(.tile, .muted)"))).join(" ") == "' ×5 no letter ×4"
+    expect habits_of(tab, "k") == ["qu before /i/, 4 of 6"]
+    expect habits_of(tab, "ʔ") == ["no letter at the start, 4 of 6"]
+    expect tab.count(css(".habits")) == 2
+  })
+}
+
+test "habits go by count, side, edge and symbol, and each shows its own most common form"
+    with scenarios, test_tabs {
+  play(() => {
+    admin = signed_in("admin")
+    words = [
+      ("z x z", "z|'|z", 2),
+      ("ã x b", "a|'|b", 2),
+      ("x", "'", 2),
+      ("m x o", "m|\u{2019}|o", 2),
+      ("n x o", "n|'|o", 1),
+      ("x x x x x x x x x x x x x x x x", "'|h|h|h|h|h|h|h|h|h|h|h|h|h|h|'", 1),
+    ]
+    listed = words.flat_map(it => List.filled(it.2, it))
+    id = opened_round(admin, listed.map(it => "word = {it.0}").join("\n"))
+    spell(admin, id, listed.map(it => it.1[..]))
+    admin.send(Server.rounds.close(id))
+    expect habits_of(admin.open_tab("/rounds/{id}/sounds"), "x") == [
+      "' at the start, 3 of 3",
+      "' at the end, 3 of 3",
+      "\u{2019} before /o/, 3 of 3 2 forms",
+      "' after /ã/, 2 of 2",
+      "\u{2019} after /m/, 2 of 2",
+      "' after /z/, 2 of 2",
+      "' before /b/, 2 of 2",
+      "' before /z/, 2 of 2",
+    ]
+  })
+}
 
 // ## Spelling and fit
 

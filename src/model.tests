@@ -188,7 +188,7 @@ pub fn written_as(ways: [Way]) -> Written {
   Written { form: ways.map(way => way.form).join(""), look: ways.map(way => way.look).join("") }
 }
 
-fn compare_rows(counts: [Count], written: [Written]) {
+pub fn compare_rows(counts: [Count], written: [Written]) {
   var rows = List<(Text, Size, List<Form>)>()
   for look in Set.of(written.map(it => it.look)) {
     typed = written.filter(it => it.look == look).map(it => it.form)

@@ -3,10 +3,11 @@
 import ../share/alphabet { Choice, Exception, Side, pieces }
 import ../share/fit { sound_fit, word_fit }
 import ../share/look_alikes { look_alikes }
+import ../share/places { habits, places_by_sound }
 import ../share/tally { Results, Share }
 import ../share/word { Word }
 import ./access { Attempt }
-import ./model { Way, written_as }
+import ./model { Way, compare_rows, written_as }
 import ./results { found_in }
 
 type Symbol = a | b | c
@@ -147,4 +148,52 @@ test "an alphabet without exceptions fits each sound as that sound's own tally s
 
   choices = Symbol.all.map(it => Choice { sound: it.name, letters: usual[Int(it)].typed })
   expect sound_fit(choices, found) == expected
+}
+
+// Habits are rare unless there are few ways to write a sound. Two of these look the same.
+type FewWays = Way where it is :straight | :curly | :nothing
+
+test "every habit is listed, in order, and nothing else is" (
+  drawn: [(Symbols, [FewWays; 4], Bool); 8],
+) {
+  round: Round = drawn.map(((symbols, ways, is_spelled)) => TestWord {
+    symbols,
+    spellings: if is_spelled { [[ways[0], ways[1], ways[2], ways[3]]] } else { [] },
+  })
+
+  compare_habits(round)
+}
+
+test "the habits are right, however many people spelled each word" (round: Round) {
+  compare_habits(round)
+}
+
+fn compare_habits(round: Round) {
+  found = results_for(round)
+  neighbors: List<Symbol?> = [none, :a, :b, :c]
+  for tally in found.sounds {
+    spelled = spots_in(round).filter(it => it.symbol.name == tally.sound and it.written.size > 0)
+    var expected = List<(Names, Names, List<Way>, Int)>()
+    for (left, right) in neighbors.map(it => (Names([it]), Names([])))
+        + neighbors.map(it => (Names([]), Names([it]))) {
+      there = spelled.filter(it => left.has(it.left) or right.has(it.right))
+      if Set.of(there.map(it => it.word)).size < 2 { continue }
+      written = there.flat_map(it => it.written)
+      for look in Set.of(written.map(way => Text(way.look))) {
+        alike = written.filter(way => way.look == look)
+        is_usual = Way.all.any(way => way.look == look and way.form == tally.counts[0].letters)
+        if 3 * alike.size >= 2 * written.size and not is_usual {
+          expected.push((left, right, alike, written.size))
+        }
+      }
+    }
+
+    expected.sort_by(it => -Int(it.2.size))
+    listed = habits(tally, places_by_sound(found)[tally.sound])
+    expect listed.map(it => (it.left, it.right, it.whole))
+      == expected.map(it => (side_for(it.0), side_for(it.1), it.3))
+    for i, habit in listed {
+      compare_rows([habit.row], expected[i].2.map(way => written_as([way])))
+    }
+  }
 }

@@ -78,7 +78,8 @@ data Row { sound: Text }
 Row is fields.Fields
 
 fn is_disputed(candidates: [ShownCandidate], sound: Str) -> Bool {
-  Set.of(candidates.map(it => counted_form(choice_for(it.alphabet.choices, sound).letters))).size > 1
+  Set.of(candidates.map(it => counted_form(choice_for(it.alphabet.choices, sound).letters))).size
+    > 1
 }
 
 view Differences(candidates: [ShownCandidate], found: Results) {

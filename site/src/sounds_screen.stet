@@ -1,10 +1,12 @@
 // The letters that people chose for each sound.
+import ../../share/places { Habit, Place, habits, places_by_sound }
 import ../../share/tally { Results, Share, SoundTally, WordTally, agreement, favorites, total }
 import ../../src/account
 import ../../src/results
 import ../../src/rounds
 import ./layout { Shell }
 import ./round_header { RoundHeader }
+import ./sides { in_words }
 import ./sounds { CountRow, Forms, Tile }
 
 // They're in the order in which they need the committee's attention.
@@ -25,6 +27,7 @@ view SoundsScreen(id: Text, edit by_symbol: Bool = false) at "/rounds/{id}/sound
   live me = await Server.account.me()
   live round = await Server.rounds.one(id)
   live found = await Server.results.of_round(id)
+  live places = places_by_sound(@found)
   live ordered = if @by_symbol {
     @found.sounds
   } else {
@@ -43,7 +46,9 @@ view SoundsScreen(id: Text, edit by_symbol: Bool = false) at "/rounds/{id}/sound
     </div>
   </div>
   <ul class="cards">
-    for tally in @ordered { <SoundCard tally={tally} words={@found.words}/> }
+    for tally in @ordered {
+      <SoundCard tally={tally} places={@places[tally.sound]} words={@found.words}/>
+    }
   </ul>
 }
 
@@ -60,7 +65,7 @@ view Summary(found: Results) {
   </dl>
 }
 
-view SoundCard(tally: SoundTally, words: [WordTally]) {
+view SoundCard(tally: SoundTally, places: [Place], words: [WordTally]) {
   live verdict = verdict_on(tally)
   live whole = total(tally.counts)
   live most_common = favorites(tally.counts)
@@ -85,8 +90,31 @@ view SoundCard(tally: SoundTally, words: [WordTally]) {
         if count.forms.size > 1 { <div class="under"><Forms count={count}/></div> }
       }
     </div>
+    <Habits found={habits(tally, places)}/>
     <WordByWord sound={tally.sound} words={words}/>
   </li>
+}
+
+view Habits(found: [Habit]) {
+  if found.is_empty() { return }
+
+  <div class="habits">
+    <h3>"Habits"</h3>
+    <ul>
+      for i, habit in found key i {
+        <li>
+          <Tile letters={habit.row.letters}/>
+          <div>
+            " {in_words(habit.left, habit.right)}, "
+            <span class="muted share">
+              "{habit.row.times.with_commas()} of {habit.whole.with_commas()} "
+            </span>
+            if habit.row.forms.size > 1 { <Forms count={habit.row}/> }
+          </div>
+        </li>
+      }
+    </ul>
+  </div>
 }
 
 // People often write a sound differently at the end of a word, or beside another sound.

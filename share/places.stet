@@ -1,0 +1,58 @@
+// The places where each sound comes in the test words, and the habits that people have there.
+import ./alphabet { Side }
+import ./tally { Count, Results, SoundTally, pooled, total }
+import ./word { Neighbors, Sound, symbol_order }
+
+// One sound of one test word, and what people wrote for it. `word` is a position in the round.
+pub data Place { word: Size, position: Size, neighbors: Neighbors, counts: List<Count> }
+
+// Each sound's places, in the order of the test words.
+pub fn places_by_sound(found: Results) -> Map<Text, List<Place>> {
+  var places = Map<Text, List<Place>>()
+  for word, tally in found.words {
+    for position, sound in tally.word.sounds {
+      neighbors = tally.word.neighbors(position)
+      places.get_or_insert(sound, [])
+        .push(Place { word, position, neighbors, counts: tally.by_sound[position] })
+    }
+  }
+
+  places
+}
+
+// What people wrote in just these places.
+pub fn tally_of(places: [Place]) -> List<Count> { pooled(places.flat_map(it => it.counts)) }
+
+// ## Habits
+
+// `row` is how people write a sound beside one neighbor, which one of the sides names. They spelled
+// it there `whole` times.
+pub data Habit { left: Side, right: Side, row: Count, whole: Int }
+
+// `places` are all of this sound's.
+pub fn habits(tally: SoundTally, places: [Place]) -> List<Habit> {
+  usual = tally.counts.first() else return []
+  spelled = places.filter(place => not place.counts.is_empty())
+  var found = List<Habit>()
+  for is_left in [true, false] {
+    beside = spelled.group_by(it => if is_left { it.neighbors.left } else { it.neighbors.right })
+    for neighbor in beside.keys().sorted_by(it => symbol_order(it else "")) {
+      (row, whole) = habit_in(beside[neighbor], usual.look) else continue
+      (left, right) = if is_left { (just(neighbor), Side {}) } else { (Side {}, just(neighbor)) }
+      found.push(Habit { left, right, row, whole })
+    }
+  }
+
+  found.sorted_by(habit => -Int(habit.row.times))
+}
+
+fn habit_in(places: [Place], usual_look: Str) -> (Count, Int)? {
+  if places.all(place => place.word == places[0].word) { return none }
+  counts = tally_of(places)
+  (row, whole) = (counts[0], total(counts))
+  if row.look != usual_look and 3 * row.times >= 2 * whole { (row, whole) } else { none }
+}
+
+fn just(neighbor: Sound?) -> Side {
+  if neighbor is some(sound) { Side { sounds: [sound] } } else { Side { has_edge: true } }
+}
