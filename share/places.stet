@@ -1,5 +1,5 @@
 // The places where each sound comes in the test words, and the habits that people have there.
-import ./alphabet { Side }
+import ./alphabet { Choice, Side }
 import ./tally { Count, Results, SoundTally, pooled, total }
 import ./word { Neighbors, Sound, symbol_order }
 
@@ -22,6 +22,21 @@ pub fn places_by_sound(found: Results) -> Map<Text, List<Place>> {
 
 // What people wrote in just these places.
 pub fn tally_of(places: [Place]) -> List<Count> { pooled(places.flat_map(it => it.counts)) }
+
+// The places that each way of writing a sound decides, given all of that sound's. One that has none
+// is never used.
+pub fn places_by_way(choice: Choice, places: [Place]) -> List<List<Place>> {
+  List.filled_by(
+    choice.usual_way() + 1,
+    way => places.filter(place => choice.way_at(place.neighbors) == way),
+  )
+}
+
+// The places in the word that best shows these. A sound is easiest to hear at the start of a word.
+pub fn in_key_word(places: [Place]) -> List<Place> {
+  best = places.first_where(place => place.position == 0) else places.first() else return []
+  places.filter(place => place.word == best.word)
+}
 
 // ## Habits
 

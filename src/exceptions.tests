@@ -48,10 +48,14 @@ fn side_of(names: Str) -> Side {
 
 // Replaces a sound's exceptions, and gives each its own id.
 pub fn with_exceptions(take alphabet: Alphabet, sound: Str, exceptions: [Exception]) -> Alphabet {
-  at = alphabet.choices.find_where(it => it.sound == sound) else panic("no such sound")
+  at = position_of(sound, alphabet)
   alphabet.choices[at].exceptions =
     List.filled_by(exceptions.size, i => Exception { ..exceptions[i], id: 10 * at + i })
   alphabet
+}
+
+fn position_of(sound: Str, alphabet: Alphabet) -> Int {
+  alphabet.choices.find_where(it => it.sound == sound) else panic("no such sound")
 }
 
 fn plain() -> Alphabet { alphabet_of("Plain", "a=a,e=e,i=i,k=c,o=o,s=s,w=u,ʔ='") }
@@ -163,6 +167,54 @@ test "both sides have to match, and an unwritten sound is still a neighbor"
     tab = town().open(with_exceptions(school(), "i", [exception("y", after: "#", before: "#")]))
     expect spellings(tab) == "casa queso aqui quis coco cuis a'a i y sac"
     expect figures(tab) == "83 of 96 86%, 18 of 30 60%, None"
+  })
+}
+
+// ## The chart
+
+fn charted(tab: BrowserTab, sound: Str) -> Text {
+  parts = ":is(.letter, .where, .key-word, small, .badge)"
+  tab.texts(css(".chart > li:nth-child({1 + position_of(sound, plain())}) {parts}")).join(", ")
+}
+
+fn marked(tab: BrowserTab, sound: Str) -> List<Text> {
+  tab.texts(css(".chart > li:nth-child({1 + position_of(sound, plain())}) mark"))
+}
+
+test "the chart gives each exception under its sound, with a key word of its own"
+    with scenarios, test_tabs {
+  play(() => {
+    here = town()
+    tab = here.open(school())
+    expect charted(tab, "k") == "c, casa, house, qu, before /e/ or /i/, queso, cheese"
+    expect marked(tab, "k") == ["c", "qu"]
+    expect charted(tab, "ʔ") == "', a'a, no, no letter, at the start, a'a, no"
+    expect tab.count(css("mark.left-out")) == 1
+    expect charted(tab, "o") == "o, queso, cheese" and charted(tab, "i") == "i, i, and"
+    expect marked(tab, "a") == ["a"] and not tab.is_visible("Never used")
+
+    moved = here.open(school([k_at_start(), qu()]))
+    expect charted(moved, "k")
+      == "c, koco, coconut, k, at the start, kasa, house, qu, before /e/ or /i/, aqui, here"
+    expect marked(moved, "k") == ["c", "k", "qu"]
+  })
+}
+
+test "letters that decide no place are marked in the chart, and change nothing"
+    with scenarios, test_tabs {
+  play(() => {
+    here = town()
+    tab = here.open(school([qu(), s_between()]))
+    expect charted(tab, "k").ends_with("cheese, s, after /a/ and before /i/, Never used")
+    expect spellings(tab) == "casa queso aqui quis coco cuis a'a i i sac"
+    expect figures(tab) == school_figures
+
+    moved = here.open(school([s_between(), qu()]))
+    expect charted(moved, "k").contains("s, after /a/ and before /i/, asi, here")
+    expect figures(moved) == "84 of 96 88%, 19 of 30 63%, 1 pair"
+
+    no_usual = here.open(with_exceptions(plain(), "w", [exception("ü", after: "k")]))
+    expect charted(no_usual, "w") == "u, Never used, ü, after /k/, cüis, squash"
   })
 }
 

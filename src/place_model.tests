@@ -3,7 +3,7 @@
 import ../share/alphabet { Choice, Exception, Side, pieces }
 import ../share/fit { sound_fit, word_fit }
 import ../share/look_alikes { look_alikes }
-import ../share/places { habits, places_by_sound }
+import ../share/places { habits, in_key_word, places_by_sound, places_by_way, tally_of }
 import ../share/tally { Results, Share }
 import ../share/word { Word }
 import ./access { Attempt }
@@ -148,6 +148,26 @@ test "an alphabet without exceptions fits each sound as that sound's own tally s
 
   choices = Symbol.all.map(it => Choice { sound: it.name, letters: usual[Int(it)].typed })
   expect sound_fit(choices, found) == expected
+}
+
+test "each exception, and the usual letters, get the tally and key word of just their places" (
+  round: Round,
+  entries: [Entry; 3],
+) {
+  places = places_by_sound(results_for(round))
+  for choice in choices_for(entries) {
+    for way, decided in places_by_way(choice, places.get(choice.sound) else []) {
+      rule: Size? = if way < choice.exceptions.size { way } else { none }
+      spots = spots_in(round)
+        .filter(it => it.symbol.name == choice.sound and decider(entries, it) == rule)
+      expect decided.is_empty() == spots.is_empty()
+      compare_rows(tally_of(decided), spots.flat_map(it => it.written).map(it => written_as([it])))
+
+      key_word = spots.min_by(it => (it.position > 0, it.word))?.word
+      expect in_key_word(decided).map(it => (it.word, it.position))
+        == spots.filter(it => it.word == key_word).map(it => (it.word, it.position))
+    }
+  }
 }
 
 // Habits are rare unless there are few ways to write a sound. Two of these look the same.

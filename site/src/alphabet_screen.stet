@@ -4,10 +4,10 @@ import icons { Icon }
 import router
 import widgets/dialog
 import widgets/menus
-import ../../share/alphabet { Choice, spell }
-import ../../share/word { Word }
+import ../../share/alphabet { spell }
 import ../../src/alphabets { ShownCandidate }
 import ../../src/results
+import ./chart { Chart }
 import ./fit_figures { FitFigures }
 import ./layout { Shell }
 import ./look_alike_list { LookAlikeList }
@@ -36,7 +36,7 @@ view AlphabetScreen(round_id: Text, id: Text) at "/rounds/{round_id}/alphabets/{
   <div class="beside">
     <div class="stack">
       <h2>"The letters"</h2>
-      <Chart choices={@shown.choices} words={@words}/>
+      <Chart choices={@shown.choices} found={@found}/>
       <h2 class="later">"The test words in this alphabet"</h2>
       <ul class="word-list">
         for word in @words {
@@ -91,30 +91,4 @@ view Actions(round_id: Text, candidate: ShownCandidate) {
       on.close={@is_copying = false}
     />
   }
-}
-
-// Each letter has a key word, as on a classroom's wall chart.
-view Chart(choices: [Choice], words: [Word]) {
-  <ul class="cards chart">
-    for choice in choices {
-      letters = choice.letters_of(choice.usual_way())
-      word = key_word(words, choice.sound) else continue
-      <li>
-        <span class="sound">{choice.sound}</span>
-        if letters.is_empty() {
-          <span class="letter unwritten">"no letter"</span>
-        } else {
-          <span class="letter written">{letters}</span>
-        }
-        <span class="key-word written">{spell(choices, word)}</span>
-        <small>{word.meaning}</small>
-      </li>
-    }
-  </ul>
-}
-
-// A sound is easiest to hear at the start of a word.
-fn key_word(words: [Word], sound: Text) -> Word? {
-  if words.first_where(word => word.sounds[0] == sound) is some(starting) { return starting }
-  words.first_where(word => word.sounds.any(other => other == sound))
 }

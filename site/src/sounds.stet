@@ -34,11 +34,14 @@ pub view Tile(letters: Str) {
 }
 
 // Someone may write a tone or a vowel's length as just an accent, which needs something to sit on.
-fn starts_with_accent(letters: Str) -> Bool {
+pub fn starts_with_accent(letters: Str) -> Bool {
   (accents, _) =
     unicode.split_prefix_where(letters, char => unicode.mark_category(char) is not none)
   not accents.is_empty()
 }
+
+// Marks letters that decide no place in the test words.
+pub view NeverUsed() { <span class="badge">"Never used"</span> }
 
 pub view CountRow(counts: [Count]) {
   <span class="count-row">

@@ -1,0 +1,36 @@
+.chart { --card-width: 6.25rem; gap: 0.5rem }
+
+.chart > li {
+  display: grid;
+  align-content: start;
+  justify-items: center;
+  margin: 0;
+  padding: 0.4rem 0.4rem 0.6rem;
+  border-radius: var(--radius);
+  background: var(--tile);
+  text-align: center;
+  overflow-wrap: anywhere;
+  break-inside: avoid;
+}
+
+.chart .sound { justify-self: start; font-size: 0.8125rem }
+.letter { font-size: 2.25rem; line-height: 3.25rem }
+.letter.unwritten { color: var(--muted-foreground); font-size: 1rem; font-style: italic }
+.key-word { color: var(--primary-text) }
+
+mark { position: relative; background: none; color: var(--foreground); text-decoration: underline 2px; text-underline-offset: 0.2em; text-decoration-skip-ink: none }
+
+/* A sound that's left out gets a caret, which takes no room in the word. */
+mark.left-out::after { content: ""; position: absolute; bottom: -0.15em; left: -0.25em; border: 0.25em solid transparent; border-bottom: 0.4em solid currentColor }
+
+.chart > li:has(.exceptions) { grid-column: span 2 }
+.exceptions { justify-self: stretch; padding: 0; list-style: none; text-align: start }
+.exceptions li { display: flex; flex-wrap: wrap; gap: 0 0.6rem; align-items: center; margin: 0.4rem 0 0; padding: 0.3rem 0.3rem 0; border-top: 1px solid var(--border) }
+.exceptions li > div { flex: 1 1 6rem }
+.exceptions .letter { line-height: 1.4 }
+.exceptions .letter.written { font-size: 1.75rem }
+.where { display: block; font-size: 0.875rem }
+
+@media print {
+  .chart > li { border: 1px solid var(--border) }
+}
