@@ -2,6 +2,7 @@
 import ./alphabet { Choice, piece, spell }
 import ./letters { Letters }
 import ./look_alikes { appearance }
+import ./places { Place }
 import ./tally { Count, Results, Share, SoundTally, WordTally, tallied, total }
 
 // How many of the counted spellings look the same as these letters.
@@ -40,6 +41,11 @@ pub fn word_fit(choices: [Choice], found: Results) -> Share {
   claim 0 <= result.part <= result.whole
 
   combined(found.words.map(it => support(it.counts, spell(choices, it.word))))
+}
+
+// The same for just one sound, in these places.
+pub fn fit_in(choice: Choice, places: [Place]) -> Share {
+  combined(places.map(place => support(place.counts, choice.letters_at(place.neighbors))))
 }
 
 // Letters that look the same fit the same spellings, so it makes no difference which twin is used.

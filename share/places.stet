@@ -1,5 +1,6 @@
 // The places where each sound comes in the test words, and the habits that people have there.
 import ./alphabet { Choice, Side }
+import ./letters { counted_form }
 import ./tally { Count, Results, SoundTally, pooled, total }
 import ./word { Neighbors, Sound, symbol_order }
 
@@ -36,6 +37,14 @@ pub fn places_by_way(choice: Choice, places: [Place]) -> List<List<Place>> {
 pub fn in_key_word(places: [Place]) -> List<Place> {
   best = places.first_where(place => place.position == 0) else places.first() else return []
   places.filter(place => place.word == best.word)
+}
+
+// Whether any two of these choices for one sound write it differently, even with twins.
+pub fn is_disputed(choices: [Choice], places: [Place]) -> Bool {
+  places.any(place => {
+    typed = Set.of(choices.map(choice => choice.letters_at(place.neighbors)))
+    typed.size > 1 and Set.of(typed.map(letters => counted_form(letters))).size > 1
+  })
 }
 
 // ## Habits

@@ -218,6 +218,52 @@ test "letters that decide no place are marked in the chart, and change nothing"
   })
 }
 
+// ## Where they differ
+
+fn Town.differences(self, first: Alphabet, second: Alphabet) -> BrowserTab {
+  _ = (draft(@cy, @id, first), draft(@cy, @id, second))
+  @cy.open_tab("/rounds/{@id}/alphabets")
+}
+
+test "two alphabets are compared with their exceptions, over all of a sound's places"
+    with scenarios, test_tabs {
+  play(() => {
+    tab = town().differences(plain(), school())
+    expect tab.texts(css(".candidate h2")) == ["School", "Plain"]
+    expect tab.texts(css("td:has(span)")) == [
+      "k",
+      "c 67% in all qu before /e/ or /i/",
+      "c 42%",
+      "ʔ",
+      "' 78% in all no letter at the start",
+      "' 56%",
+    ]
+  })
+}
+
+test "alphabets don't differ if they reach the same letters in every place"
+    with scenarios, test_tabs {
+  play(() => {
+    var reversed = school([exception("c", before: "# a o w")])
+    reversed.choices[position_of("k", reversed)].letters = " qu"
+    tab = town().differences(school(), each(school([qu(), s_between()]), reversed))
+    expect tab.count(css("td .sound")) == 0
+    expect tab.is_visible("They all write each sound of the test words the same way.")
+  })
+}
+
+test "alphabets differ if an exception writes a twin in just one place" with scenarios, test_tabs {
+  play(() => {
+    cyrillic = exception("\u{441}", before: "#")
+    tab = town().differences(school(), school([qu(), cyrillic, s_between()]))
+    expect tab.texts(css("td:has(span)")) == [
+      "k",
+      "c 67% in all qu before /e/ or /i/",
+      "c 67% in all qu before /e/ or /i/ \u{441} at the end s after /a/ and before /i/ Never used",
+    ]
+  })
+}
+
 // ## Saving
 
 fn Town.saved(self) -> List<Alphabet> {

@@ -1,9 +1,11 @@
 // Generates small rounds and alphabets with exceptions, and compares what the app makes of them
 // with a plain model. The model is written from NOTES.md, and calls none of the app's code.
 import ../share/alphabet { Choice, Exception, Side, pieces }
-import ../share/fit { sound_fit, word_fit }
+import ../share/fit { fit_in, sound_fit, word_fit }
 import ../share/look_alikes { look_alikes }
-import ../share/places { habits, in_key_word, places_by_sound, places_by_way, tally_of }
+import ../share/places {
+  habits, in_key_word, is_disputed, places_by_sound, places_by_way, tally_of,
+}
 import ../share/tally { Results, Share }
 import ../share/word { Word }
 import ./access { Attempt }
@@ -166,6 +168,24 @@ test "each exception, and the usual letters, get the tally and key word of just 
       key_word = spots.min_by(it => (it.position > 0, it.word))?.word
       expect in_key_word(decided).map(it => (it.word, it.position))
         == spots.filter(it => it.word == key_word).map(it => (it.word, it.position))
+    }
+  }
+}
+
+test "two alphabets are compared in each of a sound's places" (
+  round: Round,
+  ours: [Entry; 3],
+  theirs: [Entry; 3],
+) {
+  by_sound = places_by_sound(results_for(round))
+  for i, symbol in Symbol.all {
+    (places, choice) = (by_sound.get(symbol.name) else [], choices_for(ours)[i])
+    spots = spots_in(round).filter(it => it.symbol == symbol)
+    expect is_disputed([copy choice, choices_for(theirs)[i]], places)
+      == spots.any(it => way_for(ours, it).form != way_for(theirs, it).form)
+    expect fit_in(choice, places) == Share {
+      part: spots.sum(it => it.written.count(way => way.look == way_for(ours, it).look)),
+      whole: spots.sum(it => Int(it.written.size)),
     }
   }
 }

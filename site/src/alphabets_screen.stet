@@ -2,9 +2,9 @@
 import fields
 import icons { Icon }
 import extra/data_table
-import ../../share/alphabet { choice_for }
-import ../../share/fit { most_common, sound_fit, support }
-import ../../share/letters { counted_form }
+import ../../share/alphabet { Choice, choice_for }
+import ../../share/fit { fit_in, most_common, sound_fit }
+import ../../share/places { Place, is_disputed, places_by_sound, places_by_way }
 import ../../share/tally { Results }
 import ../../src/account
 import ../../src/alphabets { ShownCandidate }
@@ -14,7 +14,8 @@ import ./fit_figures { FitFigures }
 import ./layout { Shell }
 import ./new_alphabet { NewAlphabetDialog }
 import ./round_header { RoundHeader }
-import ./sounds { Tile }
+import ./sides { in_words }
+import ./sounds { NeverUsed, Tile }
 
 view AlphabetsScreen(id: Text) at "/rounds/{id}/alphabets" in Shell {
   live me = await Server.account.me()
@@ -77,14 +78,13 @@ data Row { sound: Text }
 
 Row is fields.Fields
 
-fn is_disputed(candidates: [ShownCandidate], sound: Str) -> Bool {
-  Set.of(candidates.map(it => counted_form(choice_for(it.alphabet.choices, sound).letters))).size
-    > 1
-}
-
 view Differences(candidates: [ShownCandidate], found: Results) {
-  live rows =
-    found.sounds.filter(it => is_disputed(candidates, it.sound)).map(it => Row { sound: it.sound })
+  live places = places_by_sound(found)
+  live rows = found.sounds
+    .map(it => Row { sound: it.sound })
+    .filter(row => {
+      is_disputed(candidates.map(it => copy choice_for(it.alphabet.choices, row.sound)), @places[row.sound])
+    })
   live columns = [data_table.column("sound", "Sound", sortable: false)]
     + candidates.map(it => data_table.column(it.id, it.alphabet.name, has_data: false))
   live table = data_table.table(@rows, row => row.sound, @columns, is_paged: false)
@@ -92,26 +92,45 @@ view Differences(candidates: [ShownCandidate], found: Results) {
   <section>
     <hgroup>
       <h2>"Where they differ"</h2>
-      <p>"Beside each choice is how often people wrote the sound that way."</p>
+      <p>"Each percentage is how often people wrote the sound as that alphabet would."</p>
     </hgroup>
     <data_table.Table
       table={@table}
       label="Where they differ"
-      empty="They all have the same letters."
+      empty="They all write each sound of the test words the same way."
       cards={false}
       class="pin-first"
     >
       view cell(row, field) {
         if candidates.first_where(it => it.id == field) is some(candidate) {
-          choice = choice_for(candidate.alphabet.choices, row.sound)
-          letters = choice.letters_of(choice.usual_way())
-          tally = found.sounds.first_where(it => it.sound == row.sound) else return
-          <Tile letters={letters}/>
-          <span class="muted">" {support(tally.counts, letters).percent()}%"</span>
+          <ChoiceCell choice={choice_for(candidate.alphabet.choices, row.sound)} places={@places[row.sound]}/>
         } else {
           <span class="sound">{row.sound}</span>
         }
       }
     </data_table.Table>
   </section>
+}
+
+view ChoiceCell(choice: Choice, places: [Place]) {
+  live decided = places_by_way(choice, places)
+
+  <Tile letters={choice.letters_of(choice.usual_way())}/>
+  if @decided[choice.usual_way()].is_empty() {
+    " "
+    <NeverUsed/>
+  }
+  <span class="muted">
+    " {fit_in(choice, places).percent()}%"
+    if not choice.exceptions.is_empty() { " in all" }
+  </span>
+  for way, exception in choice.exceptions {
+    <div class="exception">
+      <Tile letters={choice.letters_of(way)}/>
+      <span>
+        " {in_words(exception.left, exception.right)} "
+        if @decided[way].is_empty() { <NeverUsed/> }
+      </span>
+    </div>
+  }
 }
