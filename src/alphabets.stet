@@ -71,29 +71,33 @@ fn check_alphabet(round: Round, alphabet: Alphabet) {
   }
 
   sounds = Set.of(inventory(round.words))
-  for choice in alphabet.choices { check_exceptions(choice, sounds) }
+  for row, choice in alphabet.choices { check_exceptions(choice, row, sounds) }
   ids = alphabet.choices.flat_map(choice => choice.exceptions.map(exception => exception.id))
   if has_repeats(ids) { fail calls.invalid("Each exception needs its own id.") }
 }
 
-fn check_exceptions(choice: Choice, sounds: Set<Sound>) {
+fn check_exceptions(choice: Choice, row: Size, sounds: Set<Sound>) {
   if choice.exceptions.size > max_exceptions {
     fail calls.invalid(too_many_exceptions(choice.sound))
   }
 
   for i, exception in choice.exceptions {
     name = "Exception {i + 1} of /{choice.sound}/"
+    field = "choices[{row}].exceptions[{i}].letters"
     if not exception.has_side() {
-      fail calls.invalid("{name} needs a side. Choose what it comes after or before, or remove it.")
+      fail calls.invalid("{name} needs a side. Choose one, or remove it.", field: field)
     }
 
     for named in [exception.left.sounds, exception.right.sounds] {
       if named.first_where(sound => not sounds.has(sound)) is some(unknown) {
-        fail calls.invalid("{name} names /{unknown}/, which isn't one of this round's sounds.")
+        fail calls.invalid(
+          "{name} names /{unknown}/, which isn't one of this round's sounds.",
+          field: field,
+        )
       }
 
       if has_repeats(named) {
-        fail calls.invalid("{name} names a sound twice on one side.")
+        fail calls.invalid("{name} names a sound twice on one side.", field: field)
       }
     }
   }

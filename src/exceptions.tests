@@ -1,7 +1,7 @@
 // Alphabets that write a sound by its place, in a round that's small enough to count by hand.
 import calls { Edit }
-import test_tabs { BrowserTab, css, in_row }
-import server/scenarios { TestClient, kill, start }
+import test_tabs { BrowserTab, css, in_row, role }
+import server/scenarios { TestClient, kill, start, wait }
 import ../share/alphabet { Alphabet, Exception, Side }
 import ./account { signed_in }
 import ./alphabets { alphabet_of, draft }
@@ -261,6 +261,133 @@ test "alphabets differ if an exception writes a twin in just one place" with sce
       "c 67% in all qu before /e/ or /i/",
       "c 67% in all qu before /e/ or /i/ \u{441} at the end s after /a/ and before /i/ Never used",
     ]
+  })
+}
+
+// ## The editor
+
+// Adds a neighbor to a side by touch. `field` is as in "Left side of exception 1 of k".
+fn pick(tab: BrowserTab, field: Str, neighbor: Str) {
+  tab.tap(field)
+  tab.tap(role(:option, neighbor))
+}
+
+fn places_in(tab: BrowserTab) -> List<Text> { tab.texts(css(".choices .where")) }
+
+// The editor makes up its own ids.
+fn renumbered(take alphabet: Alphabet) -> Alphabet {
+  for choice in copy alphabet.choices {
+    alphabet = with_exceptions(alphabet, choice.sound, choice.exceptions)
+  }
+
+  alphabet
+}
+
+test "an author adds, changes, reorders and removes exceptions by touch" with scenarios, test_tabs {
+  set_time_limit(2m)
+  play(() => {
+    here = town()
+    tab = here.open(school(), "/edit")
+    tab.tap("Add an exception for k")
+    expect figures(tab) == school_figures
+    tab.type("Letters for exception 2 of k", "k")
+    pick(tab, "Left side of exception 2 of k", "the start")
+    expect places_in(tab) == ["before /e/ or /i/", "at the start", "at the start"]
+    expect figures(tab) == "83 of 96 86%, 17 of 30 57%, 1 pair"
+
+    tab.tap("Move k at the start")
+    tab.tap("Move k before /e/ or /i/")
+    expect tab.value("Letters for exception 1 of k") == "k"
+    expect figures(tab) == "81 of 96 84%, 15 of 30 50%, 1 pair"
+
+    tab.tap("Remove: /e/")
+    tab.tap("Remove exception 1 of ʔ")
+    expect figures(tab) == "79 of 96 82%, 13 of 30 43%, None"
+    tab.tap("Save")
+    expect here.saved().map(it => renumbered(it))
+      == [with_exceptions(school([k_at_start(), exception("qu", before: "i")]), "ʔ", [])]
+  })
+}
+
+test "an author does all that by keyboard, and the extra keys type in an exception's box"
+    with scenarios, test_tabs {
+  set_time_limit(2m)
+  play(() => {
+    here = town()
+    tab = here.open(school(), "/edit")
+    tab.press_in("Add an exception for k", "enter")
+    expect tab.is_focused("Letters for exception 2 of k")
+    for key in ["down", "space"] { tab.press(key) }
+    expect tab.value("Letters for exception 2 of k") == "ŋ" and tab.value("Letters for k") == "c"
+    for key in ["tab", "tab"] { tab.press(key) }
+    for key in ["a", "enter", "tab", "e", "enter"] { tab.press(key) }
+    expect places_in(tab)[1] == "after /a/ and before /e/"
+    for key in ["backspace", "e", "n", "d", "enter"] { tab.press(key) }
+    expect places_in(tab)[1] == "after /a/ and at the end"
+    expect figures(tab) == "84 of 96 88%, 19 of 30 63%, 1 pair"
+
+    tab.press_in("Move k before /e/ or /i/", "space")
+    for key in ["down", "space"] { tab.press(key) }
+    expect places_in(tab)[..2] == ["after /a/ and at the end", "before /e/ or /i/"]
+    tab.press_in("Remove exception 2 of k", "enter")
+    expect tab.is_focused("Add an exception for k")
+    tab.press_in("Save", "enter")
+    expect here.saved().map(it => renumbered(it))
+      == [school([exception("ŋ", after: "a", before: "#")])]
+  })
+}
+
+test "the editor says why it won't take a seventh exception, or one with no side, and loses no work"
+    with scenarios, test_tabs {
+  set_time_limit(2m)
+  play(() => {
+    here = town()
+    five = List.filled(5, qu())
+    tab = here.open(school(five), "/edit")
+    tab.click("Add an exception for k")
+    tab.type("Letters for exception 6 of k", "k")
+    tab.click("Add an exception for k")
+    expect tab.has_text(role(:alert), "/k/ can have up to 6 exceptions.")
+    expect places_in(tab)[5..] == ["needs a left side, a right side or both", "at the start"]
+
+    tab.click("Save")
+    expect tab.has_text(css(".exception .field-error"), "Exception 6 of /k/ needs a side.")
+    expect here.saved() == [school(five)]
+    pick(tab, "Left side of exception 6 of k", "the start")
+    tab.type("Letters for exception 6 of k", "far too many letters")
+    tab.click("Save")
+    expect tab.is_visible("Use up to 12 letters and accents for one sound.")
+    tab.type("Letters for exception 6 of k", "k")
+    tab.click("Save")
+    expect here.saved().map(it => renumbered(it)) == [school(five + [k_at_start()])]
+  })
+}
+
+test "unsaved exceptions stay on the device until they're saved or canceled"
+    with scenarios, test_tabs {
+  set_time_limit(2m)
+  play(() => {
+    here = town()
+    tab = here.open(school(), "/edit")
+    tab.click("Add an exception for k")
+    tab.type("Letters for exception 2 of k", "k")
+    wait(3s)
+    tab.reload()
+    pick(tab, "Left side of exception 2 of k", "the start")
+    pick(tab, "Right side of exception 1 of k", "/w/")
+    tab.press_in("Move k at the start", "space")
+    for key in ["up", "space"] { tab.press(key) }
+    tab.click("Remove exception 1 of ʔ")
+    wait(3s)
+    tab.reload()
+    expect places_in(tab) == ["at the start", "before /e/ or /i/ or /w/"]
+    changed = with_exceptions(school([k_at_start(), exception("qu", before: "e i w")]), "ʔ", [])
+    (button, kept) = each(("Save", changed), ("Cancel", school()))
+    tab.click(button)
+    expect here.saved().map(it => renumbered(it)) == [kept]
+    tab.click("Change letters")
+    expect places_in(tab).size == 2
+      and places_in(tab).has("before /e/ or /i/") == (kept == school())
   })
 }
 

@@ -2,18 +2,16 @@
 import drafts
 import editing { Draft }
 import router
-import ../../share/fit { support }
-import ../../share/letters { Letters }
 import ../../share/look_alikes { appearance }
-import ../../share/tally { Count, Results }
+import ../../share/tally { Results }
 import ../../src/alphabets { ShownCandidate }
 import ../../src/results
 import ../../src/rounds { ShownRound }
+import ./choice_editor { ChoiceEditor, Look }
 import ./fit_figures { FitFigures, FitInBrief }
 import ./keys { Keys, keyboard_advice }
 import ./layout { Field, Shell }
 import ./look_alike_list { LookAlikeList }
-import ./sounds { LetterBox, Tile }
 
 view EditorScreen(round_id: Text, id: Text) at "/rounds/{round_id}/alphabets/{id}/edit" in Shell {
   live candidate = await Server.alphabets.one(round_id, id)
@@ -24,7 +22,7 @@ view EditorScreen(round_id: Text, id: Text) at "/rounds/{round_id}/alphabets/{id
   <hgroup>
     <h1>{@candidate.alphabet.name}</h1>
     <p>
-      "Type the letters for each sound, or pick from what people wrote. An empty box leaves a sound unwritten."
+      "Type the letters for each sound, or pick from what people wrote. An empty box leaves a sound unwritten. An exception gives a sound other letters beside certain sounds, and the first that matches is used."
       <span class="wide-only">" {keyboard_advice}"</span>
     </p>
   </hgroup>
@@ -37,7 +35,8 @@ view EditorScreen(round_id: Text, id: Text) at "/rounds/{round_id}/alphabets/{id
 
 view Editor(round: ShownRound, candidate: ShownCandidate, found: Results) {
   var draft = Draft.of(candidate.alphabet)
-  var focused = 0
+  var focused = "letters-0"
+  live sounds = found.sounds.map(tally => tally.sound)
   live choices = @draft.choices.filter_map(choice => choice.value())
   live is_complete = @choices.size == found.sounds.size
   live looks =
@@ -67,24 +66,18 @@ view Editor(round: ShownRound, candidate: ShownCandidate, found: Results) {
       <ul class="choices">
         for i, _ in @draft.choices key i {
           tally = found.sounds.get(i) else continue
-          <li on.focusin={@focused = i}>
-            <span class="sound">{tally.sound}</span>
-            <LetterBox
-              id="letters-{i}"
-              aria-label="Letters for {tally.sound}"
-              value={edit @draft.choices[i].letters}
-            />
-            <Suggestions
-              sound={tally.sound}
-              counts={tally.counts}
-              typed={edit @draft.choices[i].letters}
-            />
-            <SharedWith looks={@looks} sound={tally.sound}/>
-          </li>
+          <ChoiceEditor
+            choice={edit @draft.choices[i]}
+            row={i}
+            tally={tally}
+            sounds={@sounds}
+            looks={@looks}
+            on.enter={@focused = value}
+          />
         }
       </ul>
       <div class="toolbar">
-        <Keys letters={round.details.keys} field_id="letters-{@focused}"/>
+        <Keys letters={round.details.keys} field_id={@focused}/>
         if @is_complete { <FitInBrief choices={@choices} found={found}/> }
         <div class="row end">
           <button
@@ -111,39 +104,4 @@ view Editor(round: ShownRound, candidate: ShownCandidate, found: Results) {
       }
     </aside>
   </form>
-}
-
-const max_suggestions = 5
-
-view Suggestions(sound: Str, counts: [Count], edit typed: Draft<Letters>) {
-  <div class="suggestions">
-    for count in counts[..min(max_suggestions, counts.size)] {
-      letters = Letters.of(count.letters) else continue
-      <button
-        type="button"
-        class="plain"
-        aria-label={
-          if letters.is_empty() { "Leave {sound} unwritten" } else { "Write {sound} as {letters}" }
-        }
-        aria-pressed={appearance(@typed.text()) == count.look}
-        on.click={@typed.set(letters)}
-      >
-        <Tile letters={letters}/>
-        "{support(counts, letters).percent()}%"
-      </button>
-    }
-  </div>
-}
-
-// How a sound's letters look to a reader.
-data Look { sound: Text, shape: Text }
-
-// Two sounds whose letters look the same can confuse readers, even if no two test words show it.
-view SharedWith(looks: [Look], sound: Str) {
-  own = looks.first_where(look => look.sound == sound) else return
-  others = looks.filter(it => it.sound != sound and it.shape == own.shape)
-
-  if not own.shape.is_empty() and not others.is_empty() {
-    <span class="badge warning">"Same as {others.map(it => "/{it.sound}/").join(" and ")}"</span>
-  }
 }
