@@ -27,10 +27,9 @@ pub fn tally_of(places: [Place]) -> List<Count> { pooled(places.flat_map(it => i
 // The places that each way of writing a sound decides, given all of that sound's. One that has none
 // is never used.
 pub fn places_by_way(choice: Choice, places: [Place]) -> List<List<Place>> {
-  List.filled_by(
-    choice.usual_way() + 1,
-    way => places.filter(place => choice.way_at(place.neighbors) == way),
-  )
+  var decided = List.filled(choice.usual_way() + 1, List<Place>())
+  for place in places { decided[choice.way_at(place.neighbors)].push(place) }
+  decided
 }
 
 // The places in the word that best shows these. A sound is easiest to hear at the start of a word.

@@ -169,7 +169,7 @@ test "an apostrophe fits every spelling that looks the same, even if nobody type
 }
 
 // Starts a new alphabet, and leaves its editor open.
-fn new_alphabet(member: TestClient, round_id: Str) -> BrowserTab {
+pub fn new_alphabet(member: TestClient, round_id: Str) -> BrowserTab {
   tab = member.open_tab("/rounds/{round_id}/alphabets")
   tab.click("New alphabet")
   tab.type("What will you call it?", "New")

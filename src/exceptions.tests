@@ -4,7 +4,7 @@ import test_tabs { BrowserTab, css, in_row, role }
 import server/scenarios { TestClient, kill, start, wait }
 import ../share/alphabet { Alphabet, Exception, Side }
 import ./account { signed_in }
-import ./alphabets { alphabet_of, draft }
+import ./alphabets { alphabet_of, draft, new_alphabet }
 import ./main { play }
 import ./people { invited }
 import ./rounds { opened_round }
@@ -281,6 +281,96 @@ fn renumbered(take alphabet: Alphabet) -> Alphabet {
   }
 
   alphabet
+}
+
+// What the editor shows for a sound's usual letters, or for one of its exceptions.
+fn shown(tab: BrowserTab, sound: Str, selector: Str, exception: Int? = none) -> List<Text> {
+  part = if exception is some(number) { "li:nth-child({number})" } else { "> .line" }
+  tab.texts(css(".choice:nth-child({1 + position_of(sound, plain())}) {part} {selector}"))
+}
+
+test "a new alphabet has no exceptions, and its author makes School from the habits"
+    with scenarios, test_tabs {
+  set_time_limit(2m)
+  play(() => {
+    here = town()
+    tab = new_alphabet(here.cy, here.id)
+    expect here.saved() == [Alphabet { ..plain(), name: "New" }]
+    expect figures(tab) == "78 of 96 81%, 13 of 30 43%, None"
+    expect shown(tab, "k", ".suggestions button") == ["c 42%", "k 33%", "qu 25%"]
+    expect tab.texts(css(".habits button"))
+      == ["qu before /i/, 4 of 6", "no letter at the start, 4 of 6"]
+
+    tab.type("Name", "School")
+    tab.click("Add qu before /i/ for k")
+    tab.click("Add no letter at the start for ʔ")
+    pick(tab, "Right side of exception 1 of k", "/e/")
+    expect places_in(tab) == ["before /e/ or /i/", "at the start"]
+    expect figures(tab) == school_figures and alikes(tab) == bird_and
+    expect shown(tab, "k", ".suggestions button", exception: 1) == ["qu 67%", "k 33%"]
+    expect shown(tab, "k", ".suggestions button") == ["c 67%", "k 33%"]
+
+    tab.click("Write exception 1 of k as k")
+    expect figures(tab) == "83 of 96 86%, 18 of 30 60%, 1 pair"
+      and tab.value("Letters for k") == "c"
+    tab.click("Write exception 1 of k as qu")
+    tab.click("Save")
+    expect here.saved().map(it => renumbered(it)) == [school([exception("qu", before: "i e")])]
+  })
+}
+
+test "a habit is added last, unless the sound already has six exceptions"
+    with scenarios, test_tabs {
+  play(() => {
+    tab = town().open(school(List.filled(5, k_at_start())), "/edit")
+    for _ in 0..2 { tab.press_in("Add qu before /i/ for k", "space") }
+    expect shown(tab, "k", ".where", exception: 6) == ["before /i/"] and places_in(tab).size == 7
+    expect tab.has_text(role(:alert), "/k/ can have up to 6 exceptions.")
+  })
+}
+
+test "a habit that's too long for a box has to be shortened" with scenarios, test_tabs {
+  play(() => {
+    admin = signed_in("admin")
+    id = opened_round(admin, "one = k\ntwo = k a k a k a k")
+
+    // Each of these is two characters once it's normalized.
+    long = "\u{958}".repeat(7)
+    spell(admin, id, [long[..], "{long}|a|k|a|k|a|k"])
+    admin.send(Server.rounds.close(id))
+    tab = new_alphabet(admin, id)
+    tab.click(css(".habits button"))
+    tab.click("Save")
+    expect tab.value("Letters for exception 1 of k").char_count() == 14
+    expect tab.is_visible("Use up to 12 letters and accents for one sound.")
+  })
+}
+
+test "the editor marks letters that are never used, and compares only those that are"
+    with scenarios, test_tabs {
+  set_time_limit(2m)
+  play(() => {
+    tab = town().open(school([qu(), s_between()]), "/edit")
+    expect shown(tab, "k", ".badge", exception: 2) == ["Never used"]
+    expect tab.count(css(".choices .badge")) == 1 and figures(tab) == school_figures
+
+    tab.press_in("Move k after /a/ and before /i/", "space")
+    for key in ["up", "space"] { tab.press(key) }
+    expect shown(tab, "k", ".badge", exception: 1) == ["Same as /s/"]
+    expect tab.texts(css(".choices .badge")) == ["Same as /s/", "Same as /k/"]
+    expect figures(tab) == "84 of 96 88%, 19 of 30 63%, 1 pair"
+
+    // A sound is named once, and isn't compared with itself.
+    tab.type("Letters for exception 2 of k", "s")
+    expect tab.texts(css(".choices .badge")) == ["Same as /s/", "Same as /s/", "Same as /k/"]
+
+    tab.click("Add an exception for s")
+    for neighbor in ["the start", "/a/", "/e/", "/i/"] {
+      pick(tab, "Left side of exception 1 of s", neighbor)
+    }
+
+    expect shown(tab, "s", ".badge") == ["Never used"] and tab.count(css(".choices .badge")) == 1
+  })
 }
 
 test "an author adds, changes, reorders and removes exceptions by touch" with scenarios, test_tabs {

@@ -2,12 +2,12 @@
 import drafts
 import editing { Draft }
 import router
-import ../../share/look_alikes { appearance }
+import ../../share/places { places_by_sound }
 import ../../share/tally { Results }
 import ../../src/alphabets { ShownCandidate }
 import ../../src/results
 import ../../src/rounds { ShownRound }
-import ./choice_editor { ChoiceEditor, Look }
+import ./choice_editor { ChoiceEditor, looks_of }
 import ./fit_figures { FitFigures, FitInBrief }
 import ./keys { Keys, keyboard_advice }
 import ./layout { Field, Shell }
@@ -39,8 +39,8 @@ view Editor(round: ShownRound, candidate: ShownCandidate, found: Results) {
   live sounds = found.sounds.map(tally => tally.sound)
   live choices = @draft.choices.filter_map(choice => choice.value())
   live is_complete = @choices.size == found.sounds.size
-  live looks =
-    @choices.map(choice => Look { sound: choice.sound, shape: appearance(choice.letters) })
+  live places = places_by_sound(found)
+  live looks = @choices.flat_map(choice => looks_of(choice, @places[choice.sound]))
 
   fn leave() { router.push("/rounds/{round.id}/alphabets/{candidate.id}") }
 
@@ -70,6 +70,7 @@ view Editor(round: ShownRound, candidate: ShownCandidate, found: Results) {
             choice={edit @draft.choices[i]}
             row={i}
             tally={tally}
+            places={@places[tally.sound]}
             sounds={@sounds}
             looks={@looks}
             on.enter={@focused = value}

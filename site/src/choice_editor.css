@@ -2,9 +2,10 @@
 .line { display: flex; flex-wrap: wrap; gap: 0.3rem 0.75rem; align-items: center }
 .sound { min-width: 2.5rem; font-size: 1.125rem }
 
-.suggestions { display: flex; flex: 1 1 7rem; flex-wrap: wrap; gap: 0.3rem }
+.suggestions { display: flex; flex: 1 1 7rem; flex-wrap: wrap; gap: 0.3rem; align-items: center }
+.habits { display: flex; flex-wrap: wrap; gap: 0.3rem }
 
-.suggestions button {
+:is(.suggestions, .habits) button {
   display: inline-flex;
   gap: 0.3rem;
   align-items: center;
@@ -15,6 +16,7 @@
   font-size: 0.8125rem;
 }
 
+.habits button { padding-inline-start: 0.4rem; border: 1px dashed var(--input); text-align: start }
 .suggestions button:hover { border-color: var(--input) }
 .suggestions button[aria-pressed=true] { border-color: var(--primary); background: none; color: var(--primary-text) }
 

@@ -3,14 +3,14 @@ import editing { Draft }
 import icons { Icon }
 import extra/sortable { Sortable }
 import ../../share/alphabet { Choice, Exception, Side, max_exceptions, too_many_exceptions }
-import ../../share/fit { support }
 import ../../share/letters { Letters }
 import ../../share/look_alikes { appearance }
-import ../../share/tally { Count, SoundTally }
+import ../../share/places { Habit, Place, habits, places_by_way, tally_of }
+import ../../share/tally { Share, SoundTally, total }
 import ../../share/word { Sound }
 import ./side_picker { SidePicker }
 import ./sides { in_words }
-import ./sounds { LetterBox, Tile }
+import ./sounds { LetterBox, NeverUsed, Tile }
 
 // `row` is this sound's position among `sounds`. `on.enter` is given the id of the box that the
 // extra keys should type in.
@@ -18,12 +18,16 @@ pub view ChoiceEditor(
   edit choice: Draft<Choice>,
   row: Size,
   tally: SoundTally,
+  places: [Place],
   sounds: [Sound],
   looks: [Look],
   on.enter: Text,
 ) {
   var was_refused = false
   live exceptions = @choice.exceptions.map(exception => without_letters(exception))
+  live decided = places_by_way(Choice { sound: tally.sound, letters: "", exceptions: @exceptions }, places)
+  live usual_way = @exceptions.size
+  live offered = habits(tally, places)
 
   fn add(left: Side, right: Side) -> Int? {
     @was_refused = @exceptions.size >= max_exceptions
@@ -31,6 +35,12 @@ pub view ChoiceEditor(
     id = Random.below(1 << 50)
     @choice.exceptions.push(Draft.of(Exception { id, letters: "", left, right }))
     id
+  }
+
+  // Letters that are too long for a box still go in it, where the author is asked to shorten them.
+  fn add_habit(habit: Habit) {
+    if add(habit.left, habit.right) is none { return }
+    editing.enter(edit @choice.exceptions[@exceptions.size - 1].letters, habit.row.letters)
   }
 
   fn move(moved: sortable.Move<Int>) {
@@ -52,8 +62,8 @@ pub view ChoiceEditor(
         aria-label="Letters for {tally.sound}"
         value={edit @choice.letters}
       />
-      <Suggestions sound={tally.sound} counts={tally.counts} typed={edit @choice.letters}/>
-      <SharedWith looks={looks} sound={tally.sound}/>
+      <Suggestions name={tally.sound} decided={@decided[@usual_way]} typed={edit @choice.letters}/>
+      <SharedWith looks={looks} sound={tally.sound} way={@usual_way}/>
       <button
         type="button"
         id="add-exception-{row}"
@@ -64,6 +74,7 @@ pub view ChoiceEditor(
         <Icon name={icons.plus}/>"Exception"
       </button>
     </div>
+    if not @offered.is_empty() { <Habits sound={tally.sound} offered={@offered} on.pick={add_habit(value)}/> }
     if @was_refused { <p class="alert warning" role="alert">{too_many_exceptions(tally.sound)}</p> }
     if not @exceptions.is_empty() {
       <Sortable
@@ -89,6 +100,12 @@ pub view ChoiceEditor(
                 <Icon name={icons.x}/>
               </button>
             </div>
+            if exception.has_side() {
+              <div class="line">
+                <Suggestions name={name} decided={@decided[way]} typed={edit @choice.exceptions[way].letters}/>
+                <SharedWith looks={looks} sound={tally.sound} way={way}/>
+              </div>
+            }
             <div class="sides">
               <SidePicker
                 label="Left side"
@@ -126,37 +143,67 @@ fn place_of(exception: Exception) -> Text {
   if exception.has_side() { in_words(exception.left, exception.right) } else { "needs a left side, a right side or both" }
 }
 
-const max_suggestions = 5
-
-view Suggestions(sound: Str, counts: [Count], edit typed: Draft<Letters>) {
-  <div class="suggestions">
-    for count in counts[..min(max_suggestions, counts.size)] {
-      letters = Letters.of(count.letters) else continue
+view Habits(sound: Str, offered: [Habit], on.pick: Habit) {
+  <div class="habits" role="group" aria-label="Habits for {sound}">
+    for i, habit in offered key i {
+      letters = if habit.row.letters.is_empty() { "no letter" } else { habit.row.letters }
+      place = in_words(habit.left, habit.right)
       <button
         type="button"
         class="plain"
-        aria-label={
-          if letters.is_empty() { "Leave {sound} unwritten" } else { "Write {sound} as {letters}" }
-        }
-        aria-pressed={appearance(@typed.text()) == count.look}
-        on.click={@typed.set(letters)}
+        aria-label="Add {letters} {place} for {sound}"
+        on.click={on.pick(habit)}
       >
-        <Tile letters={letters}/>
-        "{support(counts, letters).percent()}%"
+        <Icon name={icons.plus}/>
+        <Tile letters={habit.row.letters}/>
+        " {place}, {habit.row.times.with_commas()} of {habit.whole.with_commas()}"
       </button>
     }
   </div>
 }
 
-// How a sound's letters look to a reader.
-pub data Look { sound: Text, shape: Text }
+const max_suggestions = 5
+
+// What people wrote in the places that these letters decide.
+view Suggestions(name: Str, decided: [Place], edit typed: Draft<Letters>) {
+  live counts = tally_of(decided)
+  live whole = total(@counts)
+
+  <div class="suggestions">
+    if decided.is_empty() { <NeverUsed/> }
+    for count in @counts.first_items(max_suggestions) {
+      letters = Letters.of(count.letters) else continue
+      <button
+        type="button"
+        class="plain"
+        aria-label={
+          if letters.is_empty() { "Leave {name} unwritten" } else { "Write {name} as {letters}" }
+        }
+        aria-pressed={appearance(@typed.text()) == count.look}
+        on.click={@typed.set(letters)}
+      >
+        <Tile letters={letters}/>
+        "{Share { part: count.times, whole: @whole }.percent()}%"
+      </button>
+    }
+  </div>
+}
+
+// How one way of writing a sound looks to a reader.
+pub data Look { sound: Text, way: Size, shape: Text }
+
+// Letters that are never used can't confuse anyone, so they're left out.
+pub fn looks_of(choice: Choice, places: [Place]) -> List<Look> {
+  Set.of(places.map(place => choice.way_at(place.neighbors)))
+    .map(way => Look { sound: choice.sound, way, shape: appearance(choice.letters_of(way)) })
+}
 
 // Two sounds whose letters look the same can confuse readers, even if no two test words show it.
-view SharedWith(looks: [Look], sound: Str) {
-  own = looks.first_where(look => look.sound == sound) else return
-  others = looks.filter(it => it.sound != sound and it.shape == own.shape)
+view SharedWith(looks: [Look], sound: Str, way: Size) {
+  own = looks.first_where(look => look.sound == sound and look.way == way) else return
+  others = Set.of(looks.filter(it => it.shape == own.shape and it.sound != sound).map(it => it.sound))
 
   if not own.shape.is_empty() and not others.is_empty() {
-    <span class="badge warning">"Same as {others.map(it => "/{it.sound}/").join(" and ")}"</span>
+    <span class="badge warning">"Same as {others.map(it => "/{it}/").join(" and ")}"</span>
   }
 }
