@@ -220,6 +220,27 @@ test "a speaker sees how each word was written, and can no longer change their o
   })
 }
 
+test "Words has room for eight sounds on a line at desktop width" with scenarios, test_tabs {
+  play(() => {
+    admin = signed_in("admin")
+    id = opened_round(admin, "long = {"tʃʰ aː ŋ i ".repeat(4)}")
+    for way in ["tsh|aa|ng|i", "ch|a|n|i", "tj|â|ŋ|y"] {
+      spell(invited(way.cut('|').0).0, id, [List.filled(4, Text(way)).join("|")])
+    }
+
+    admin.send(Server.rounds.close(id))
+    tab = admin.open_tab("/rounds/{id}/words")
+    for width in [1024, 1280] {
+      tab.resize(width, 800)
+      tops = tab.bounding_boxes(css("td .sound")).map(box => box.y)
+      expect tops.count(top => top == tops[0]) == 8 and tops.count(top => top == tops[15]) == 8
+    }
+
+    tab.resize(390, 800)
+    expect not tab.overflows_horizontally(css("html"))
+  })
+}
+
 test "every sound and every spelling is shown, however many there are" with scenarios, test_tabs {
   set_time_limit(2m)
   play(() => {

@@ -61,7 +61,7 @@ view WordsScreen(id: Text) at "/rounds/{id}/words" in Shell {
       tally = @found.words.get(row.position) else return
       match field {
         "meaning" => "{row.meaning}"
-        "sounds" => <SoundRow sounds={tally.word.sounds}/>
+        "sounds" => <div class="sounds"><SoundRow sounds={tally.word.sounds}/></div>
         "spellings" => <CountRow counts={tally.counts}/>
         else => if row.agreement is some(percent) { "{percent}%" }
       }
