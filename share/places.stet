@@ -71,9 +71,15 @@ pub fn habits(tally: SoundTally, places: [Place]) -> List<Habit> {
 
 fn habit_in(places: [Place], usual_look: Str) -> (Count, Int)? {
   if places.all(place => place.word == places[0].word) { return none }
+
+  // Two in three of them all takes two in three somewhere, and that's much quicker to rule out.
+  if not places.any(place => stands_out(place.counts, usual_look)) { return none }
   counts = tally_of(places)
-  (row, whole) = (counts[0], total(counts))
-  if row.look != usual_look and 3 * row.times >= 2 * whole { (row, whole) } else { none }
+  if stands_out(counts, usual_look) { (counts[0], total(counts)) } else { none }
+}
+
+fn stands_out(counts: [Count], usual_look: Str) -> Bool {
+  counts[0].look != usual_look and 3 * counts[0].times >= 2 * total(counts)
 }
 
 fn just(neighbor: Sound?) -> Side {

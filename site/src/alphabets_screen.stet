@@ -22,7 +22,8 @@ view AlphabetsScreen(id: Text) at "/rounds/{id}/alphabets" in Shell {
   live round = await Server.rounds.one(id)
   live found = await Server.results.of_round(id)
   live listed = await Server.alphabets.list(id)
-  live ranked = @listed.sorted_by(it => -sound_fit(it.alphabet.choices, @found).part)
+  live fits = Map.of(@listed, it => (it.id, sound_fit(it.alphabet.choices, @found).part))
+  live ranked = @listed.sorted_by(it => -@fits[it.id])
   var is_adding = false
 
   <RoundHeader round={@round} me={@me}/>

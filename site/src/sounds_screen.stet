@@ -68,6 +68,7 @@ view Summary(found: Results) {
 view SoundCard(tally: SoundTally, places: [Place], words: [WordTally]) {
   live verdict = verdict_on(tally)
   live whole = total(tally.counts)
+  live found = habits(tally, places)
   live most_common = favorites(tally.counts)
 
   <li class="card stack">
@@ -90,7 +91,7 @@ view SoundCard(tally: SoundTally, places: [Place], words: [WordTally]) {
         if count.forms.size > 1 { <div class="under"><Forms count={count}/></div> }
       }
     </div>
-    <Habits found={habits(tally, places)}/>
+    <Habits found={@found}/>
     <WordByWord sound={tally.sound} words={words}/>
   </li>
 }
