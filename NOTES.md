@@ -65,7 +65,7 @@ A *round* is one list of test words. It's prepared, then open for spelling, and 
 - The editor won't add a seventh exception, or save one with no side, and says why. Until an exception has a side, it decides no place.
 - Each exception, and the usual letters, have their own suggestions, tallied from just the places that they decide. Any that decide no place may be saved, but are marked "Never used".
 - "Same as" compares the letters that decide some place with those of other sounds that do.
-- The chart gives each exception under its sound. An exception's key word, or that of the usual letters, is the first test word that starts with a place that it decides, or else the first that has one. Each such place in the word is underlined. An accent is underlined with the letter that it sits on, and a caret shows where a sound is left out.
+- The chart gives each exception under its sound. An exception's key word, or that of the usual letters, is the first test word that starts with a place that it decides, or else the first that has one. Each such place in the word is bold and boxed. An accent is marked with the letter that it sits on, and a caret shows where a sound is left out.
 - A sound has a *habit* beside one neighbor or edge, on one side, if people spelled it there in at least two test words, and at least two in three of those spellings look the same, but unlike the first row of the sound's tally.
 - A sound's card lists its habits. The one whose letters were written most often goes first, then left before right, then the edge, then the order of "By symbol".
 - The editor offers every habit, even one that has been added. Picking one adds it as the last exception. If its letters are too long for a box, they have to be shortened before saving.

@@ -16,11 +16,16 @@
 .chart .sound { justify-self: start; font-size: 0.8125rem }
 .letter { font-size: 2.25rem; line-height: 3.25rem }
 .letter.unwritten { color: var(--muted-foreground); font-size: 1rem; font-style: italic }
-.key-word { color: var(--primary-text) }
+.key-word { color: var(--primary-text); font-size: 1.125rem }
 
-mark { position: relative; background: none; color: var(--foreground); text-decoration: underline 2px; text-underline-offset: 0.2em; text-decoration-skip-ink: none }
+/* An underline could be taken for the accent that's a line below. */
+mark { position: relative; border-radius: 0.15em; outline: 1px solid; background: var(--card); color: var(--foreground); font-weight: 700 }
+
+/* Padding would break the joins between Arabic letters. */
+mark:not(.left-out, :dir(rtl)) { margin-inline: 0.1em; padding-inline: 0.1em }
 
 /* A sound that's left out gets a caret, which takes no room in the word. */
+mark.left-out { outline: none }
 mark.left-out::after { content: ""; position: absolute; bottom: -0.15em; left: -0.25em; border: 0.25em solid transparent; border-bottom: 0.4em solid currentColor }
 
 .chart > li:has(.exceptions) { grid-column: span 2 }

@@ -46,7 +46,7 @@ view KeyWord(choices: [Choice], found: Results, decided: [Place]) {
 
   if shown.first() is some(first) {
     word = found.words[first.word].word
-    <span class="key-word written">
+    <span class="key-word written" dir="auto">
       for i, run in runs(pieces(choices, word), shown.map(place => place.position)) key i {
         if run.is_marked {
           <mark class.left-out={run.letters.is_empty()}>{run.letters}</mark>
@@ -63,7 +63,7 @@ view KeyWord(choices: [Choice], found: Results, decided: [Place]) {
 
 data Run { letters: Text, is_marked: Bool }
 
-// An accent has no width to underline, so it stays with the letters that it sits on.
+// An accent has no width to mark, so it stays with the letters that it sits on.
 fn runs(written: [Text], marked: [Size]) -> List<Run> {
   var found = List<Run>()
   for position, letters in written {
