@@ -238,6 +238,9 @@ test "two alphabets are compared with their exceptions, over all of a sound's pl
       "' 78% in all no letter at the start",
       "' 56%",
     ]
+
+    tab.resize(390, 800)
+    expect not tab.overflows_horizontally(css("td", showing: "qu"))
   })
 }
 

@@ -79,6 +79,18 @@ data Row { sound: Text }
 
 Row is fields.Fields
 
+// The table cuts off whatever doesn't fit in a column, so one with exceptions is wider, and wraps.
+fn column_for(candidate: ShownCandidate) -> data_table.Column {
+  has_exceptions = candidate.alphabet.choices.any(choice => not choice.exceptions.is_empty())
+  data_table.column(
+    candidate.id,
+    candidate.alphabet.name,
+    width: if has_exceptions { 220 } else { none },
+    cell_class: "wrap",
+    has_data: false,
+  )
+}
+
 view Differences(candidates: [ShownCandidate], found: Results) {
   live places = places_by_sound(found)
   live rows = found.sounds
@@ -87,7 +99,7 @@ view Differences(candidates: [ShownCandidate], found: Results) {
       is_disputed(candidates.map(it => copy choice_for(it.alphabet.choices, row.sound)), @places[row.sound])
     })
   live columns = [data_table.column("sound", "Sound", sortable: false)]
-    + candidates.map(it => data_table.column(it.id, it.alphabet.name, has_data: false))
+    + candidates.map(column_for)
   live table = data_table.table(@rows, row => row.sound, @columns, is_paged: false)
 
   <section>
@@ -128,7 +140,7 @@ view ChoiceCell(choice: Choice, places: [Place]) {
   for way, exception in choice.exceptions {
     <div class="exception">
       <Tile letters={choice.letters_of(way)}/>
-      <span>
+      <span class="where">
         " {in_words(exception.left, exception.right)} "
         if @decided[way].is_empty() { <NeverUsed/> }
       </span>

@@ -27,5 +27,6 @@
 .add { margin-inline-start: auto }
 
 @media (max-width: 40rem) {
+  .choice > .line > .suggestions:has(button + button) { flex-basis: 100%; order: 1 }
   .add { flex-direction: column; gap: 0; height: auto; min-height: 2.75rem; padding-inline: 0.2rem; font-size: 0.6875rem }
 }
