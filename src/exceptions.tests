@@ -1,5 +1,6 @@
 // Alphabets that write a sound by its place, in a round that's small enough to count by hand.
 import calls { Edit }
+import tasks
 import test_tabs { BrowserTab, css, in_row, role }
 import server/scenarios { TestClient, kill, start, wait }
 import ../share/alphabet { Alphabet, Exception, Side }
@@ -484,6 +485,26 @@ test "unsaved exceptions stay on the device until they're saved or canceled"
   })
 }
 
+// The release before exceptions stored this once "kk" had been typed for /k/. It's found again by
+// the names of Choice, its file and its fields.
+const earlier_draft = `{"id":"75d33f4f-edcf-46f4-abfb-ec95c913f941","place":"ADDRESS#alphabet","path":"ADDRESS","key":"ALPHABET[]","presets":[],"changes":[[["choices","[\"./share/alphabet.Choice\",\"k\"]","letters"],"{\"kind\":\"text\",\"isOptional\":false,\"names\":[],\"parts\":[],\"rowKey\":null,\"hasPassword\":false}",[0,"c","c",null,false,[]],[0,"kk","kk",null,false,[]],[2,[0],85157279]]],"fields":{"choices.3.letters":[{"label":"Letters for k","text":"kk"}]},"changedAt":1799462317212}`
+
+test "unsaved letters from before there were exceptions still open, with none"
+    with scenarios, test_tabs {
+  play(() => {
+    here = town()
+    id = draft(here.cy, here.id, plain())
+    address = "/rounds/{here.id}/alphabets/{id}/edit"
+    tab = here.cy.open_tab("/")
+    stored = earlier_draft.replace("ADDRESS", address).replace("ALPHABET", id)
+    tab.store(:unsent, "stet-draft/75d33f4f-edcf-46f4-abfb-ec95c913f941", stored)
+    tab.visit(address)
+    expect tab.value("Letters for k") == "kk" and places_in(tab).is_empty()
+    tab.click("Save")
+    expect here.saved() == [alphabet_of("Plain", "a=a,e=e,i=i,k=kk,o=o,s=s,w=u,ʔ='")]
+  })
+}
+
 // ## Saving
 
 fn Town.saved(self) -> List<Alphabet> {
@@ -533,5 +554,20 @@ test "School is the same after a restart, and so is another member's copy"
     kill()
     start([])
     expect here.saved() == [school(), school()]
+  })
+}
+
+test "of two saves that each add a sixth exception at once, just one is kept" with scenarios {
+  play(() => {
+    here = town()
+    five = List.filled(5, qu())
+    id = draft(here.cy, here.id, school(five))
+    sent = [school(five + [k_at_start()]), school(five + [s_between()])]
+    replies = tasks.map_index(2, i => {
+      here.cy.post_call(Server.alphabets.update(here.id, id, Edit.of(school(five), sent[i])))
+    })
+
+    expect replies.count(reply => reply.contains("changed_elsewhere")) == 1
+    expect here.saved() == [sent[if replies[0].status() == 200 { 0 } else { 1 }]]
   })
 }

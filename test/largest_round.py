@@ -1,6 +1,6 @@
 #!/usr/bin/env python3
 """Has eight people spell the largest allowed round at once on the built server, and checks its
-tallies against a count that's made here."""
+tallies against a count that's made here. Then it saves an alphabet that's full of exceptions."""
 import collections
 import concurrent.futures
 import json
@@ -79,6 +79,27 @@ def spell_all(speaker, round_id, seed):
     return counts
 
 
+def save_full_alphabet(facilitator, round_id, sounds):
+    """Each sound has six exceptions, whose sides name every sound."""
+    side = {"has_edge": True, "sounds": sounds}
+    choices = [
+        {
+            "sound": sound,
+            "letters": "e",
+            "exceptions": [
+                {"id": 6 * row + n, "letters": "ŋ" * 12, "left": side, "right": side} for n in range(6)
+            ],
+        }
+        for row, sound in enumerate(sounds)
+    ]
+    was, now = ({"name": name, "note": "", "choices": choices} for name in ["Full", "Renamed"])
+    started = time.monotonic()
+    ids = {"round_id": round_id, "id": facilitator("alphabets/create", round_id=round_id, alphabet=was)}
+    assert facilitator("alphabets/update", **ids, change={"was": was, "now": now}) == now
+    assert facilitator("alphabets/one", **ids)["alphabet"] == now
+    print(f"Saving the alphabet twice took {time.monotonic() - started:.3f} s.")
+
+
 def check():
     facilitator = signed_in("admin@example.com")
     round_id = opened_round(facilitator)
@@ -108,6 +129,7 @@ def check():
     )
     assert len(facilitator("sheet/of_round", id=round_id).splitlines()) == 1 + PEOPLE * WORDS
     assert facilitator("sheet/altered_words", id=round_id) == []
+    save_full_alphabet(facilitator, round_id, [tally["sound"] for tally in results["sounds"]])
 
 
 settings = {"ADMIN_EMAIL": "admin@example.com", "ADMIN_PASSWORD": PASSWORD, "SMTP": "log"}
