@@ -66,12 +66,67 @@ pub fn choice_for(choices: [Choice], sound: Str) -> read Choice {
 
 // The letters for the sound at this position.
 pub fn piece(choices: [Choice], word: Word, position: Size) -> Text {
+  claim if choices.all_distinct(it => it.sound) {
+    every it in choices {
+      if word.sounds.get(position) == it.sound { is_written_as(it, word, position, result) }
+    }
+  }
+
   choice_for(choices, word.sounds[position]).letters_at(word.neighbors(position))
 }
 
 // The letters for each of the word's sounds in turn.
 pub fn pieces(choices: [Choice], word: Word) -> List<Text> {
+  claim result.size == word.sounds.size
+    and every i in 0..result.size { result[i] == piece(choices, word, i) }
+
   List.filled_by(word.sounds.size, position => piece(choices, word, position))
 }
 
 pub fn spell(choices: [Choice], word: Word) -> Text { pieces(choices, word).join("") }
+
+// The chart and the editor ask `way_at` which places an exception decides, and so whether it's
+// used.
+pub proof fn finds_deciding_way(choice: Choice, word: Word, position: Size) {
+  require position < word.sounds.size
+  claim every way in 0..choice.exceptions.size {
+    (choice.way_at(word.neighbors(position)) == way) == decides(choice, way, word, position)
+  }
+}
+
+// ## What the claims mean
+
+// The first exception that applies gives the letters, and the usual ones are for where none does.
+spec fn is_written_as(choice: Choice, word: Word, position: Size, letters: Str) -> Bool {
+  every i, exception in choice.exceptions {
+    if decides(choice, i, word, position) { letters == unicode.trim(exception.letters) }
+  }
+    and if every exception in choice.exceptions { not applies(exception, word, position) } {
+      letters == unicode.trim(choice.letters)
+    }
+}
+
+pub spec fn decides(choice: Choice, way: Int, word: Word, position: Size) -> Bool {
+  0 <= way < choice.exceptions.size
+    and applies(choice.exceptions[way], word, position)
+    and every earlier in 0..way { not applies(choice.exceptions[earlier], word, position) }
+}
+
+// Whether it has a side, and every side that it has names the sound's immediate neighbor.
+pub spec fn applies(exception: Exception, word: Word, position: Size) -> Bool {
+  Exception { left, right, .. } = exception
+  has_left = left.has_edge or left.sounds.size > 0
+  has_right = right.has_edge or right.sounds.size > 0
+  position < word.sounds.size
+    and (has_left or has_right)
+    and if has_left {
+      if position == 0 { left.has_edge } else { left.sounds.has(word.sounds[position - 1]) }
+    }
+    and if has_right {
+      if position == word.sounds.size - 1 {
+        right.has_edge
+      } else {
+        right.sounds.has(word.sounds[position + 1])
+      }
+    }
+}

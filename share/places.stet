@@ -9,6 +9,18 @@ pub data Place { word: Size, position: Size, neighbors: Neighbors, counts: List<
 
 // Each sound's places, in the order of the test words.
 pub fn places_by_sound(found: Results) -> Map<Text, List<Place>> {
+  claim every w, tally in found.words {
+    every i, sound in tally.word.sounds {
+      any place in result.get(sound) else [] {
+        place.neighbors == tally.word.neighbors(i) and place.word == w and place.position == i
+      }
+    }
+  }
+
+  claim every sound, listed in result {
+    every place in listed { is_place_of(sound, place, found) }
+  }
+
   var places = Map<Text, List<Place>>()
   for word, tally in found.words {
     for position, sound in tally.word.sounds {
@@ -21,12 +33,24 @@ pub fn places_by_sound(found: Results) -> Map<Text, List<Place>> {
   places
 }
 
+spec fn is_place_of(sound: Str, place: Place, found: Results) -> Bool {
+  found.words.get(place.word) is some(tally)
+    and tally.word.sounds.get(place.position) == sound
+    and place.neighbors == tally.word.neighbors(place.position)
+    and tally.by_sound.get(place.position) == place.counts
+}
+
 // What people wrote in just these places.
 pub fn tally_of(places: [Place]) -> List<Count> { pooled(places.flat_map(it => it.counts)) }
 
 // The places that each way of writing a sound decides, given all of that sound's. One that has none
 // is never used.
 pub fn places_by_way(choice: Choice, places: [Place]) -> List<List<Place>> {
+  claim result.size == choice.exceptions.size + 1
+  claim every way in 0..result.size {
+    identical(result[way], places.filter(place => choice.way_at(place.neighbors) == way))
+  }
+
   var decided = List.filled(choice.usual_way() + 1, List<Place>())
   for place in places { decided[choice.way_at(place.neighbors)].push(place) }
   decided

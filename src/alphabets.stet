@@ -1,10 +1,11 @@
 // The committee's candidate alphabets.
 import calls { Edit, Seen }
 import server/backend { Tx, User }
-import ../share/alphabet { Alphabet, Choice, max_exceptions, too_many_exceptions }
+import ../share/alphabet { Alphabet, Choice, Side, max_exceptions, too_many_exceptions }
 import ../share/word { Sound, inventory }
 import ./access
 import ./account
+import ./rules
 import ./state { Candidate, Round, State }
 
 const max_per_author = 10
@@ -66,6 +67,8 @@ export mutation delete(user: User, edit db: State, round_id: Text, id: Text, see
 }
 
 fn check_alphabet(round: Round, alphabet: Alphabet) {
+  claim if succeeds { rules.are_proper(alphabet, round.words) }
+
   if not alphabet.covers(round.words) {
     fail calls.invalid("An alphabet needs one entry for each of the round's sounds.")
   }
@@ -77,6 +80,8 @@ fn check_alphabet(round: Round, alphabet: Alphabet) {
 }
 
 fn check_exceptions(choice: Choice, row: Size, sounds: Set<Sound>) {
+  claim if succeeds { rules.has_proper_exceptions(choice, sounds) }
+
   if choice.exceptions.size > max_exceptions {
     fail calls.invalid(too_many_exceptions(choice.sound))
   }
@@ -88,18 +93,21 @@ fn check_exceptions(choice: Choice, row: Size, sounds: Set<Sound>) {
       fail calls.invalid("{name} needs a side. Choose one, or remove it.", field: field)
     }
 
-    for named in [exception.left.sounds, exception.right.sounds] {
-      if named.first_where(sound => not sounds.has(sound)) is some(unknown) {
-        fail calls.invalid(
-          "{name} names /{unknown}/, which isn't one of this round's sounds.",
-          field: field,
-        )
-      }
+    check_side(exception.left, sounds, name, field)
+    check_side(exception.right, sounds, name, field)
+  }
+}
 
-      if has_repeats(named) {
-        fail calls.invalid("{name} names a sound twice on one side.", field: field)
-      }
-    }
+fn check_side(side: Side, sounds: Set<Sound>, name: Str, field: Str) {
+  if side.sounds.first_where(sound => not sounds.has(sound)) is some(unknown) {
+    fail calls.invalid(
+      "{name} names /{unknown}/, which isn't one of this round's sounds.",
+      field: field,
+    )
+  }
+
+  if has_repeats(side.sounds) {
+    fail calls.invalid("{name} names a sound twice on one side.", field: field)
   }
 }
 

@@ -1,8 +1,8 @@
 // The tests behind `State.rules`. Each compares the State before a change with the State after it.
 import server/saved_state { Tx }
-import ../share/alphabet { Exception }
+import ../share/alphabet { Alphabet, Choice, Exception }
 import ../share/round { Stage }
-import ../share/word { Sound, inventory }
+import ../share/word { Sound, Word, inventory }
 import ./roles { Role }
 import ./state { State }
 
@@ -91,11 +91,17 @@ pub fn exceptions_suit_round(before: State, after: State) -> Bool {
   after.candidates.all_changes(before.candidates, ((round_id, _), _, now) => {
     candidate = now else return true
     round = after.rounds.get(round_id) else return false
-    sounds = Set.of(inventory(round.words))
-    candidate.alphabet.choices.all(choice => {
-      choice.exceptions.size <= 6 and choice.exceptions.all(it => has_proper_sides(it, sounds))
-    })
+    are_proper(candidate.alphabet, round.words)
   })
+}
+
+pub fn are_proper(alphabet: Alphabet, words: [Word]) -> Bool {
+  sounds = Set.of(inventory(words))
+  alphabet.choices.all(choice => has_proper_exceptions(choice, sounds))
+}
+
+pub fn has_proper_exceptions(choice: Choice, sounds: Set<Sound>) -> Bool {
+  choice.exceptions.size <= 6 and choice.exceptions.all(it => has_proper_sides(it, sounds))
 }
 
 fn has_proper_sides(exception: Exception, sounds: Set<Sound>) -> Bool {

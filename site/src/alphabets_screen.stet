@@ -93,13 +93,14 @@ fn column_for(candidate: ShownCandidate) -> data_table.Column {
 
 view Differences(candidates: [ShownCandidate], found: Results) {
   live places = places_by_sound(found)
-  live rows = found.sounds
-    .map(it => Row { sound: it.sound })
-    .filter(row => {
-      is_disputed(candidates.map(it => copy choice_for(it.alphabet.choices, row.sound)), @places[row.sound])
-    })
-  live columns = [data_table.column("sound", "Sound", sortable: false)]
-    + candidates.map(column_for)
+  live rows = found.sounds.map(it => Row { sound: it.sound }).filter(row => {
+    is_disputed(
+      candidates.map(it => copy choice_for(it.alphabet.choices, row.sound)),
+      @places[row.sound],
+    )
+  })
+
+  live columns = [data_table.column("sound", "Sound", sortable: false)] + candidates.map(column_for)
   live table = data_table.table(@rows, row => row.sound, @columns, is_paged: false)
 
   <section>
@@ -116,7 +117,10 @@ view Differences(candidates: [ShownCandidate], found: Results) {
     >
       view cell(row, field) {
         if candidates.first_where(it => it.id == field) is some(candidate) {
-          <ChoiceCell choice={choice_for(candidate.alphabet.choices, row.sound)} places={@places[row.sound]}/>
+          <ChoiceCell
+            choice={choice_for(candidate.alphabet.choices, row.sound)}
+            places={@places[row.sound]}
+          />
         } else {
           <span class="sound">{row.sound}</span>
         }

@@ -25,7 +25,8 @@ pub view ChoiceEditor(
 ) {
   var was_refused = false
   live exceptions = @choice.exceptions.map(exception => without_letters(exception))
-  live decided = places_by_way(Choice { sound: tally.sound, letters: "", exceptions: @exceptions }, places)
+  live decided =
+    places_by_way(Choice { sound: tally.sound, letters: "", exceptions: @exceptions }, places)
   live usual_way = @exceptions.size
   live offered = habits(tally, places)
 
@@ -74,8 +75,12 @@ pub view ChoiceEditor(
         <Icon name={icons.plus}/>"Exception"
       </button>
     </div>
-    if not @offered.is_empty() { <Habits sound={tally.sound} offered={@offered} on.pick={add_habit(value)}/> }
-    if @was_refused { <p class="alert warning" role="alert">{too_many_exceptions(tally.sound)}</p> }
+    if not @offered.is_empty() {
+      <Habits sound={tally.sound} offered={@offered} on.pick={add_habit(value)}/>
+    }
+    if @was_refused {
+      <p class="alert warning" role="alert">{too_many_exceptions(tally.sound)}</p>
+    }
     if not @exceptions.is_empty() {
       <Sortable
         items={@exceptions}
@@ -95,14 +100,25 @@ pub view ChoiceEditor(
                 aria-label="Letters for {name}"
                 value={edit @choice.exceptions[way].letters}
               />
-              <span class="where" class.warning={not exception.has_side()}>{place_of(exception)}</span>
-              <button type="button" class="ghost icon" aria-label="Remove {name}" on.click={remove(way)}>
+              <span class="where" class.warning={not exception.has_side()}>
+                {place_of(exception)}
+              </span>
+              <button
+                type="button"
+                class="ghost icon"
+                aria-label="Remove {name}"
+                on.click={remove(way)}
+              >
                 <Icon name={icons.x}/>
               </button>
             </div>
             if exception.has_side() {
               <div class="line">
-                <Suggestions name={name} decided={@decided[way]} typed={edit @choice.exceptions[way].letters}/>
+                <Suggestions
+                  name={name}
+                  decided={@decided[way]}
+                  typed={edit @choice.exceptions[way].letters}
+                />
                 <SharedWith looks={looks} sound={tally.sound} way={way}/>
               </div>
             }
@@ -133,14 +149,20 @@ pub view ChoiceEditor(
 
 // Where an exception applies is still known while its box has too much in it.
 fn without_letters(exception: Draft<Exception>) -> Exception {
-  (some(id), some(left), some(right)) =
-    (exception.id.value(), exception.left.value(), exception.right.value())
-    else panic("only the letters are typed")
+  (some(id), some(left), some(right)) = (
+    exception.id.value(),
+    exception.left.value(),
+    exception.right.value(),
+  ) else panic("only the letters are typed")
   Exception { id, letters: "", left, right }
 }
 
 fn place_of(exception: Exception) -> Text {
-  if exception.has_side() { in_words(exception.left, exception.right) } else { "needs a left side, a right side or both" }
+  if exception.has_side() {
+    in_words(exception.left, exception.right)
+  } else {
+    "needs a left side, a right side or both"
+  }
 }
 
 view Habits(sound: Str, offered: [Habit], on.pick: Habit) {
@@ -201,7 +223,8 @@ pub fn looks_of(choice: Choice, places: [Place]) -> List<Look> {
 // Two sounds whose letters look the same can confuse readers, even if no two test words show it.
 view SharedWith(looks: [Look], sound: Str, way: Size) {
   own = looks.first_where(look => look.sound == sound and look.way == way) else return
-  others = Set.of(looks.filter(it => it.shape == own.shape and it.sound != sound).map(it => it.sound))
+  others =
+    Set.of(looks.filter(it => it.shape == own.shape and it.sound != sound).map(it => it.sound))
 
   if not own.shape.is_empty() and not others.is_empty() {
     <span class="badge warning">"Same as {others.map(it => "/{it}/").join(" and ")}"</span>
