@@ -31,6 +31,10 @@ pub fn sound_fit(choices: [Choice], found: Results) -> Share {
 }
 
 fn fit_at(choices: [Choice], tally: WordTally, position: Size) -> Share {
+  claim if position < tally.by_sound.size {
+    result == support(tally.by_sound[position], piece(choices, tally.word, position))
+  }
+
   support(tally.by_sound[position], piece(choices, tally.word, position))
 }
 
