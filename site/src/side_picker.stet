@@ -14,7 +14,8 @@ pub view SidePicker(label: Str, of: Str, edge: Str, sounds: [Sound], side: Side,
   live at_edge = Option { value: edge_value, label: edge }
   live chosen = (if side.has_edge { [@at_edge] } else { [] }) + side.sounds.map(option_for)
 
-  <div class="side-picker">
+  // The alphabet's draft keeps the side, and a half-typed search isn't worth keeping.
+  <div class="side-picker" data-never-store="">
     <label for="side-{@id}">{label}</label>
     <MultiSelect
       id="side-{@id}"
