@@ -62,6 +62,7 @@ A *round* is one list of test words. It's prepared, then open for spelling, and 
 - An exception has letters, with any box's limits, and a left side, a right side or both. A side is one or more of the round's sounds, or the word's edge, or a mix, and names each just once.
 - It matches where every side that it has names the sound's immediate neighbor. Neighbors are sounds, never letters, and an unwritten sound is still a neighbor.
 - It reads in words, such as "at the start or after /a/, and before /e/ or /i/". Its sounds go in the order of "By symbol".
+- An exception that isn't made from a habit starts with an empty box and no side.
 - The editor won't add a seventh exception, or save one with no side, and says why. Until an exception has a side, it decides no place.
 - Each exception, and the usual letters, have their own suggestions, tallied from just the places that they decide. Any that decide no place may be saved, but are marked "Never used".
 - "Same as" compares the letters that decide some place with those of other sounds that do.

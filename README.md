@@ -4,15 +4,15 @@ A web app for a community that's choosing an alphabet for its language, written 
 
 1. A **facilitator** enters test words, each as a meaning and a sequence of sounds, and opens the round.
 2. **Speakers** privately type the letters that they'd use for each sound.
-3. The facilitator closes the round, and everyone sees the tallies for each sound and each word. Spellings that look the same, such as ' and ’, are counted together.
-4. **Committee members** draft alphabets. As they type, they see how well one fits people's habits, and which words would look the same and why.
+3. The facilitator closes the round, and everyone sees the tallies for each sound and each word. Spellings that look the same, such as ' and ’, are counted together. Each sound also lists its habits, such as qu before /i/.
+4. **Committee members** draft alphabets, in which a sound may have exceptions for certain places in a word. As they type, they see how well one fits people's habits, and which words would look the same and why.
 
 ## Starting it
     ADMIN_EMAIL=you@example.com ADMIN_PASSWORD=… stet run --watch
 
 That needs Node 22.15 or later. Open http://127.0.0.1:8081, and sign in as the first facilitator. Invite people on the People screen, or let them in there once they've joined. `stet run` prints the mail that it would send.
 
-NOTES.md has the rules. The server is in src/: start at state.stet for what's saved, and access.stet for who may see it. The page is in site/, and share/ has the tallies, the fit and the search for look-alikes.
+NOTES.md has the rules. The server is in src/: start at state.stet for what's saved, and access.stet for who may see it. The page is in site/, and share/ has the tallies, the habits, the fit and the search for look-alikes.
 
 ## What's proved, and what's only tested
 `stet prove --thorough` proves the following. It takes the word of Stet's store, sign-in and Unicode library, and says nothing of a call that panics.
@@ -30,27 +30,32 @@ NOTES.md has the rules. The server is in src/: start at state.stet for what's sa
 **Changes to the saved data** (src/state.stet). No route can break these. They cover this build's changes, and not rows that another build saved.
 - Only its speaker writes a spelling, only while the round is open, and with an entry for each sound. Nobody deletes one.
 - Only a facilitator changes a round. It only moves forward, its words are fixed once it opens, and it isn't deleted once it has spellings or has closed.
-- Only the committee and facilitators draft alphabets, for a closed round, and each changes only their own. An alphabet has one entry for each of its round's sounds.
+- Only the committee and facilitators draft alphabets, for a closed round, and each changes only their own. An alphabet has one entry for each of its round's sounds. A sound has up to six exceptions, each of which has a side, and names only the round's sounds.
 - Only a facilitator sets someone else's name.
+
+**Exceptions** (share/alphabet.stet, share/places.stet and share/unused.stet)
+- Each sound of a word is written by its first matching exception, or else by its usual letters. The proofs of fit and look-alikes below are about that same spelling. That every screen shows it is only tested.
+- Removing an exception that decides no place in the test words changes no word's spelling, and neither of the two fits. Look-alikes go by those spellings, so they stay too. That it doesn't change "Same as" or "Where they differ" is only tested.
+- The places that are listed for an exception are just those that it decides. That "Never used" is shown when there are none, and the habits, suggestions and key words, are only tested.
 
 **Tallies and fit** (src/results.stet, src/counting.stet, share/tally.stet and share/fit.stet)
 - Anyone who has been let in gets the tallies of a closed round. They list each of its sounds and words, and each form's count is a plain count of the spellings that are saved for that round, whoever wrote them. So is the number of people who spelled. That no two words share an id, which would count their spellings twice, is checked at run time on every change.
 - Each form is in just one row of its tally, two share a row if and only if they have the same `appearance`, and a row's forms add up to its count. A row shows its most common form, or no letter if its appearance is empty. Rows and forms go with the most common first, and then in Unicode's order. What `appearance` ignores is only tested, and so is that a spelling looks the same as its form.
-- Given how an alphabet spells each word, its fit is the number of tallied spellings with the same `appearance`, out of all of them. So letters that look the same fit the same spellings of a sound. That a twin doesn't change the fit of a whole word, and that people who type every sound as the alphabet does also match its word, are only tested. A percentage is less than one point out, and is 100 only for all, and 0 only for none.
+- Given how an alphabet spells each word, its fit is the number of tallied spellings with the same `appearance`, out of all of them, where each sound is compared with the letters for its place. So letters that look the same fit the same spellings of a sound. That an alphabet without exceptions gets the figure that its sounds' own tallies give is only tested, and so are the percentages in "Where they differ". That a twin doesn't change the fit of a whole word, and that people who type every sound as the alphabet does also match its word, are only tested. A percentage is less than one point out, and is 100 only for all, and 0 only for none.
 - A new alphabet leaves a sound unwritten only if its tally has a row with no letter, or its symbol can't go in a box. Which letters it starts with is only tested.
 
 **Look-alikes** (share/look_alikes.stet)
 - Given how an alphabet spells each word, every two words that are spelled the same are reported together, and no word is listed twice. More exactly, a pair is reported if and only if the two have the same `appearance`. Joining a word's letters, what `appearance` ignores, the count of pairs and the reasons are only tested. The tests cover each twin, and that no other character has one.
 - The twins are the ones that NOTES.md lists. That list can't be complete, since it was made by hand, and what looks identical depends on the font.
 
-Everything else is only tested, including how sounds and pasted lists are read, the download's rows, which words its notice names, and all of the page. The tests read back every look-alike of a 200-word round from the page, and compare the server with a plain model (src/model.tests). `stet test --thorough --scripts` runs them. Some use Chromium, and one script needs Python 3.
+Everything else is only tested, including how sounds and pasted lists are read, the download's rows, which words its notice names, and all of the page. The tests read back every look-alike of a 200-word round from the page, and compare the server with a plain model (src/model.tests). Another (src/place_model.tests) covers exceptions, habits, suggestions, key words and where alphabets differ. `stet test --thorough --scripts` runs them. Some use Chromium, and one script needs Python 3.
 
 Whoever can read the server's data folder can see who wrote what.
 
 ## Stet's parts
-The page uses the starter's look, data_table, sortable, icons, avatars, dialogs, drafts, menus, popovers, toasts and tooltips. It leaves two that might fit:
+The page uses the starter's look, data_table, sortable, icons, avatars, dialogs, drafts, menus, MultiSelect (for an exception's sides), popovers, toasts and tooltips. It leaves two where they might fit:
 - **tabs**, since each part of a round is a screen with its own address and permissions, so those are links.
-- **combobox**, since a word can have a sound twice, which doesn't suit a MultiSelect, and an alphabet's suggestions should stay in view for comparing.
+- **combobox** for a word's sounds and an alphabet's letters, since a word can have a sound twice, which doesn't suit a MultiSelect, and an alphabet's suggestions should stay in view for comparing.
 
 ## Putting it online
 Stet's pages are experimental, and `stet doc KNOWN.pages` lists their known bugs.
