@@ -1,7 +1,7 @@
 # Notes
 
 ## Open questions
-None.
+- Should "Make a copy" warn when an exception names a sound that the chosen round lacks? The ticket keeps exceptions, but rule 11 lets them name only the round's sounds. For now the copy leaves out those names, as "Copies" below says, and the dialog doesn't mention it. No test word is spelled differently, but copying back doesn't restore them.
 
 ## Rules that always hold
 A *round* is one list of test words. It's prepared, then open for spelling, and then closed. A *place* is one sound of one test word. An alphabet gives each sound its *usual letters*, and may give it *exceptions*, which are other letters for places with certain neighbors.
@@ -28,6 +28,8 @@ A *round* is one list of test words. It's prepared, then open for spelling, and 
 13. Swapping an alphabet's letter for its twin never changes its fit.
 14. Each place is written by its sound's first matching exception, or else by its usual letters, and every screen and figure uses that same spelling.
 15. An exception that's never used changes no spelling or figure. An alphabet without exceptions writes each sound the same way everywhere, and fits it as the sound's own tally says.
+16. In its round's test words, a new copy writes each sound that both rounds have just as the original would.
+17. Copying adds one alphabet, and changes nothing else in either round.
 
 ## Other rules that a user would notice
 - A round has up to 200 words. A word has up to 16 sounds, whose symbols have up to 8 characters and are separated by spaces or slashes. Invisible characters in a symbol are dropped. One sound's letters have up to 12 characters, with no control characters.
@@ -51,9 +53,9 @@ A *round* is one list of test words. It's prepared, then open for spelling, and 
 - Words look alike if their whole spellings match, ignoring encoding, invisible characters, the kind or number of spaces, and twins. An i looks like a dotless ı when both have an accent above. Words that also sound the same are reported too. Three or more are shown together, and counted in pairs.
 - The twins are ' with ’ (U+2019), ʼ (U+02BC) and the saltillo ꞌ (U+A78C); ‘ with the ʻokina; the colon, ! and | with the letters of those shapes; the hyphens; ə with a turned e; g with the phonetic ɡ; and Đ with capital eth and African D. So are these Latin letters with the Cyrillic or Greek ones of the same shape: a c e h i j o p q s w x y ə ɛ ɩ æ ɵ ʒ, and A B C E H I J K M N O P Q S T W X Y Z Ə Ɛ Æ Ɵ. There are no others, so "rn" isn't "m", and "l" isn't "I".
 - Invisible characters are always ignored, even a joiner that changes a shape in Persian or Mongolian script.
-- "Where they differ" lists a sound that two alphabets write differently in any place, even with twins, since a committee may be choosing between them. It shows their exceptions, and each one's percentage over all of that sound's places.
+- "Where they differ" lists a sound that two alphabets write differently in any place, even with twins, since a committee may be choosing between them. It shows their exceptions, and each one's percentage over all of that sound's places. Its Sound column is only as wide as it needs to be, and the alphabets share the rest.
 - An alphabet may leave a sound unwritten, or give two sounds the same letters. Spaces around its letters are ignored.
-- A new alphabet starts with the first row of each sound's tally that fits in a box, as that row is shown, or else with the sound's own symbol. Letters can grow too long for a box when they're normalized, as seven क़ (U+0958) do. A symbol with a control character can't go in a box, which then starts empty. It starts with no exceptions, but a copy keeps them.
+- A new alphabet starts with the first row of each sound's tally that fits in a box, as that row is shown, or else with the sound's own symbol. Letters can grow too long for a box when they're normalized, as seven क़ (U+0958) do. A symbol with a control character can't go in a box, which then starts empty. It starts with no exceptions.
 - Unsaved changes to an alphabet, with its exceptions, stay on that device, for their author alone, until they're saved or canceled. An unsaved spelling isn't kept in that way, since it's private.
 - Each person may have 10 alphabets in a round.
 - An account's calls have no limit but Stet's own, of 100,000 changes a day. A facilitator can disable an account.
@@ -70,3 +72,12 @@ A *round* is one list of test words. It's prepared, then open for spelling, and 
 - A sound has a *habit* beside one neighbor or edge, on one side, if people spelled it there in at least two test words, and at least two in three of those spellings look the same, but unlike the first row of the sound's tally.
 - A sound's card lists its habits. The one whose letters were written most often goes first, then left before right, then the edge, then the order of "By symbol".
 - The editor offers every habit, even one that has been added. Picking one adds it as the last exception. If its letters are too long for a box, they have to be shortened before saving.
+
+### Copies
+- Whoever may see an alphabet may copy it to any closed round. The copy is theirs, counts toward their ten in that round, and opens in the editor there. It has the name that they give it, and no note.
+- "Make a copy" starts on the alphabet's own round. If more than one round has closed, it offers each by its title and the day that it closed, in the order of the Rounds screen.
+- A sound that both rounds have keeps its usual letters, and its exceptions in their order, even those that are never used there.
+- An exception's sides lose the sounds that the copy's round lacks. If that leaves a side with nothing, the exception could never match there, so it's left out.
+- A sound that the original lacks starts as in a new alphabet for that round. The dialog names those sounds as soon as a round is chosen, in the order of "By symbol".
+- A copy is an ordinary alphabet of its round, and has no link to the original.
+- If a copy is refused, the dialog says why, and keeps the name and the round.
