@@ -1,7 +1,9 @@
 // Generates small rounds and alphabets with exceptions, and compares what the app makes of them
 // with a plain model. The model is written from NOTES.md, and calls none of the app's code.
+import arrays
 import ../share/alphabet { Choice, Exception, Side, pieces }
-import ../share/fit { fit_in, sound_fit, word_fit }
+import ../share/copying { copied_to, lacking }
+import ../share/fit { fit_in, most_common, sound_fit, word_fit }
 import ../share/look_alikes { look_alikes }
 import ../share/places {
   habits, in_key_word, is_disputed, places_by_sound, places_by_way, tally_of,
@@ -236,4 +238,50 @@ fn compare_habits(round: Round) {
       compare_rows([habit.row], expected[i].2.map(way => written_as([way])))
     }
   }
+}
+
+// ## Copies
+
+// Few words, so that the round often lacks a sound that an exception names.
+type SmallRound = Round where it.size <= 3
+
+test "a copy writes each sound that both rounds have as the original would, and others afresh" (
+  round: SmallRound,
+  entries: [Entry; 3],
+  is_in_original: [Bool; 3],
+) {
+  (found, spots) = (results_for(round), spots_in(round))
+  original = choices_for(entries).filter(it => is_in_original[it.sound[0] - 'a'])
+  copied = copied_to(original, found)
+  for spot in spots {
+    if not is_in_original[Int(spot.symbol)] { continue }
+    expect pieces(copied, found.words[spot.word].word)[spot.position]
+      == way_for(entries, spot).typed.trim()
+  }
+
+  symbols = Symbol.all.filter(symbol => spots.any(it => it.symbol == symbol))
+  expect lacking(original, found.test_words())
+    == symbols.filter(it => not is_in_original[Int(it)]).map(it => Text(it.name))
+  expect copied.size == symbols.size
+  for i, symbol in symbols {
+    expect copied[i]
+      == if is_in_original[Int(symbol)] {
+        choices_for(arrays.map(entries, it => entry_among(it, symbols)))[Int(symbol)]
+      } else {
+        most_common(found)[i]
+      }
+  }
+}
+
+fn entry_among(entry: Entry, symbols: [Symbol]) -> Entry {
+  var rules = List<Rule>()
+  for rule in entry.rules {
+    left: Names = rule.left.filter(name => name is none or symbols.any(it => it == name))
+    right: Names = rule.right.filter(name => name is none or symbols.any(it => it == name))
+    if left.is_empty() == rule.left.is_empty() and right.is_empty() == rule.right.is_empty() {
+      rules.push(Rule { way: rule.way, left, right })
+    }
+  }
+
+  Entry { usual: entry.usual, rules }
 }
