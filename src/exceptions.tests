@@ -12,7 +12,7 @@ import ./rounds { opened_round }
 import ./spelling { spell }
 
 // Ann is a speaker, and Cy is on the committee.
-data Town { id: Text, admin: TestClient, ann: TestClient, cy: TestClient }
+pub data Town { id: Text, admin: TestClient, ann: TestClient, cy: TestClient }
 
 table TestWord | line: Str           | by_two: Str | by_third: Str {
   house        | "house = k a s a"   | "c|a|s|a"   | "k|a|s|a"
@@ -28,7 +28,7 @@ table TestWord | line: Str           | by_two: Str | by_third: Str {
 }
 
 // A closed round, in which two of the three speakers were schooled in Spanish.
-fn town() -> Town {
+pub fn town() -> Town {
   (admin, (ann, _), (cy, _)) = (signed_in("admin"), invited("ann"), invited("cy", :committee))
   id = opened_round(admin, TestWord.all.map(it => Text(it.line)).join("\n"))
   for speaker in [copy ann, copy cy] { spell(speaker, id, TestWord.all.map(it => it.by_two)) }
@@ -59,15 +59,15 @@ fn position_of(sound: Str, alphabet: Alphabet) -> Int {
   alphabet.choices.find_where(it => it.sound == sound) else panic("no such sound")
 }
 
-fn plain() -> Alphabet { alphabet_of("Plain", "a=a,e=e,i=i,k=c,o=o,s=s,w=u,ʔ='") }
-fn qu() -> Exception { exception("qu", before: "e i") }
+pub fn plain() -> Alphabet { alphabet_of("Plain", "a=a,e=e,i=i,k=c,o=o,s=s,w=u,ʔ='") }
+pub fn qu() -> Exception { exception("qu", before: "e i") }
 
-fn school(for_k: [Exception] = [qu()]) -> Alphabet {
+pub fn school(for_k: [Exception] = [qu()]) -> Alphabet {
   named = Alphabet { ..plain(), name: "School" }
   with_exceptions(with_exceptions(named, "k", for_k), "ʔ", [exception("", after: "#")])
 }
 
-fn k_at_start() -> Exception { exception("k", after: "#") }
+pub fn k_at_start() -> Exception { exception("k", after: "#") }
 fn s_between() -> Exception { exception("s", after: "a", before: "i") }
 
 // Saves an alphabet as Cy's, and opens its page.
@@ -75,11 +75,14 @@ fn Town.open(self, alphabet: Alphabet, screen: Str = "") -> BrowserTab {
   @cy.open_tab("/rounds/{@id}/alphabets/{draft(@cy, @id, alphabet)}{screen}")
 }
 
-fn figures(tab: BrowserTab) -> Text { tab.texts(css("aside dd")).join(", ") }
-fn spellings(tab: BrowserTab) -> Text { tab.texts(css(".word-list .written")).join(" ") }
-fn alikes(tab: BrowserTab) -> List<Text> { tab.texts(css(".look-alikes :is(h3, strong, small)")) }
+pub fn figures(tab: BrowserTab) -> Text { tab.texts(css("aside dd")).join(", ") }
+pub fn spellings(tab: BrowserTab) -> Text { tab.texts(css(".word-list .written")).join(" ") }
 
-const school_figures = "86 of 96 90%, 21 of 30 70%, 1 pair"
+pub fn alikes(tab: BrowserTab) -> List<Text> {
+  tab.texts(css(".look-alikes :is(h3, strong, small)"))
+}
+
+pub const school_figures = "86 of 96 90%, 21 of 30 70%, 1 pair"
 const bird_and: List<Text> = ["i", "bird", "and", "A sound that tells them apart isn't written."]
 
 // ## Habits
@@ -276,7 +279,7 @@ fn pick(tab: BrowserTab, field: Str, neighbor: Str) {
   tab.tap(role(:option, neighbor))
 }
 
-fn places_in(tab: BrowserTab) -> List<Text> { tab.texts(css(".choices .where")) }
+pub fn places_in(tab: BrowserTab) -> List<Text> { tab.texts(css(".choices .where")) }
 
 // The editor makes up its own ids.
 fn renumbered(take alphabet: Alphabet) -> Alphabet {

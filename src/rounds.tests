@@ -15,8 +15,8 @@ pub fn as_seen(member: TestClient, id: Str) -> Seen<ShownRound> {
 }
 
 // `words` has lines such as "moon = s a ŋ".
-pub fn opened_round(facilitator: TestClient, words: Str) -> Text {
-  id = new_round(facilitator)
+pub fn opened_round(facilitator: TestClient, words: Str, title: Str = "First words") -> Text {
+  id = new_round(facilitator, title: title)
   facilitator.send(Server.words.add_list(id, words))
   facilitator.send(Server.rounds.open(as_seen(facilitator, id)))
   id

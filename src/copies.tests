@@ -1,0 +1,257 @@
+// Copying an alphabet to another round. First is the round in exceptions.tests, with its School.
+import test_tabs { BrowserTab, css, role }
+import server/scenarios { TestClient, kill, start, wait }
+import ../share/alphabet { Alphabet }
+import ./alphabets { alphabet_of, draft }
+import ./exceptions {
+  alikes, exception, figures, k_at_start, places_in, qu, school, school_figures, spellings, town,
+  with_exceptions,
+}
+import ./main { play }
+import ./people { invited }
+import ./rounds { new_round, opened_round }
+import ./spelling { spell }
+
+// `first` and `second` are the rounds' ids. Cy and Di are on the committee.
+data Workshops { first: Text, second: Text, admin: TestClient, cy: TestClient, di: TestClient }
+
+table SecondWord | line: Str        | by_two: Str | by_third: Str {
+  bed            | "bed = k a m a"  | "k|a|m|a"   | "c|a|m|a"
+  burn           | "burn = k e m a" | "k|e|m|a"   | "qu|e|m|a"
+  fish           | "fish = ʃ i k"   | "x|i|k"     | "sh|i|c"
+  up             | "up = ʔ i k i"   | "'|i|k|i"   | "|i|qu|i"
+  ant            | "ant = i k i"    | "i|k|i"     | "i|qu|i"
+  salt           | "salt = s a ʃ"   | "s|a|x"     | "s|a|sh"
+}
+
+// Everyone has spelled Second, which is still open.
+fn before_closing() -> Workshops {
+  (here, (di, _)) = (town(), invited("di", :committee))
+  second =
+    opened_round(here.admin, SecondWord.all.map(it => Text(it.line)).join("\n"), title: "Second")
+  for speaker in [here.ann, here.cy] { spell(speaker, second, SecondWord.all.map(it => it.by_two)) }
+  spell(here.admin, second, SecondWord.all.map(it => it.by_third))
+  Workshops { first: here.id, second, admin: here.admin, cy: here.cy, di }
+}
+
+fn workshops() -> Workshops {
+  here = before_closing()
+  here.admin.send(Server.rounds.close(here.second))
+  here
+}
+
+const first_option = "First words, closed Mar 1, 2027"
+const second_option = "Second, closed Mar 1, 2027"
+
+// Saves an alphabet as Cy's in First, and gives its address.
+fn Workshops.drafted(self, alphabet: Alphabet) -> Text {
+  "/rounds/{@first}/alphabets/{draft(@cy, @first, alphabet)}"
+}
+
+fn Workshops.saved_in(self, round_id: Str) -> List<Alphabet> {
+  @admin.send(Server.alphabets.list(round_id)).map(it => it.alphabet)
+}
+
+fn begin_copy(tab: BrowserTab, option: Str) {
+  tab.click("Make a copy")
+  tab.type("What will you call it?", "Copy")
+  tab.type("Round", option)
+}
+
+// Di copies the alphabet at this address to Second, and is left in the editor.
+fn Workshops.copy_to_second(self, address: Str) -> BrowserTab {
+  tab = @di.open_tab(address)
+  begin_copy(tab, second_option)
+  tab.click("Create alphabet")
+  tab
+}
+
+fn named_sounds(tab: BrowserTab) -> List<Text> {
+  tab.texts(css("dialog [role=status] p")).flat_map(
+    line => line.split(' ').list().filter_map(it => it.cut('/').1?.cut('/').0).map(it => Text(it))
+  )
+}
+
+// ## The dialog
+
+test "a copy may go to any closed round, and the dialog names the sounds that the original lacks"
+    with scenarios, test_tabs {
+  play(() => {
+    here = before_closing()
+    _ = (opened_round(here.admin, "yes = e", title: "Open"), new_round(here.admin, title: "Next"))
+    address = here.drafted(school())
+    early = here.admin.open_tab(address)
+    early.click("Make a copy")
+    expect early.is_visible("What will you call it?") and early.count(css("select")) == 0
+    early.close()
+
+    wait(48h)
+    here.admin.send(Server.rounds.close(here.second))
+    tab = here.admin.open_tab(address)
+    tab.click("Make a copy")
+    expect tab.texts(css("option")) == ["Second, closed Mar 3, 2027", first_option]
+    expect tab.value("Round") == here.first and named_sounds(tab).is_empty()
+    tab.type("Round", "Second, closed Mar 3, 2027")
+    expect tab.texts(css("dialog [role=status] p")) == [
+      "“School” lacks /m/ and /ʃ/, which will start as in a new alphabet. Check the letters in the editor.",
+    ]
+    tab.type("Round", first_option)
+    expect named_sounds(tab).is_empty()
+  })
+}
+
+test "rounds go as on the Rounds screen, whichever closed last, and sounds go by symbol"
+    with scenarios, test_tabs {
+  play(() => {
+    here = before_closing()
+    third = opened_round(here.admin, "yes = z ã a b", title: "Third")
+    spell(here.admin, third, ["z|an|a|b"])
+    for id in [third, copy here.second] { here.admin.send(Server.rounds.close(id)) }
+    tab = here.di.open_tab("/")
+    expect tab.texts(css("li h2")) == ["Third", "Second", "First words"]
+    tab.visit(here.drafted(school()))
+    begin_copy(tab, "Third, closed Mar 1, 2027")
+    expect tab.texts(css("option")) == ["Third, closed Mar 1, 2027", second_option, first_option]
+    expect named_sounds(tab) == ["ã", "b", "z"]
+
+    tab.click("Cancel")
+    tab.click("Make a copy")
+    expect tab.value("Round") == here.first and named_sounds(tab).is_empty()
+  })
+}
+
+test "a refused copy keeps its name and round, and only that round's alphabets count toward ten"
+    with scenarios, test_tabs {
+  set_time_limit(2m)
+  play(() => {
+    here = workshops()
+    address = here.drafted(school())
+    for _ in 0..10 {
+      _ = draft(here.cy, here.second, alphabet_of("Full", "a=a,e=e,i=i,k=k,m=m,s=s,ʃ=x,ʔ='"))
+      _ = draft(here.di, here.first, school())
+    }
+
+    tab = here.cy.open_tab(address)
+    begin_copy(tab, second_option)
+    tab.click("Create alphabet")
+    expect tab.texts(css("dialog .field-error"))
+      == ["You have 10 alphabets in this round. Delete one first."]
+    expect tab.value("What will you call it?") == "Copy" and tab.value("Round") == here.second
+    expect here.saved_in(here.first).size == 11 and here.saved_in(here.second).size == 10
+
+    tab.type("Round", first_option)
+    expect tab.count(css("dialog :is(.field-error, .form-error)")) == 0
+    tab.click("Create alphabet")
+    expect tab.address().starts_with("/rounds/{here.first}/") and tab.value("Name") == "Copy"
+    expect here.saved_in(here.first)[11..] == [Alphabet { ..school(), name: "Copy" }]
+
+    _ = here.copy_to_second(address)
+    expect here.saved_in(here.second)[10..].map(it => it.name) == ["Copy"]
+  })
+}
+
+// ## The copy
+
+test "School's copy is an ordinary alphabet of Second, and is the same after a restart"
+    with scenarios, test_tabs {
+  set_time_limit(2m)
+  play(() => {
+    here = workshops()
+    tab = here.copy_to_second(here.drafted(school()))
+    [made] = here.di.send(Server.alphabets.list(here.second)) else panic("there's one copy")
+    expect made.author == "di" and made.may_change
+    expect tab.address() == "/rounds/{here.second}/alphabets/{made.id}/edit"
+    if each(false, true) {
+      kill()
+      start([])
+      tab.reload()
+    }
+
+    expect tab.value("Letters for m") == "m" and tab.value("Letters for ʃ") == "x"
+    expect places_in(tab) == ["before /e/ or /i/", "at the start"]
+    expect tab.texts(css(".choices .badge")) == ["Never used"]
+    expect tab.texts(css(".choice:last-child > .line :is(.sound, .badge)")) == ["ʔ", "Never used"]
+    expect tab.texts(css(".choice:nth-child(4) .suggestions button"))
+      == ["k 67%", "c 33%", "k 67%", "qu 33%"]
+
+    tab.click("Cancel")
+    expect spellings(tab) == "cama quema xic iqui iqui sax"
+    expect figures(tab) == "49 of 63 78%, 6 of 18 33%, 1 pair"
+    expect alikes(tab) == ["iqui", "up", "ant", "A sound that tells them apart isn't written."]
+    expect tab.texts(css(".chart > li:nth-child(4) :is(.letter, small)"))
+      == ["c", "bed", "qu", "burn"]
+  })
+}
+
+test "a copy's exceptions keep their order" with scenarios, test_tabs {
+  set_time_limit(2m)
+  play(() => {
+    here = workshops()
+    for (original, spelled, fit) in [
+      (school(for_k: [qu(), k_at_start()]), "kama quema", "50 of 63 79%, 7 of 18 39%"),
+      (school(for_k: [k_at_start(), qu()]), "kama kema", "51 of 63 81%, 8 of 18 44%"),
+    ] {
+      tab = here.copy_to_second(here.drafted(original))
+      tab.click("Cancel")
+      expect spellings(tab) == "{spelled} xic iqui iqui sax" and figures(tab) == "{fit}, 1 pair"
+    }
+  })
+}
+
+test "an exception loses the sounds that the round lacks, and never matches more for it"
+    with scenarios, test_tabs {
+  play(() => {
+    here = workshops()
+    for_k = [
+      exception("q", before: "w"),
+      exception("kk", after: "#", before: "o"),
+      exception("g", after: "o w", before: "a"),
+      exception("qu", before: "e o i"),
+      exception("ck", before: "# o"),
+      exception("z", after: "s w"),
+    ]
+
+    tab = here.copy_to_second(here.drafted(school(for_k: for_k)))
+    expect places_in(tab) == ["before /e/ or /i/", "at the end", "after /s/", "at the start"]
+    expect tab.texts(css(".choice:nth-child(4) li:nth-child(3) .badge")) == ["Never used"]
+    tab.click("Save")
+    expect spellings(tab) == "cama quema xick iqui iqui sax"
+  })
+}
+
+test "a copy that's copied back spells First's words as School does" with scenarios, test_tabs {
+  set_time_limit(2m)
+  play(() => {
+    here = workshops()
+    tab = here.copy_to_second(here.drafted(school()))
+    tab.click("Cancel")
+    begin_copy(tab, first_option)
+    expect named_sounds(tab) == ["o", "w"]
+    tab.click("Create alphabet")
+    expect tab.value("Letters for o") == "o" and tab.value("Letters for w") == "u"
+    tab.click("Cancel")
+    expect spellings(tab) == "casa queso aqui quis coco cuis a'a i i sac"
+    expect figures(tab) == school_figures
+    expect here.saved_in(here.first) == [school(), Alphabet { ..school(), name: "Copy" }]
+  })
+}
+
+test "changing a copy doesn't reach School, and deleting School doesn't reach the copy"
+    with scenarios, test_tabs {
+  set_time_limit(2m)
+  play(() => {
+    here = workshops()
+    address = here.drafted(school())
+    tab = here.copy_to_second(address)
+    tab.type("Letters for k", "k")
+    tab.click("Save")
+    expect here.saved_in(here.first) == [school()]
+    changed = here.saved_in(here.second)
+
+    author = here.cy.open_tab(address)
+    for button in ["Alphabet options", "Delete alphabet", "Delete"] { author.click(button) }
+    expect here.saved_in(here.first).is_empty() and here.saved_in(here.second) == changed
+    tab.reload()
+    expect spellings(tab) == "kama quema xik iqui iqui sax"
+  })
+}
