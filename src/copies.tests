@@ -1,7 +1,10 @@
 // Copying an alphabet to another round. First is the round in exceptions.tests, with its School.
-import test_tabs { BrowserTab, css, role }
+import calls { Seen }
+import tasks
+import test_tabs { BrowserTab, css }
 import server/scenarios { TestClient, kill, start, wait }
 import ../share/alphabet { Alphabet }
+import ../share/copying { copied_to }
 import ./alphabets { alphabet_of, draft }
 import ./exceptions {
   alikes, exception, figures, k_at_start, places_in, qu, school, school_figures, spellings, town,
@@ -11,6 +14,7 @@ import ./main { play }
 import ./people { invited }
 import ./rounds { new_round, opened_round }
 import ./spelling { spell }
+import ./results
 
 // `first` and `second` are the rounds' ids. Cy and Di are on the committee.
 data Workshops { first: Text, second: Text, admin: TestClient, cy: TestClient, di: TestClient }
@@ -39,6 +43,8 @@ fn workshops() -> Workshops {
   here.admin.send(Server.rounds.close(here.second))
   here
 }
+
+fn for_second() -> Alphabet { alphabet_of("Plain", "a=a,e=e,i=i,k=k,m=m,s=s,ʃ=x,ʔ='") }
 
 const first_option = "First words, closed Mar 1, 2027"
 const second_option = "Second, closed Mar 1, 2027"
@@ -93,7 +99,7 @@ test "a copy may go to any closed round, and the dialog names the sounds that th
     expect tab.value("Round") == here.first and named_sounds(tab).is_empty()
     tab.type("Round", "Second, closed Mar 3, 2027")
     expect tab.texts(css("dialog [role=status] p")) == [
-      "“School” lacks /m/ and /ʃ/, which will start as in a new alphabet. Check the letters in the editor.",
+      "The original lacks /m/ and /ʃ/, which will start as in a new alphabet. Check the letters in the editor.",
     ]
     tab.type("Round", first_option)
     expect named_sounds(tab).is_empty()
@@ -127,7 +133,7 @@ test "a refused copy keeps its name and round, and only that round's alphabets c
     here = workshops()
     address = here.drafted(school())
     for _ in 0..10 {
-      _ = draft(here.cy, here.second, alphabet_of("Full", "a=a,e=e,i=i,k=k,m=m,s=s,ʃ=x,ʔ='"))
+      _ = draft(here.cy, here.second, for_second())
       _ = draft(here.di, here.first, school())
     }
 
@@ -253,5 +259,80 @@ test "changing a copy doesn't reach School, and deleting School doesn't reach th
     expect here.saved_in(here.first).is_empty() and here.saved_in(here.second) == changed
     tab.reload()
     expect spellings(tab) == "kama quema xik iqui iqui sax"
+  })
+}
+
+// ## When things go wrong
+
+test "a refused copy can be tried again once there's room, with or without a choice of round"
+    with scenarios, test_tabs {
+  set_time_limit(2m)
+  play(() => {
+    here = if each(true, false) { workshops() } else { before_closing() }
+    ids = List.filled_by(10, _ => draft(here.cy, here.first, school()))
+    tab = here.cy.open_tab("/rounds/{here.first}/alphabets/{ids[0]}")
+    tab.click("Make a copy")
+    tab.type("What will you call it?", "Copy")
+    tab.click("Create alphabet")
+    expect tab.texts(css("dialog :is(.field-error, .form-error)"))
+      == ["You have 10 alphabets in this round. Delete one first."]
+
+    here.cy.send(Server.alphabets.delete(here.first, ids[9], Seen.of(school())))
+    wait(1s)
+    tab.click("Create alphabet")
+    expect here.saved_in(here.first)[9..].map(it => it.name) == ["Copy"]
+  })
+}
+
+test "a bad network makes just one copy, and loses neither the name nor the round"
+    with scenarios, test_tabs {
+  set_time_limit(2m)
+  play(() => {
+    here = workshops()
+    tab = here.di.open_tab(here.drafted(school()))
+    begin_copy(tab, second_option)
+    tab.set_network(:offline)
+    tab.click("Create alphabet")
+    wait(1m)
+    expect tab.count(css("dialog .form-error")) == 1 and here.saved_in(here.second).is_empty()
+    expect tab.value("What will you call it?") == "Copy" and tab.value("Round") == here.second
+
+    tab.set_network(:ok)
+    wait(1m)
+    tab.set_network(:lost_reply(1))
+    tab.click("Create alphabet")
+    wait(1m)
+    expect tab.value("Letters for ʃ") == "x"
+    expect here.saved_in(here.second).size == 1 and here.saved_in(here.first) == [school()]
+  })
+}
+
+test "closing the dialog while it waits for the round's tallies makes no copy"
+    with scenarios, test_tabs {
+  play(() => {
+    here = workshops()
+    address = here.drafted(school())
+    tab = here.di.open_tab(address)
+    begin_copy(tab, second_option)
+    tab.set_network(:late_reply(1s), only: here.second)
+    tab.click("Create alphabet")
+    tab.press("escape")
+    wait(1m)
+    expect tab.address() == address and here.saved_in(here.second).is_empty()
+  })
+}
+
+test "of two copies that would each be someone's tenth, just one is made" with scenarios {
+  play(() => {
+    here = workshops()
+    for _ in 0..9 { _ = draft(here.cy, here.second, for_second()) }
+    sent = Alphabet {
+      name: "Copy",
+      choices: copied_to(school().choices, here.cy.send(Server.results.of_round(here.second))),
+    }
+
+    replies = tasks.map_index(2, _ => here.cy.post_call(Server.alphabets.create(here.second, sent)))
+    expect replies.count(reply => reply.contains("Delete one first")) == 1
+    expect here.saved_in(here.second)[9..] == [sent]
   })
 }

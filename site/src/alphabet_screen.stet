@@ -12,7 +12,7 @@ import ./chart { Chart }
 import ./fit_figures { FitFigures }
 import ./layout { Shell }
 import ./look_alike_list { LookAlikeList }
-import ./new_alphabet { CopyDialog }
+import ./new_alphabet { NewAlphabetDialog }
 
 view AlphabetScreen(round_id: Text, id: Text) at "/rounds/{round_id}/alphabets/{id}" in Shell {
   live candidate = await Server.alphabets.one(round_id, id)
@@ -86,10 +86,11 @@ view Actions(round_id: Text, candidate: ShownCandidate, listed: [ShownRound]) {
     </menus.Menu>
   </div>
   if @is_copying {
-    <CopyDialog
+    <NewAlphabetDialog
       round_id={round_id}
-      original={candidate.alphabet}
-      closed={listed.filter(round => round.stage is :closed)}
+      choices={candidate.alphabet.choices}
+      origin="the letters of “{candidate.alphabet.name}”"
+      offered={listed.filter(round => round.stage is :closed)}
       on.close={@is_copying = false}
     />
   }
