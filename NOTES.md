@@ -53,7 +53,7 @@ A *round* is one list of test words. It's prepared, then open for spelling, and 
 - Words look alike if their whole spellings match, ignoring encoding, invisible characters, the kind or number of spaces, and twins. An i looks like a dotless ı when both have an accent above. Words that also sound the same are reported too. Three or more are shown together, and counted in pairs.
 - The twins are ' with ’ (U+2019), ʼ (U+02BC) and the saltillo ꞌ (U+A78C); ‘ with the ʻokina; the colon, ! and | with the letters of those shapes; the hyphens; ə with a turned e; g with the phonetic ɡ; and Đ with capital eth and African D. So are these Latin letters with the Cyrillic or Greek ones of the same shape: a c e h i j o p q s w x y ə ɛ ɩ æ ɵ ʒ, and A B C E H I J K M N O P Q S T W X Y Z Ə Ɛ Æ Ɵ. There are no others, so "rn" isn't "m", and "l" isn't "I".
 - Invisible characters are always ignored, even a joiner that changes a shape in Persian or Mongolian script.
-- "Where they differ" lists a sound that two alphabets write differently in any place, even with twins, since a committee may be choosing between them. It shows their exceptions, and each one's percentage over all of that sound's places. Its Sound column is only as wide as it needs to be, and the alphabets share the rest.
+- "Where they differ" lists a sound that two alphabets write differently in any place, even with twins, since a committee may be choosing between them. It shows their exceptions, and each one's percentage over all of that sound's places. Its Sound column stays narrow, so a long symbol wraps. The alphabets share the rest, and one with exceptions gets nearly twice as much as one without.
 - An alphabet may leave a sound unwritten, or give two sounds the same letters. Spaces around its letters are ignored.
 - A new alphabet starts with the first row of each sound's tally that fits in a box, as that row is shown, or else with the sound's own symbol. Letters can grow too long for a box when they're normalized, as seven क़ (U+0958) do. A symbol with a control character can't go in a box, which then starts empty. It starts with no exceptions.
 - Unsaved changes to an alphabet, with its exceptions, stay on that device, for their author alone, until they're saved or canceled. An unsaved spelling isn't kept in that way, since it's private.

@@ -248,6 +248,49 @@ test "two alphabets are compared with their exceptions, over all of a sound's pl
   })
 }
 
+// Browsers lay out in fractions of a pixel.
+fn column_widths(tab: BrowserTab) -> List<F64> {
+  tab.bounding_boxes(css("th")).map(it => it.width.round())
+}
+
+test "Sound stays narrow, and the alphabets get the rest of the width" with scenarios, test_tabs {
+  set_time_limit(2m)
+  play(() => {
+    other = each(plain(), school(for_k: [k_at_start(), qu()]))
+    tab = town().differences(Alphabet { ..other, name: "A long name ".repeat(6) }, school())
+    tab.resize(1280, 800)
+    expect tab.texts(css("th"))[..2] == ["Sound", "School"]
+    [for_sound, for_school, for_other] = column_widths(tab) else panic("there are three columns")
+    expect for_sound == 80.0 and for_school >= for_other > 300.0
+    expect not tab.overflows_horizontally(css(".data-table"))
+
+    tab.resize(390, 800)
+    expect column_widths(tab)[..2] == [80.0, 220.0]
+    expect not tab.overflows_horizontally(css("html, td, td .where"))
+  })
+}
+
+test "the longest symbol and a long exception aren't cut off, however many alphabets there are"
+    with scenarios, test_tabs {
+  play(() => {
+    admin = signed_in("admin")
+    long = "mmmmmmmm"
+    id = opened_round(admin, "one = {long} a e i o u")
+    spell(admin, id, ["m|a|e|i|o|u"])
+    admin.send(Server.rounds.close(id))
+    simple = alphabet_of("Simple", "a=a,e=e,i=i,{long}=m,o=o,u=u")
+    wordy = exception("mb", after: "# a e i {long} o u", before: "# a e i {long} o u")
+    for _ in 0..9 { _ = draft(admin, id, simple) }
+    _ = draft(admin, id, with_exceptions(simple, long, [wordy]))
+    tab = admin.open_tab("/rounds/{id}/alphabets")
+    for width in [1280, 390] {
+      tab.resize(width, 800)
+      expect column_widths(tab) == [80.0] + List.filled(9, 120.0) + [220.0]
+      expect not tab.overflows_horizontally(css("html, td, td .where"))
+    }
+  })
+}
+
 test "alphabets don't differ if they reach the same letters in every place"
     with scenarios, test_tabs {
   play(() => {

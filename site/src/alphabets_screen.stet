@@ -80,12 +80,15 @@ data Row { sound: Text }
 Row is fields.Fields
 
 // The table cuts off whatever doesn't fit in a column, so one with exceptions is wider, and wraps.
+fn least_width(candidate: ShownCandidate) -> data_table.Width {
+  if candidate.alphabet.choices.any(choice => not choice.exceptions.is_empty()) { 220 } else { 120 }
+}
+
 fn column_for(candidate: ShownCandidate) -> data_table.Column {
-  has_exceptions = candidate.alphabet.choices.any(choice => not choice.exceptions.is_empty())
   data_table.column(
     candidate.id,
     candidate.alphabet.name,
-    width: if has_exceptions { 220 } else { none },
+    width: least_width(candidate),
     cell_class: "wrap",
     has_data: false,
   )
@@ -100,7 +103,8 @@ view Differences(candidates: [ShownCandidate], found: Results) {
     )
   })
 
-  live columns = [data_table.column("sound", "Sound", sortable: false)] + candidates.map(column_for)
+  live columns = [data_table.column("sound", "Sound", sortable: false, width: 80)] + candidates.map(column_for)
+  live all_widths = candidates.sum(it => Int(least_width(it)))
   live table = data_table.table(@rows, row => row.sound, @columns, is_paged: false)
 
   <section>
@@ -115,6 +119,16 @@ view Differences(candidates: [ShownCandidate], found: Results) {
       cards={false}
       class="pin-first"
     >
+      // Percentages give all the spare room to the alphabets, and none to Sound.
+      view header(index, column) {
+        if candidates.first_where(it => it.id == column.field) is some(candidate) {
+          <th class="name" scope="col" style.width="{100.0 * F64(least_width(candidate)) / F64(@all_widths)}%">
+            {column.label}
+          </th>
+        } else {
+          <data_table.Header table={@table} index={index} column={column}/>
+        }
+      }
       view cell(row, field) {
         if candidates.first_where(it => it.id == field) is some(candidate) {
           <ChoiceCell
