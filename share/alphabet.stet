@@ -36,7 +36,7 @@ fn Side.allows(self, neighbor: Sound?) -> Bool {
 pub fn Exception.has_side(self) -> Bool { not (@left.is_empty() and @right.is_empty()) }
 
 // One with no side is still being written in the editor, so it matches nowhere.
-fn Exception.matches(self, neighbors: Neighbors) -> Bool {
+pub fn Exception.matches(self, neighbors: Neighbors) -> Bool {
   @has_side() and @left.allows(neighbors.left) and @right.allows(neighbors.right)
 }
 

@@ -1,17 +1,48 @@
 // Copying an alphabet to another round, which may have other sounds.
-import ./alphabet { Choice, Exception, Side }
+import ./alphabet { Choice, Exception, Side, piece }
 import ./fit { most_common }
 import ./tally { Results }
-import ./word { Sound, Word, inventory }
+import ./word { Neighbors, Sound, Word, inventory }
 
 // The sounds of these words that the original has no letters for, in the order of their symbols.
 pub fn lacking(original: [Choice], words: [Word]) -> List<Sound> {
+  claim every sound: Sound {
+    result.has(sound)
+      == (not has_sound(original, sound) and any word in words { word.sounds.has(sound) })
+  }
+
   inventory(words).filter(sound => not original.any(choice => choice.sound == sound))
 }
 
 // The original's choices, for the round that has these results. A sound that it lacks starts as in
 // a new alphabet.
 pub fn copied_to(original: [Choice], found: Results) -> List<Choice> {
+  claim result.size == found.sounds.size
+    and every i, tally in found.sounds { result[i].sound == tally.sound }
+
+  // A sound that both rounds have is written as the original would, wherever it is in a test word.
+  claim every tally in found.words {
+    if are_in(tally.word.sounds, found) {
+      every i, sound in tally.word.sounds {
+        if has_sound(original, sound) {
+          piece(result, tally.word, i) == piece(original, tally.word, i)
+        }
+      }
+    }
+  }
+
+  // Any other starts as in a new alphabet.
+  claim every i, choice in result {
+    if not has_sound(original, choice.sound) { choice == most_common(found)[i] }
+  }
+
+  // No exception names a sound that the round lacks, for which the server would refuse the copy.
+  claim every choice in result {
+    every it in choice.exceptions {
+      are_in(it.left.sounds, found) and are_in(it.right.sounds, found)
+    }
+  }
+
   sounds = Set.of(found.sounds.map(tally => tally.sound))
   most_common(found).map(fresh => {
     kept = original.first_where(choice => choice.sound == fresh.sound) else return copy fresh
@@ -21,6 +52,18 @@ pub fn copied_to(original: [Choice], found: Results) -> List<Choice> {
 
 // An exception may name only its round's sounds.
 fn choice_within(choice: Choice, sounds: Set<Sound>) -> Choice {
+  claim result.sound == choice.sound
+  claim every it in result.exceptions { names_only(it, sounds) }
+  claim every at: Neighbors {
+    if are_among(at, sounds) { result.letters_at(at) == choice.letters_at(at) }
+  }
+
+  prove every at: Neighbors {
+    if are_among(at, sounds) { keeps_first_match(choice.exceptions, sounds, at) }
+  } by {
+    first_match_is_kept(choice.exceptions, sounds, at)
+  }
+
   Choice { ..choice, exceptions: choice.exceptions.filter_map(it => exception_within(it, sounds)) }
 }
 
@@ -34,4 +77,50 @@ fn exception_within(exception: Exception, sounds: Set<Sound>) -> Exception? {
 fn side_within(side: Side, sounds: Set<Sound>) -> Side? {
   kept = Side { ..side, sounds: side.sounds.filter(sound => sounds.has(sound)) }
   if kept.is_empty() and not side.is_empty() { none } else { kept }
+}
+
+// ## What the claims mean
+
+spec fn has_sound(choices: [Choice], sound: Str) -> Bool {
+  any choice in choices { choice.sound == sound }
+}
+
+spec fn are_in(sounds: [Sound], found: Results) -> Bool {
+  every sound in sounds {
+    any tally in found.sounds { tally.sound == sound }
+  }
+}
+
+// ## The steps
+
+spec fn names_only(exception: Exception, sounds: Set<Sound>) -> Bool {
+  every sound in exception.left.sounds { sounds.has(sound) }
+    and every sound in exception.right.sounds { sounds.has(sound) }
+}
+
+spec fn are_among(neighbors: Neighbors, sounds: Set<Sound>) -> Bool {
+  (if neighbors.left is some(left) { sounds.has(left) })
+    and (if neighbors.right is some(right) { sounds.has(right) })
+}
+
+spec fn keeps_first_match(exceptions: [Exception], sounds: Set<Sound>, at: Neighbors) -> Bool {
+  kept = exceptions.filter_map(it => exception_within(it, sounds))
+  kept.first_where(it => it.matches(at))?.letters
+    == exceptions.first_where(it => it.matches(at))?.letters
+}
+
+proof fn first_match_is_kept(exceptions: [Exception], sounds: Set<Sound>, at: Neighbors) {
+  claim if are_among(at, sounds) { keeps_first_match(exceptions, sounds, at) }
+
+  if exceptions.size > 0 {
+    matches_alike(exceptions[exceptions.size - 1], sounds, at)
+    first_match_is_kept(exceptions[..exceptions.size - 1], sounds, at)
+  }
+}
+
+proof fn matches_alike(exception: Exception, sounds: Set<Sound>, at: Neighbors) {
+  claim if are_among(at, sounds) {
+    exception.matches(at)
+      == (exception_within(exception, sounds) is some(kept) and kept.matches(at))
+  }
 }

@@ -36,6 +36,14 @@ export mutation create(
   round_id: Text,
   alphabet: Alphabet,
 ) -> Text {
+  // It adds just what was sent, as the user's own, and changes nothing else.
+  claim if succeeds {
+    (old db).candidates.row((round_id, result)) is none
+      and db.candidates.row((round_id, result)) == Candidate { author_id: user.id, alphabet }
+      and db.candidates.differs_only_at(old db.candidates, (round_id, result))
+      and identical(db, State { ..old db, candidates: db.candidates })
+  }
+
   check_alphabet(access.closed_round(db, user, round_id, :draft_alphabets), alphabet)
   own = access.candidates(db, user, round_id).count(((_, saved)) => access.may_change(user, saved))
   if own >= max_per_author {

@@ -103,7 +103,8 @@ view Differences(candidates: [ShownCandidate], found: Results) {
     )
   })
 
-  live columns = [data_table.column("sound", "Sound", sortable: false, width: 80)] + candidates.map(column_for)
+  live columns =
+    [data_table.column("sound", "Sound", sortable: false, width: 80)] + candidates.map(column_for)
   live all_widths = candidates.sum(it => Int(least_width(it)))
   live table = data_table.table(@rows, row => row.sound, @columns, is_paged: false)
 
@@ -122,7 +123,11 @@ view Differences(candidates: [ShownCandidate], found: Results) {
       // Percentages give all the spare room to the alphabets, and none to Sound.
       view header(index, column) {
         if candidates.first_where(it => it.id == column.field) is some(candidate) {
-          <th class="name" scope="col" style.width="{100.0 * F64(least_width(candidate)) / F64(@all_widths)}%">
+          <th
+            class="name"
+            scope="col"
+            style.width="{100.0 * F64(least_width(candidate)) / F64(@all_widths)}%"
+          >
             {column.label}
           </th>
         } else {

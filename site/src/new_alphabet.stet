@@ -29,7 +29,11 @@ pub view NewAlphabetDialog(
     to = copy @chosen_id
     alphabet = Alphabet {
       name,
-      choices: if to == round_id { choices } else { copied_to(choices, await Server.results.of_round(to)) },
+      choices: if to == round_id {
+        choices
+      } else {
+        copied_to(choices, await Server.results.of_round(to))
+      },
     }
 
     // A refusal is about that round, so it's shown under the choice, until another is made.
@@ -52,7 +56,9 @@ pub view NewAlphabetDialog(
       <h2>"Draft an alphabet"</h2>
       <p>"It starts with {origin}, and you can change any of them."</p>
       <Field label="What will you call it?" name="name" required autofocus autocomplete="off"/>
-      if @has_choice { <RoundChoice chosen_id={edit @chosen_id} offered={offered} choices={choices}/> }
+      if @has_choice {
+        <RoundChoice chosen_id={edit @chosen_id} offered={offered} choices={choices}/>
+      }
       <footer>
         <button type="button" on.click={cancel()}>"Cancel"</button>
         <button class="primary">"Create alphabet"</button>
