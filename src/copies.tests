@@ -5,6 +5,7 @@ import test_tabs { BrowserTab, css }
 import server/scenarios { TestClient, kill, start, wait }
 import ../share/alphabet { Alphabet }
 import ../share/copying { copied_to }
+import ./account { signed_in }
 import ./alphabets { alphabet_of, draft }
 import ./exceptions {
   alikes, exception, figures, k_at_start, places_in, qu, school, school_figures, spellings, town,
@@ -334,5 +335,51 @@ test "of two copies that would each be someone's tenth, just one is made" with s
     replies = tasks.map_index(2, _ => here.cy.post_call(Server.alphabets.create(here.second, sent)))
     expect replies.count(reply => reply.contains("Delete one first")) == 1
     expect here.saved_in(here.second)[9..] == [sent]
+  })
+}
+
+// ## The largest rounds
+
+// A closed round with 200 words of 16 sounds, whose 80 symbols are numbered from `lowest`.
+fn largest_round(admin: TestClient, title: Str, lowest: Int) -> (Text, List<Text>) {
+  sounds = List.filled_by(80, n => "s{lowest + n}")
+  lines = List.filled_by(200, w => {
+    "word = {List.filled_by(16, i => sounds[(w + i * (1 + w / 80)) % 80][..]).join(" ")}"
+  })
+
+  id = opened_round(admin, lines.join("\n"), title: title)
+  spell(admin, id, ["{"e|".repeat(15)}e"])
+  admin.send(Server.rounds.close(id))
+  (id, sounds)
+}
+
+test "an alphabet that's full of exceptions is copied between the largest rounds"
+    with scenarios, test_tabs {
+  set_time_limit(5m)
+  play(() => {
+    admin = signed_in("admin")
+    (first, old_sounds) = largest_round(admin, "First words", 100)
+    (second, new_sounds) = largest_round(admin, "Second", 178)
+    anywhere = "# {old_sounds.join(" ")}"
+    var full = alphabet_of("Full", old_sounds.map(it => "{it}=a").join(","))
+    for sound in old_sounds {
+      full = with_exceptions(
+        full,
+        sound,
+        List.filled(6, exception("x", after: anywhere, before: anywhere)),
+      )
+    }
+
+    tab = admin.open_tab("/rounds/{first}/alphabets/{draft(admin, first, full)}")
+    begin_copy(tab, second_option)
+    expect named_sounds(tab) == new_sounds[2..]
+    tab.resize(390, 800)
+    expect not tab.overflows_horizontally(css("dialog"))
+    tab.click("Create alphabet")
+    expect tab.address().starts_with("/rounds/{second}/")
+    expect places_in(tab) == List.filled(
+      12,
+      Text("at the start or after /s178/ or /s179/, and at the end or before /s178/ or /s179/"),
+    )
   })
 }
