@@ -80,4 +80,4 @@ A *round* is one list of test words. It's prepared, then open for spelling, and 
 - An exception's sides lose the sounds that the copy's round lacks. If that leaves a side with nothing, the exception could never match there, so it's left out.
 - A sound that the original lacks starts as in a new alphabet for that round. The dialog names those sounds as soon as a round is chosen, in the order of "By symbol".
 - A copy is an ordinary alphabet of its round, and has no link to the original.
-- If a copy is refused, the dialog says why, and keeps the name and the round.
+- If a copy is refused, the dialog says why, and keeps the name and the round. The reason goes once another round is chosen.
