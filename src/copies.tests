@@ -127,6 +127,20 @@ test "rounds go as on the Rounds screen, whichever closed last, and sounds go by
   })
 }
 
+test "the name and the chosen round stay while other rounds close" with scenarios, test_tabs {
+  play(() => {
+    here = workshops()
+    tab = here.di.open_tab(here.drafted(school()))
+    begin_copy(tab, second_option)
+    third = opened_round(here.admin, "yes = e", title: "Third")
+    spell(here.admin, third, ["e"])
+    here.admin.send(Server.rounds.close(third))
+    wait(2s)
+    expect tab.count(css("option")) == 3 and named_sounds(tab) == ["m", "ʃ"]
+    expect tab.value("What will you call it?") == "Copy" and tab.value("Round") == here.second
+  })
+}
+
 test "a refused copy keeps its name and round, and only that round's alphabets count toward ten"
     with scenarios, test_tabs {
   set_time_limit(2m)

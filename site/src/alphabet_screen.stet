@@ -7,17 +7,15 @@ import widgets/menus
 import ../../share/alphabet { spell }
 import ../../src/alphabets { ShownCandidate }
 import ../../src/results
-import ../../src/rounds { ShownRound }
 import ./chart { Chart }
 import ./fit_figures { FitFigures }
 import ./layout { Shell }
 import ./look_alike_list { LookAlikeList }
-import ./new_alphabet { NewAlphabetDialog }
+import ./new_alphabet { CopyDialog }
 
 view AlphabetScreen(round_id: Text, id: Text) at "/rounds/{round_id}/alphabets/{id}" in Shell {
   live candidate = await Server.alphabets.one(round_id, id)
   live found = await Server.results.of_round(round_id)
-  live listed = await Server.rounds.list()
   live shown = @candidate.alphabet
   live words = @found.test_words()
 
@@ -32,7 +30,7 @@ view AlphabetScreen(round_id: Text, id: Text) at "/rounds/{round_id}/alphabets/{
       <h1>{@shown.name}</h1>
       <p>"A candidate alphabet by {@candidate.author}"</p>
     </hgroup>
-    <Actions round_id={round_id} candidate={@candidate} listed={@listed}/>
+    <Actions round_id={round_id} candidate={@candidate}/>
   </header>
   if not @shown.note.is_blank() { <p class="note">{@shown.note}</p> }
   <div class="beside">
@@ -57,7 +55,7 @@ view AlphabetScreen(round_id: Text, id: Text) at "/rounds/{round_id}/alphabets/{
   </div>
 }
 
-view Actions(round_id: Text, candidate: ShownCandidate, listed: [ShownRound]) {
+view Actions(round_id: Text, candidate: ShownCandidate) {
   live decision = calls.deciding_on(candidate.alphabet)
   var is_copying = false
 
@@ -86,12 +84,6 @@ view Actions(round_id: Text, candidate: ShownCandidate, listed: [ShownRound]) {
     </menus.Menu>
   </div>
   if @is_copying {
-    <NewAlphabetDialog
-      round_id={round_id}
-      choices={candidate.alphabet.choices}
-      origin="the letters of “{candidate.alphabet.name}”"
-      offered={listed.filter(round => round.stage is :closed)}
-      on.close={@is_copying = false}
-    />
+    <CopyDialog round_id={round_id} original={candidate.alphabet} on.close={@is_copying = false}/>
   }
 }

@@ -67,6 +67,18 @@ pub view NewAlphabetDialog(
   </dialog.Dialog>
 }
 
+pub view CopyDialog(round_id: Text, original: Alphabet, on.close) {
+  live listed = Server.rounds.list()
+
+  <NewAlphabetDialog
+    round_id={round_id}
+    choices={original.choices}
+    origin="the letters of “{original.name}”"
+    offered={(@listed else []).filter(round => round.stage is :closed)}
+    on.close={on.close()}
+  />
+}
+
 view RoundChoice(edit chosen_id: Text, offered: [ShownRound], choices: [Choice]) {
   live chosen = offered.first_where(round => round.id == @chosen_id)
     else panic("a closed round is never deleted")
