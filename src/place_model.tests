@@ -1,6 +1,5 @@
 // Generates small rounds and alphabets with exceptions, and compares what the app makes of them
 // with a plain model. The model is written from NOTES.md, and calls none of the app's code.
-import arrays
 import ../share/alphabet { Choice, Exception, Side, pieces }
 import ../share/copying { copied_to, lacking }
 import ../share/fit { fit_in, most_common, sound_fit, word_fit }
@@ -262,11 +261,13 @@ test "a copy writes each sound that both rounds have as the original would, and 
   symbols = Symbol.all.filter(symbol => spots.any(it => it.symbol == symbol))
   expect lacking(original, found.test_words())
     == symbols.filter(it => not is_in_original[Int(it)]).map(it => Text(it.name))
+  var trimmed = entries
+  for edit entry in trimmed { entry = entry_among(entry, symbols) }
   expect copied.size == symbols.size
   for i, symbol in symbols {
     expect copied[i]
       == if is_in_original[Int(symbol)] {
-        choices_for(arrays.map(entries, it => entry_among(it, symbols)))[Int(symbol)]
+        choices_for(trimmed)[Int(symbol)]
       } else {
         most_common(found)[i]
       }
