@@ -15,45 +15,56 @@ That needs Node 22.15 or later. Open http://127.0.0.1:8081, and sign in as the f
 NOTES.md has the rules. The server is in src/: start at state.stet for what's saved, and access.stet for who may see it. The page is in site/, and share/ has the tallies, the habits, the fit, the search for look-alikes and the copying between rounds.
 
 ## What's proved, and what's only tested
-`stet prove --thorough` proves the following. It takes the word of Stet's store, sign-in and Unicode library, and says nothing of a call that panics.
+`stet prove --thorough` proves the rules below. It takes the word of Stet's store, sign-in and Unicode library, and says nothing of a call that panics. Two gaps run through them all:
+- **The page is only tested.** The rules are about what's saved and worked out, and not about whether a screen sends what was typed, or shows the answer properly.
+- **What "looks the same" is only tested.** One function, `appearance`, decides that for tallies, fit and look-alikes, and the proofs take its word. It ignores invisible characters, how accents are encoded, and *twins* such as ' and ’. The twins in NOTES.md were listed by hand, so it misses some letters that a font draws alike.
 
 **Privacy** (src/privacy.stet and src/access.stet)
-- Until a round closes, nothing that someone else has written in it makes any difference to the tallies, the download or the download's notice of any round, or to my spellings, the rounds, the alphabets or my account. That holds for every role, and for refusals too. The same is only tested for the Progress and People screens, which may show how many words someone has spelled, and for the replies to changes. Nothing checks how long a reply takes.
-- After it closes, its tallies, download and notice are the same whoever wrote which spelling, given how many people spelled. That doesn't cover what a facilitator can work out with the Progress screen (see NOTES.md).
-- The server opens a spelling for anyone but its writer only if that spelling's own round has closed, and they've been let in.
-- The functions that hand out rounds give none to someone who's waiting, and an unopened one only to a facilitator. The list has all the others. Those that hand out alphabets refuse anyone below the committee. That each route goes through them is only tested.
+- Until a round closes, what someone else has written in it makes no difference to what I'm told, whatever my role. That covers every round's tallies, download and download notice, as well as my spellings, my account, the rounds and the alphabets, even when I'm refused. It's only tested for the replies to changes, and for the People and Progress screens. Nothing checks how long a reply takes.
+- After it closes, its tallies, download and notice show how many people spelled, but not who wrote which spelling. Progress shows a facilitator how many words each person spelled, so they can sometimes still work that out.
+- The server opens a spelling for anyone but its writer only if its round has closed, and they've been let in.
+- Someone who's waiting to be let in gets no rounds, and only a facilitator gets one that hasn't opened. The list of rounds has all the rest. Only the committee and facilitators get alphabets. This is proved of the functions that hand them out, and it's only tested that each route uses those.
 
 **Spellings** (src/spelling.stet)
-- A save that succeeds stores exactly the spelling that was sent, and touches no other. No other route makes one, and its speaker reads back just what was stored, for as long as they're let in. That the page sends what was typed, and that it survives a restart, are only tested.
-- A speaker's save in an open round is accepted if it fits its word, has a letter, and isn't from a screen that's behind. What counts as a letter is only tested.
+- A save that succeeds stores exactly the spelling that was sent, and touches no other. No other route makes one, and its speaker reads back just what was stored, for as long as they're let in. That it survives a restart is only tested.
+- A speaker's save in an open round is accepted if it has an entry for each sound, has a letter, and isn't from an out-of-date screen. What counts as a letter is only tested.
 
 **Changes to the saved data** (src/state.stet). No route can break these. They cover this build's changes, and not rows that another build saved.
 - Only its speaker writes a spelling, only while the round is open, and with an entry for each sound. Nobody deletes one.
 - Only a facilitator changes a round. It only moves forward, its words are fixed once it opens, and it isn't deleted once it has spellings or has closed.
-- Only the committee and facilitators draft alphabets, for a closed round, and each changes only their own. An alphabet has one entry for each of its round's sounds. A sound has up to six exceptions, each of which has a side, and names only the round's sounds.
+- Only the committee and facilitators draft alphabets, for a closed round, and each changes only their own.
+- An alphabet has one entry for each of its round's sounds. A sound has up to six exceptions. Each asks for a neighbor on the left, the right or both, and names only the round's sounds.
 - Only a facilitator sets someone else's name.
 
-**Exceptions** (share/alphabet.stet, share/places.stet and share/unused.stet)
-- Each sound of a word is written by its first matching exception, or else by its usual letters. The proofs of fit and look-alikes below are about that same spelling. That every screen shows it is only tested.
-- Removing an exception that decides no place in the test words changes no word's spelling, and neither of the two fits. Look-alikes go by those spellings, so they stay too. That it doesn't change "Same as" or "Where they differ" is only tested.
-- The places that are listed for an exception are just those that it decides. That "Never used" is shown when there are none, and the habits, suggestions and key words, are only tested.
+**Tallies** (src/results.stet, src/counting.stet and share/tally.stet). A row of a tally counts together the *forms*, or ways of typing, that look the same.
+- Anyone who has been let in gets the tallies of a closed round, which list each of its sounds and words.
+- Each form's count is a plain count of that round's saved spellings, and so is the number of people who spelled. Spaces around a box and an accent's encoding don't make another form, and it's only tested that they never change how a spelling looks. That no two words share an id, which would count their spellings twice, is checked on every change.
+- Each form is in just one row, two share a row exactly when they look the same, and a row's forms add up to its count.
+- A row shows its most common form, or no letter if nothing in it is visible. Rows and forms go with the most common first, and then in Unicode's order.
 
-**Copies** (share/copying.stet and src/alphabets.stet)
-- Given a round's tallies, a copy has an entry for each of their sounds. In the test words, it writes each sound that the original has just as the original would. Any other starts as in a new alphabet, and no exception names a sound that the round lacks. Which exceptions that are never used there it keeps, and that the server accepts it, are only tested.
-- The sounds that are listed for checking are just those of the round that the original lacks. Their order is only tested.
-- Saving a new alphabet or a copy adds just what was sent, as its sender's, and changes no other alphabet, round, spelling or name. The page works out the copy, and that it uses the chosen round and sends it once is only tested. So is the limit of ten.
+**Exceptions** (share/alphabet.stet, share/places.stet and share/unused.stet). A *place* is one sound of one test word.
+- Each place is written by its sound's first matching exception, or else by its usual letters. Fit and look-alikes go by those same letters. Joining them into a word is only tested.
+- The places that are found for an exception are just those that it writes. The habits, suggestions, key words and "Never used" marks are only tested.
+- Removing an exception that writes no place changes no word's spelling, and so no look-alikes and no fit. That it doesn't change "Same as" or "Where they differ" is only tested.
 
-**Tallies and fit** (src/results.stet, src/counting.stet, share/tally.stet and share/fit.stet)
-- Anyone who has been let in gets the tallies of a closed round. They list each of its sounds and words, and each form's count is a plain count of the spellings that are saved for that round, whoever wrote them. So is the number of people who spelled. That no two words share an id, which would count their spellings twice, is checked at run time on every change.
-- Each form is in just one row of its tally, two share a row if and only if they have the same `appearance`, and a row's forms add up to its count. A row shows its most common form, or no letter if its appearance is empty. Rows and forms go with the most common first, and then in Unicode's order. What `appearance` ignores is only tested, and so is that a spelling looks the same as its form.
-- Given how an alphabet spells each word, its fit is the number of tallied spellings with the same `appearance`, out of all of them, where each sound is compared with the letters for its place. So letters that look the same fit the same spellings of a sound. That an alphabet without exceptions gets the figure that its sounds' own tallies give is only tested, and so are the percentages in "Where they differ". That a twin doesn't change the fit of a whole word, and that people who type every sound as the alphabet does also match its word, are only tested. A percentage is less than one point out, and is 100 only for all, and 0 only for none.
-- A new alphabet leaves a sound unwritten only if its tally has a row with no letter, or its symbol can't go in a box. Which letters it starts with is only tested.
+**Fit** (share/fit.stet)
+- An alphabet's fit for sounds is the share of tallied sounds that look the same as it would write them in their places. Its fit for words is the same share of whole words.
+- Letters that look the same fit the same spellings of a sound. That they fit the same whole words is only tested.
+- A percentage is less than one point out, and is 100 only for all, and 0 only for none.
+- A new alphabet leaves a sound unwritten only if someone wrote no letter for it, or its symbol can't go in a box. Which letters it starts with is only tested.
+- These are only tested: the figures in "Where they differ", that an alphabet without exceptions fits as its sounds' own tallies say, and that people who type every sound as an alphabet does also match its word.
 
 **Look-alikes** (share/look_alikes.stet)
-- Given how an alphabet spells each word, every two words that are spelled the same are reported together, and no word is listed twice. More exactly, a pair is reported if and only if the two have the same `appearance`. Joining a word's letters, what `appearance` ignores, the count of pairs and the reasons are only tested. The tests cover each twin, and that no other character has one.
-- The twins are the ones that NOTES.md lists. That list can't be complete, since it was made by hand, and what looks identical depends on the font.
+- Every two test words that an alphabet spells the same are reported together, however their sounds divide.
+- A pair is reported exactly when the two look the same, and no word is listed twice. The count of pairs and the reasons are only tested.
 
-Everything else is only tested, including how sounds and pasted lists are read, the download's rows, which words its notice names, and all of the page. The tests read back every look-alike of a 200-word round from the page, and compare the server with a plain model (src/model.tests). Another (src/place_model.tests) covers exceptions, habits, suggestions, key words, copies and where alphabets differ. `stet test --thorough --scripts` runs them. Some use Chromium, and one script needs Python 3.
+**Copies** (share/copying.stet and src/alphabets.stet)
+- A copy has an entry for each sound of the round that it goes to. In that round's test words, it writes each sound that both rounds have just as the original would. Any other sound starts as in a new alphabet.
+- Its exceptions name no sound that its round lacks. So it may have narrower or fewer exceptions than the original, and copying it back doesn't restore them. It's only tested that it keeps those that its test words don't use.
+- The sounds that the author is asked to check are just those that the original lacks. Their order is only tested.
+- Saving a new alphabet or a copy adds just what was sent, as its sender's, and changes no other alphabet, round, spelling or name. That the server accepts a copy, and the limit of ten, are only tested.
+
+Everything else is only tested, including how sounds and pasted lists are read, the download's rows, and which words its notice names. The tests cover each twin, and that no other character has one. They read back every look-alike of a 200-word round from the page, and compare the server with a plain model (src/model.tests). Another (src/place_model.tests) covers exceptions, habits, suggestions, key words, copies and where alphabets differ. `stet test --thorough --scripts` runs them. Some use Chromium, and one script needs Python 3.
 
 Whoever can read the server's data folder can see who wrote what.
 
