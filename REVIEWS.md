@@ -30,3 +30,33 @@ I ran the built server with Chromium, and scenes for a bad network. These all we
 - **A numbered list is pasted wrongly, and isn't refused.** A word processor's `1.⇥moon = tʃ a ŋ a`, where ⇥ is a tab, is read as a spreadsheet's row. It adds the meaning "1.", with the sounds moon, =, tʃ, a, ŋ and a. The facilitator can see that before opening the round.
 - **The editor's extra keys always type in a box of letters.** Pressing ŋ while in Name adds it to a sound's letters, and pressing a key while searching an exception's side adds it to that exception's. The focus moves there, so the author may notice.
 - **An unsaved spelling is stored on the device.** NOTES.md reads as if it weren't. Type in a box and quit the browser without signing out, and the letters are in the site's IndexedDB as plain text. They were gone once someone else had signed in there.
+
+## 2027-01-09, at 4c91d2d
+
+### What I tried
+I ran the built server with Chromium, and looked where the review above didn't. I didn't retry its two bugs, and no code has changed since. These all went right:
+- Spelling with an input method, double clicks, repeated Enter, a slow or lost connection, two devices, and a round and its copy by Back and Forward. The next person on a shared device saw nothing of the last one's, even after an account was disabled mid-word.
+- Joining with an invited or taken address, inviting a member again, and restarting with ADMIN_EMAIL set to a member's address.
+- Opening a round while another facilitator adds or edits a word, and removing exceptions beside one that's too long.
+- Data from the build before exceptions (8364a79) opened intact, and that build's open editor couldn't overwrite a newer alphabet. The server refused a journal that was cut short, damaged or in use, and said why.
+- 200 words and 60 speakers. Sounds, Words, Alphabets and the editor each opened within a second, and typing stayed quick while people spelled in another round.
+
+### Bugs
+**1. The search on Words doesn't find a word by the very letters that its speaker typed.**
+- Input: in a round with `home = b a ɽ i`, write ব, া, ড় and ি (U+09AC, U+09BE, U+09DC and U+09BF). Close the round, open Words, and search for those same four characters, বাড়ি.
+- Right answer: the row for "home". NOTES.md says that the search "finds a word by any of its forms", and that spellings which differ only in encoding are one form.
+- What it did: it said "No results". It finds the word only if ড় is typed as U+09A1 U+09BC, which looks the same, and which nobody wrote.
+- The same goes for words with Hindi ज़ (U+095B), Punjabi ਸ਼ (U+0A36), Tibetan གྷ (U+0F43), Tamil ொ typed as U+0BC6 U+0BBE, and Hangul or kana typed in parts. Latin, Greek and Cyrillic letters with accents were found either way.
+
+**2. Words that look alike because tone isn't written are given the wrong reason.** The pair itself is reported.
+- Input: in a round with `mother = m a H` and `horse = m a L`, write both as m, a and an empty box. Close the round, and press "New alphabet", which leaves /H/ and /L/ unwritten.
+- Right answer: "A sound that tells them apart isn't written", as it says of `m a H` and `m a`. README.md says that the committee sees which words look the same "and why", and neither tone has any letters.
+- What it did: it said "Different sounds have the same letters", while the editor marked no sound "Same as" another. An alphabet's own page gives that reason too.
+
+### For the owner to decide
+- **A click beside "Paste a list" throws away what was typed in it.** So does Escape. Nothing asks first, and the box is empty when it's opened again, so a facilitator who types a long list there can lose it all.
+- **Enter in the editor saves the alphabet and leaves.** On the spelling screen, Enter in the same kind of box goes to the next one. It also saves from an exception's side when the search matches no sound. A change that was only being tried then replaces the saved alphabet, with no undo.
+- **"Where they differ" can cut the names until they're all alike.** At 390 pixels, the columns of Committee draft 1 and Committee draft 2 are both headed "Committee …". Longer names are cut at 1,280 too, when there are many alphabets.
+- **"Where they differ" gives 0% for a sound that nobody spelled.** That reads as if everyone wrote it another way. Sounds and Words say "Nobody spelled this".
+- **Words that a Persian non-joiner tells apart are reported as alike,** as NOTES.md says. The page draws م ی U+200C ر and م ی ر quite differently, but counts them as a pair, and says that a sound isn't written.
+- **A space can't be a sound's letters,** as NOTES.md says. With `three = a # n` and `four = a n`, a speaker's space for the word break /#/ is tallied as "no letter". An alphabet with a space there spells both words "an", and reports them as a pair. So a committee can't weigh writing a compound as two words.
