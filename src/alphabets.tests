@@ -457,3 +457,40 @@ test "a new alphabet doesn't leave out a sound whose favorite is too long for a 
     expect new_alphabet(admin, id).value("Letters for k") == letters
   })
 }
+
+// ## An i's hidden dot
+
+// /T/ is a tone, which everyone writes with this mark. Ann gives "one" an i, and Bo a dotless ı.
+// Returns Ann's tab, on Words, and the address of an alphabet that writes as she does.
+fn round_with_tone(mark: Str) -> (BrowserTab, Text) {
+  (ann, (bo, _)) = (signed_in("admin"), invited("bo"))
+  id = opened_round(ann, "one = t i T\ntwo = t ɯ T")
+  spell(ann, id, ["t|i|{mark}", "t|ı|{mark}"])
+  spell(bo, id, ["t|ı|{mark}"])
+  ann.send(Server.rounds.close(id))
+  drafted = draft(ann, id, alphabet_of("Toned", "T={mark},i=i,t=t,ɯ=ı"))
+  (ann.open_tab("/rounds/{id}/words"), "/rounds/{id}/alphabets/{drafted}")
+}
+
+test "any tone mark above hides an i's dot, in tallies, fit and look-alikes"
+    with scenarios, test_tabs {
+  set_time_limit(2m)
+  play(() => {
+    mark = each("\u{1dc4}", "\u{301}", "\u{1dc5}", "\u{1dc8}", "\u{33e}", "\u{342}", "\u{357}")
+    (tab, address) = round_with_tone(mark)
+    expect tab.texts(css("td .count-row :is(.muted, .forms)")) == ["×2", "2 forms", "×1"]
+    tab.visit(address)
+    expect tab.texts(css("aside dd")) == ["8 of 9 89%", "3 of 3 100%", "1 pair"]
+    expect tab.texts(css(".look-alikes strong")) == ["one", "two"]
+  })
+}
+
+test "a dot below leaves an i's own dot showing" with scenarios, test_tabs {
+  play(() => {
+    (tab, address) = round_with_tone("\u{323}")
+    expect tab.texts(css("td .count-row :is(.muted, .forms)")) == ["×1", "×1", "×1"]
+    tab.visit(address)
+    expect tab.texts(css("aside dd")) == ["8 of 9 89%", "2 of 3 67%", "None"]
+    expect tab.is_visible("No two test words look alike.")
+  })
+}
