@@ -119,6 +119,26 @@ test "an i looks like a dotless one just when an accent takes the place of its d
   }
 }
 
+// Unicode sorts marks by where they sit. Just those that are above the letter come between one
+// that's above and to the left (U+1DF8), and one that's above and to the right (U+0315).
+fn is_placed_above(mark: Str) -> Bool {
+  unicode.nfd("{mark}\u{1df8}") != unicode.nfd("{mark}") + "\u{1df8}"
+    and unicode.nfd("\u{315}{mark}") != "\u{315}" + unicode.nfd(mark)
+}
+
+expect is_placed_above(each("\u{300}", "\u{344}", "\u{483}", "\u{1ab0}", "\u{1dc7}", "\u{fe20}"))
+expect not is_placed_above(each("a", "\u{315}", "\u{31b}", "\u{345}", "\u{361}", "\u{1df8}"))
+
+test "of all Unicode's marks, just those that it places above a letter hide an i's dot" {
+  all_chars = List.filled_by(0x110000, code => Char.of(code)).filter_map(it => it)
+  marks = all_chars.filter(char => unicode.mark_category(char) is not none).map(char => "{char}")
+  above = marks.filter(mark => is_placed_above(mark))
+  expect above.size > 500
+  for below in ["", "\u{323}"] {
+    expect marks.filter(it => appearance("i{below}{it}") == appearance("ı{below}{it}")) == above
+  }
+}
+
 test "any run of spaces looks like one, and like none at the end of a word" {
   for code in 0x20..=0x3000 {
     space = Char.of(code) else continue
