@@ -50,7 +50,7 @@ A *round* is one list of test words. It's prepared, then open for spelling, and 
 - When the download would add an apostrophe to any spelling, a notice beside its button names those words by their meanings, and says that the screen shows what was really written. Otherwise there's no notice, even if a meaning gets one.
 - The spellings of someone who has been disabled, or has lost their role, still count.
 - An alphabet's fit is the share of all written sounds that look the same as it would write them in their places, even if nobody typed its form, and likewise of all written words. A figure shows 100% only for all, and 0% only for none.
-- Words look alike if their whole spellings match, ignoring encoding, invisible characters, the kind or number of spaces, and twins. An i looks like a dotless ı when both have an accent above. Words that also sound the same are reported too. Three or more are shown together, and counted in pairs.
+- Words look alike if their whole spellings match, ignoring encoding, invisible characters, the kind or number of spaces, and twins. An i looks like a dotless ı when both have an accent above. That's any mark that Unicode places straight above a letter (class 230), but not a tie, or one at a corner, which leaves the dot showing. Words that also sound the same are reported too. Three or more are shown together, and counted in pairs.
 - The twins are ' with ’ (U+2019), ʼ (U+02BC) and the saltillo ꞌ (U+A78C); ‘ with the ʻokina; the colon, ! and | with the letters of those shapes; the hyphens; ə with a turned e; g with the phonetic ɡ; and Đ with capital eth and African D. So are these Latin letters with the Cyrillic or Greek ones of the same shape: a c e h i j o p q s w x y ə ɛ ɩ æ ɵ ʒ, and A B C E H I J K M N O P Q S T W X Y Z Ə Ɛ Æ Ɵ. There are no others, so "rn" isn't "m", and "l" isn't "I".
 - Invisible characters are always ignored, even a joiner that changes a shape in Persian or Mongolian script.
 - "Where they differ" lists a sound that two alphabets write differently in any place, even with twins, since a committee may be choosing between them. It shows their exceptions, and each one's percentage over all of that sound's places. Its Sound column stays narrow, so a long symbol wraps. The alphabets share the rest, and one with exceptions gets nearly twice as much as one without.

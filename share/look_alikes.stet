@@ -106,11 +106,18 @@ pub fn appearance(text: Str) -> Text {
 fn with_usual_i(text: Str) -> Text {
   var usual = ""
   for letter in unicode.graphemes(text) {
-    has_accent_above = letter.chars.any(char => char is '\u{300}'..='\u{314}')
-    if has_accent_above { usual.add(letter.replace("ı", "i")) } else { usual.add(letter) }
+    hides_dot = letter.contains("ı") and letter.chars.any(char => is_accent_above(char))
+    if hides_dot { usual.add(letter.replace("ı", "i")) } else { usual.add(letter) }
   }
 
   usual
+}
+
+// The library doesn't say where a mark sits, but normalizing sorts marks by that. One that's above
+// its letter ties with an acute, and goes after a dot below.
+fn is_accent_above(char: Char) -> Bool {
+  between_acutes: Text = "\u{301}{char}\u{301}"
+  unicode.nfd(between_acutes) == between_acutes and unicode.nfd("{char}\u{323}") != "{char}\u{323}"
 }
 
 // A reader can't tell these characters apart, and which one is typed depends on the keyboard.
