@@ -1,9 +1,11 @@
 // Which way spellings and letters read.
 import test_tabs { BrowserTab, css }
-import server/scenarios { TestClient }
+import server/scenarios { TestClient, becomes_true }
 import ./account { signed_in }
 import ./alphabets { alphabet_of, draft, new_alphabet }
+import ./exceptions { exception, with_exceptions }
 import ./main { play }
+import ./people { invited }
 import ./rounds { opened_round }
 import ./sheet { downloaded }
 import ./spelling { spell }
@@ -72,11 +74,74 @@ test "a Hebrew spelling reads from the right on each screen, and is downloaded a
     admin.send(Server.rounds.close(id))
     tab.visit("/rounds/{id}/words")
     expect from_right(tab, "td .tile") == [copy beach]
-    tab.click("Sounds")
+    tab.visit("/rounds/{id}/sounds")
     expect from_right(tab, ".bars .tile") == [bet, yod, last[..]]
     editor = new_alphabet(admin, id)
     editor.click("Cancel")
     expect from_right(editor, ".chart .letter") == [bet, yod, last[..]]
     expect downloaded(admin, id).map(row => row[2]) == ["⟨{beach}⟩"]
+  })
+}
+
+// ## Every screen
+
+// Whatever shows `letter` has to read from the right, and no other text may. It looks at the whole
+// page, so it also covers what's added to a screen later.
+fn check_directions(tab: BrowserTab, letter: Str) {
+  shown = tab.texts(css("body"))[0].split_text(letter).list().size - 1
+  turned = tab.texts(css(":not(:dir(rtl)) > :dir(rtl):not(input)"))
+  expect shown > 0 and turned.sum(text => text.split_text(letter).list().size - 1) == shown
+  expect turned.all(text => text.contains(letter))
+}
+
+test "on every screen, just what has a right-to-left letter reads from the right"
+    with scenarios, test_tabs {
+  set_time_limit(3m)
+  play(() => {
+    // The last three begin with what Unicode takes for a left-to-right letter.
+    (before, letter) = each(("'", tsadi), ("\u{2bc}", beh), ("\u{a78c}", "\u{7ca}"), ("n", alef))
+    (admin, (ann, _)) = (signed_in("admin"), invited("ann"))
+    id = opened_round(admin, "one = k i\ntwo = k i\nthree = k a k a k a\nfour = a")
+    typed: Text = "{before}{letter}"
+    spell(ann, id, ["{typed}\u{200b}|i", "{typed}|i", "c|a|c|a|c|a", "'a"])
+    spell(admin, id, ["{typed}|i", "{typed}|i", "c|a|c|a|c|a"])
+
+    tab = admin.open_tab("/rounds/{id}")
+    for button in ["Round options", "Edit details"] { tab.click(button) }
+    expect tab.count(css("input:dir(rtl)")) == 0
+    tab.type("Extra letters", "ŋ {typed}")
+    expect tab.value(css("input:dir(rtl)")) == "ŋ {typed}"
+    tab.click("Save")
+
+    tab.visit("/rounds/{id}/spell/1")
+    check_directions(tab, letter)
+    expect tab.value(css("input:dir(rtl)")) == typed
+    tab.type(css("#letters-0"), "c")
+    expect tab.count(css("input:dir(rtl)")) == 0
+    tab.click("Type {typed}")
+    expect tab.value(css("input:dir(rtl)")) == "c{typed}"
+
+    admin.send(Server.rounds.close(id))
+    latin = alphabet_of("Latin", "a=a,i=i,k=c")
+    mixed = with_exceptions(latin, "k", [exception(typed, before: "i")])
+    _ = draft(admin, id, alphabet_of("Other", "a=a,i=i,k={typed}"))
+    alphabet: Text = "/alphabets/{draft(admin, id, mixed)}"
+    for screen in ["", "/words", "/sounds", "/alphabets", alphabet[..], "{alphabet}/edit"] {
+      tab.visit("/rounds/{id}{screen}")
+      if screen == "/sounds" { tab.click("k, word by word") }
+      if screen is "/words" | "/sounds" { tab.click(css(":is(td, .bars) .forms")) }
+      check_directions(tab, letter)
+    }
+
+    expect tab.value(css("input:dir(rtl)")) == typed
+    tab.type("Letters for a", "{letter}'")
+    tab.type("Letters for exception 1 of k", "q")
+    expect tab.value(css("input:dir(rtl)")) == "{letter}'"
+
+    tab.visit("/rounds/{id}/words")
+    for (search, turned) in [(typed[..], 1), ("'a", 0)] {
+      tab.type(css("input[type=search]"), search)
+      expect becomes_true(5s, () => tab.count(css("input:dir(rtl)")) == turned)
+    }
   })
 }
