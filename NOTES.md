@@ -1,6 +1,7 @@
 # Notes
 
 ## Open questions
+- Should meanings, titles, names, messages and sounds' symbols read from the right too, when they have a right-to-left letter? The ticket says "anything written", which is taken to mean spellings and letters. The rest still follow the page, from the left, since one Arabic word would otherwise turn a whole English meaning around.
 - Should "Make a copy" warn when an exception names a sound that the chosen round lacks? The ticket keeps exceptions, but rule 11 lets them name only the round's sounds. For now the copy leaves out those names, as "Copies" below says, and the dialog doesn't mention it. No test word is spelled differently, but copying back doesn't restore them.
 
 ## Rules that always hold
@@ -44,6 +45,7 @@ A *round* is one list of test words. It's prepared, then open for spelling, and 
 - The *forms* in a row are the ways in which it was typed. Those that differ only in encoding, or in spaces around a box, are one form. A row shows the form that was typed most often. A tie goes to the first in Unicode's order, and rows with equal counts go in that order of the form shown.
 - On the Sounds and Words screens, a row with several forms has a button that shows each with its count and its code points, as they are once normalized (NFC). Other rows have none.
 - A row with nothing visible shows as "no letter", comes first among rows with its count, and gives an alphabet an empty box.
+- A spelling, a sound's letters, the extra letters and the search on Words read from the right if they have a right-to-left letter anywhere, and otherwise from the left. A mark, a digit or an apostrophe isn't such a letter. A word's boxes and sounds always go from left to right. No character is added to set a direction.
 - At desktop width, the Words screen has room for eight sounds on a line.
 - The search on the Words screen finds a word by any of its forms.
 - The download has each spelling between ⟨ and ⟩, untouched, with one exception. Where a comma or a semicolon is followed by a formula's sign, such as =, +, - or @, even with quote marks between them, it may put an apostrophe before that sign, since some spreadsheets would run the rest as a formula.

@@ -14,6 +14,13 @@ That needs Node 22.15 or later. Open http://127.0.0.1:8081, and sign in as the f
 
 NOTES.md has the rules. The server is in src/: start at state.stet for what's saved, and access.stet for who may see it. The page is in site/, and share/ has the tallies, the habits, the fit, the search for look-alikes and the copying between rounds.
 
+## Right-to-left scripts
+A spelling that has a right-to-left letter, such as an Arabic or Hebrew one, reads from the right, whichever apostrophe it has. There are some limits:
+- **Mixed scripts.** One such letter turns the whole spelling, even if the rest is Latin. Within it, a run of left-to-right letters or digits keeps its own order, along with any punctuation inside the run. Unicode counts ʼ, ʻ and ꞌ as left-to-right letters, so one of those joins a run that it touches, and ʼ beside ʻ makes a run too.
+- **Look-alikes** compare letters in the order that they're written. So two words that mix directions can be drawn alike without being reported.
+- **Other text,** such as a meaning, a title or a sound's symbol, is laid out from the left.
+- **The download** has just the characters that were typed, so a spreadsheet chooses its own direction.
+
 ## What's proved, and what's only tested
 `stet prove --thorough` proves the rules below. It takes the word of Stet's store, sign-in and Unicode library, and says nothing of a call that panics. Two gaps run through them all:
 - **The page is only tested.** The rules are about what's saved and worked out, and not about whether a screen sends what was typed, or shows the answer properly.

@@ -8,6 +8,7 @@ import ../../share/alphabet { spell }
 import ../../src/alphabets { ShownCandidate }
 import ../../src/results
 import ./chart { Chart }
+import ./direction { direction }
 import ./fit_figures { FitFigures }
 import ./layout { Shell }
 import ./look_alike_list { LookAlikeList }
@@ -40,8 +41,9 @@ view AlphabetScreen(round_id: Text, id: Text) at "/rounds/{round_id}/alphabets/{
       <h2 class="later">"The test words in this alphabet"</h2>
       <ul class="word-list">
         for word in @words {
+          written = spell(@shown.choices, word)
           <li>
-            <span class="written">{spell(@shown.choices, word)}</span>
+            <span class="written" dir={direction(written)}>{written}</span>
             <span class="muted">" {word.meaning}"</span>
           </li>
         }

@@ -2,6 +2,7 @@
 import ../../share/alphabet { Choice, pieces }
 import ../../share/places { Place, in_key_word, places_by_sound, places_by_way }
 import ../../share/tally { Results }
+import ./direction { direction }
 import ./sides { in_words }
 import ./sounds { NeverUsed, starts_with_accent }
 
@@ -37,7 +38,7 @@ view Letter(letters: Str) {
   if letters.is_empty() {
     <span class="letter unwritten">"no letter"</span>
   } else {
-    <span class="letter written">{letters}</span>
+    <span class="letter written" dir={direction(letters)}>{letters}</span>
   }
 }
 
@@ -46,8 +47,9 @@ view KeyWord(choices: [Choice], found: Results, decided: [Place]) {
 
   if shown.first() is some(first) {
     word = found.words[first.word].word
-    <span class="key-word written" dir="auto">
-      for i, run in runs(pieces(choices, word), shown.map(place => place.position)) key i {
+    written = pieces(choices, word)
+    <span class="key-word written" dir={direction(written.join(""))}>
+      for i, run in runs(written, shown.map(place => place.position)) key i {
         if run.is_marked {
           <mark class.left-out={run.letters.is_empty()}>{run.letters}</mark>
         } else {

@@ -61,7 +61,7 @@ pub view ChoiceEditor(
       <LetterBox
         id="letters-{row}"
         aria-label="Letters for {tally.sound}"
-        value={edit @choice.letters}
+        letters={edit @choice.letters}
       />
       <Suggestions name={tally.sound} decided={@decided[@usual_way]} typed={edit @choice.letters}/>
       <SharedWith looks={looks} sound={tally.sound} way={@usual_way}/>
@@ -98,7 +98,7 @@ pub view ChoiceEditor(
               <LetterBox
                 id="exception-{exception.id}"
                 aria-label="Letters for {name}"
-                value={edit @choice.exceptions[way].letters}
+                letters={edit @choice.exceptions[way].letters}
               />
               <span class="where" class.warning={not exception.has_side()}>
                 {place_of(exception)}

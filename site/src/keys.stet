@@ -1,6 +1,7 @@
 // Buttons for the letters and accents that an ordinary keyboard lacks.
 import browser
 import unicode
+import ./direction { direction }
 
 // Each of these goes on the letter before it.
 table Accent | mark: Str | title: Str {
@@ -27,6 +28,7 @@ pub view Keys(letters: Str, field_id: Str) {
         <button
           type="button"
           class="written"
+          dir={direction(letter)}
           aria-label="Type {letter}"
           on.click={await insert(field_id, letter)}
         >

@@ -3,6 +3,7 @@ import icons { Icon }
 import ../../share/alphabet { Choice, piece, spell }
 import ../../share/look_alikes { Cause, causes, look_alikes }
 import ../../share/word { Word }
+import ./direction { direction }
 
 table explanation(cause: Cause) -> Str {
   :same_sounds         => "They sound the same too, so no alphabet can tell them apart."
@@ -25,7 +26,7 @@ view LookAlikes(choices: [Choice], words: [Word]) {
   written = spell(choices, first)
 
   <div class="look-alikes">
-    <h3 class="written">
+    <h3 class="written" dir={direction(written)}>
       if written.is_empty() { "(nothing written)" } else { "{written}" }
     </h3>
     <ul>
@@ -34,9 +35,10 @@ view LookAlikes(choices: [Choice], words: [Word]) {
           <strong>{word.meaning}</strong>
           <span class="pieces">
             for i, sound in word.sounds key i {
+              letters = piece(choices, word, i)
               <span>
                 <span class="sound">{sound}</span>
-                <span class="written">{piece(choices, word, i)}</span>
+                <span class="written" dir={direction(letters)}>{letters}</span>
               </span>
             }
           </span>

@@ -2,6 +2,7 @@
 import icons { Icon }
 import ../../src/rounds { ShownRound }
 import ../../src/spelling { OwnWord }
+import ./direction { direction }
 import ./sounds { SoundRow }
 
 pub view OwnWords(round: ShownRound, words: [OwnWord]) {
@@ -15,7 +16,8 @@ pub view OwnWords(round: ShownRound, words: [OwnWord]) {
           <span>{own.word.meaning}</span>
         }
         if own.is_spelled {
-          <p class="written">{own.spelling.join("")}</p>
+          written = own.spelling.join("")
+          <p class="written" dir={direction(written)}>{written}</p>
         } else {
           <p class="muted">"Not spelled"</p>
         }

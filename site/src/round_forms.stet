@@ -4,6 +4,7 @@ import router
 import widgets/dialog
 import ../../share/round { Details }
 import ../../src/rounds { ShownRound }
+import ./direction { direction }
 import ./layout { Field }
 
 pub view NewRoundDialog(on.close) {
@@ -58,7 +59,7 @@ view DetailFields(edit details: Draft<Details>) {
     </label>
   </div>
   <div>
-    <Field label="Extra letters" class="written" value={edit @details.keys}/>
+    <Field label="Extra letters" class="written" dir={direction(@details.keys.text())} value={edit @details.keys}/>
     <small class="muted">
       "Speakers get a button for each of these, and for the common accents. Put spaces between them."
     </small>

@@ -1,7 +1,10 @@
 // How sounds and letters are drawn, so that nobody takes one for the other.
+import editing { Draft }
 import unicode
 import widgets/menus
+import ../../share/letters { Letters }
 import ../../share/tally { Count }
+import ./direction { direction }
 import ./keys
 
 pub view SoundRow(sounds: [Text]) {
@@ -11,9 +14,11 @@ pub view SoundRow(sounds: [Text]) {
 }
 
 // A box for the letters of one sound. It stops a phone from capitalizing or correcting them.
-pub view LetterBox(...input) {
+pub view LetterBox(edit letters: Draft<Letters>, ...input) {
   <input
     class="letter-box written"
+    dir={direction(@letters.text())}
+    value={edit @letters}
     autocomplete="off"
     autocapitalize="off"
     autocorrect="off"
@@ -27,9 +32,9 @@ pub view Tile(letters: Str) {
   if letters.is_empty() {
     <span class="tile unwritten">"no letter"</span>
   } else if starts_with_accent(letters) {
-    <span class="tile written">"◌{letters}"</span>
+    <span class="tile written" dir={direction(letters)}>"◌{letters}"</span>
   } else {
-    <span class="tile written">{letters}</span>
+    <span class="tile written" dir={direction(letters)}>{letters}</span>
   }
 }
 

@@ -6,6 +6,7 @@ import widgets/dialog
 import ../../share/letters { Spelling, is_unwritten }
 import ../../src/rounds { ShownRound }
 import ../../src/spelling { OwnWord }
+import ./direction { direction }
 import ./keys { Keys, keyboard_advice }
 import ./layout { Shell }
 import ./sounds { LetterBox }
@@ -48,6 +49,7 @@ view SpellingForm(round: ShownRound, own: OwnWord, on.done) {
   var draft = Draft.of(own.spelling)
   var focused = 0
   live typed: List<Text> = @draft.map(letters => letters.text())
+  live written = @typed.join("")
 
   <form
     class="card"
@@ -71,7 +73,7 @@ view SpellingForm(round: ShownRound, own: OwnWord, on.done) {
           <LetterBox
             id="letters-{i}"
             aria-label="Sound {i + 1}, {sound}"
-            value={edit @draft[i]}
+            letters={edit @draft[i]}
             autofocus={i == 0}
             on.focus={@focused = i}
             on.keydown.enter={
@@ -84,7 +86,7 @@ view SpellingForm(round: ShownRound, own: OwnWord, on.done) {
         </label>
       }
     </div>
-    <output class="written" aria-label="Your spelling">{@typed.join("")}</output>
+    <output class="written" dir={direction(@written)} aria-label="Your spelling">{@written}</output>
     <Keys letters={round.details.keys} field_id="letters-{@focused}"/>
     <small class="muted">
       "Type one or more letters under each sound, and press an accent after its letter. If you wouldn't write a sound, leave its box empty."

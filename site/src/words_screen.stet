@@ -8,6 +8,7 @@ import ../../src/account
 import ../../src/results
 import ../../src/rounds
 import ../../src/sheet
+import ./direction { direction }
 import ./layout { Shell }
 import ./round_header { RoundHeader }
 import ./sounds { CountRow, SoundRow }
@@ -40,6 +41,14 @@ view WordsScreen(id: Text) at "/rounds/{id}/words" in Shell {
     data_table.column("agreement", "Agreement", searchable: false),
   ]
   live table = data_table.table(@rows, row => "{row.position}", @columns)
+  live search_direction = direction(@table.shown_query.search)
+
+  // The table draws its own search box.
+  task turn_search_box {
+    restart on @search_direction
+
+    document.query_selector("input[type=search]")?.set_attribute("dir", @search_direction)
+  }
 
   fn download() {
     text = await Server.sheet.of_round(id)
