@@ -481,7 +481,7 @@ test "any tone mark above hides an i's dot, in tallies, fit and look-alikes"
     expect tab.texts(css("td .count-row :is(.muted, .forms)")) == ["×2", "2 forms", "×1"]
     tab.visit(address)
     expect tab.texts(css("aside dd")) == ["8 of 9 89%", "3 of 3 100%", "1 pair"]
-    expect tab.texts(css(".look-alikes strong")) == ["one", "two"]
+    expect tab.texts(css(".look-alikes :is(strong, small)")) == ["one", "two", shared]
   })
 }
 
@@ -492,5 +492,50 @@ test "a dot below leaves an i's own dot showing" with scenarios, test_tabs {
     tab.visit(address)
     expect tab.texts(css("aside dd")) == ["8 of 9 89%", "2 of 3 67%", "None"]
     expect tab.is_visible("No two test words look alike.")
+  })
+}
+
+// ## Why two words look alike
+
+const shared = "Different sounds have the same letters."
+const unwritten = "A sound that tells them apart isn't written."
+const divided = "The same letters divide into different sounds."
+const same = "They sound the same too, so no alphabet can tell them apart."
+
+table letters_for(sound: Str) -> Str {
+  "H" or "L" => ""
+  "ɔ"        => "o"
+  "ŋ"        => "ng"
+  else       => sound
+}
+
+test "a pair has the same true reasons on an alphabet's page and in its editor"
+    with scenarios, test_tabs {
+  set_time_limit(2m)
+  play(() => {
+    admin = signed_in("admin")
+    pairs: List<(Str, Str, List<Text>)> = [
+      ("m a H", "m a L", [unwritten]),
+      ("m a H", "m a", [unwritten]),
+      ("m ɔ H", "m o H", [shared]),
+      ("m ɔ H", "m o L", [shared, unwritten]),
+      ("m ɔ H", "m o", [shared, unwritten]),
+      ("a ŋ a H", "a n g a L", [divided]),
+      ("m a H", "m a H", [same]),
+    ]
+
+    tab = admin.open_tab("/")
+    for (one, other, reasons) in pairs {
+      id = opened_round(admin, "one = {one}\nother = {other}")
+      spell(admin, id, [one.replace(" ", "|")])
+      admin.send(Server.rounds.close(id))
+      sounds = inventory(admin.send(Server.rounds.one(id)).words)
+      letters = sounds.map(sound => "{sound}={letters_for(sound)}").join(",")
+      address: Text = "/rounds/{id}/alphabets/{draft(admin, id, alphabet_of("Toneless", letters))}"
+      for screen in ["", "/edit"] {
+        tab.visit("{address}{screen}")
+        expect tab.texts(css(".look-alikes small")) == reasons
+      }
+    }
   })
 }
