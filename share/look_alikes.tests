@@ -1,3 +1,4 @@
+import ./alphabet { Exception, Side }
 import ./letters { counted_form }
 import ./word { read_sounds }
 
@@ -174,6 +175,67 @@ test "each pair that's spelled alike is reported once, and no other is" (
   }
 
   expect count_pairs(groups) == pairs
+}
+
+// Two sounds whose letters in `tonal` look the same. The last two need the tone /T/ after them.
+table Letter | one: Str | other: Str {
+  plain      | "o"      | "ɔ"
+  twin       | "o"      | "ʊ"
+  encoded    | "é"      | "ɛ"
+  dotless    | "i"      | "ɯ"
+}
+
+table Silence | sounds: Str {
+  nothing     | ""
+  high        | "H"
+  low         | "L"
+  falling     | "H L"
+  invisible   | "Z"
+}
+
+const tonal =
+  "o=o,ɔ=o,ʊ=\u{43e},é=\u{e9},ɛ=e\u{301},i=i,ɯ=ı,T=\u{1dc4},H=,L= ,Z=\u{200b},ŋ=ng,n=n,g=g"
+
+// One letter of a pair of words, and the unwritten sounds that follow it in each.
+data Step { letter: Letter, is_same_sound: Bool, after: Silence, other_after: Silence? }
+type Steps = List<Step> where it.size <= 3
+
+test "a pair's reasons are just the ways in which its words were made to differ" (
+  start: (Silence, Silence),
+  steps: Steps,
+  is_divided: Bool,
+) {
+  var one: Text = "{start.0.sounds} ŋ"
+  var other: Text = "{start.1.sounds} {if is_divided { "n g" } else { "ŋ" }}"
+  for Step { letter, is_same_sound, after, other_after } in steps {
+    tone = if letter is :dotless { "T" } else { "" }
+    one.add(" {letter.one} {after.sounds} {tone}")
+    other.add(" {if is_same_sound { letter.one } else { letter.other }}")
+    other.add(" {(other_after else after).sounds} {tone}")
+  }
+
+  var reasons = List<Cause>()
+  if steps.any(step => not step.is_same_sound) { reasons.push(:shared_letters) }
+  if start.0 != start.1 or steps.any(step => (step.other_after else step.after) != step.after) {
+    reasons.push(:unwritten_sound)
+  }
+
+  if reasons.is_empty() { reasons = [:same_sounds] }
+  if is_divided { reasons = [:divided_differently] }
+  expect report(tonal, one, other) == reasons and report(tonal, other, one) == reasons
+}
+
+test "three words have the reasons of each of their pairs, and no other" {
+  words = ["ŋ o H", "ŋ o L", "n g ɔ"].map(sounds => word_with(sounds))
+  expect causes(alphabet_of(tonal), words) == [:unwritten_sound, :divided_differently]
+}
+
+test "a sound counts as unwritten just where an exception leaves it out" {
+  at_start = Exception { id: 0, letters: "", left: Side { has_edge: true }, right: Side {} }
+  choices =
+    alphabet_of("a=a,q=',h=") + [Choice { sound: "ʔ", letters: "'", exceptions: [at_start] }]
+  expect causes(choices, [word_with("ʔ a ʔ"), word_with("h a ʔ")]) == [:unwritten_sound]
+  expect causes(choices, [word_with("ʔ a ʔ"), word_with("ʔ a q")]) == [:shared_letters]
 }
 
 type Oddity = Int where 0 <= it <= 11
