@@ -22,7 +22,7 @@ A *round* is one list of test words. It's prepared, then open for spelling, and 
 6. A round only moves forward, so a closed one is never reopened. Its words don't change once it has opened.
 7. A round that has closed, or that anyone has spelled in, is never deleted.
 8. Every spelling is counted in exactly one row of each tally that it belongs to: for its sound, for that sound in its word, and for the whole word. Two share a row if and only if they look the same, and a row's forms add up to its count.
-9. Every pair of test words that an alphabet would spell alike, exceptions included, is reported, even when their sounds divide differently. No other pair is.
+9. Every pair of test words that an alphabet would spell alike, exceptions included, is reported, even when their sounds divide differently, and with reasons that are true. No other pair is.
 10. Only the committee and facilitators draft alphabets, and only for a closed round. Only its author changes or deletes one.
 11. An alphabet says how to write each of its round's sounds. A sound has up to six exceptions, each of which has a side, and names only the round's sounds.
 12. Results have counts and no names.
@@ -53,6 +53,7 @@ A *round* is one list of test words. It's prepared, then open for spelling, and 
 - The spellings of someone who has been disabled, or has lost their role, still count.
 - An alphabet's fit is the share of all written sounds that look the same as it would write them in their places, even if nobody typed its form, and likewise of all written words. A figure shows 100% only for all, and 0% only for none.
 - Words look alike if their whole spellings match, ignoring encoding, invisible characters, the kind or number of spaces, and twins. An i looks like a dotless ı when both have an accent above. That's any mark that Unicode places straight above a letter (class 230), but not a tie, or one at a corner, which leaves the dot showing. Words that also sound the same are reported too. Three or more are shown together, and counted in pairs.
+- A pair that sounds the same has just that reason. So does one whose letters divide differently, leaving unwritten sounds aside. Any other has "Different sounds have the same letters" if it differs in a written sound, and "A sound that tells them apart isn't written" if it differs in an unwritten one, or in where that comes. It may have both. Three or more words show the reasons of all their pairs, once each.
 - The twins are ' with ’ (U+2019), ʼ (U+02BC) and the saltillo ꞌ (U+A78C); ‘ with the ʻokina; the colon, ! and | with the letters of those shapes; the hyphens; ə with a turned e; g with the phonetic ɡ; and Đ with capital eth and African D. So are these Latin letters with the Cyrillic or Greek ones of the same shape: a c e h i j o p q s w x y ə ɛ ɩ æ ɵ ʒ, and A B C E H I J K M N O P Q S T W X Y Z Ə Ɛ Æ Ɵ. There are no others, so "rn" isn't "m", and "l" isn't "I".
 - Invisible characters are always ignored, even a joiner that changes a shape in Persian or Mongolian script.
 - "Where they differ" lists a sound that two alphabets write differently in any place, even with twins, since a committee may be choosing between them. It shows their exceptions, and each one's percentage over all of that sound's places. Its Sound column stays narrow, so a long symbol wraps. The alphabets share the rest, and one with exceptions gets nearly twice as much as one without.

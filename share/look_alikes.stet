@@ -2,7 +2,7 @@
 // difference where their sounds divide.
 import unicode
 import ./alphabet { Choice, pieces, spell }
-import ./word { Word }
+import ./word { Sound, Word }
 
 // The positions of two or more words that look the same.
 pub type Group = List<Size>
@@ -181,23 +181,45 @@ pub type Cause = same_sounds | shared_letters | unwritten_sound | divided_differ
 
 // Each cause that applies to some pair of these words, which all look the same.
 pub fn causes(choices: [Choice], words: [Word]) -> List<Cause> {
-  divided = words.map(word => pieces(choices, word).map(piece => appearance(piece)))
+  divided = words.map(word => divide(choices, word))
   var found = Set<Cause>()
-  for i in 0..words.size {
-    for j in 0..i {
-      sound_alike = words[i].sounds == words[j].sounds
-      found.add(if sound_alike { :same_sounds } else { cause_in(divided[i], divided[j]) })
+  for i, one in divided {
+    for j, other in divided[..i] {
+      if words[i].sounds == words[j].sounds {
+        found.add(:same_sounds)
+      } else if one.looks != other.looks {
+        found.add(:divided_differently)
+      } else {
+        if one.written != other.written { found.add(:shared_letters) }
+        if one.unwritten != other.unwritten { found.add(:unwritten_sound) }
+      }
     }
   }
 
   Cause.all.filter(cause => found.has(cause))
 }
 
-fn cause_in(first: [Text], second: [Text]) -> Cause {
-  if first == second { return :shared_letters }
-  if first.filter(piece => piece != "") == second.filter(piece => piece != "") {
-    return :unwritten_sound
+// How a word's letters divide among its sounds. `looks` has the letters for each of `written`, and
+// each of `unwritten` comes after that many written sounds.
+data Division {
+  looks: List<Text> = [],
+  written: List<Sound> = [],
+  unwritten: List<(Size, Sound)> = [],
+}
+
+fn divide(choices: [Choice], word: Word) -> Division {
+  var division = Division {}
+  for position, letters in pieces(choices, word) {
+    // The accent that hides an i's dot may be a later sound's. The whole words look the same, so
+    // no dot that shows can differ.
+    look = appearance(letters).replace("ı", "i")
+    if look.is_empty() {
+      division.unwritten.push((division.written.size, word.sounds[position]))
+    } else {
+      division.looks.push(look)
+      division.written.push(word.sounds[position])
+    }
   }
 
-  :divided_differently
+  division
 }

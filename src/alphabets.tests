@@ -262,7 +262,7 @@ test "words that sound the same, or are left unwritten, are shown too" with scen
       "(nothing written)",
       "hm",
       "uh",
-      "Different sounds have the same letters.",
+      "A sound that tells them apart isn't written.",
     ]
   })
 }
