@@ -1,5 +1,7 @@
 // The search on Words.
 import test_tabs { BrowserTab, css }
+import text_search
+import unicode
 import server/scenarios { wait }
 import ./account { signed_in }
 import ./main { play }
@@ -36,6 +38,8 @@ test "a word is found by the very characters that a speaker typed" with scenario
     ])
 
     expect found_by(tab, home) == ["home"] and found_by(tab, home_in_parts) == ["home"]
+    expect found_by(tab, "{home} HOM {home_in_parts}") == ["home"]
+    expect found_by(tab, "{home} sun").is_empty()
     expect found_by(tab, "\u{95b}\u{93e}") == ["land"]
     expect found_by(tab, "\u{b95}\u{bc6}\u{bbe}") == ["give"]
   })
@@ -45,5 +49,62 @@ test "a word is found by its meaning, however either is encoded" with scenarios,
   play(() => {
     tab = words_screen("{home} = a\n{home_in_parts} = e\nsun = s o", ["a"])
     for search in [home, home_in_parts] { expect found_by(tab, search) == [home, home_in_parts] }
+  })
+}
+
+test "a search ignores case and accents, and takes its words from any of the columns"
+    with scenarios, test_tabs {
+  play(() => {
+    tab = words_screen("home = b a\n1.5 cups = s o\n\u{439} = j", ["{home}|", "\u{e9}|'"])
+    for search in ["HOME", "ba", "hom {home_in_parts}"] { expect found_by(tab, search) == ["home"] }
+
+    for search in ["E\u{2019}", "1,5"] { expect found_by(tab, search) == ["1.5 cups"] }
+
+    // The last two leave out a dot and a breve that make other letters.
+    for search in ["cups {home_in_parts}", "homeba", "100", "\u{9a1}\u{9bf}", "\u{438}"] {
+      expect found_by(tab, search).is_empty()
+    }
+  })
+}
+
+// Each is typed in a way that normalizing changes. The last four have two marks on one letter.
+table Sample | typed: Str {
+  punjabi    | "\u{a36}\u{a3e}"
+  tamil      | "\u{b95}\u{bc6}\u{bbe}"
+  tibetan    | "\u{f43}\u{f73}"
+  korean     | "\u{d558}\u{11ab}\u{1100}\u{1173}"
+  japanese   | "\u{304b}\u{3099}\u{304e}"
+  greek      | "\u{1f00}\u{301}\u{3c1}"
+  click      | "a\u{2260}"
+  cyrillic   | "\u{43c}\u{438}\u{306}\u{323}"
+  burmese    | "\u{1004}\u{103a}\u{1037}\u{1000}"
+  thai       | "\u{e01}\u{e48}\u{e38}\u{e21}"
+  hindi      | "\u{91c}\u{94d}\u{93c}\u{92f}"
+}
+
+fn encodings(text: Str) -> List<Text> { [text, unicode.nfc(text), unicode.nfd(text)] }
+
+test "any part of a spelling or a meaning finds it, however each is encoded"
+    with scenarios, test_tabs {
+  set_time_limit(3m)
+  play(() => {
+    ways = encodings(each(Sample.all).typed)
+    meanings = ways.map(way => "{way} = 1") + List.filled(3, Text("2 = 2")) + ["3 = 3"]
+    tab = words_screen(meanings.join("\n"), ["", "", "", ways[0], ways[1], ways[2], "3"])
+    var searches = Set<Text>()
+    for way in ways {
+      edges = unicode.char_indices("{way} ").map(it => it.0)
+      for i, end in edges {
+        for start in edges[..i] {
+          for search in encodings(way[start..end]) { searches.add(search) }
+        }
+      }
+    }
+
+    // A search for just an accent asks for nothing, so it finds the seventh word too.
+    for search in searches {
+      expect (search, found_by(tab, search).size)
+        == (search, if text_search.fold(search).is_empty() { 7 } else { 6 })
+    }
   })
 }
