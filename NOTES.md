@@ -15,7 +15,7 @@ A *round* is one list of test words. It's prepared, then open for spelling, and 
 | A facilitator | Do all that, prepare, open and close rounds, see how many words each person has spelled, and give out roles |
 
 1. Nobody sees another person's spellings before the round closes, not even a facilitator.
-2. Every spelling is kept exactly as it was written, with its accents, capitals and spaces.
+2. Every spelling is kept exactly as it was written, with its accents, capitals and spaces, however it's shown or searched.
 3. Only I can write or change my spellings, and only while the round is open. Nobody can delete them.
 4. A spelling has one entry for each of its word's sounds.
 5. Only a facilitator changes a round.
@@ -47,7 +47,7 @@ A *round* is one list of test words. It's prepared, then open for spelling, and 
 - A row with nothing visible shows as "no letter", comes first among rows with its count, and gives an alphabet an empty box.
 - A spelling, a sound's letters, the extra letters and the search on Words read from the right if they have a right-to-left letter anywhere, and otherwise from the left. A mark, a digit or an apostrophe isn't such a letter. A word's boxes and sounds always go from left to right. No character is added to set a direction.
 - At desktop width, the Words screen has room for eight sounds on a line.
-- The search on the Words screen finds a word by any of its forms.
+- The search on the Words screen finds a word by its meaning, its sounds or any of its forms, however they or the search are encoded. It ignores case and accents, but not vowel signs. A search may stop partway through a letter that Unicode can take apart, so 하 finds 한, and か finds が.
 - The download has each spelling between ⟨ and ⟩, untouched, with one exception. Where a comma or a semicolon is followed by a formula's sign, such as =, +, - or @, even with quote marks between them, it may put an apostrophe before that sign, since some spreadsheets would run the rest as a formula.
 - When the download would add an apostrophe to any spelling, a notice beside its button names those words by their meanings, and says that the screen shows what was really written. Otherwise there's no notice, even if a meaning gets one.
 - The spellings of someone who has been disabled, or has lost their role, still count.

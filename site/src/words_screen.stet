@@ -2,6 +2,7 @@
 import browser
 import fields
 import icons { Icon }
+import unicode
 import extra/data_table
 import ../../share/tally { WordTally, agreement }
 import ../../src/account
@@ -11,10 +12,11 @@ import ../../src/sheet
 import ./direction { direction }
 import ./layout { Shell }
 import ./round_header { RoundHeader }
+import ./search { has_word, search_keys }
 import ./sounds { CountRow, SoundRow }
 
 // What the table sorts and searches. `agreement` is none if nobody spelled the word.
-data Row { position: Size, meaning: Text, sounds: Text, spellings: Text, agreement: Int? }
+data Row { position: Size, meaning: Text, sounds: Text, spellings: Text, agreement: Int?, matched: Text = "" }
 
 Row is fields.Fields
 
@@ -28,20 +30,34 @@ fn row_for(position: Size, tally: WordTally) -> Row {
   }
 }
 
+// The table's search depends on encoding. So each row is also given the search's words that it has
+// in any encoding, just as they were typed, which the table then finds.
+fn with_matches(rows: [Row], keys: [List<Text>], search: Str) -> List<Row> {
+  wanted = unicode.words(search).map(word => (word, search_keys(word)))
+  List.filled_by(rows.size, i => Row {
+    ..rows[i],
+    matched: wanted.filter(it => has_word(keys[i], it.1)).map(it => it.0).join(" "),
+  })
+}
+
 view WordsScreen(id: Text) at "/rounds/{id}/words" in Shell {
   live me = await Server.account.me()
   live round = await Server.rounds.one(id)
   live found = await Server.results.of_round(id)
   live altered = await Server.sheet.altered_words(id)
   live rows = List.filled_by(@found.words.size, i => row_for(i, @found.words[i]))
+  var query = data_table.Query {}
+  live search = @query.search
+  live keys = @rows.map(row => search_keys("{row.meaning} {row.sounds} {row.spellings}"))
+  live searched = if @search.is_empty() { @rows } else { with_matches(@rows, @keys, @search) }
   live columns = [
-    data_table.column("meaning", "Meaning", cell_class: "wrap"),
+    data_table.column("meaning", "Meaning", cell_class: "wrap", also_shows: ["matched"]),
     data_table.column("sounds", "Sounds"),
     data_table.column("spellings", "As written", sortable: false, cell_class: "wrap"),
     data_table.column("agreement", "Agreement", searchable: false),
   ]
-  live table = data_table.table(@rows, row => "{row.position}", @columns)
-  live search_direction = direction(@table.shown_query.search)
+  live table = data_table.table(@searched, row => "{row.position}", @columns, @query, on.query: @query = value)
+  live search_direction = direction(@search)
 
   // The table draws its own search box.
   task turn_search_box {
