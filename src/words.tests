@@ -63,6 +63,44 @@ test "a pasted list with a third column is refused, and one that's lined up with
   })
 }
 
+test "a pasted list's sounds lose their square brackets, and its meanings keep theirs"
+    with scenarios, test_tabs {
+  play(() => {
+    admin = signed_in("admin")
+    id = new_round(admin)
+    for empty in ["[ ]", "/ /"] {
+      expect admin.send(Server.words.add_list(id, "sun = s o\nsky = {empty}")) fails e
+        and e.message.starts_with("Line 2 ")
+    }
+
+    tab = admin.open_tab("/rounds/{id}")
+    tab.click("Paste a list")
+    tab.type("One word on each line", "moon = [tʃ a ŋ a]\nwater [n.] = [m] [aː]")
+    tab.click("Add words")
+    expect words_of(admin, id).map(word => "{word.meaning}: {word.sounds.join(",")}")
+      == ["moon: tʃ,a,ŋ,a", "water [n.]: m,aː"]
+  })
+}
+
+test "a word that's added or edited loses its square brackets" with scenarios, test_tabs {
+  play(() => {
+    admin = signed_in("admin")
+    id = new_round(admin)
+    admin.send(Server.words.add_list(id, "moon = m"))
+    tab = admin.open_tab("/rounds/{id}")
+    tab.type("Meaning", "crow")
+    tab.type("Sounds", "[k a]")
+    expect tab.texts(css(".sounds-preview :is(small, .sound)")) == ["2 sounds", "k", "a"]
+    tab.click("Add word")
+
+    tab.click("Edit moon")
+    tab.type(css("#edited-sounds"), "[k a]")
+    expect tab.texts(css("dialog .sounds-preview :is(small, .sound)")) == ["2 sounds", "k", "a"]
+    tab.click("Save")
+    expect words_of(admin, id).map(word => word.sounds.join(",")) == ["k,a", "k,a"]
+  })
+}
+
 type Pick = Int where 0 <= it <= 3
 
 const meanings: [Str] = ["moon", "to go, to leave", "his=dog", "1 = one"]
