@@ -86,3 +86,13 @@ test "no invisible character changes which sounds are read, wherever it is" {
     }
   }
 }
+
+type Piece = Int where 0 <= it <= 7
+
+const pieces: [Str] = ["[", "]", "/", " ", "tʃ", "a", "\u{303}", "\u{200b}"]
+
+test "a square bracket is read as a slash, wherever it is" (drawn: List<Piece>) {
+  sounds = split_sounds(drawn.map(it => pieces[it]).join(""))
+  expect sounds == split_sounds(drawn.map(it => if it < 2 { "/" } else { pieces[it] }).join(""))
+  expect not sounds.any(sound => sound.has('[') or sound.has(']') or sound.has('/'))
+}

@@ -47,3 +47,17 @@ fn matching(take options: List<Option>, typed: Str) -> List<Option> {
   options.sort_by(option => option.label != "/{wanted}/")
   options
 }
+
+fn offered(symbols: [Sound], typed: Str) -> List<Text> {
+  matching(symbols.map(option_for), typed).map(option => option.label)
+}
+
+test "a sound is found between slashes or square brackets" {
+  typed = "{each("", "/", "[", " [ ")}e{each("", "/", "]")}"
+  expect offered(["a", "eː", "e"], typed) == ["/e/", "/eː/"]
+}
+
+test "a sound that was saved with a bracket is still found by its symbol" {
+  symbol: Sound = each("[tʃ", "a]", "k[w]")
+  expect offered(["e", copy symbol], symbol) == ["/{symbol}/"]
+}
