@@ -33,7 +33,8 @@ A *round* is one list of test words. It's prepared, then open for spelling, and 
 17. Copying adds one alphabet, and changes nothing else in either round.
 
 ## Other rules that a user would notice
-- A round has up to 200 words. A word has up to 16 sounds, whose symbols have up to 8 characters and are separated by spaces or slashes. Invisible characters in a symbol are dropped. One sound's letters have up to 12 characters, with no control characters.
+- A round has up to 200 words. A word has up to 16 sounds, whose symbols have up to 8 characters and are separated by spaces, slashes or square brackets. Invisible characters in a symbol are dropped. One sound's letters have up to 12 characters, with no control characters.
+- A saved word keeps any brackets that its symbols have, even in a copy of its round, until someone saves it again in "Edit a word". The search for an exception's side ignores slashes and brackets.
 - A pasted list of words is added whole, or not at all. One from a spreadsheet needs just two filled cells in each row.
 - A round needs a word to open, and a spelling to close. Its title, message and extra letters can change at any time.
 - A speaker may skip words, and may leave a sound's box empty, which is tallied as "no letter". A spelled word needs at least one letter, and anything but a space counts as one.

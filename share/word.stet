@@ -22,10 +22,15 @@ pub fn Word.neighbors(self, position: Size) -> Neighbors {
   Neighbors { left: @sounds.get(position - 1), right: @sounds.get(position + 1) }
 }
 
-// Splits what a facilitator has typed at its spaces and slashes. Keyboards encode "ã" in two ways,
-// and pasted text may have invisible characters, but neither makes a different sound.
+// Splits what a facilitator has typed at its spaces and delimiters. Keyboards encode "ã" in two
+// ways, and pasted text may have invisible characters, but neither makes a different sound.
 pub fn split_sounds(typed: Str) -> List<Text> {
-  unicode.words(visible_part(typed).replace("/", " ")).map(symbol => unicode.nfc(symbol))
+  unicode.words(replace_delimiters(visible_part(typed), " ")).map(symbol => unicode.nfc(symbol))
+}
+
+// Linguists put sounds between slashes or square brackets, which aren't part of any symbol.
+pub fn replace_delimiters(typed: Str, replacement: Str) -> Text {
+  typed.replace("/", replacement).replace("[", replacement).replace("]", replacement)
 }
 
 fn visible_part(text: Str) -> Text {

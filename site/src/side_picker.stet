@@ -3,7 +3,7 @@ import page
 import unicode
 import widgets/combobox { MultiSelect, Option }
 import ../../share/alphabet { Side }
-import ../../share/word { Sound }
+import ../../share/word { Sound, replace_delimiters }
 
 // Each sound's value has slashes, so none can be taken for this.
 const edge_value = "edge"
@@ -42,8 +42,10 @@ fn side_of(chosen: [Option], sounds: [Sound]) -> Side {
 
 // The sound with just that symbol goes first, so that "e" doesn't lead to "the end".
 fn matching(take options: List<Option>, typed: Str) -> List<Option> {
-  wanted = unicode.nfc(unicode.trim(typed.replace("/", "")))
-  options.retain(option => option.label.contains(wanted))
+  wanted = unicode.nfc(unicode.trim(replace_delimiters(typed, "")))
+
+  // An older word's symbols may have brackets of their own.
+  options.retain(option => replace_delimiters(option.label, "").contains(wanted))
   options.sort_by(option => option.label != "/{wanted}/")
   options
 }
