@@ -2,7 +2,6 @@
 
 ## Open questions
 - Should meanings, titles, names, messages and sounds' symbols read from the right too, when they have a right-to-left letter? The ticket says "anything written", which is taken to mean spellings and letters. The rest still follow the page, from the left, since one Arabic word would otherwise turn a whole English meaning around.
-- Should "Make a copy" warn when an exception names a sound that the chosen round lacks? The ticket keeps exceptions, but rule 11 lets them name only the round's sounds. For now the copy leaves out those names, as "Copies" below says, and the dialog doesn't mention it. No test word is spelled differently, but copying back doesn't restore them.
 
 ## Rules that always hold
 A *round* is one list of test words. It's prepared, then open for spelling, and then closed. A *place* is one sound of one test word. An alphabet gives each sound its *usual letters*, and may give it *exceptions*, which are other letters for places with certain neighbors.
@@ -31,6 +30,7 @@ A *round* is one list of test words. It's prepared, then open for spelling, and 
 15. An exception that's never used changes no spelling or figure. An alphabet without exceptions writes each sound the same way everywhere, and fits it as the sound's own tally says.
 16. In its round's test words, a new copy writes each sound that both rounds have just as the original would.
 17. Copying adds one alphabet, and changes nothing else in either round.
+18. "Make a copy" names just those exceptions of shared sounds that the copy loses or narrows.
 
 ## Other rules that a user would notice
 - A round has up to 200 words. A word has up to 16 sounds, whose symbols have up to 8 characters and are separated by spaces, slashes or square brackets. Invisible characters in a symbol are dropped. One sound's letters have up to 12 characters, with no control characters.
@@ -82,6 +82,7 @@ A *round* is one list of test words. It's prepared, then open for spelling, and 
 - "Make a copy" starts on the alphabet's own round. If more than one round has closed, it offers each by its title and the day that it closed, in the order of the Rounds screen.
 - A sound that both rounds have keeps its usual letters, and its exceptions in their order, even those that are never used there.
 - An exception's sides lose the sounds that the copy's round lacks. If that leaves a side with nothing, the exception could never match there, so it's left out.
+- As soon as a round is chosen, the dialog names each exception that would be narrowed or left out there, by its sound, letters and place, and says what's left of a narrowed one. They go in the order of "By symbol", and then in their own order. Even one that's never used is named, but not one whose sound that round lacks.
 - A sound that the original lacks starts as in a new alphabet for that round. The dialog names those sounds as soon as a round is chosen, in the order of "By symbol".
 - A copy is an ordinary alphabet of its round, and has no link to the original.
 - If a copy is refused, the dialog says why, and keeps the name and the round. The reason goes once another round is chosen.
