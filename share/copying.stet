@@ -50,6 +50,22 @@ pub fn copied_to(original: [Choice], found: Results) -> List<Choice> {
   })
 }
 
+// An exception that a copy doesn't keep whole. `kept` is what's left of it, if anything is.
+pub data Loss { sound: Sound, exception: Exception, kept: Exception? }
+
+// What a copy to the round that has these words would lose from the sounds that both rounds have.
+// They go in the order of their symbols, and then in their own.
+pub fn losses(original: [Choice], words: [Word]) -> List<Loss> {
+  listed = inventory(words)
+  sounds = Set.of(listed)
+  listed.flat_map(sound => {
+    choice = original.first_where(it => it.sound == sound) else return List<Loss>()
+    choice.exceptions
+      .map(exception => Loss { sound, exception, kept: exception_within(exception, sounds) })
+      .filter(loss => loss.kept != loss.exception)
+  })
+}
+
 // An exception may name only its round's sounds.
 fn choice_within(choice: Choice, sounds: Set<Sound>) -> Choice {
   claim result.sound == choice.sound

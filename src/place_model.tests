@@ -1,7 +1,7 @@
 // Generates small rounds and alphabets with exceptions, and compares what the app makes of them
 // with a plain model. The model is written from NOTES.md, and calls none of the app's code.
 import ../share/alphabet { Choice, Exception, Side, pieces }
-import ../share/copying { copied_to, lacking }
+import ../share/copying { Loss, copied_to, lacking, losses }
 import ../share/fit { fit_in, most_common, sound_fit, word_fit }
 import ../share/look_alikes { look_alikes }
 import ../share/places {
@@ -93,13 +93,17 @@ fn choices_for(entries: [Entry; 3]) -> List<Choice> {
   Symbol.all.map(symbol => Choice {
     sound: symbol.name,
     letters: entries[Int(symbol)].usual.typed,
-    exceptions: entries[Int(symbol)].rules.map(rule => Exception {
-      id: 0,
-      letters: rule.way.typed,
-      left: side_for(rule.left),
-      right: side_for(rule.right),
-    }),
+    exceptions: entries[Int(symbol)].rules.map(rule => exception_for(rule)),
   })
+}
+
+fn exception_for(rule: Rule) -> Exception {
+  Exception {
+    id: 0,
+    letters: rule.way.typed,
+    left: side_for(rule.left),
+    right: side_for(rule.right),
+  }
 }
 
 fn side_for(names: Names) -> Side {
@@ -272,6 +276,32 @@ test "a copy writes each sound that both rounds have as the original would, and 
         most_common(found)[i]
       }
   }
+}
+
+test "the exceptions that a copy loses or narrows are named in order, and no others are" (
+  round: SmallRound,
+  entries: [Entry; 3],
+  is_in_original: [Bool; 3],
+) {
+  symbols = Symbol.all.filter(symbol => spots_in(round).any(it => it.symbol == symbol))
+  var expected = List<Loss>()
+  for symbol in symbols.filter(it => is_in_original[Int(it)]) {
+    for rule in entries[Int(symbol)].rules {
+      if (rule.left + rule.right).all(name => name is none or symbols.any(it => it == name)) {
+        continue
+      }
+
+      kept = entry_among(Entry { usual: :plain, rules: [rule] }, symbols).rules.first()
+      expected.push(Loss {
+        sound: symbol.name,
+        exception: exception_for(rule),
+        kept: kept.map(it => exception_for(it)),
+      })
+    }
+  }
+
+  original = choices_for(entries).filter(it => is_in_original[it.sound[0] - 'a'])
+  expect losses(original, results_for(round).test_words()) == expected
 }
 
 fn entry_among(entry: Entry, symbols: [Symbol]) -> Entry {
