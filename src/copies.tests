@@ -79,6 +79,8 @@ fn named_sounds(tab: BrowserTab) -> List<Text> {
   )
 }
 
+fn named_exceptions(tab: BrowserTab) -> List<Text> { tab.texts(css("dialog [role=status] li")) }
+
 // ## The dialog
 
 test "a copy may go to any closed round, and the dialog names the sounds that the original lacks"
@@ -168,6 +170,68 @@ test "a refused copy keeps its name and round, and only that round's alphabets c
 
     _ = here.copy_to_second(address)
     expect here.saved_in(here.second)[10..].map(it => it.name) == ["Copy"]
+  })
+}
+
+test "the dialog names each exception that a copy narrows or leaves out, and copying back has none"
+    with scenarios, test_tabs {
+  set_time_limit(2m)
+  play(() => {
+    admin = signed_in("admin")
+    first = opened_round(admin, "cheese = k e s o\nhere = a k i\nsquash = k w i s")
+    second = opened_round(admin, "here = a k i\nbed = k a m a", title: "Second")
+    spell(admin, first, ["k|e|s|o"])
+    spell(admin, second, ["a|k|i", "k|a|m|a"])
+    for id in [copy first, copy second] { admin.send(Server.rounds.close(id)) }
+    var original = alphabet_of("School", "a=a,e=e,i=i,k=c,o=o,s=s,w=w")
+    original = with_exceptions(original, "k", [qu(), exception("q", before: "w")])
+    original = with_exceptions(original, "s", [exception("z", after: "i")])
+
+    tab = admin.open_tab("/rounds/{first}/alphabets/{draft(admin, first, original)}")
+    tab.resize(390, 800)
+    begin_copy(tab, first_option)
+    expect tab.count(css("dialog .alert")) == 0
+    tab.type("Round", second_option)
+    expect named_sounds(tab) == ["m"]
+    expect named_exceptions(tab) == [
+      "qu for /k/, before /e/ or /i/, becomes just before /i/.",
+      "q for /k/, before /w/, is left out.",
+    ]
+    expect not tab.overflows_horizontally(css("dialog"))
+    expect tab.bounding_boxes(css("dialog .alert"))
+      .all(box => box.x >= 0.0 and box.x + box.width <= 390.0 and box.y + box.height <= 800.0)
+
+    tab.click("Create alphabet")
+    expect places_in(tab) == ["before /i/"]
+    tab.click("Cancel")
+    expect spellings(tab) == "aqui cama"
+    begin_copy(tab, first_option)
+    expect named_sounds(tab) == ["e", "o", "s", "w"] and named_exceptions(tab).is_empty()
+  })
+}
+
+test "lost exceptions go by symbol and then in their own order, and whole ones aren't named"
+    with scenarios, test_tabs {
+  play(() => {
+    here = workshops()
+    var original = school(for_k: [
+      exception("", after: "# w", before: "e o"),
+      qu(),
+      exception(" \u{5e5}' ", after: "a", before: "o"),
+    ])
+
+    original = with_exceptions(original, "a", [exception("\u{301}", before: "# w")])
+    original = with_exceptions(original, "o", [exception("u", after: "w")])
+    tab = here.di.open_tab(here.drafted(original))
+    begin_copy(tab, second_option)
+    expect named_exceptions(tab) == [
+      "◌\u{301} for /a/, at the end or before /w/, becomes just at the end.",
+      "no letter for /k/, at the start or after /w/, and before /e/ or /o/, becomes just at the start and before /e/.",
+      "\u{5e5}' for /k/, after /a/ and before /o/, is left out.",
+    ]
+    expect tab.texts(css("dialog :dir(rtl)")) == ["\u{5e5}'"]
+    tab.type("Round", first_option)
+    expect named_exceptions(tab).is_empty()
   })
 }
 
@@ -386,7 +450,7 @@ test "an alphabet that's full of exceptions is copied between the largest rounds
 
     tab = admin.open_tab("/rounds/{first}/alphabets/{draft(admin, first, full)}")
     begin_copy(tab, second_option)
-    expect named_sounds(tab) == new_sounds[2..]
+    expect named_sounds(tab) == new_sounds[2..] and named_exceptions(tab).size == 12
     tab.resize(390, 800)
     expect not tab.overflows_horizontally(css("dialog"))
     tab.click("Create alphabet")

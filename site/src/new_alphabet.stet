@@ -2,14 +2,17 @@
 import calls
 import locale
 import router
+import unicode
 import widgets/dialog
 import ../../share/alphabet { Alphabet, Choice }
-import ../../share/copying { copied_to, lacking }
+import ../../share/copying { Loss, copied_to, lacking, losses }
 import ../../share/round { Title }
 import ../../src/alphabets
 import ../../src/results
 import ../../src/rounds { ShownRound }
 import ./layout { Field }
+import ./sides { in_words }
+import ./sounds { Tile }
 
 // `choices` are for this round, and `origin` says in words where they came from. A copy may go to
 // any of the `offered` rounds instead.
@@ -83,6 +86,7 @@ view RoundChoice(edit chosen_id: Text, offered: [ShownRound], choices: [Choice])
   live chosen = offered.first_where(round => round.id == @chosen_id)
     else panic("a closed round is never deleted")
   live to_check = lacking(choices, @chosen.words).map(sound => "/{sound}/")
+  live lost = losses(choices, @chosen.words)
 
   <label>
     "Round"
@@ -96,6 +100,26 @@ view RoundChoice(edit chosen_id: Text, offered: [ShownRound], choices: [Choice])
         "The original lacks {locale.list(@to_check)}, which will start as in a new alphabet. Check the letters in the editor."
       </p>
     }
+    if not @lost.is_empty() { <LossList lost={@lost}/> }
+  </div>
+}
+
+view LossList(lost: [Loss]) {
+  <div class="alert warning losses">
+    "Some exceptions name sounds that this round lacks, so the copy won't keep them whole."
+    <ul>
+      for i, Loss { sound, exception, kept } in lost key i {
+        <li>
+          <Tile letters={unicode.trim(exception.letters)}/>
+          " for /{sound}/, {in_words(exception.left, exception.right)}, "
+          if kept is some(narrowed) {
+            "becomes just {in_words(narrowed.left, narrowed.right)}."
+          } else {
+            "is left out."
+          }
+        </li>
+      }
+    </ul>
   </div>
 }
 
