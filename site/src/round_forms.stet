@@ -59,7 +59,12 @@ view DetailFields(edit details: Draft<Details>) {
     </label>
   </div>
   <div>
-    <Field label="Extra letters" class="written" dir={direction(@details.keys.text())} value={edit @details.keys}/>
+    <Field
+      label="Extra letters"
+      class="written"
+      dir={direction(@details.keys.text())}
+      value={edit @details.keys}
+    />
     <small class="muted">
       "Speakers get a button for each of these, and for the common accents. Put spaces between them."
     </small>

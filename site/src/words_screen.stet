@@ -16,7 +16,14 @@ import ./search { has_word, search_keys }
 import ./sounds { CountRow, SoundRow }
 
 // What the table sorts and searches. `agreement` is none if nobody spelled the word.
-data Row { position: Size, meaning: Text, sounds: Text, spellings: Text, agreement: Int?, matched: Text = "" }
+data Row {
+  position: Size,
+  meaning: Text,
+  sounds: Text,
+  spellings: Text,
+  agreement: Int?,
+  matched: Text = "",
+}
 
 Row is fields.Fields
 
@@ -56,7 +63,8 @@ view WordsScreen(id: Text) at "/rounds/{id}/words" in Shell {
     data_table.column("spellings", "As written", sortable: false, cell_class: "wrap"),
     data_table.column("agreement", "Agreement", searchable: false),
   ]
-  live table = data_table.table(@searched, row => "{row.position}", @columns, @query, on.query: @query = value)
+  live table =
+    data_table.table(@searched, row => "{row.position}", @columns, @query, on.query: @query = value)
   live search_direction = direction(@search)
 
   // The table draws its own search box.
