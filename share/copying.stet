@@ -56,20 +56,90 @@ pub data Loss { sound: Sound, exception: Exception, kept: Exception? }
 // What a copy to the round that has these words would lose from the sounds that both rounds have.
 // They go in the order of their symbols, and then in their own.
 pub fn losses(original: [Choice], words: [Word]) -> List<Loss> {
+  spec known = Set.of(inventory(words))
+  claim every loss in result {
+    known.has(loss.sound)
+      and has_exception(original, loss.sound, loss.exception)
+      and not names_only(loss.exception, known)
+      and loss.kept == exception_within(loss.exception, known)
+  }
+
+  claim if original.all_distinct(choice => choice.sound) {
+    every choice in original {
+      if known.has(choice.sound) { names_losses(result, choice.sound, choice.exceptions, known) }
+    }
+  }
+
   listed = inventory(words)
   sounds = Set.of(listed)
-  listed.flat_map(sound => {
-    choice = original.first_where(it => it.sound == sound) else return List<Loss>()
-    choice.exceptions
-      .map(exception => Loss { sound, exception, kept: exception_within(exception, sounds) })
-      .filter(loss => loss.kept != loss.exception)
-  })
+  var lost = List<Loss>()
+  for done, sound in listed {
+    invariant if original.all_distinct(choice => choice.sound) {
+      every choice in original {
+        if listed[..done].has(choice.sound) {
+          names_losses(lost, choice.sound, choice.exceptions, sounds)
+        }
+      }
+    }
+
+    choice = original.first_where(it => it.sound == sound) else continue
+    lost.append(losses_in(choice, sounds))
+  }
+
+  lost
+}
+
+fn losses_in(choice: Choice, sounds: Set<Sound>) -> List<Loss> {
+  claim names_losses(result, choice.sound, choice.exceptions, sounds)
+
+  choice.exceptions
+    .map(exception => Loss {
+      sound: choice.sound,
+      exception,
+      kept: exception_within(exception, sounds),
+    })
+    .filter(loss => loss.kept != loss.exception)
+}
+
+// The warning agrees with the copy that's then made. It's worked out from the round's words, and
+// the copy from its tallies, which list the same sounds.
+pub proof fn warns_of_each_loss(original: [Choice], words: [Word], found: Results) {
+  require original.all_distinct(choice => choice.sound)
+  require found.sounds.map(tally => tally.sound) == inventory(words)
+
+  // An exception of a shared sound is named exactly when the copy doesn't have it as it was.
+  claim every before in original {
+    every after in copied_to(original, found) {
+      if before.sound == after.sound {
+        every it in before.exceptions {
+          after.exceptions.has(it) != is_named(losses(original, words), before.sound, it)
+        }
+      }
+    }
+  }
+
+  // Nothing else is named, and the copy has whatever is said to be left.
+  claim every loss in losses(original, words) {
+    has_exception(original, loss.sound, loss.exception)
+      and has_sound(copied_to(original, found), loss.sound)
+      and if loss.kept is some(kept) { has_exception(copied_to(original, found), loss.sound, kept) }
+  }
+
+  prove every before in original {
+    every after in copied_to(original, found) {
+      if before.sound == after.sound { after == choice_within(before, Set.of(inventory(words))) }
+    }
+  }
 }
 
 // An exception may name only its round's sounds.
 fn choice_within(choice: Choice, sounds: Set<Sound>) -> Choice {
   claim result.sound == choice.sound
   claim every it in result.exceptions { names_only(it, sounds) }
+  claim every it in choice.exceptions {
+    if exception_within(it, sounds) is some(kept) { result.exceptions.has(kept) }
+  }
+
   claim every at: Neighbors {
     if are_among(at, sounds) { result.letters_at(at) == choice.letters_at(at) }
   }
@@ -84,6 +154,8 @@ fn choice_within(choice: Choice, sounds: Set<Sound>) -> Choice {
 }
 
 fn exception_within(exception: Exception, sounds: Set<Sound>) -> Exception? {
+  claim (result == exception) == names_only(exception, sounds)
+
   left = try side_within(exception.left, sounds)
   right = try side_within(exception.right, sounds)
   Exception { ..exception, left, right }
@@ -101,6 +173,14 @@ spec fn has_sound(choices: [Choice], sound: Str) -> Bool {
   any choice in choices { choice.sound == sound }
 }
 
+spec fn has_exception(choices: [Choice], sound: Str, exception: Exception) -> Bool {
+  any choice in choices { choice.sound == sound and choice.exceptions.has(exception) }
+}
+
+spec fn is_named(lost: [Loss], sound: Str, exception: Exception) -> Bool {
+  any loss in lost { loss.sound == sound and loss.exception == exception }
+}
+
 spec fn are_in(sounds: [Sound], found: Results) -> Bool {
   every sound in sounds {
     any tally in found.sounds { tally.sound == sound }
@@ -112,6 +192,15 @@ spec fn are_in(sounds: [Sound], found: Results) -> Bool {
 spec fn names_only(exception: Exception, sounds: Set<Sound>) -> Bool {
   every sound in exception.left.sounds { sounds.has(sound) }
     and every sound in exception.right.sounds { sounds.has(sound) }
+}
+
+spec fn names_losses(
+  lost: [Loss],
+  sound: Str,
+  exceptions: [Exception],
+  sounds: Set<Sound>,
+) -> Bool {
+  every it in exceptions { names_only(it, sounds) or is_named(lost, sound, it) }
 }
 
 spec fn are_among(neighbors: Neighbors, sounds: Set<Sound>) -> Bool {
