@@ -105,7 +105,7 @@ fn losses_in(choice: Choice, sounds: Set<Sound>) -> List<Loss> {
 // the copy from its tallies, which list the same sounds.
 pub proof fn warns_of_each_loss(original: [Choice], words: [Word], found: Results) {
   require original.all_distinct(choice => choice.sound)
-  require found.sounds.map(tally => tally.sound) == inventory(words)
+  require Set.of(found.sounds.map(tally => tally.sound)) == Set.of(inventory(words))
 
   // An exception of a shared sound is named exactly when the copy doesn't have it as it was.
   claim every before in original {
@@ -125,10 +125,17 @@ pub proof fn warns_of_each_loss(original: [Choice], words: [Word], found: Result
       and if loss.kept is some(kept) { has_exception(copied_to(original, found), loss.sound, kept) }
   }
 
+  tallied = Set.of(found.sounds.map(tally => tally.sound))
   prove every before in original {
     every after in copied_to(original, found) {
-      if before.sound == after.sound { after == choice_within(before, Set.of(inventory(words))) }
+      if before.sound == after.sound { after == choice_within(before, tallied) }
     }
+  }
+
+  known = Set.of(inventory(words))
+  prove every it: Exception { exception_within(it, tallied) == exception_within(it, known) } by {
+    same_sounds_kept(it.left.sounds, tallied, known)
+    same_sounds_kept(it.right.sounds, tallied, known)
   }
 }
 
@@ -228,4 +235,12 @@ proof fn matches_alike(exception: Exception, sounds: Set<Sound>, at: Neighbors) 
     exception.matches(at)
       == (exception_within(exception, sounds) is some(kept) and kept.matches(at))
   }
+}
+
+// Sets that are equal may still be in different orders.
+proof fn same_sounds_kept(named: [Sound], a: Set<Sound>, b: Set<Sound>) {
+  require a == b
+  claim identical(named.filter(sound => a.has(sound)), named.filter(sound => b.has(sound)))
+
+  if named.size > 0 { same_sounds_kept(named[..named.size - 1], a, b) }
 }
