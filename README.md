@@ -5,7 +5,7 @@ A web app for a community that's choosing an alphabet for its language, written 
 1. A **facilitator** enters test words, each as a meaning and a sequence of sounds, and opens the round.
 2. **Speakers** privately type the letters that they'd use for each sound.
 3. The facilitator closes the round, and everyone sees the tallies for each sound and each word. Spellings that look the same, such as ' and ’, are counted together. Each sound also lists its habits, such as qu before /i/.
-4. **Committee members** draft alphabets, in which a sound may have exceptions for certain places in a word. As they type, they see how well one fits people's habits, and which words would look the same and why. They can copy an alphabet to another closed round, to see how it fits that round's words and speakers.
+4. **Committee members** draft alphabets, in which a sound may have exceptions for certain places in a word. As they type, they see how well one fits people's habits, and which words would look the same and why. They can copy an alphabet to another closed round, to see how it fits that round's words and speakers, and are told first which exceptions the copy would narrow or leave out.
 
 ## Starting it
     ADMIN_EMAIL=you@example.com ADMIN_PASSWORD=… stet run --watch
@@ -68,10 +68,11 @@ A spelling that has a right-to-left letter, such as an Arabic or Hebrew one, rea
 **Copies** (share/copying.stet and src/alphabets.stet)
 - A copy has an entry for each sound of the round that it goes to. In that round's test words, it writes each sound that both rounds have just as the original would. Any other sound starts as in a new alphabet.
 - Its exceptions name no sound that its round lacks. So it may have narrower or fewer exceptions than the original, and copying it back doesn't restore them. It's only tested that it keeps those that its test words don't use.
+- For the sounds that both rounds have, the author is warned of just those exceptions that the copy doesn't keep as they were, and the copy has whatever is said to be left of one. Their order is only tested, and so is that nothing remains of one that's said to be left out.
 - The sounds that the author is asked to check are just those that the original lacks. Their order is only tested.
 - Saving a new alphabet or a copy adds just what was sent, as its sender's, and changes no other alphabet, round, spelling or name. That the server accepts a copy, and the limit of ten, are only tested.
 
-Everything else is only tested, including how sounds and pasted lists are read, the download's rows, and which words its notice names. The tests cover each twin, and that no other character has one. They read back every look-alike of a 200-word round from the page, and compare the server with a plain model (src/model.tests). Another (src/place_model.tests) covers exceptions, habits, suggestions, key words, copies and where alphabets differ. `stet test --thorough --scripts` runs them. Some use Chromium, and one script needs Python 3.
+Everything else is only tested, including how sounds and pasted lists are read, which way letters read, the search on Words, the download's rows, and which words its notice names. The tests cover each twin, that no other character has one, and which of Unicode's marks hide an i's dot. They read back every look-alike of a 200-word round from the page, and compare the server with a plain model (src/model.tests). Another (src/place_model.tests) covers exceptions, habits, suggestions, key words, copies, their warnings and where alphabets differ. `stet test --thorough --scripts` runs them. Some use Chromium, and one script needs Python 3.
 
 Whoever can read the server's data folder can see who wrote what.
 
