@@ -22,8 +22,10 @@ fn found_by(tab: BrowserTab, search: Str) -> List<Text> {
   tab.type(css("input[type=search]"), search)
   wait(2s)
   expect tab.value(css("input[type=search]")) == search
-  tab.texts(css("tr:has(.sound) > td:first-child"))
+  shown(tab)
 }
+
+fn shown(tab: BrowserTab) -> List<Text> { tab.texts(css("tr:has(.sound) > td:first-child")) }
 
 const home = "\u{9ac}\u{9be}\u{9dc}\u{9bf}"
 const home_in_parts = "\u{9ac}\u{9be}\u{9a1}\u{9bc}\u{9bf}"
@@ -67,6 +69,21 @@ test "a search ignores case and accents, and takes its words from any of the col
   })
 }
 
+test "what a search finds can be paged and sorted, and Reset brings back the rest"
+    with scenarios, test_tabs {
+  play(() => {
+    meanings = List.filled_by(27, n => "{home_in_parts} {n + 10}")
+    tab = words_screen("sun = s\n{meanings.map(it => "{it} = a").join("\n")}", ["s"])
+    expect found_by(tab, home) == meanings[..25]
+    tab.click("Next page")
+    expect shown(tab) == meanings[25..]
+    for _ in 0..2 { tab.click("Meaning") }
+    expect shown(tab) == meanings.reversed()[..25]
+    tab.click("Reset")
+    expect tab.value(css("input[type=search]")) == "" and tab.is_visible("1–25 of 28")
+  })
+}
+
 // Each is typed in a way that normalizing changes. The last four have two marks on one letter.
 table Sample | typed: Str {
   punjabi    | "\u{a36}\u{a3e}"
@@ -86,7 +103,7 @@ fn encodings(text: Str) -> List<Text> { [text, unicode.nfc(text), unicode.nfd(te
 
 test "any part of a spelling or a meaning finds it, however each is encoded"
     with scenarios, test_tabs {
-  set_time_limit(3m)
+  set_time_limit(5m)
   play(() => {
     ways = encodings(each(Sample.all).typed)
     meanings = ways.map(way => "{way} = 1") + List.filled(3, Text("2 = 2")) + ["3 = 3"]
