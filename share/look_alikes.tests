@@ -1,4 +1,4 @@
-import ./alphabet { Exception, Side }
+import ./helpers { characters, choices_of, exception, twins }
 import ./letters { counted_form }
 import ./word { read_sounds }
 
@@ -6,16 +6,9 @@ fn word_with(sounds: Str) -> Word {
   Word { id: sounds, meaning: "a word", sounds: read_sounds(sounds) else panic("not sounds") }
 }
 
-// `letters` is as in "ŋ=ng,ʔ=".
-fn alphabet_of(letters: Str) -> List<Choice> {
-  letters.split(',')
-    .list()
-    .map(it => Choice { sound: Text(it.cut('=').0), letters: Text(it.cut('=').1 else "") })
-}
-
 // Says why two words look alike, and gives nothing if they don't.
 fn report(letters: Str, first: Str, second: Str) -> List<Cause> {
-  (choices, words) = (alphabet_of(letters), [word_with(first), word_with(second)])
+  (choices, words) = (choices_of(letters), [word_with(first), word_with(second)])
   if look_alikes(choices, words).is_empty() { [] } else { causes(choices, words) }
 }
 
@@ -57,21 +50,6 @@ test "capitals, a tone on a dotless i, and spaces don't hide words that look ide
   )
   expect report("{letters},t=t", "t x", "t y") == [:shared_letters]
 }
-
-// Each has a letter and then its twins. This repeats `usual_twin` on purpose, from NOTES.md.
-pub const twins: [Str] = [
-  "'\u{2019}\u{2bc}\u{a78c}", "\u{2018}\u{2bb}", ":\u{a789}", "!\u{1c3}", "|\u{1c0}",
-  "-\u{2010}\u{2011}", "\u{259}\u{1dd}\u{4d9}", "\u{25b}\u{3b5}\u{511}", "\u{269}\u{3b9}",
-  "\u{e6}\u{4d5}", "\u{275}\u{4e9}", "\u{292}\u{4e1}", "g\u{261}", "o\u{3bf}\u{43e}", "a\u{430}",
-  "c\u{441}", "e\u{435}", "h\u{4bb}", "i\u{456}", "j\u{458}", "p\u{440}", "q\u{51b}", "s\u{455}",
-  "w\u{51d}", "x\u{445}", "y\u{443}", "A\u{391}\u{410}", "B\u{392}\u{412}", "C\u{421}",
-  "E\u{395}\u{415}", "H\u{397}\u{41d}", "I\u{399}\u{406}\u{4c0}", "J\u{408}", "K\u{39a}\u{41a}",
-  "M\u{39c}\u{41c}", "N\u{39d}", "O\u{39f}\u{41e}", "P\u{3a1}\u{420}", "Q\u{51a}", "S\u{405}",
-  "T\u{3a4}\u{422}", "W\u{51c}", "X\u{3a7}\u{425}", "Y\u{3a5}\u{4ae}", "Z\u{396}", "\u{18f}\u{4d8}",
-  "\u{190}\u{510}", "\u{c6}\u{4d4}", "\u{19f}\u{4e8}", "\u{110}\u{d0}\u{189}",
-]
-
-pub fn characters(text: Str) -> List<Text> { text.chars.map(char => "{char}") }
 
 test "a letter looks like each of its twins, with or without an accent" {
   for family in twins.map(it => characters(it)) {
@@ -227,13 +205,12 @@ test "a pair's reasons are just the ways in which its words were made to differ"
 
 test "three words have the reasons of each of their pairs, and no other" {
   words = ["ŋ o H", "ŋ o L", "n g ɔ"].map(sounds => word_with(sounds))
-  expect causes(alphabet_of(tonal), words) == [:unwritten_sound, :divided_differently]
+  expect causes(choices_of(tonal), words) == [:unwritten_sound, :divided_differently]
 }
 
 test "a sound counts as unwritten just where an exception leaves it out" {
-  at_start = Exception { id: 0, letters: "", left: Side { has_edge: true }, right: Side {} }
-  choices =
-    alphabet_of("a=a,q=',h=") + [Choice { sound: "ʔ", letters: "'", exceptions: [at_start] }]
+  at_start = exception("", after: "#")
+  choices = choices_of("a=a,q=',h=") + [Choice { sound: "ʔ", letters: "'", exceptions: [at_start] }]
   expect causes(choices, [word_with("ʔ a ʔ"), word_with("h a ʔ")]) == [:unwritten_sound]
   expect causes(choices, [word_with("ʔ a ʔ"), word_with("ʔ a q")]) == [:shared_letters]
 }

@@ -1,13 +1,13 @@
 import server/access_test { Customer }
 import server/scenarios { anonymous }
 import server/two_worlds
+import ../share/helpers { alphabet_of }
 import ./account { joined, signed_in }
-import ./alphabets { alphabet_of, draft }
+import ./helpers/steps { as_seen, draft, new_round, opened_copy, opened_round, saving, spell }
 import ./main { play }
 import ./people { invited }
-import ./rounds { as_seen, new_round, opened_copy, opened_round }
-import ./spelling { saving, spell }
 import ./words
+import ./rounds
 
 // Everyone works on the same rounds, so this tests the roles: each is refused every route that
 // isn't listed for it below, including any that's added later.

@@ -1,35 +1,20 @@
 import test_tabs { BrowserTab, css, open_tab }
 import server/scenarios { TestClient, wait }
-import ../share/alphabet { Choice }
+import ../share/helpers { alphabet_of }
 import ./account { sign_in_by_form, signed_in }
+import ./helpers/samples {
+  Community, everyday, hidden_differences, phonetic, round_of_no, three_apostrophes, two_keyboards,
+  village,
+}
+import ./helpers/screens { new_alphabet }
+import ./helpers/steps { alphabets_in, draft, opened_copy, opened_round, spell }
 import ./main { play }
 import ./people { invited }
-import ./results {
-  Village, hidden_differences, round_of_no, three_apostrophes, two_keyboards, village,
-}
-import ./rounds { opened_copy, opened_round }
-import ./spelling { spell }
-
-// `letters` is as in "ŋ=ng,ʔ=".
-pub fn alphabet_of(name: Str, letters: Str) -> Alphabet {
-  choices = letters.split(',').list().map(entry => {
-    (sound, written) = entry.cut('=')
-    Choice { sound: Text(sound), letters: Text(written else "") }
-  })
-
-  Alphabet { name, choices }
-}
-
-pub fn everyday() -> Alphabet { alphabet_of("Everyday", "a=a,g=g,n=n,u=u,ŋ=ng,ʔ=") }
-pub fn phonetic() -> Alphabet { alphabet_of("Phonetic", "a=a,g=g,n=n,u=u,ŋ=ŋ,ʔ='") }
-
-pub fn draft(member: TestClient, round_id: Str, alphabet: Alphabet) -> Text {
-  member.send(Server.alphabets.create(round_id, alphabet))
-}
+import ./rounds
 
 test "a speaker can't see or draft an alphabet, and only its author changes one" with scenarios {
   play(() => {
-    Village { id: round_id, admin, ann, cy } = village()
+    Community { id: round_id, admin, ann, cy } = village()
     id = draft(cy, round_id, everyday())
     expect draft(ann, round_id, everyday()) fails e and e.message.contains("only for the committee")
     expect ann.send(Server.alphabets.list(round_id)) fails e and e.kind is :forbidden
@@ -46,7 +31,7 @@ test "a speaker can't see or draft an alphabet, and only its author changes one"
 
 test "a screen that's behind can't overwrite or delete a newer alphabet" with scenarios {
   play(() => {
-    Village { id: round_id, cy, .. } = village()
+    Community { id: round_id, cy, .. } = village()
     id = draft(cy, round_id, everyday())
     _ = cy.send(Server.alphabets.update(round_id, id, Edit.of(everyday(), phonetic())))
     late = Edit.of(everyday(), Alphabet { ..everyday(), name: "Plain" })
@@ -59,7 +44,7 @@ test "a screen that's behind can't overwrite or delete a newer alphabet" with sc
 
 test "an alphabet can't leave out a sound, or have one twice" with scenarios {
   play(() => {
-    Village { id: round_id, cy, .. } = village()
+    Community { id: round_id, cy, .. } = village()
     id = draft(cy, round_id, everyday())
     for letters in ["a=a,g=g,n=n,u=u,ŋ=ng", "a=a,g=g,n=n,u=u,ŋ=ng,ʔ=,ʔ=q"] {
       odd = alphabet_of("Odd", letters)
@@ -80,7 +65,7 @@ test "nobody drafts an alphabet before closing" with scenarios {
 
 test "each person has room for ten alphabets in a round" with scenarios {
   play(() => {
-    Village { id, admin, cy, .. } = village()
+    Community { id, admin, cy, .. } = village()
     for _ in 0..10 { _ = draft(cy, id, everyday()) }
     expect draft(cy, id, everyday()) fails e and e.message.contains("Delete one first")
     _ = draft(admin, id, everyday())
@@ -90,7 +75,7 @@ test "each person has room for ten alphabets in a round" with scenarios {
     spell(admin, other, ["a|ng|a"])
     admin.send(Server.rounds.close(other))
     _ = draft(cy, other, phonetic())
-    expect cy.send(Server.alphabets.list(other)).map(it => it.alphabet) == [phonetic()]
+    expect alphabets_in(cy, other) == [phonetic()]
   })
 }
 
@@ -100,7 +85,7 @@ test "each person has room for ten alphabets in a round" with scenarios {
 test "the committee sees each alphabet's fit, best first, and where they differ"
     with scenarios, test_tabs {
   play(() => {
-    Village { id, admin, ann, cy } = village()
+    Community { id, admin, ann, cy } = village()
     expect not ann.open_tab("/rounds/{id}/sounds").is_visible("Alphabets")
     tab = cy.open_tab("/rounds/{id}/sounds")
     tab.click("Alphabets")
@@ -118,7 +103,7 @@ test "the committee sees each alphabet's fit, best first, and where they differ"
 test "an alphabet's page has its chart, its words, and each set that looks alike"
     with scenarios, test_tabs {
   play(() => {
-    Village { id, cy, .. } = village()
+    Community { id, cy, .. } = village()
     _ = draft(cy, id, everyday())
     tab = cy.open_tab("/rounds/{id}/alphabets")
     tab.click("Everyday")
@@ -168,15 +153,6 @@ test "an apostrophe fits every spelling that looks the same, even if nobody type
   })
 }
 
-// Starts a new alphabet, and leaves its editor open.
-pub fn new_alphabet(member: TestClient, round_id: Str) -> BrowserTab {
-  tab = member.open_tab("/rounds/{round_id}/alphabets")
-  tab.click("New alphabet")
-  tab.type("What will you call it?", "New")
-  tab.click("Create alphabet")
-  tab
-}
-
 test "a new alphabet and its suggestions count together the spellings that look the same"
     with scenarios, test_tabs {
   play(() => {
@@ -201,7 +177,7 @@ test "a new alphabet breaks a tie by the form shown, and has no invisible letter
 
 test "three words that look alike are three pairs" with scenarios, test_tabs {
   play(() => {
-    Village { id: round_id, cy, .. } = village()
+    Community { id: round_id, cy, .. } = village()
     id = draft(cy, round_id, alphabet_of("Odd", "a=a,g=g,n=n,u=na,ŋ=ŋ,ʔ="))
     tab = cy.open_tab("/rounds/{round_id}/alphabets/{id}")
     expect tab.texts(css(".look-alikes strong")) == ["no", "mother", "owl"]
@@ -269,7 +245,7 @@ test "words that sound the same, or are left unwritten, are shown too" with scen
 
 test "only its author is offered a way to delete an alphabet" with scenarios, test_tabs {
   play(() => {
-    Village { id, admin, cy, .. } = village()
+    Community { id, admin, cy, .. } = village()
     address = "/rounds/{id}/alphabets/{draft(cy, id, everyday())}"
     (other, own) = (admin.open_tab(address), cy.open_tab(address))
     other.click("Alphabet options")
@@ -284,7 +260,7 @@ test "only its author is offered a way to delete an alphabet" with scenarios, te
 test "an author starts from the favorites, and watches the fit change with each letter"
     with scenarios, test_tabs {
   play(() => {
-    Village { id, cy, .. } = village()
+    Community { id, cy, .. } = village()
     tab = cy.open_tab("/rounds/{id}/alphabets")
     tab.click("New alphabet")
     tab.type("What will you call it?", "Phonetic")
@@ -310,13 +286,13 @@ test "an author starts from the favorites, and watches the fit change with each 
     tab.click("Type ŋ")
     tab.click("Save")
     expect tab.is_visible("No two test words look alike.") and tab.is_visible("Change letters")
-    expect cy.send(Server.alphabets.list(id)).map(it => it.alphabet) == [phonetic()]
+    expect alphabets_in(cy, id) == [phonetic()]
   })
 }
 
 test "an author is warned when two sounds' letters look the same" with scenarios, test_tabs {
   play(() => {
-    Village { id, cy, .. } = village()
+    Community { id, cy, .. } = village()
     tab = cy.open_tab("/rounds/{id}/alphabets/{draft(cy, id, phonetic())}/edit")
     for letters in ["'", "\u{2019}", " \u{2bc}", "'\u{200b}"] {
       tab.type("Letters for u", letters)
@@ -332,7 +308,7 @@ test "from any box on any screen, a keyboard reaches every key, and changes just
     with scenarios, test_tabs {
   set_time_limit(2m)
   play(() => {
-    Village { id, admin, cy, .. } = village()
+    Community { id, admin, cy, .. } = village()
     tab = cy.open_tab(
       if each(true, false) {
         "/rounds/{id}/alphabets/{draft(cy, id, everyday())}/edit"
@@ -361,7 +337,7 @@ test "from any box on any screen, a keyboard reaches every key, and changes just
 
 test "an author's unsaved letters are still there after a reload" with scenarios, test_tabs {
   play(() => {
-    Village { id, cy, .. } = village()
+    Community { id, cy, .. } = village()
     tab = cy.open_tab("/rounds/{id}/alphabets/{draft(cy, id, everyday())}/edit")
     tab.type("Letters for a", "aa")
     tab.click("Write ŋ as ŋ")
@@ -377,7 +353,7 @@ test "however an author edits and comes back, the work stays until it's saved or
     with scenarios, test_tabs {
   set_time_limit(2m)
   play(() => {
-    Village { id, cy, .. } = village()
+    Community { id, cy, .. } = village()
     address = "/rounds/{id}/alphabets/{draft(cy, id, everyday())}/edit"
     var tab = cy.open_tab(address)
     tab.type("Name", "Phonetic")
@@ -404,7 +380,7 @@ test "however an author edits and comes back, the work stays until it's saved or
     expect tab.texts(css("aside dd")) == ["23 of 30 77%", "5 of 10 50%", "None"]
     (button, kept) = each(("Save", phonetic()), ("Cancel", everyday()))
     tab.click(button)
-    expect cy.send(Server.alphabets.list(id)).map(it => it.alphabet) == [kept]
+    expect alphabets_in(cy, id) == [kept]
     tab.click("Change letters")
     expect kept.choices.all(it => tab.value("Letters for {it.sound}") == it.letters)
   })
@@ -413,7 +389,7 @@ test "however an author edits and comes back, the work stays until it's saved or
 test "the next person on a shared device isn't shown an author's unsaved work"
     with scenarios, test_tabs {
   play(() => {
-    Village { id, cy, .. } = village()
+    Community { id, cy, .. } = village()
     address = "/rounds/{id}/alphabets/{draft(cy, id, everyday())}/edit"
     tab = open_tab(address)
     sign_in_by_form(tab, "cy", "a-password")
@@ -429,7 +405,7 @@ test "the next person on a shared device isn't shown an author's unsaved work"
 
 test "someone else's alphabet can be copied, and stays as it was" with scenarios, test_tabs {
   play(() => {
-    Village { id, admin, cy, .. } = village()
+    Community { id, admin, cy, .. } = village()
     tab = admin.open_tab("/rounds/{id}/alphabets/{draft(cy, id, phonetic())}")
     expect not tab.is_visible("Change letters")
     tab.click("Make a copy")
@@ -439,7 +415,7 @@ test "someone else's alphabet can be copied, and stays as it was" with scenarios
     tab.click("Write ŋ as ng")
     tab.click("Leave ʔ unwritten")
     tab.click("Save")
-    expect cy.send(Server.alphabets.list(id)).map(it => it.alphabet) == [phonetic(), everyday()]
+    expect alphabets_in(cy, id) == [phonetic(), everyday()]
   })
 }
 

@@ -1,21 +1,20 @@
-// Copying an alphabet to another round. First is the round in exceptions.tests, with its School.
+// Copying an alphabet to another round. First is the round that `town` sets up.
 import calls { Seen }
 import tasks
 import test_tabs { BrowserTab, css }
 import server/scenarios { TestClient, kill, start, wait }
 import ../share/alphabet { Alphabet }
 import ../share/copying { copied_to }
+import ../share/helpers { alphabet_of, exception, with_exceptions }
 import ./account { signed_in }
-import ./alphabets { alphabet_of, draft }
-import ./exceptions {
-  alikes, exception, figures, k_at_start, places_in, qu, school, school_figures, spellings, town,
-  with_exceptions,
-}
+import ./helpers/samples { k_at_start, qu, school, school_figures, town }
+import ./helpers/screens { alikes, figures, places_in, spellings }
+import ./helpers/steps { alphabets_in, draft, new_round, opened_round, spell }
 import ./main { play }
 import ./people { invited }
-import ./rounds { new_round, opened_round }
-import ./spelling { spell }
 import ./results
+import ./rounds
+import ./alphabets
 
 // `first` and `second` are the rounds' ids. Cy and Di are on the committee.
 data Workshops { first: Text, second: Text, admin: TestClient, cy: TestClient, di: TestClient }
@@ -55,9 +54,7 @@ fn Workshops.drafted(self, alphabet: Alphabet) -> Text {
   "/rounds/{@first}/alphabets/{draft(@cy, @first, alphabet)}"
 }
 
-fn Workshops.saved_in(self, round_id: Str) -> List<Alphabet> {
-  @admin.send(Server.alphabets.list(round_id)).map(it => it.alphabet)
-}
+fn Workshops.saved_in(self, round_id: Str) -> List<Alphabet> { alphabets_in(@admin, round_id) }
 
 fn begin_copy(tab: BrowserTab, option: Str) {
   tab.click("Make a copy")

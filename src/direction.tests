@@ -1,14 +1,13 @@
 // Which way spellings and letters read.
 import test_tabs { BrowserTab, css }
 import server/scenarios { TestClient, becomes_true }
+import ../share/helpers { alphabet_of, exception, with_exceptions }
 import ./account { signed_in }
-import ./alphabets { alphabet_of, draft, new_alphabet }
-import ./exceptions { exception, with_exceptions }
+import ./helpers/screens { new_alphabet }
+import ./helpers/steps { downloaded, draft, opened_round, spell }
 import ./main { play }
 import ./people { invited }
-import ./rounds { opened_round }
-import ./sheet { downloaded }
-import ./spelling { spell }
+import ./rounds
 
 const alef = "\u{627}"
 const beh = "\u{628}"

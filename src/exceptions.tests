@@ -1,88 +1,26 @@
-// Alphabets that write a sound by its place, in a round that's small enough to count by hand.
+// Alphabets that write a sound by its place, in the round that `town` sets up.
 import calls { Edit }
 import tasks
 import test_tabs { BrowserTab, css, in_row, role }
-import server/scenarios { TestClient, kill, start, wait }
-import ../share/alphabet { Alphabet, Exception, Side }
+import server/scenarios { kill, start, wait }
+import ../share/alphabet { Alphabet, Exception }
+import ../share/helpers { alphabet_of, exception, position_of, with_exceptions }
 import ./account { signed_in }
-import ./alphabets { alphabet_of, draft, new_alphabet }
+import ./helpers/samples { Community, k_at_start, plain, qu, school, school_figures, town }
+import ./helpers/screens { alikes, figures, new_alphabet, places_in, spellings }
+import ./helpers/steps { alphabets_in, draft, opened_round, spell }
 import ./main { play }
 import ./people { invited }
-import ./rounds { opened_round }
-import ./spelling { spell }
+import ./rounds
+import ./alphabets
 
-// Ann is a speaker, and Cy is on the committee.
-pub data Town { id: Text, admin: TestClient, ann: TestClient, cy: TestClient }
-
-table TestWord | line: Str           | by_two: Str | by_third: Str {
-  house        | "house = k a s a"   | "c|a|s|a"   | "k|a|s|a"
-  cheese       | "cheese = k e s o"  | "qu|e|s|o"  | "k|e|s|o"
-  here         | "here = a k i"      | "a|qu|i"    | "a|k|i"
-  hill         | "hill = k i s"      | "qu|i|s"    | "k|i|s"
-  coconut      | "coconut = k o k o" | "c|o|c|o"   | "k|o|k|o"
-  squash       | "squash = k w i s"  | "c|u|i|s"   | "k|u|i|s"
-  no           | "no = ʔ a ʔ a"      | "|a|'|a"    | "'|a|'|a"
-  bird         | "bird = ʔ i"        | "|i"        | "'|i"
-  also         | "and = i"           | "i"         | "i"
-  sack         | "sack = s a k"      | "s|a|c"     | "s|a|k"
-}
-
-// A closed round, in which two of the three speakers were schooled in Spanish.
-pub fn town() -> Town {
-  (admin, (ann, _), (cy, _)) = (signed_in("admin"), invited("ann"), invited("cy", :committee))
-  id = opened_round(admin, TestWord.all.map(it => Text(it.line)).join("\n"))
-  for speaker in [copy ann, copy cy] { spell(speaker, id, TestWord.all.map(it => it.by_two)) }
-  spell(admin, id, TestWord.all.map(it => it.by_third))
-  admin.send(Server.rounds.close(id))
-  Town { id, admin, ann, cy }
-}
-
-// Each side is as in "# e i", where # is the word's edge.
-pub fn exception(letters: Str, after: Str = "", before: Str = "") -> Exception {
-  Exception { id: 0, letters, left: side_of(after), right: side_of(before) }
-}
-
-fn side_of(names: Str) -> Side {
-  sounds = names.split(' ').list().filter(it => it is not "" | "#")
-  Side { has_edge: names.contains("#"), sounds: sounds.map(it => Text(it)) }
-}
-
-// Replaces a sound's exceptions, and gives each its own id.
-pub fn with_exceptions(take alphabet: Alphabet, sound: Str, exceptions: [Exception]) -> Alphabet {
-  at = position_of(sound, alphabet)
-  alphabet.choices[at].exceptions =
-    List.filled_by(exceptions.size, i => Exception { ..exceptions[i], id: 10 * at + i })
-  alphabet
-}
-
-fn position_of(sound: Str, alphabet: Alphabet) -> Int {
-  alphabet.choices.find_where(it => it.sound == sound) else panic("no such sound")
-}
-
-pub fn plain() -> Alphabet { alphabet_of("Plain", "a=a,e=e,i=i,k=c,o=o,s=s,w=u,ʔ='") }
-pub fn qu() -> Exception { exception("qu", before: "e i") }
-
-pub fn school(for_k: [Exception] = [qu()]) -> Alphabet {
-  named = Alphabet { ..plain(), name: "School" }
-  with_exceptions(with_exceptions(named, "k", for_k), "ʔ", [exception("", after: "#")])
-}
-
-pub fn k_at_start() -> Exception { exception("k", after: "#") }
 fn s_between() -> Exception { exception("s", after: "a", before: "i") }
 
 // Saves an alphabet as Cy's, and opens its page.
-fn Town.open(self, alphabet: Alphabet, screen: Str = "") -> BrowserTab {
+fn Community.open(self, alphabet: Alphabet, screen: Str = "") -> BrowserTab {
   @cy.open_tab("/rounds/{@id}/alphabets/{draft(@cy, @id, alphabet)}{screen}")
 }
 
-pub fn figures(tab: BrowserTab) -> Text { tab.texts(css("aside dd")).join(", ") }
-pub fn spellings(tab: BrowserTab) -> Text { tab.texts(css(".word-list .written")).join(" ") }
-
-pub fn alikes(tab: BrowserTab) -> List<Text> {
-  tab.texts(css(".look-alikes :is(h3, strong, small)"))
-}
-
-pub const school_figures = "86 of 96 90%, 21 of 30 70%, 1 pair"
 const bird_and: List<Text> = ["i", "bird", "and", "A sound that tells them apart isn't written."]
 
 // ## Habits
@@ -224,7 +162,7 @@ test "letters that decide no place are marked in the chart, and change nothing"
 
 // ## Where they differ
 
-fn Town.differences(self, first: Alphabet, second: Alphabet) -> BrowserTab {
+fn Community.differences(self, first: Alphabet, second: Alphabet) -> BrowserTab {
   _ = (draft(@cy, @id, first), draft(@cy, @id, second))
   @cy.open_tab("/rounds/{@id}/alphabets")
 }
@@ -322,8 +260,6 @@ fn pick(tab: BrowserTab, field: Str, neighbor: Str) {
   tab.tap(role(:option, neighbor))
 }
 
-pub fn places_in(tab: BrowserTab) -> List<Text> { tab.texts(css(".choices .where")) }
-
 // The editor makes up its own ids.
 fn renumbered(take alphabet: Alphabet) -> Alphabet {
   for choice in copy alphabet.choices {
@@ -345,7 +281,7 @@ test "a new alphabet has no exceptions, and its author makes School from the hab
   play(() => {
     here = town()
     tab = new_alphabet(here.cy, here.id)
-    expect here.saved() == [Alphabet { ..plain(), name: "New" }]
+    expect alphabets_in(here.cy, here.id) == [Alphabet { ..plain(), name: "New" }]
     expect figures(tab) == "78 of 96 81%, 13 of 30 43%, None"
     expect shown(tab, "k", ".suggestions button") == ["c 42%", "k 33%", "qu 25%"]
     expect tab.texts(css(".habits button"))
@@ -365,7 +301,8 @@ test "a new alphabet has no exceptions, and its author makes School from the hab
       and tab.value("Letters for k") == "c"
     tab.click("Write exception 1 of k as qu")
     tab.click("Save")
-    expect here.saved().map(it => renumbered(it)) == [school([exception("qu", before: "i e")])]
+    expect alphabets_in(here.cy, here.id).map(it => renumbered(it))
+      == [school([exception("qu", before: "i e")])]
   })
 }
 
@@ -444,7 +381,7 @@ test "an author adds, changes, reorders and removes exceptions by touch" with sc
     tab.tap("Remove exception 1 of ʔ")
     expect figures(tab) == "79 of 96 82%, 13 of 30 43%, None"
     tab.tap("Save")
-    expect here.saved().map(it => renumbered(it))
+    expect alphabets_in(here.cy, here.id).map(it => renumbered(it))
       == [with_exceptions(school([k_at_start(), exception("qu", before: "i")]), "ʔ", [])]
   })
 }
@@ -472,7 +409,7 @@ test "an author does all that by keyboard, and the extra keys type in an excepti
     tab.press_in("Remove exception 2 of k", "enter")
     expect tab.is_focused("Add an exception for k")
     tab.press_in("Save", "enter")
-    expect here.saved().map(it => renumbered(it))
+    expect alphabets_in(here.cy, here.id).map(it => renumbered(it))
       == [school([exception("ŋ", after: "a", before: "#")])]
   })
 }
@@ -492,14 +429,15 @@ test "the editor says why it won't take a seventh exception, or one with no side
 
     tab.click("Save")
     expect tab.has_text(css(".exception .field-error"), "Exception 6 of /k/ needs a side.")
-    expect here.saved() == [school(five)]
+    expect alphabets_in(here.cy, here.id) == [school(five)]
     pick(tab, "Left side of exception 6 of k", "the start")
     tab.type("Letters for exception 6 of k", "far too many letters")
     tab.click("Save")
     expect tab.is_visible("Use up to 12 letters and accents for one sound.")
     tab.type("Letters for exception 6 of k", "k")
     tab.click("Save")
-    expect here.saved().map(it => renumbered(it)) == [school(five + [k_at_start()])]
+    expect alphabets_in(here.cy, here.id).map(it => renumbered(it))
+      == [school(five + [k_at_start()])]
   })
 }
 
@@ -524,7 +462,7 @@ test "unsaved exceptions stay on the device until they're saved or canceled"
     changed = with_exceptions(school([k_at_start(), exception("qu", before: "e i w")]), "ʔ", [])
     (button, kept) = each(("Save", changed), ("Cancel", school()))
     tab.click(button)
-    expect here.saved().map(it => renumbered(it)) == [kept]
+    expect alphabets_in(here.cy, here.id).map(it => renumbered(it)) == [kept]
     tab.click("Change letters")
     expect places_in(tab).size == 2
       and places_in(tab).has("before /e/ or /i/") == (kept == school())
@@ -547,15 +485,12 @@ test "unsaved letters from before there were exceptions still open, with none"
     tab.visit(address)
     expect tab.value("Letters for k") == "kk" and places_in(tab).is_empty()
     tab.click("Save")
-    expect here.saved() == [alphabet_of("Plain", "a=a,e=e,i=i,k=kk,o=o,s=s,w=u,ʔ='")]
+    expect alphabets_in(here.cy, here.id)
+      == [alphabet_of("Plain", "a=a,e=e,i=i,k=kk,o=o,s=s,w=u,ʔ='")]
   })
 }
 
 // ## Saving
-
-fn Town.saved(self) -> List<Alphabet> {
-  @cy.send(Server.alphabets.list(@id)).map(it => it.alphabet)
-}
 
 test "the server refuses exceptions that it shouldn't save, and School stays as it was"
     with scenarios {
@@ -575,14 +510,14 @@ test "the server refuses exceptions that it shouldn't save, and School stays as 
       expect draft(here.cy, here.id, odd) fails e and e.message.contains(reason)
       expect here.cy.send(Server.alphabets.update(here.id, id, Edit.of(school(), odd))) fails e
         and e.message.contains(reason)
-      expect here.saved() == [school()]
+      expect alphabets_in(here.cy, here.id) == [school()]
     }
 
     six = school(List.filled(6, qu()))
     change = Server.alphabets.update(here.id, id, Edit.of(school(), six))
     expect invited("di", :committee).0.send(change) fails e
       and e.message.contains("Only its author")
-    expect here.saved() == [school()]
+    expect alphabets_in(here.cy, here.id) == [school()]
     expect here.cy.send(change) == six
   })
 }
@@ -599,7 +534,7 @@ test "School is the same after a restart, and so is another member's copy"
     tab.click("Save")
     kill()
     start([])
-    expect here.saved() == [school(), school()]
+    expect alphabets_in(here.cy, here.id) == [school(), school()]
   })
 }
 
@@ -614,6 +549,6 @@ test "of two saves that each add a sixth exception at once, just one is kept" wi
     })
 
     expect replies.count(reply => reply.contains("changed_elsewhere")) == 1
-    expect here.saved() == [sent[if replies[0].status() == 200 { 0 } else { 1 }]]
+    expect alphabets_in(here.cy, here.id) == [sent[if replies[0].status() == 200 { 0 } else { 1 }]]
   })
 }

@@ -6,13 +6,14 @@ import ../share/letters { Spelling }
 import ../share/tally { Count, Form, Results }
 import ../share/word { Word }
 import ./account { signed_in }
+import ./helpers/steps { downloaded, opened_copy, opened_round, spell }
 import ./main { play }
 import ./people { invited }
 import ./results
 import ./roles { Role }
-import ./rounds { opened_copy, opened_round }
-import ./sheet { downloaded }
 import ./spelling
+import ./rounds
+import ./sheet
 
 type Person = ann | bo
 pub type Slot = Int where 0 <= it <= 1

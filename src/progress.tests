@@ -2,10 +2,11 @@ import tasks
 import test_tabs { css }
 import server/scenarios { becomes_true }
 import ./account { joined, signed_in }
+import ./helpers/steps { as_seen, opened_round, saving, spell }
 import ./main { play }
 import ./people { invited }
-import ./rounds { as_seen, opened_round }
-import ./spelling { saving, spell }
+import ./rounds
+import ./spelling
 
 test "a facilitator follows everyone's progress, and closes the round" with scenarios, test_tabs {
   play(() => {

@@ -1,33 +1,20 @@
 import test_tabs { css }
-import server/scenarios { TestClient, becomes_true }
+import server/scenarios { becomes_true }
 import ../share/alphabet { Choice }
 import ../share/fit { sound_fit, word_fit }
-import ../share/look_alikes { characters, twins }
+import ../share/helpers { characters, twins }
 import ../share/tally { Count, Share }
 import ./account { joined, signed_in }
+import ./helpers/samples {
+  Community, hidden_differences, round_of_no, three_apostrophes, two_keyboards, village,
+}
+import ./helpers/steps { downloaded, opened_copy, opened_round, spell }
 import ./main { play }
 import ./model
 import ./people { invited }
-import ./rounds { opened_copy, opened_round }
-import ./sheet { downloaded }
-import ./spelling { spell }
-import ./sheet
 import ./progress
-
-// Ann is a speaker, and Cy is on the committee.
-pub data Village { id: Text, admin: TestClient, ann: TestClient, cy: TestClient }
-
-// A closed round that's small enough to count by hand. Ann and Cy have keyboards that encode "á"
-// differently, and Cy's phone adds a space. Nobody spells the last word.
-pub fn village() -> Village {
-  (admin, (ann, _), (cy, _)) = (signed_in("admin"), invited("ann"), invited("cy", :committee))
-  id = opened_round(admin, "moon = a ŋ a\nroot = a n g a\nno = n a ʔ\nmother = n a\nowl = u")
-  spell(ann, id, ["a|ng|a", "a|n|g|a", "n|\u{e1}|", "n|a"])
-  spell(cy, id, ["a|ng|a ", "a|n|g|a", "n|a\u{301}|", "N|a"])
-  spell(admin, id, ["a|ŋ|a", "", "n|a|'"])
-  admin.send(Server.rounds.close(id))
-  Village { id, admin, ann, cy }
-}
+import ./rounds
+import ./spelling
 
 // What the server would find in these spellings.
 pub fn found_in(words: [Word], attempts: [Attempt]) -> Results { results_of(words, attempts, 1) }
@@ -36,7 +23,7 @@ fn listed(counts: [Count]) -> Text { counts.map(it => "{it.letters}={it.times}")
 
 test "every spelling of each sound is tallied, and none from another round" with scenarios {
   play(() => {
-    Village { id, admin, ann, .. } = village()
+    Community { id, admin, ann, .. } = village()
     spell(invited("di").0, opened_round(admin, "another = a"), ["aa"])
     results = ann.send(Server.results.of_round(id))
     expect results.speakers == 3
@@ -209,7 +196,7 @@ test "a tie is divided, and four in five is agreed" with scenarios, test_tabs {
 test "a speaker sees how each word was written, and can no longer change their own"
     with scenarios, test_tabs {
   play(() => {
-    Village { id, ann, .. } = village()
+    Community { id, ann, .. } = village()
     tab = ann.open_tab("/rounds/{id}/words")
     expect tab.texts(css("td .count-row"))
       == ["anga ×2 aŋa ×1", "anga ×2", "n\u{e1} ×2 na' ×1", "Na ×1 na ×1", "Nobody spelled this."]
@@ -276,35 +263,6 @@ test "an accent that's written by itself is shown on a dotted circle" with scena
 
 // ## Spellings that look the same
 
-// A closed round whose one word is "no", /ʔ a/. Each of `ways` is one speaker's spelling of it.
-pub fn round_of_no(admin: TestClient, ways: [Str]) -> Text {
-  id = opened_round(admin, "no = ʔ a")
-  for i, way in ways { spell(invited("speaker{i}").0, id, [way]) }
-  admin.send(Server.rounds.close(id))
-  id
-}
-
-// Four speakers write an apostrophe, on two kinds of keyboard, and three write h.
-pub const two_keyboards: [Str] = ["'|a", "'|a", "\u{2019}|a", "\u{2019}|a", "h|a", "h|a", "h|a"]
-
-pub const three_apostrophes: [Str] = [
-  "\u{2019}|a",
-  "\u{2019}|a",
-  "'|a",
-  "\u{2018}|a",
-  "h|a",
-  "h|a",
-  "h|a",
-]
-
-pub const hidden_differences: [Str] = [
-  "|a",
-  "\u{200b}|\u{430}",
-  "\u{200b}|a\u{200b}",
-  "h|A",
-  "h|\u{e1}",
-]
-
 test "the majority's letter wins, though two keyboards typed it" with scenarios, test_tabs {
   play(() => {
     admin = signed_in("admin")
@@ -367,7 +325,7 @@ test "forms that differ only in invisible characters can be told apart" with sce
 test "an accent's encoding, or a space around a box, doesn't give a row a second form"
     with scenarios, test_tabs {
   play(() => {
-    Village { id, ann, .. } = village()
+    Community { id, ann, .. } = village()
     expect ann.open_tab("/rounds/{id}/{each("sounds", "words")}").count(css(".forms")) == 0
   })
 }

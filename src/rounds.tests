@@ -1,34 +1,10 @@
 import test_tabs { css }
-import server/scenarios { TestClient, becomes_true, kill, start }
+import server/scenarios { becomes_true, kill, start }
 import ./account { signed_in }
+import ./helpers/steps { as_seen, new_round, opened_round, spell, words_of }
 import ./main { play }
 import ./people { invited }
-import ./spelling { spell }
-import ./words { Entry, words_of }
-
-pub fn new_round(facilitator: TestClient, title: Str = "First words") -> Text {
-  facilitator.send(Server.rounds.create(Details { title }))
-}
-
-pub fn as_seen(member: TestClient, id: Str) -> Seen<ShownRound> {
-  Seen.of(member.send(Server.rounds.one(id)))
-}
-
-// `words` has lines such as "moon = s a ŋ".
-pub fn opened_round(facilitator: TestClient, words: Str, title: Str = "First words") -> Text {
-  id = new_round(facilitator, title: title)
-  facilitator.send(Server.words.add_list(id, words))
-  facilitator.send(Server.rounds.open(as_seen(facilitator, id)))
-  id
-}
-
-// A copy's words have the same ids as the original's, so only the round tells their spellings
-// apart.
-pub fn opened_copy(facilitator: TestClient, original_id: Str) -> Text {
-  id = facilitator.send(Server.rounds.duplicate(original_id))
-  facilitator.send(Server.rounds.open(as_seen(facilitator, id)))
-  id
-}
+import ./words { Entry }
 
 test "a facilitator starts a round, and changes its details" with scenarios, test_tabs {
   play(() => {

@@ -4,9 +4,9 @@ import text_search
 import unicode
 import server/scenarios { wait }
 import ./account { signed_in }
+import ./helpers/steps { opened_round, spell }
 import ./main { play }
-import ./rounds { opened_round }
-import ./spelling { spell }
+import ./rounds
 
 // Words, in a closed round that has these words and one person's spellings of them.
 fn words_screen(words: Str, spellings: [Str]) -> BrowserTab {

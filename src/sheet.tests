@@ -1,20 +1,15 @@
 import test_tabs { css }
-import server/scenarios { TestClient }
+import server/scenarios
 import ./account { signed_in }
+import ./helpers/samples { Community, round_of_no, two_keyboards, village }
+import ./helpers/steps { downloaded, opened_round, spell }
 import ./main { play }
 import ./people { invited }
-import ./results { Village, round_of_no, two_keyboards, village }
-import ./rounds { opened_round }
-import ./spelling { spell }
-
-// The download's rows, without its heading.
-pub fn downloaded(member: TestClient, id: Str) -> List<List<Text>> {
-  csv.rows(member.send(Server.sheet.of_round(id)), ',')[1..].list()
-}
+import ./rounds
 
 test "the download has every spelling exactly as it was typed" with scenarios, test_tabs {
   play(() => {
-    Village { id, ann, .. } = village()
+    Community { id, ann, .. } = village()
     tab = ann.open_tab("/rounds/{id}/words")
     tab.click("Download")
     file = copy tab.downloads()[0]

@@ -1,26 +1,12 @@
-import calls { ExportCall }
 import tasks
 import test_tabs { css, open_tab }
 import server/scenarios { TestClient, anonymous, becomes_true, kill, start, wait }
 import ./account { joined, sign_in_by_form, signed_in }
+import ./helpers/steps { as_seen, new_round, opened_round, saving, spell }
 import ./main { play }
 import ./people { invited }
-import ./rounds { as_seen, new_round, opened_round }
 import ./words
-
-// The call that saves a spelling of the word at this position. `typed` has a | between its sounds.
-pub fn saving(speaker: TestClient, id: Str, position: Int, typed: Str) -> ExportCall<Spelling> {
-  own = copy speaker.send(Server.spelling.mine(id))[position]
-  spelling: Spelling = typed.split('|').list().map(letters => Text(letters))
-  Server.spelling.save(id, own.word.id, Edit.of(own.spelling, spelling))
-}
-
-// Spells the round's words in order, and skips any that's given as "".
-pub fn spell(speaker: TestClient, id: Str, words: [Str]) {
-  for position, typed in words {
-    if not typed.is_empty() { _ = speaker.send(saving(speaker, id, position, typed)) }
-  }
-}
+import ./rounds
 
 fn saved_by(speaker: TestClient, id: Str) -> List<Text> {
   speaker.send(Server.spelling.mine(id)).map(own => own.spelling.join("|"))

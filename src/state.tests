@@ -1,7 +1,7 @@
+import ../share/helpers { alphabet_of, exception, with_exceptions }
+
 // These tests break each rule in `State.rules` on purpose. The mutations never do, so nothing else
 // would notice if a rule were weakened or removed.
-import ./alphabets { alphabet_of }
-import ./exceptions { exception, with_exceptions }
 
 fn round_at(stage: Stage) -> Round {
   word = Word { id: "w", meaning: "sun", sounds: ["s", "a"] }

@@ -1,14 +1,10 @@
 import tasks
 import test_tabs { css }
-import server/scenarios { TestClient }
+import server/scenarios
 import ./account { signed_in }
+import ./helpers/steps { new_round, words_of }
 import ./main { play }
 import ./people { invited }
-import ./rounds { new_round }
-
-pub fn words_of(member: TestClient, id: Str) -> List<Word> {
-  member.send(Server.rounds.one(id)).words
-}
 
 test "a facilitator adds a word with the phonetic keys, corrects it, and removes it"
     with scenarios, test_tabs {
