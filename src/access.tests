@@ -3,11 +3,13 @@ import server/scenarios { anonymous }
 import server/two_worlds
 import ../share/helpers { alphabet_of }
 import ./account { joined, signed_in }
-import ./helpers/steps { as_seen, draft, new_round, opened_copy, opened_round, saving, spell }
+import ./helpers/steps {
+  as_seen, close_round, draft, new_round, opened_copy, opened_round, saving, spell,
+}
 import ./main { play }
 import ./people { invited }
-import ./words
 import ./rounds
+import ./words
 
 // Everyone works on the same rounds, so this tests the roles: each is refused every route that
 // isn't listed for it below, including any that's added later.
@@ -48,9 +50,7 @@ test "while a round is open, nobody else can tell what Ann wrote, whatever their
     worlds => {
       (admin, (ann, _)) = (signed_in("admin"), invited("ann"))
       ((bo, _), (cy, _)) = (invited("bo"), invited("cy", :committee))
-      closed = opened_round(admin, "moon = ŋ a")
-      spell(admin, closed, ["ŋ|a"])
-      admin.send(Server.rounds.close(closed))
+      closed = steps.closed_round(admin, "moon = ŋ a", ["ŋ|a"])
       id = opened_copy(admin, closed)
       _ = worlds.secretly_either(
         owner: ann,
@@ -82,7 +82,7 @@ test "after closing, nobody else can tell which spelling was Ann's and which was
         ann.post_call(saving(ann, id, 0, "ŋ|a"))
       },
     )
-    admin.send(Server.rounds.close(id))
+    close_round(admin, id)
   })
 }
 
@@ -101,9 +101,8 @@ fn set_up_users(name: Str) -> Customer {
   expect signed_out.post("/_calls/sign_out", "").status() == 204
   (speaker, _) = invited("speaker-{name}")
   (committee, _) = invited("committee-{name}", :committee)
-  (open, closed) = (opened_round(admin, "{name} = ŋ a"), opened_round(admin, "{name} = ŋ a"))
-  for id in [open, copy closed] { spell(admin, id, ["ng|a"]) }
-  admin.send(Server.rounds.close(closed))
+  spell(admin, opened_round(admin, "{name} = ŋ a"), ["ng|a"])
+  closed = steps.closed_round(admin, "{name} = ŋ a", ["ng|a"])
   _ = draft(admin, closed, alphabet_of(name, "a=a,ŋ=ng"))
   Customer {
     people: [admin],

@@ -7,7 +7,9 @@ import ./helpers/samples {
   village,
 }
 import ./helpers/screens { new_alphabet }
-import ./helpers/steps { alphabets_in, draft, opened_copy, opened_round, spell }
+import ./helpers/steps {
+  alphabets_in, close_round, closed_round, draft, opened_copy, opened_round, spell,
+}
 import ./main { play }
 import ./people { invited }
 import ./rounds
@@ -73,7 +75,7 @@ test "each person has room for ten alphabets in a round" with scenarios {
     // Another round has a list of its own.
     other = opened_copy(admin, id)
     spell(admin, other, ["a|ng|a"])
-    admin.send(Server.rounds.close(other))
+    close_round(admin, other)
     _ = draft(cy, other, phonetic())
     expect alphabets_in(cy, other) == [phonetic()]
   })
@@ -128,9 +130,7 @@ test "an alphabet's page has its chart, its words, and each set that looks alike
 test "a stray space in a box doesn't stop a word from fitting" with scenarios, test_tabs {
   play(() => {
     admin = signed_in("admin")
-    round_id = opened_round(admin, "moon = ŋ a\nno = a ʔ a")
-    spell(admin, round_id, ["ng |a ", "a| |a"])
-    admin.send(Server.rounds.close(round_id))
+    round_id = closed_round(admin, "moon = ŋ a\nno = a ʔ a", ["ng |a ", "a| |a"])
     id = draft(admin, round_id, alphabet_of("Plain", "a=a,ŋ=ng,ʔ="))
     tab = admin.open_tab("/rounds/{round_id}/alphabets/{id}")
     expect tab.texts(css(".figures dd")) == ["5 of 5 100%", "2 of 2 100%", "None"]
@@ -193,10 +193,7 @@ fn crowded_round(admin: TestClient) -> Text {
   for n in 0..8 { lines.push("unlike{n} = {n}") }
   for n in 0..12 { lines.push("a{n} = a{" ʔ".repeat(n)}") }
   for n in 10..100 { lines.push("b{n} = b {n / 10} {n % 10}") }
-  id = opened_round(admin, lines.join("\n"))
-  spell(admin, id, ["p|1|0"])
-  admin.send(Server.rounds.close(id))
-  id
+  closed_round(admin, lines.join("\n"), ["p|1|0"])
 }
 
 test "every look-alike in the largest round is shown, on the alphabet's page and in its editor"
@@ -225,9 +222,7 @@ test "every look-alike in the largest round is shown, on the alphabet's page and
 test "words that sound the same, or are left unwritten, are shown too" with scenarios, test_tabs {
   play(() => {
     admin = signed_in("admin")
-    round_id = opened_round(admin, "bank = a\nbank = a\nhm = h\nuh = ʔ")
-    spell(admin, round_id, ["a"])
-    admin.send(Server.rounds.close(round_id))
+    round_id = closed_round(admin, "bank = a\nbank = a\nhm = h\nuh = ʔ", ["a"])
     id = draft(admin, round_id, alphabet_of("Sparse", "a=a,h=,ʔ="))
     tab = admin.open_tab("/rounds/{round_id}/alphabets/{id}")
     expect tab.texts(css(".look-alikes :is(h3, strong, small)")) == [
@@ -423,13 +418,11 @@ test "a new alphabet doesn't leave out a sound whose favorite is too long for a 
     with scenarios, test_tabs {
   play(() => {
     (admin, (ann, _), (bo, _)) = (signed_in("admin"), invited("ann"), invited("bo"))
-    id = opened_round(admin, "one = k a")
 
     // Each of these is two characters once it's normalized.
-    for speaker in [ann, bo] { spell(speaker, id, ["{"\u{958}".repeat(7)}|a"]) }
+    long: Text = "{"\u{958}".repeat(7)}|a"
     (third, letters) = each(("q|a", "q"), ("", "k"))
-    spell(admin, id, [third])
-    admin.send(Server.rounds.close(id))
+    id = closed_round(admin, "one = k a", [third], others: [(ann, [long[..]]), (bo, [long[..]])])
     expect new_alphabet(admin, id).value("Letters for k") == letters
   })
 }
@@ -440,10 +433,8 @@ test "a new alphabet doesn't leave out a sound whose favorite is too long for a 
 // Returns Ann's tab, on Words, and the address of an alphabet that writes as she does.
 fn round_with_tone(mark: Str) -> (BrowserTab, Text) {
   (ann, (bo, _)) = (signed_in("admin"), invited("bo"))
-  id = opened_round(ann, "one = t i T\ntwo = t ɯ T")
-  spell(ann, id, ["t|i|{mark}", "t|ı|{mark}"])
-  spell(bo, id, ["t|ı|{mark}"])
-  ann.send(Server.rounds.close(id))
+  (dotted, dotless) = ("t|i|{mark}", "t|ı|{mark}")
+  id = closed_round(ann, "one = t i T\ntwo = t ɯ T", [dotted, dotless], others: [(bo, [dotless])])
   drafted = draft(ann, id, alphabet_of("Toned", "T={mark},i=i,t=t,ɯ=ı"))
   (ann.open_tab("/rounds/{id}/words"), "/rounds/{id}/alphabets/{drafted}")
 }
@@ -502,9 +493,7 @@ test "a pair has the same true reasons on an alphabet's page and in its editor"
 
     tab = admin.open_tab("/")
     for (one, other, reasons) in pairs {
-      id = opened_round(admin, "one = {one}\nother = {other}")
-      spell(admin, id, [one.replace(" ", "|")])
-      admin.send(Server.rounds.close(id))
+      id = closed_round(admin, "one = {one}\nother = {other}", [one.replace(" ", "|")])
       sounds = inventory(admin.send(Server.rounds.one(id)).words)
       letters = sounds.map(sound => "{sound}={letters_for(sound)}").join(",")
       address: Text = "/rounds/{id}/alphabets/{draft(admin, id, alphabet_of("Toneless", letters))}"

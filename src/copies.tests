@@ -7,14 +7,15 @@ import ../share/alphabet { Alphabet }
 import ../share/copying { copied_to }
 import ../share/helpers { alphabet_of, exception, with_exceptions }
 import ./account { signed_in }
+import ./alphabets
 import ./helpers/samples { k_at_start, qu, school, school_figures, town }
 import ./helpers/screens { alikes, figures, places_in, spellings }
-import ./helpers/steps { alphabets_in, draft, new_round, opened_round, spell }
+import ./helpers/steps {
+  alphabets_in, close_round, closed_round, draft, new_round, opened_round, spell,
+}
 import ./main { play }
 import ./people { invited }
 import ./results
-import ./rounds
-import ./alphabets
 
 // `first` and `second` are the rounds' ids. Cy and Di are on the committee.
 data Workshops { first: Text, second: Text, admin: TestClient, cy: TestClient, di: TestClient }
@@ -40,7 +41,7 @@ fn before_closing() -> Workshops {
 
 fn workshops() -> Workshops {
   here = before_closing()
-  here.admin.send(Server.rounds.close(here.second))
+  close_round(here.admin, here.second)
   here
 }
 
@@ -53,8 +54,6 @@ const second_option = "Second, closed Mar 1, 2027"
 fn Workshops.drafted(self, alphabet: Alphabet) -> Text {
   "/rounds/{@first}/alphabets/{draft(@cy, @first, alphabet)}"
 }
-
-fn Workshops.saved_in(self, round_id: Str) -> List<Alphabet> { alphabets_in(@admin, round_id) }
 
 fn begin_copy(tab: BrowserTab, option: Str) {
   tab.click("Make a copy")
@@ -92,7 +91,7 @@ test "a copy may go to any closed round, and the dialog names the sounds that th
     early.close()
 
     wait(48h)
-    here.admin.send(Server.rounds.close(here.second))
+    close_round(here.admin, here.second)
     tab = here.admin.open_tab(address)
     tab.click("Make a copy")
     expect tab.texts(css("option")) == ["Second, closed Mar 3, 2027", first_option]
@@ -110,9 +109,8 @@ test "rounds go as on the Rounds screen, whichever closed last, and sounds go by
     with scenarios, test_tabs {
   play(() => {
     here = before_closing()
-    third = opened_round(here.admin, "yes = z ã a b", title: "Third")
-    spell(here.admin, third, ["z|an|a|b"])
-    for id in [third, copy here.second] { here.admin.send(Server.rounds.close(id)) }
+    _ = closed_round(here.admin, "yes = z ã a b", ["z|an|a|b"], title: "Third")
+    close_round(here.admin, here.second)
     tab = here.di.open_tab("/")
     expect tab.texts(css("li h2")) == ["Third", "Second", "First words"]
     tab.visit(here.drafted(school()))
@@ -131,9 +129,7 @@ test "the name and the chosen round stay while other rounds close" with scenario
     here = workshops()
     tab = here.di.open_tab(here.drafted(school()))
     begin_copy(tab, second_option)
-    third = opened_round(here.admin, "yes = e", title: "Third")
-    spell(here.admin, third, ["e"])
-    here.admin.send(Server.rounds.close(third))
+    _ = closed_round(here.admin, "yes = e", ["e"], title: "Third")
     wait(2s)
     expect tab.count(css("option")) == 3 and named_sounds(tab) == ["m", "ʃ"]
     expect tab.value("What will you call it?") == "Copy" and tab.value("Round") == here.second
@@ -157,16 +153,17 @@ test "a refused copy keeps its name and round, and only that round's alphabets c
     expect tab.texts(css("dialog .field-error"))
       == ["You have 10 alphabets in this round. Delete one first."]
     expect tab.value("What will you call it?") == "Copy" and tab.value("Round") == here.second
-    expect here.saved_in(here.first).size == 11 and here.saved_in(here.second).size == 10
+    expect alphabets_in(here.admin, here.first).size == 11
+      and alphabets_in(here.admin, here.second).size == 10
 
     tab.type("Round", first_option)
     expect tab.count(css("dialog :is(.field-error, .form-error)")) == 0
     tab.click("Create alphabet")
     expect tab.address().starts_with("/rounds/{here.first}/") and tab.value("Name") == "Copy"
-    expect here.saved_in(here.first)[11..] == [Alphabet { ..school(), name: "Copy" }]
+    expect alphabets_in(here.admin, here.first)[11..] == [Alphabet { ..school(), name: "Copy" }]
 
     _ = here.copy_to_second(address)
-    expect here.saved_in(here.second)[10..].map(it => it.name) == ["Copy"]
+    expect alphabets_in(here.admin, here.second)[10..].map(it => it.name) == ["Copy"]
   })
 }
 
@@ -175,11 +172,8 @@ test "the dialog names each exception that a copy narrows or leaves out, and cop
   set_time_limit(2m)
   play(() => {
     admin = signed_in("admin")
-    first = opened_round(admin, "cheese = k e s o\nhere = a k i\nsquash = k w i s")
-    second = opened_round(admin, "here = a k i\nbed = k a m a", title: "Second")
-    spell(admin, first, ["k|e|s|o"])
-    spell(admin, second, ["a|k|i", "k|a|m|a"])
-    for id in [copy first, copy second] { admin.send(Server.rounds.close(id)) }
+    first = closed_round(admin, "cheese = k e s o\nhere = a k i\nsquash = k w i s", ["k|e|s|o"])
+    _ = closed_round(admin, "here = a k i\nbed = k a m a", ["a|k|i", "k|a|m|a"], title: "Second")
     var original = alphabet_of("School", "a=a,e=e,i=i,k=c,o=o,s=s,w=w")
     original = with_exceptions(original, "k", [qu(), exception("q", before: "w")])
     original = with_exceptions(original, "s", [exception("z", after: "i")])
@@ -314,7 +308,7 @@ test "a copy that's copied back spells First's words as School does" with scenar
     tab.click("Cancel")
     expect spellings(tab) == "casa queso aqui quis coco cuis a'a i i sac"
     expect figures(tab) == school_figures
-    expect here.saved_in(here.first) == [school(), Alphabet { ..school(), name: "Copy" }]
+    expect alphabets_in(here.admin, here.first) == [school(), Alphabet { ..school(), name: "Copy" }]
   })
 }
 
@@ -327,12 +321,13 @@ test "changing a copy doesn't reach School, and deleting School doesn't reach th
     tab = here.copy_to_second(address)
     tab.type("Letters for k", "k")
     tab.click("Save")
-    expect here.saved_in(here.first) == [school()]
-    changed = here.saved_in(here.second)
+    expect alphabets_in(here.admin, here.first) == [school()]
+    changed = alphabets_in(here.admin, here.second)
 
     author = here.cy.open_tab(address)
     for button in ["Alphabet options", "Delete alphabet", "Delete"] { author.click(button) }
-    expect here.saved_in(here.first).is_empty() and here.saved_in(here.second) == changed
+    expect alphabets_in(here.admin, here.first).is_empty()
+      and alphabets_in(here.admin, here.second) == changed
     tab.reload()
     expect spellings(tab) == "kama quema xik iqui iqui sax"
   })
@@ -356,7 +351,7 @@ test "a refused copy can be tried again once there's room, with or without a cho
     here.cy.send(Server.alphabets.delete(here.first, ids[9], Seen.of(school())))
     wait(1s)
     tab.click("Create alphabet")
-    expect here.saved_in(here.first)[9..].map(it => it.name) == ["Copy"]
+    expect alphabets_in(here.admin, here.first)[9..].map(it => it.name) == ["Copy"]
   })
 }
 
@@ -370,7 +365,8 @@ test "a bad network makes just one copy, and loses neither the name nor the roun
     tab.set_network(:offline)
     tab.click("Create alphabet")
     wait(1m)
-    expect tab.count(css("dialog .form-error")) == 1 and here.saved_in(here.second).is_empty()
+    expect tab.count(css("dialog .form-error")) == 1
+      and alphabets_in(here.admin, here.second).is_empty()
     expect tab.value("What will you call it?") == "Copy" and tab.value("Round") == here.second
 
     tab.set_network(:ok)
@@ -379,7 +375,8 @@ test "a bad network makes just one copy, and loses neither the name nor the roun
     tab.click("Create alphabet")
     wait(1m)
     expect tab.value("Letters for ʃ") == "x"
-    expect here.saved_in(here.second).size == 1 and here.saved_in(here.first) == [school()]
+    expect alphabets_in(here.admin, here.second).size == 1
+      and alphabets_in(here.admin, here.first) == [school()]
   })
 }
 
@@ -394,7 +391,7 @@ test "closing the dialog while it waits for the round's tallies makes no copy"
     tab.click("Create alphabet")
     tab.press("escape")
     wait(1m)
-    expect tab.address() == address and here.saved_in(here.second).is_empty()
+    expect tab.address() == address and alphabets_in(here.admin, here.second).is_empty()
   })
 }
 
@@ -409,7 +406,7 @@ test "of two copies that would each be someone's tenth, just one is made" with s
 
     replies = tasks.map_index(2, _ => here.cy.post_call(Server.alphabets.create(here.second, sent)))
     expect replies.count(reply => reply.contains("Delete one first")) == 1
-    expect here.saved_in(here.second)[9..] == [sent]
+    expect alphabets_in(here.admin, here.second)[9..] == [sent]
   })
 }
 
@@ -422,9 +419,7 @@ fn largest_round(admin: TestClient, title: Str, lowest: Int) -> (Text, List<Text
     "word = {List.filled_by(16, i => sounds[(w + i * (1 + w / 80)) % 80][..]).join(" ")}"
   })
 
-  id = opened_round(admin, lines.join("\n"), title: title)
-  spell(admin, id, ["{"e|".repeat(15)}e"])
-  admin.send(Server.rounds.close(id))
+  id = closed_round(admin, lines.join("\n"), ["{"e|".repeat(15)}e"], title: title)
   (id, sounds)
 }
 

@@ -4,10 +4,9 @@ import server/scenarios { TestClient, becomes_true }
 import ../share/helpers { alphabet_of, exception, with_exceptions }
 import ./account { signed_in }
 import ./helpers/screens { new_alphabet }
-import ./helpers/steps { downloaded, draft, opened_round, spell }
+import ./helpers/steps { close_round, closed_round, downloaded, draft, opened_round, spell }
 import ./main { play }
 import ./people { invited }
-import ./rounds
 
 const alef = "\u{627}"
 const beh = "\u{628}"
@@ -21,9 +20,7 @@ fn from_right(tab: BrowserTab, selector: Str) -> List<Text> {
 
 // The page of an alphabet for "up", /ʔ a b/, and "father", /a b ʔ/.
 fn up_and_father(admin: TestClient, letters: Str) -> BrowserTab {
-  id = opened_round(admin, "up = ʔ a b\nfather = a b ʔ")
-  spell(admin, id, ["'|a|b"])
-  admin.send(Server.rounds.close(id))
+  id = closed_round(admin, "up = ʔ a b\nfather = a b ʔ", ["'|a|b"])
   admin.open_tab("/rounds/{id}/alphabets/{draft(admin, id, alphabet_of("Ours", letters))}")
 }
 
@@ -70,7 +67,7 @@ test "a Hebrew spelling reads from the right on each screen, and is downloaded a
 
     tab.click("Save and go on")
     expect from_right(tab, ".own-words .written") == [copy beach]
-    admin.send(Server.rounds.close(id))
+    close_round(admin, id)
     tab.visit("/rounds/{id}/words")
     expect from_right(tab, "td .tile") == [copy beach]
     tab.visit("/rounds/{id}/sounds")
@@ -120,7 +117,7 @@ test "on every screen, just what has a right-to-left letter reads from the right
     tab.click("Type {typed}")
     expect tab.value(css("input:dir(rtl)")) == "c{typed}"
 
-    admin.send(Server.rounds.close(id))
+    close_round(admin, id)
     latin = alphabet_of("Latin", "a=a,i=i,k=c")
     mixed = with_exceptions(latin, "k", [exception(typed, before: "i")])
     _ = draft(admin, id, alphabet_of("Other", "a=a,i=i,k={typed}"))

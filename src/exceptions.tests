@@ -6,13 +6,12 @@ import server/scenarios { kill, start, wait }
 import ../share/alphabet { Alphabet, Exception }
 import ../share/helpers { alphabet_of, exception, position_of, with_exceptions }
 import ./account { signed_in }
+import ./alphabets
 import ./helpers/samples { Community, k_at_start, plain, qu, school, school_figures, town }
 import ./helpers/screens { alikes, figures, new_alphabet, places_in, spellings }
-import ./helpers/steps { alphabets_in, draft, opened_round, spell }
+import ./helpers/steps { alphabets_in, closed_round, draft }
 import ./main { play }
 import ./people { invited }
-import ./rounds
-import ./alphabets
 
 fn s_between() -> Exception { exception("s", after: "a", before: "i") }
 
@@ -54,9 +53,11 @@ test "habits go by count, side, edge and symbol, and each shows its own most com
       ("x x x x x x x x x x x x x x x x", "'|h|h|h|h|h|h|h|h|h|h|h|h|h|h|'", 1),
     ]
     listed = words.flat_map(it => List.filled(it.2, it))
-    id = opened_round(admin, listed.map(it => "word = {it.0}").join("\n"))
-    spell(admin, id, listed.map(it => it.1[..]))
-    admin.send(Server.rounds.close(id))
+    id = closed_round(
+      admin,
+      listed.map(it => "word = {it.0}").join("\n"),
+      listed.map(it => it.1[..]),
+    )
     expect habits_of(admin.open_tab("/rounds/{id}/sounds"), "x") == [
       "' at the start, 3 of 3",
       "' at the end, 3 of 3",
@@ -213,9 +214,7 @@ test "the longest symbol and a long exception aren't cut off, however many alpha
   play(() => {
     admin = signed_in("admin")
     long = "mmmmmmmm"
-    id = opened_round(admin, "one = {long} a e i o u")
-    spell(admin, id, ["m|a|e|i|o|u"])
-    admin.send(Server.rounds.close(id))
+    id = closed_round(admin, "one = {long} a e i o u", ["m|a|e|i|o|u"])
     simple = alphabet_of("Simple", "a=a,e=e,i=i,{long}=m,o=o,u=u")
     wordy = exception("mb", after: "# a e i {long} o u", before: "# a e i {long} o u")
     for _ in 0..9 { _ = draft(admin, id, simple) }
@@ -319,12 +318,10 @@ test "a habit is added last, unless the sound already has six exceptions"
 test "a habit that's too long for a box has to be shortened" with scenarios, test_tabs {
   play(() => {
     admin = signed_in("admin")
-    id = opened_round(admin, "one = k\ntwo = k a k a k a k")
 
     // Each of these is two characters once it's normalized.
     long = "\u{958}".repeat(7)
-    spell(admin, id, [long[..], "{long}|a|k|a|k|a|k"])
-    admin.send(Server.rounds.close(id))
+    id = closed_round(admin, "one = k\ntwo = k a k a k a k", [long[..], "{long}|a|k|a|k|a|k"])
     tab = new_alphabet(admin, id)
     tab.click(css(".habits button"))
     tab.click("Save")

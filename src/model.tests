@@ -11,9 +11,9 @@ import ./main { play }
 import ./people { invited }
 import ./results
 import ./roles { Role }
-import ./spelling
 import ./rounds
 import ./sheet
+import ./spelling
 
 type Person = ann | bo
 pub type Slot = Int where 0 <= it <= 1

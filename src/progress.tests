@@ -2,7 +2,7 @@ import tasks
 import test_tabs { css }
 import server/scenarios { becomes_true }
 import ./account { joined, signed_in }
-import ./helpers/steps { as_seen, opened_round, saving, spell }
+import ./helpers/steps { as_seen, close_round, opened_round, saving, spell }
 import ./main { play }
 import ./people { invited }
 import ./rounds
@@ -59,7 +59,7 @@ test "a speaker whose save is overtaken by the closing is told so" with scenario
     tab.type("Sound 1, e", "é")
     tab.set_network(:late_request(2s))
     tab.click("Save and go on")
-    admin.send(Server.rounds.close(id))
+    close_round(admin, id)
     expect becomes_true(
       10s,
       () => tab.is_visible("This round has closed, so that spelling wasn't saved."),

@@ -6,9 +6,10 @@ import ../share/helpers { characters, twins }
 import ../share/tally { Count, Share }
 import ./account { joined, signed_in }
 import ./helpers/samples {
-  Community, hidden_differences, round_of_no, three_apostrophes, two_keyboards, village,
+  Community, hidden_differences, round_of_no, round_with_speakers, three_apostrophes, two_keyboards,
+  village,
 }
-import ./helpers/steps { downloaded, opened_copy, opened_round, spell }
+import ./helpers/steps { close_round, closed_round, downloaded, opened_copy, opened_round, spell }
 import ./main { play }
 import ./model
 import ./people { invited }
@@ -42,7 +43,7 @@ test "a round and its copy keep their spellings apart, whichever closes first" w
     copied = opened_copy(admin, original)
     (closed, open) = if each(true, false) { (original, copied) } else { (copied, original) }
     spell(admin, closed, ["ng|a"])
-    admin.send(Server.rounds.close(closed))
+    close_round(admin, closed)
     spell(ann, open, ["secret|o"])
 
     results = admin.send(Server.results.of_round(closed))
@@ -61,14 +62,14 @@ test "the spellings of someone who has been disabled, or sent back to wait, stil
     id = opened_round(admin, "moon = ŋ a")
     spell(ann, id, ["ng|a"])
     spell(admin, id, ["ŋ|a"])
-    if each(true, false) { admin.send(Server.rounds.close(id)) }
+    if each(true, false) { close_round(admin, id) }
     if each(true, false) {
       admin.send(Server.people.set_disabled(ann_id, true))
     } else {
       admin.send(Server.people.set_role(ann_id, :waiting))
     }
 
-    admin.send(Server.rounds.close(id))
+    close_round(admin, id)
     results = admin.send(Server.results.of_round(id))
     expect results.speakers == 2
     expect results.sounds.map(it => listed(it.counts)) == ["a=2", "ng=1 ŋ=1"]
@@ -84,9 +85,7 @@ test "a space is tallied only if it's between one sound's letters, and is always
     with scenarios {
   play(() => {
     admin = signed_in("admin")
-    id = opened_round(admin, "moon = ŋ a")
-    spell(admin, id, [" n g |a "])
-    admin.send(Server.rounds.close(id))
+    id = closed_round(admin, "moon = ŋ a", [" n g |a "])
     results = admin.send(Server.results.of_round(id))
     expect results.sounds.map(it => listed(it.counts)) == ["a=1", "n g=1"]
     expect results.words.map(it => listed(it.counts)) == ["n ga=1"]
@@ -137,10 +136,8 @@ test "people who write each sound as an alphabet does all write its word, whatev
 test "an invisible character that was pasted with a sound doesn't split its tally" with scenarios {
   play(() => {
     admin = signed_in("admin")
-    id = opened_round(admin, "moon = ŋ a\u{200e}\nsun = \u{200f} a")
+    id = closed_round(admin, "moon = ŋ a\u{200e}\nsun = \u{200f} a", ["ng|a", "a"])
     expect admin.send(Server.rounds.one(id)).words.map(word => word.sounds.size) == [2, 1]
-    spell(admin, id, ["ng|a", "a"])
-    admin.send(Server.rounds.close(id))
     expect admin.send(Server.results.of_round(id)).sounds.map(it => listed(it.counts))
       == ["a=2", "ng=1"]
   })
@@ -184,9 +181,7 @@ test "a speaker sees each sound's letters, with the most divided first" with sce
 test "a tie is divided, and four in five is agreed" with scenarios, test_tabs {
   play(() => {
     admin = signed_in("admin")
-    id = opened_round(admin, "hum = m m m m m e e")
-    spell(admin, id, ["m|m|m|m|n|e|i"])
-    admin.send(Server.rounds.close(id))
+    id = closed_round(admin, "hum = m m m m m e e", ["m|m|m|m|n|e|i"])
     tab = admin.open_tab("/rounds/{id}/sounds")
     expect tab.texts(css("li .badge")) == ["Divided", "Agreed"]
     expect tab.count(css("li:first-child .bar.favorite")) == 2
@@ -210,12 +205,9 @@ test "a speaker sees how each word was written, and can no longer change their o
 test "Words has room for eight sounds on a line at desktop width" with scenarios, test_tabs {
   play(() => {
     admin = signed_in("admin")
-    id = opened_round(admin, "long = {"tʃʰ aː ŋ i ".repeat(4)}")
-    for way in ["tsh|aa|ng|i", "ch|a|n|i", "tj|â|ŋ|y"] {
-      spell(invited(way.cut('|').0).0, id, [List.filled(4, Text(way)).join("|")])
-    }
-
-    admin.send(Server.rounds.close(id))
+    syllables = ["tsh|aa|ng|i", "ch|a|n|i", "tj|â|ŋ|y"]
+    typed = syllables.map(it => List.filled(4, Text(it)).join("|"))
+    id = round_with_speakers(admin, "long = {"tʃʰ aː ŋ i ".repeat(4)}", typed.map(it => it[..]))
     tab = admin.open_tab("/rounds/{id}/words")
     for width in [1024, 1280] {
       tab.resize(width, 800)
@@ -233,10 +225,9 @@ test "every sound and every spelling is shown, however many there are" with scen
   play(() => {
     admin = signed_in("admin")
     sounds = List.filled_by(60, n => "s{n + 10}")
-    id = opened_round(admin, sounds.map(sound => "word {sound} = {sound}").join("\n"))
+    words = sounds.map(sound => "word {sound} = {sound}").join("\n")
     ways = List.filled_by(12, n => "way{n + 10}")
-    for way in ways { spell(invited(way).0, id, [way]) }
-    admin.send(Server.rounds.close(id))
+    id = round_with_speakers(admin, words, ways.map(it => it[..]))
 
     tab = admin.open_tab("/rounds/{id}/sounds")
     expect tab.texts(css("h2.sound")) == sounds
@@ -254,9 +245,7 @@ test "every sound and every spelling is shown, however many there are" with scen
 test "an accent that's written by itself is shown on a dotted circle" with scenarios, test_tabs {
   play(() => {
     admin = signed_in("admin")
-    id = opened_round(admin, "high = a H")
-    spell(admin, id, ["a|\u{301}"])
-    admin.send(Server.rounds.close(id))
+    id = closed_round(admin, "high = a H", ["a|\u{301}"])
     expect admin.open_tab("/rounds/{id}/sounds").texts(css(".bars .tile")) == ["◌\u{301}", "a"]
   })
 }
@@ -410,9 +399,7 @@ test "swapping an alphabet's letter for its twin never changes its fit" {
 test "two sounds whose symbols look the same are still tallied apart" with scenarios {
   play(() => {
     admin = signed_in("admin")
-    id = opened_round(admin, "egg = g \u{261}")
-    spell(admin, id, ["g|g"])
-    admin.send(Server.rounds.close(id))
+    id = closed_round(admin, "egg = g \u{261}", ["g|g"])
     expect admin.send(Server.results.of_round(id)).sounds
         .map(it => "{it.sound}: {listed(it.counts)}")
       == ["g: g=1", "\u{261}: g=1"]

@@ -1,7 +1,7 @@
 import test_tabs { css }
 import server/scenarios { becomes_true, kill, start }
 import ./account { signed_in }
-import ./helpers/steps { as_seen, new_round, opened_round, spell, words_of }
+import ./helpers/steps { as_seen, close_round, new_round, opened_round, spell, words_of }
 import ./main { play }
 import ./people { invited }
 import ./words { Entry }
@@ -33,7 +33,7 @@ test "a round's details can change after it has opened or closed, and nothing el
     admin = signed_in("admin")
     id = opened_round(admin, "moon = ŋ a")
     spell(admin, id, ["ng|a"])
-    if each(true, false) { admin.send(Server.rounds.close(id)) }
+    if each(true, false) { close_round(admin, id) }
     before = admin.send(Server.rounds.one(id))
     details = Details { title: "River words", instructions: "Take your time.", keys: "ŋ" }
     _ = admin.send(Server.rounds.describe(id, Edit.of(before.details, details)))

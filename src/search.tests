@@ -4,16 +4,13 @@ import text_search
 import unicode
 import server/scenarios { wait }
 import ./account { signed_in }
-import ./helpers/steps { opened_round, spell }
+import ./helpers/steps { closed_round }
 import ./main { play }
-import ./rounds
 
 // Words, in a closed round that has these words and one person's spellings of them.
 fn words_screen(words: Str, spellings: [Str]) -> BrowserTab {
   admin = signed_in("admin")
-  id = opened_round(admin, words)
-  spell(admin, id, spellings)
-  admin.send(Server.rounds.close(id))
+  id = closed_round(admin, words, spellings)
   admin.open_tab("/rounds/{id}/words")
 }
 

@@ -2,10 +2,9 @@ import test_tabs { css }
 import server/scenarios
 import ./account { signed_in }
 import ./helpers/samples { Community, round_of_no, two_keyboards, village }
-import ./helpers/steps { downloaded, opened_round, spell }
+import ./helpers/steps { closed_round, downloaded, opened_round }
 import ./main { play }
 import ./people { invited }
-import ./rounds
 
 test "the download has every spelling exactly as it was typed" with scenarios, test_tabs {
   play(() => {
@@ -35,9 +34,7 @@ test "the download has every spelling exactly as it was typed" with scenarios, t
 // Returns the download's cell for a word of one sound that was spelled this way.
 fn cell_for(typed: Str) -> Text {
   admin = signed_in("admin")
-  id = opened_round(admin, "no = ʔ")
-  spell(admin, id, [typed])
-  admin.send(Server.rounds.close(id))
+  id = closed_round(admin, "no = ʔ", [typed])
   [[_, _, written, by_sound]] = downloaded(admin, id) else panic("not one row")
   expect written == by_sound
   written
@@ -62,9 +59,8 @@ test "a formula's sign after a comma or a semicolon gets an apostrophe" with sce
 test "a notice names the words that the download adds an apostrophe to" with scenarios, test_tabs {
   play(() => {
     (admin, (ann, _)) = (signed_in("admin"), invited("ann"))
-    id = opened_round(admin, "one = k a\ntwo = k a\nthree = k a")
-    spell(ann, id, ["k;=|a", "k,|-a", "-k|a"])
-    admin.send(Server.rounds.close(id))
+    words = "one = k a\ntwo = k a\nthree = k a"
+    id = closed_round(admin, words, [], others: [(ann, ["k;=|a", "k,|-a", "-k|a"])])
     expect downloaded(ann, id).map(row => row[2]) == ["⟨k;'=a⟩", "⟨k,'-a⟩", "⟨-ka⟩"]
 
     tab = ann.open_tab("/rounds/{id}/words")

@@ -5,8 +5,8 @@ import ./account { joined, sign_in_by_form, signed_in }
 import ./helpers/steps { as_seen, new_round, opened_round, saving, spell }
 import ./main { play }
 import ./people { invited }
-import ./words
 import ./rounds
+import ./words
 
 fn saved_by(speaker: TestClient, id: Str) -> List<Text> {
   speaker.send(Server.spelling.mine(id)).map(own => own.spelling.join("|"))

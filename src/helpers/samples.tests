@@ -4,8 +4,7 @@ import ../../share/alphabet { Alphabet, Exception }
 import ../../share/helpers { alphabet_of, exception, with_exceptions }
 import ../account { signed_in }
 import ../people { invited }
-import ../rounds
-import ./steps { opened_round, spell }
+import ./steps { close_round, closed_round, opened_round, spell }
 
 // A closed round and its people. Ann is a speaker, and Cy is on the committee.
 pub data Community { id: Text, admin: TestClient, ann: TestClient, cy: TestClient }
@@ -16,11 +15,15 @@ pub data Community { id: Text, admin: TestClient, ann: TestClient, cy: TestClien
 // the last word.
 pub fn village() -> Community {
   (admin, (ann, _), (cy, _)) = (signed_in("admin"), invited("ann"), invited("cy", :committee))
-  id = opened_round(admin, "moon = a ŋ a\nroot = a n g a\nno = n a ʔ\nmother = n a\nowl = u")
-  spell(ann, id, ["a|ng|a", "a|n|g|a", "n|\u{e1}|", "n|a"])
-  spell(cy, id, ["a|ng|a ", "a|n|g|a", "n|a\u{301}|", "N|a"])
-  spell(admin, id, ["a|ŋ|a", "", "n|a|'"])
-  admin.send(Server.rounds.close(id))
+  id = closed_round(
+    admin,
+    "moon = a ŋ a\nroot = a n g a\nno = n a ʔ\nmother = n a\nowl = u",
+    ["a|ŋ|a", "", "n|a|'"],
+    others: [
+      (ann, ["a|ng|a", "a|n|g|a", "n|\u{e1}|", "n|a"]),
+      (cy, ["a|ng|a ", "a|n|g|a", "n|a\u{301}|", "N|a"]),
+    ],
+  )
   Community { id, admin, ann, cy }
 }
 
@@ -45,10 +48,9 @@ table TownWord | line: Str           | by_two: Str | by_third: Str {
 // Two of the three speakers were schooled in Spanish, so they have habits.
 pub fn town() -> Community {
   (admin, (ann, _), (cy, _)) = (signed_in("admin"), invited("ann"), invited("cy", :committee))
-  id = opened_round(admin, TownWord.all.map(it => Text(it.line)).join("\n"))
-  for speaker in [copy ann, copy cy] { spell(speaker, id, TownWord.all.map(it => it.by_two)) }
-  spell(admin, id, TownWord.all.map(it => it.by_third))
-  admin.send(Server.rounds.close(id))
+  (by_two, by_third) = (TownWord.all.map(it => it.by_two), TownWord.all.map(it => it.by_third))
+  words = TownWord.all.map(it => Text(it.line)).join("\n")
+  id = closed_round(admin, words, by_third, others: [(ann, by_two), (cy, by_two)])
   Community { id, admin, ann, cy }
 }
 
@@ -66,12 +68,16 @@ pub const school_figures = "86 of 96 90%, 21 of 30 70%, 1 pair"
 
 // ## Spellings that look the same
 
-// A closed round whose one word is "no", /ʔ a/. Each of `ways` is one speaker's spelling of it.
-pub fn round_of_no(admin: TestClient, ways: [Str]) -> Text {
-  id = opened_round(admin, "no = ʔ a")
-  for i, way in ways { spell(invited("speaker{i}").0, id, [way]) }
-  admin.send(Server.rounds.close(id))
+// A closed round with a new speaker for each of `first_words`, who spells just the first word.
+pub fn round_with_speakers(admin: TestClient, words: Str, first_words: [Str]) -> Text {
+  id = opened_round(admin, words)
+  for i, typed in first_words { spell(invited("speaker{i}").0, id, [typed]) }
+  close_round(admin, id)
   id
+}
+
+pub fn round_of_no(admin: TestClient, spellings: [Str]) -> Text {
+  round_with_speakers(admin, "no = ʔ a", spellings)
 }
 
 // Four speakers write an apostrophe, on two kinds of keyboard, and three write h.

@@ -30,6 +30,24 @@ pub fn opened_round(facilitator: TestClient, words: Str, title: Str = "First wor
   id
 }
 
+pub fn close_round(facilitator: TestClient, id: Str) { facilitator.send(Server.rounds.close(id)) }
+
+// A round that was closed once its facilitator, and then the `others`, had each given `spell` their
+// spellings.
+pub fn closed_round(
+  facilitator: TestClient,
+  words: Str,
+  spellings: [Str],
+  others: [(TestClient, [Str])] = [],
+  title: Str = "First words",
+) -> Text {
+  id = opened_round(facilitator, words, title: title)
+  spell(facilitator, id, spellings)
+  for (speaker, theirs) in others { spell(speaker, id, theirs) }
+  close_round(facilitator, id)
+  id
+}
+
 // A copy's words have the same ids as the original's, so only the round tells their spellings
 // apart.
 pub fn opened_copy(facilitator: TestClient, original_id: Str) -> Text {
