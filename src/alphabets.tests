@@ -6,7 +6,7 @@ import ./helpers/samples {
   Community, everyday, hidden_differences, phonetic, round_of_no, three_apostrophes, two_keyboards,
   village,
 }
-import ./helpers/screens { new_alphabet }
+import ./helpers/screens { alikes, figures, new_alphabet }
 import ./helpers/steps {
   alphabets_in, close_round, closed_round, draft, opened_copy, opened_round, spell,
 }
@@ -113,7 +113,7 @@ test "an alphabet's page has its chart, its words, and each set that looks alike
     expect tab.texts(css(".chart small")) == ["moon", "root", "no", "owl", "moon", "no"]
     expect tab.texts(css(".word-list li"))
       == ["anga moon", "anga root", "na no", "na mother", "u owl"]
-    expect tab.texts(css(".look-alikes :is(h3, strong, small)")) == [
+    expect alikes(tab) == [
       "anga",
       "moon",
       "root",
@@ -133,7 +133,7 @@ test "a stray space in a box doesn't stop a word from fitting" with scenarios, t
     round_id = closed_round(admin, "moon = ŋ a\nno = a ʔ a", ["ng |a ", "a| |a"])
     id = draft(admin, round_id, alphabet_of("Plain", "a=a,ŋ=ng,ʔ="))
     tab = admin.open_tab("/rounds/{round_id}/alphabets/{id}")
-    expect tab.texts(css(".figures dd")) == ["5 of 5 100%", "2 of 2 100%", "None"]
+    expect figures(tab) == "5 of 5 100%, 2 of 2 100%, None"
   })
 }
 
@@ -169,8 +169,8 @@ test "a new alphabet breaks a tie by the form shown, and has no invisible letter
     with scenarios, test_tabs {
   play(() => {
     admin = signed_in("admin")
-    (ways, letters) = each((three_apostrophes, "h"), (hidden_differences, ""))
-    tab = new_alphabet(admin, round_of_no(admin, ways))
+    (typed, letters) = each((three_apostrophes, "h"), (hidden_differences, ""))
+    tab = new_alphabet(admin, round_of_no(admin, typed))
     expect tab.value("Letters for ʔ") == letters and tab.value("Letters for a") == "a"
   })
 }
@@ -225,7 +225,7 @@ test "words that sound the same, or are left unwritten, are shown too" with scen
     round_id = closed_round(admin, "bank = a\nbank = a\nhm = h\nuh = ʔ", ["a"])
     id = draft(admin, round_id, alphabet_of("Sparse", "a=a,h=,ʔ="))
     tab = admin.open_tab("/rounds/{round_id}/alphabets/{id}")
-    expect tab.texts(css(".look-alikes :is(h3, strong, small)")) == [
+    expect alikes(tab) == [
       "a",
       "bank",
       "bank",
@@ -256,21 +256,18 @@ test "an author starts from the favorites, and watches the fit change with each 
     with scenarios, test_tabs {
   play(() => {
     Community { id, cy, .. } = village()
-    tab = cy.open_tab("/rounds/{id}/alphabets")
-    tab.click("New alphabet")
-    tab.type("What will you call it?", "Phonetic")
-    tab.click("Create alphabet")
+    tab = new_alphabet(cy, id, name: "Phonetic")
     expect tab.value("Letters for ŋ") == "ng" and tab.value("Letters for u") == "u"
-    expect tab.texts(css("aside dd")) == ["25 of 30 83%", "5 of 10 50%", "2 pairs"]
+    expect figures(tab) == "25 of 30 83%, 5 of 10 50%, 2 pairs"
 
     tab.click("Write ʔ as '")
-    expect tab.texts(css("aside dd")) == ["24 of 30 80%", "6 of 10 60%", "1 pair"]
+    expect figures(tab) == "24 of 30 80%, 6 of 10 60%, 1 pair"
     expect tab.texts(css(".look-alikes strong")) == ["moon", "root"]
     tab.resize(390, 800)
     expect tab.is_visible("80% fit, 1 pair alike")
     tab.resize(1280, 800)
     tab.type("Letters for a", "a\u{301}")
-    expect tab.texts(css("aside dd")) == ["13 of 30 43%", "0 of 10 0%", "1 pair"]
+    expect figures(tab) == "13 of 30 43%, 0 of 10 0%, 1 pair"
     tab.type("Letters for a", "far too many letters")
     expect tab.count(css("aside dd")) == 0 and not tab.is_visible("No two test words look alike.")
     tab.click("Write a as a")
@@ -372,7 +369,7 @@ test "however an author edits and comes back, the work stays until it's saved or
       }
     }
 
-    expect tab.texts(css("aside dd")) == ["23 of 30 77%", "5 of 10 50%", "None"]
+    expect figures(tab) == "23 of 30 77%, 5 of 10 50%, None"
     (button, kept) = each(("Save", phonetic()), ("Cancel", everyday()))
     tab.click(button)
     expect alphabets_in(cy, id) == [kept]
@@ -447,7 +444,7 @@ test "any tone mark above hides an i's dot, in tallies, fit and look-alikes"
     (tab, address) = round_with_tone(mark)
     expect tab.texts(css("td .count-row :is(.muted, .forms)")) == ["×2", "2 forms", "×1"]
     tab.visit(address)
-    expect tab.texts(css("aside dd")) == ["8 of 9 89%", "3 of 3 100%", "1 pair"]
+    expect figures(tab) == "8 of 9 89%, 3 of 3 100%, 1 pair"
     expect tab.texts(css(".look-alikes :is(strong, small)")) == ["one", "two", shared]
   })
 }
@@ -457,7 +454,7 @@ test "a dot below leaves an i's own dot showing" with scenarios, test_tabs {
     (tab, address) = round_with_tone("\u{323}")
     expect tab.texts(css("td .count-row :is(.muted, .forms)")) == ["×1", "×1", "×1"]
     tab.visit(address)
-    expect tab.texts(css("aside dd")) == ["8 of 9 89%", "2 of 3 67%", "None"]
+    expect figures(tab) == "8 of 9 89%, 2 of 3 67%, None"
     expect tab.is_visible("No two test words look alike.")
   })
 }

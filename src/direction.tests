@@ -3,7 +3,7 @@ import test_tabs { BrowserTab, css }
 import server/scenarios { TestClient, becomes_true }
 import ../share/helpers { alphabet_of, exception, with_exceptions }
 import ./account { signed_in }
-import ./helpers/screens { new_alphabet }
+import ./helpers/screens { new_alphabet, spellings }
 import ./helpers/steps { close_round, closed_round, downloaded, draft, opened_round, spell }
 import ./main { play }
 import ./people { invited }
@@ -47,7 +47,7 @@ test "an Arabic word's first apostrophe is on its right, whichever apostrophe it
 test "a Latin word's first apostrophe is on its left" with scenarios, test_tabs {
   play(() => {
     tab = up_and_father(signed_in("admin"), "a=a,b=b,ʔ='")
-    expect tab.texts(css(".word-list .written")) == ["'ab", "ab'"]
+    expect spellings(tab) == "'ab ab'"
     expect tab.count(css(":dir(rtl)")) == 0 and not is_mark_on_right(tab)
   })
 }

@@ -3,10 +3,10 @@ import test_tabs { BrowserTab, css }
 import server/scenarios { TestClient }
 
 // Starts a new alphabet, and leaves its editor open.
-pub fn new_alphabet(member: TestClient, round_id: Str) -> BrowserTab {
+pub fn new_alphabet(member: TestClient, round_id: Str, name: Str = "New") -> BrowserTab {
   tab = member.open_tab("/rounds/{round_id}/alphabets")
   tab.click("New alphabet")
-  tab.type("What will you call it?", "New")
+  tab.type("What will you call it?", name)
   tab.click("Create alphabet")
   tab
 }
