@@ -75,8 +75,8 @@ test "no other character has a twin" {
 test "the ordinary letters and the extra keys all look different, with or without an accent" {
   letters = characters("abcdefghijklmnopqrstuvwxyzABCDEFGHIJKLMNOPQRSTUVWXYZ'-:ŋɲʃʒʔɛɔəɨ")
   accents = characters("{accents_above}{accents_below}")
-  ways = letters + letters.flat_map(letter => accents.map(accent => "{letter}{accent}"))
-  choices = List.filled_by(ways.size, i => Choice { sound: "{i}", letters: ways[i] })
+  forms = letters + letters.flat_map(letter => accents.map(accent => "{letter}{accent}"))
+  choices = List.filled_by(forms.size, i => Choice { sound: "{i}", letters: forms[i] })
   expect look_alikes(choices, choices.map(choice => word_with(choice.sound))).is_empty()
 }
 
@@ -133,13 +133,13 @@ test "an accent that stands for a sound of its own joins the letter before it" {
 }
 
 type Symbol = Int where 0 <= it <= 3
-type Way = Int where 0 <= it <= 5
+type LettersIndex = Int where 0 <= it <= 5
 
 test "each pair that's spelled alike is reported once, and no other is" (
-  ways: [Way; 4],
+  chosen: [LettersIndex; 4],
   drawn: List<(Symbol, Symbol)>,
 ) {
-  letters = ways.map(way => Text(["", "n", "g", "ng", "\u{303}", "\u{f1}"][way]))
+  letters = chosen.map(it => Text(["", "n", "g", "ng", "\u{303}", "\u{f1}"][it]))
   choices = List.filled_by(4, i => Choice { sound: "{i}", letters: letters[i] })
   written = drawn.map(((a, b)) => unicode.nfc("{letters[a]}{letters[b]}"))
   groups = look_alikes(choices, drawn.map(((a, b)) => word_with("{a} {b}")))

@@ -227,12 +227,12 @@ proof fn same_figures(counts: [Count], forms: [Form]) {
 
 expect tally(["ng", "ŋ", "n", "ŋ"]).map(it => "{it.letters} {it.times}") == ["ŋ 2", "n 1", "ng 1"]
 
-type Way = Int where 0 <= it <= 6
+type FormIndex = Int where 0 <= it <= 6
 
-const ways: [Str] = ["", "\u{200b}", "'", "\u{2019}", "\u{2bc}", "h", "\u{2018}"]
+const sample_forms: [Str] = ["", "\u{200b}", "'", "\u{2019}", "\u{2bc}", "h", "\u{2018}"]
 
-test "pooling tallies is the same as tallying all their spellings" (drawn: List<List<Way>>) {
-  written = drawn.map(part => part.map(way => Text(ways[way])))
+test "pooling tallies is the same as tallying all their spellings" (drawn: List<List<FormIndex>>) {
+  written = drawn.map(part => part.map(it => Text(sample_forms[it])))
   expect pooled(written.flat_map(part => tally(part))) == tally(written.flatten())
 }
 

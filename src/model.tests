@@ -19,22 +19,22 @@ type Person = ann | bo
 pub type Slot = Int where 0 <= it <= 1
 
 // What's typed, the form that it's counted as, and what a reader takes it for.
-pub table Way | typed: Str  | form: Str   | look: Str {
-  plain       | "e"         | "e"         | "e"
-  spaced      | " e "       | "e"         | "e"
-  cyrillic    | "\u{435}"   | "\u{435}"   | "e"
-  marked      | "\u{200e}e" | "\u{200e}e" | "e"
-  capital     | "E"         | "E"         | "E"
-  composed    | "\u{e9}"    | "\u{e9}"    | "\u{e9}"
-  accented    | "e\u{301}"  | "\u{e9}"    | "\u{e9}"
-  straight    | "'"         | "'"         | "'"
-  curly       | "\u{2019}"  | "\u{2019}"  | "'"
-  invisible   | "\u{200b}"  | "\u{200b}"  | ""
-  nothing     | ""          | ""          | ""
+pub table Typing | typed: Str  | form: Str   | look: Str {
+  plain          | "e"         | "e"         | "e"
+  spaced         | " e "       | "e"         | "e"
+  cyrillic       | "\u{435}"   | "\u{435}"   | "e"
+  marked         | "\u{200e}e" | "\u{200e}e" | "e"
+  capital        | "E"         | "E"         | "E"
+  composed       | "\u{e9}"    | "\u{e9}"    | "\u{e9}"
+  accented       | "e\u{301}"  | "\u{e9}"    | "\u{e9}"
+  straight       | "'"         | "'"         | "'"
+  curly          | "\u{2019}"  | "\u{2019}"  | "'"
+  invisible      | "\u{200b}"  | "\u{200b}"  | ""
+  nothing        | ""          | ""          | ""
 }
 
 type Step =
-  | spell(Person, round: Slot, word: Slot, ways: [Way; 3])
+  | spell(Person, round: Slot, word: Slot, typings: [Typing; 3])
   | close(round: Slot)
   | set_role(Person, Role)
   | disable(Person)
@@ -46,7 +46,7 @@ type Steps = List<Step> where it.size <= 12
 const word_list = "one = a b a\ntwo = b c c"
 pub const sounds: [[Str; 3]] = [["a", "b", "a"], ["b", "c", "c"]]
 
-data Entry { person: Person, round: Slot, word: Slot, ways: [Way; 3] }
+data Entry { person: Person, round: Slot, word: Slot, typings: [Typing; 3] }
 
 data Model {
   entries: List<Entry> = [],
@@ -94,23 +94,23 @@ fn Model.may_take_part(self, person: Person) -> Bool {
 fn Model.spelling(self, person: Person, round: Slot, word: Slot) -> Spelling {
   entry = @entries.first_where(it => (it.person, it.round, it.word) == (person, round, word))
     else return ["", "", ""]
-  as_typed(entry.ways)
+  as_typed(entry.typings)
 }
 
-pub fn as_typed(ways: [Way; 3]) -> Spelling { ways.map(way => Text(way.typed)) }
+pub fn as_typed(typings: [Typing; 3]) -> Spelling { typings.map(typing => Text(typing.typed)) }
 
 fn take_step(site: Site, edit model: Model, step: Step) {
   match step {
-    :spell(person, round, word, ways) => {
-      change = Edit.of(model.spelling(person, round, word), as_typed(ways))
+    :spell(person, round, word, typings) => {
+      change = Edit.of(model.spelling(person, round, word), as_typed(typings))
       call = Server.spelling.save(site.ids[round], site.words[word].id, change)
       is_allowed = model.may_take_part(person)
         and not model.is_closed[round]
-        and ways.any(way => way != :nothing)
+        and typings.any(typing => typing != :nothing)
       expect (site.people[Int(person)].0.post_call(call).status() == 200) == is_allowed
       if is_allowed {
         model.entries.retain(it => (it.person, it.round, it.word) != (person, round, word))
-        model.entries.push(Entry { person, round, word, ways })
+        model.entries.push(Entry { person, round, word, typings })
       }
     }
     :close(round) => {
@@ -154,20 +154,20 @@ fn compare(site: Site, model: Model, round: Slot) {
 
 fn compare_results(admin: TestClient, id: Str, entries: [Entry]) {
   results = admin.send(Server.results.of_round(id))
-  compare_tallies(results, entries.map(it => (it.word, it.ways)))
+  compare_tallies(results, entries.map(it => (it.word, it.typings)))
   expect results.speakers == Person.all.count(person => entries.any(it => it.person == person))
-  rows = entries.map(it => it.ways.map(way => "⟨{way.typed}⟩").join(" "))
+  rows = entries.map(it => it.typings.map(typing => "⟨{typing.typed}⟩").join(" "))
   expect downloaded(admin, id).map(row => row[3]).sorted() == rows.sorted()
 }
 
 // `spelled` has the word and the boxes of each spelling in the round.
-pub fn compare_tallies(found: Results, spelled: [(Slot, [Way; 3])]) {
+pub fn compare_tallies(found: Results, spelled: [(Slot, [Typing; 3])]) {
   expect found.sounds.map(it => it.sound) == ["a", "b", "c"] and found.words.size == 2
   for tally in found.sounds {
     var written = List<Written>()
-    for (word, ways) in spelled {
+    for (word, typings) in spelled {
       for i in 0..3 {
-        if sounds[word][i] == tally.sound { written.push(written_as([ways[i]])) }
+        if sounds[word][i] == tally.sound { written.push(written_as([typings[i]])) }
       }
     }
 
@@ -176,17 +176,20 @@ pub fn compare_tallies(found: Results, spelled: [(Slot, [Way; 3])]) {
 
   for word, tally in found.words {
     spellings = spelled.filter(it => it.0 == word).map(it => it.1)
-    compare_rows(tally.counts, spellings.map(ways => written_as(ways)))
+    compare_rows(tally.counts, spellings.map(typings => written_as(typings)))
     for i in 0..3 {
-      compare_rows(tally.by_sound[i], spellings.map(ways => written_as([ways[i]])))
+      compare_rows(tally.by_sound[i], spellings.map(typings => written_as([typings[i]])))
     }
   }
 }
 
 pub data Written { form: Text, look: Text }
 
-pub fn written_as(ways: [Way]) -> Written {
-  Written { form: ways.map(way => way.form).join(""), look: ways.map(way => way.look).join("") }
+pub fn written_as(typings: [Typing]) -> Written {
+  Written {
+    form: typings.map(typing => typing.form).join(""),
+    look: typings.map(typing => typing.look).join(""),
+  }
 }
 
 pub fn compare_rows(counts: [Count], written: [Written]) {

@@ -10,22 +10,22 @@ import ../share/places {
 import ../share/tally { Results, Share }
 import ../share/word { Word }
 import ./access { Attempt }
-import ./model { Way, compare_rows, written_as }
+import ./model { Typing, compare_rows, written_as }
 import ./results { found_in }
 
 type Symbol = a | b | c
 type Symbols = List<Symbol> where 1 <= it.size <= 4
 
 // Each spelling has boxes to spare if the word is short.
-data TestWord { symbols: Symbols, spellings: List<[Way; 4]> }
+data TestWord { symbols: Symbols, spellings: List<[Typing; 4]> }
 
 type Round = List<TestWord> where it.size <= 8
 
 // An empty side is one that the exception doesn't have.
 type Names = List<Symbol?> where it.size <= 2
-data Rule { way: Way, left: Names, right: Names }
+data Rule { typing: Typing, left: Names, right: Names }
 type Rules = List<Rule> where it.size <= 6
-data Entry { usual: Way, rules: Rules }
+data Entry { usual: Typing, rules: Rules }
 
 // One sound of one word. `written` has what each speaker typed for it.
 data Spot {
@@ -34,7 +34,7 @@ data Spot {
   symbol: Symbol,
   left: Symbol?,
   right: Symbol?,
-  written: List<Way>,
+  written: List<Typing>,
 }
 
 fn spots_in(round: Round) -> List<Spot> {
@@ -47,7 +47,7 @@ fn spots_in(round: Round) -> List<Spot> {
         symbol,
         left: if position == 0 { none } else { it.symbols[position - 1] },
         right: if position == it.symbols.size - 1 { none } else { it.symbols[position + 1] },
-        written: it.spellings.map(ways => ways[position]),
+        written: it.spellings.map(typings => typings[position]),
       })
     }
   }
@@ -67,9 +67,9 @@ fn decider(entries: [Entry; 3], spot: Spot) -> Size? {
   none
 }
 
-fn way_for(entries: [Entry; 3], spot: Spot) -> Way {
+fn typing_for(entries: [Entry; 3], spot: Spot) -> Typing {
   entry = entries[Int(spot.symbol)]
-  if decider(entries, spot) is some(i) { entry.rules[i].way } else { entry.usual }
+  if decider(entries, spot) is some(i) { entry.rules[i].typing } else { entry.usual }
 }
 
 // ## The same data, as the app has it
@@ -78,10 +78,10 @@ fn results_for(round: Round) -> Results {
   var words = List<Word>(), attempts = List<Attempt>()
   for i, it in round {
     words.push(Word { id: "{i}", meaning: "a word", sounds: it.symbols.map(s => Text(s.name)) })
-    for ways in it.spellings {
+    for typings in it.spellings {
       attempts.push(Attempt {
         word_id: "{i}",
-        spelling: ways[..it.symbols.size].map(way => Text(way.typed)),
+        spelling: typings[..it.symbols.size].map(typing => Text(typing.typed)),
       })
     }
   }
@@ -100,7 +100,7 @@ fn choices_for(entries: [Entry; 3]) -> List<Choice> {
 fn exception_for(rule: Rule) -> Exception {
   Exception {
     id: 0,
-    letters: rule.way.typed,
+    letters: rule.typing.typed,
     left: side_for(rule.left),
     right: side_for(rule.right),
   }
@@ -118,15 +118,15 @@ test "spellings, fit and look-alikes follow the exceptions" (round: Round, entri
   var sounds = Share { part: 0, whole: 0 }
   var words = Share { part: 0, whole: 0 }
   for spot in spots {
-    sounds.part += spot.written.count(way => way.look == way_for(entries, spot).look)
+    sounds.part += spot.written.count(typing => typing.look == typing_for(entries, spot).look)
     sounds.whole += spot.written.size
   }
 
   for i, word in round {
-    ways = spots.filter(spot => spot.word == i).map(spot => way_for(entries, spot))
-    expect pieces(choices, found.words[i].word) == ways.map(way => Text(way.typed.trim()))
-    looks.push(written_as(ways).look)
-    words.part += word.spellings.count(it => written_as(it[..ways.size]).look == looks[i])
+    typings = spots.filter(spot => spot.word == i).map(spot => typing_for(entries, spot))
+    expect pieces(choices, found.words[i].word) == typings.map(typing => Text(typing.typed.trim()))
+    looks.push(written_as(typings).look)
+    words.part += word.spellings.count(it => written_as(it[..typings.size]).look == looks[i])
     words.whole += word.spellings.size
   }
 
@@ -141,14 +141,14 @@ test "spellings, fit and look-alikes follow the exceptions" (round: Round, entri
 
 test "an alphabet without exceptions fits each sound as that sound's own tally says" (
   round: Round,
-  usual: [Way; 3],
+  usual: [Typing; 3],
 ) {
   found = results_for(round)
   var expected = Share { part: 0, whole: 0 }
   for tally in found.sounds {
-    alike = Way.all.filter(way => way.look == usual[Int(tally.sound[0] - 'a')].look)
+    alike = Typing.all.filter(typing => typing.look == usual[Int(tally.sound[0] - 'a')].look)
     for count in tally.counts {
-      if alike.any(way => way.form == count.letters) { expected.part += count.times }
+      if alike.any(typing => typing.form == count.letters) { expected.part += count.times }
       expected.whole += count.times
     }
   }
@@ -187,23 +187,23 @@ test "two alphabets are compared in each of a sound's places" (
     (places, choice) = (by_sound.get(symbol.name) else [], choices_for(ours)[i])
     spots = spots_in(round).filter(it => it.symbol == symbol)
     expect is_disputed([copy choice, choices_for(theirs)[i]], places)
-      == spots.any(it => way_for(ours, it).form != way_for(theirs, it).form)
+      == spots.any(it => typing_for(ours, it).form != typing_for(theirs, it).form)
     expect fit_in(choice, places) == Share {
-      part: spots.sum(it => it.written.count(way => way.look == way_for(ours, it).look)),
+      part: spots.sum(it => it.written.count(typing => typing.look == typing_for(ours, it).look)),
       whole: spots.sum(it => Int(it.written.size)),
     }
   }
 }
 
-// Habits are rare unless there are few ways to write a sound. Two of these look the same.
-type FewWays = Way where it is :straight | :curly | :nothing
+// Habits are rare unless there are few typings to write a sound. Two of these look the same.
+type FewTypings = Typing where it is :straight | :curly | :nothing
 
 test "every habit is listed, in order, and nothing else is" (
-  drawn: [(Symbols, [FewWays; 4], Bool); 8],
+  drawn: [(Symbols, [FewTypings; 4], Bool); 8],
 ) {
-  round: Round = drawn.map(((symbols, ways, is_spelled)) => TestWord {
+  round: Round = drawn.map(((symbols, typings, is_spelled)) => TestWord {
     symbols,
-    spellings: if is_spelled { [[ways[0], ways[1], ways[2], ways[3]]] } else { [] },
+    spellings: if is_spelled { [[typings[0], typings[1], typings[2], typings[3]]] } else { [] },
   })
 
   compare_habits(round)
@@ -218,15 +218,16 @@ fn compare_habits(round: Round) {
   neighbors: List<Symbol?> = [none, :a, :b, :c]
   for tally in found.sounds {
     spelled = spots_in(round).filter(it => it.symbol.name == tally.sound and it.written.size > 0)
-    var expected = List<(Names, Names, List<Way>, Int)>()
+    var expected = List<(Names, Names, List<Typing>, Int)>()
     for (left, right) in neighbors.map(it => (Names([it]), Names([])))
         + neighbors.map(it => (Names([]), Names([it]))) {
       there = spelled.filter(it => left.has(it.left) or right.has(it.right))
       if Set.of(there.map(it => it.word)).size < 2 { continue }
       written = there.flat_map(it => it.written)
-      for look in Set.of(written.map(way => Text(way.look))) {
-        alike = written.filter(way => way.look == look)
-        is_usual = Way.all.any(way => way.look == look and way.form == tally.counts[0].letters)
+      for look in Set.of(written.map(typing => Text(typing.look))) {
+        alike = written.filter(typing => typing.look == look)
+        is_usual =
+          Typing.all.any(typing => typing.look == look and typing.form == tally.counts[0].letters)
         if 3 * alike.size >= 2 * written.size and not is_usual {
           expected.push((left, right, alike, written.size))
         }
@@ -238,7 +239,7 @@ fn compare_habits(round: Round) {
     expect listed.map(it => (it.left, it.right, it.whole))
       == expected.map(it => (side_for(it.0), side_for(it.1), it.3))
     for i, habit in listed {
-      compare_rows([habit.row], expected[i].2.map(way => written_as([way])))
+      compare_rows([habit.row], expected[i].2.map(typing => written_as([typing])))
     }
   }
 }
@@ -259,7 +260,7 @@ test "a copy writes each sound that both rounds have as the original would, and 
   for spot in spots {
     if not is_in_original[Int(spot.symbol)] { continue }
     expect pieces(copied, found.words[spot.word].word)[spot.position]
-      == way_for(entries, spot).typed.trim()
+      == typing_for(entries, spot).typed.trim()
   }
 
   symbols = Symbol.all.filter(symbol => spots.any(it => it.symbol == symbol))
@@ -310,7 +311,7 @@ fn entry_among(entry: Entry, symbols: [Symbol]) -> Entry {
     left: Names = rule.left.filter(name => name is none or symbols.any(it => it == name))
     right: Names = rule.right.filter(name => name is none or symbols.any(it => it == name))
     if left.is_empty() == rule.left.is_empty() and right.is_empty() == rule.right.is_empty() {
-      rules.push(Rule { way: rule.way, left, right })
+      rules.push(Rule { typing: rule.typing, left, right })
     }
   }
 

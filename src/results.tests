@@ -93,7 +93,7 @@ test "a space is tallied only if it's between one sound's letters, and is always
   })
 }
 
-type Way = Int where 0 <= it <= 4
+type LettersIndex = Int where 0 <= it <= 4
 type Encoding = Int where 0 <= it <= 1
 type Padding = Int where 0 <= it <= 2
 
@@ -110,12 +110,12 @@ const paddings: [Str] = ["", " ", "\u{a0} "]
 
 data Keyed { encoding: Encoding, before: Padding, after: Padding }
 
-fn Keyed.typed(self, way: Way) -> Text {
-  "{paddings[@before]}{encodings[way][@encoding]}{paddings[@after]}"
+fn Keyed.typed(self, letters: LettersIndex) -> Text {
+  "{paddings[@before]}{encodings[letters][@encoding]}{paddings[@after]}"
 }
 
 test "people who write each sound as an alphabet does all write its word, whatever their keyboard" (
-  chosen: [Way; 3],
+  chosen: [LettersIndex; 3],
   author: [Keyed; 3],
   speakers: List<[Keyed; 3]>,
 ) {
@@ -226,17 +226,17 @@ test "every sound and every spelling is shown, however many there are" with scen
     admin = signed_in("admin")
     sounds = List.filled_by(60, n => "s{n + 10}")
     words = sounds.map(sound => "word {sound} = {sound}").join("\n")
-    ways = List.filled_by(12, n => "way{n + 10}")
-    id = round_with_speakers(admin, words, ways.map(it => it[..]))
+    spellings = List.filled_by(12, n => "form{n + 10}")
+    id = round_with_speakers(admin, words, spellings.map(it => it[..]))
 
     tab = admin.open_tab("/rounds/{id}/sounds")
     expect tab.texts(css("h2.sound")) == sounds
-    expect tab.texts(css(".bars .tile")) == ways
+    expect tab.texts(css(".bars .tile")) == spellings
     tab.click("s10, word by word")
-    expect tab.texts(css("details[open] .tile")) == ways
+    expect tab.texts(css("details[open] .tile")) == spellings
 
     tab.click("Words")
-    expect tab.texts(css("td .tile")) == ways
+    expect tab.texts(css("td .tile")) == spellings
     tab.type(css("input[type=search]"), "word s69")
     expect becomes_true(5s, () => tab.texts(css("td .sound")) == ["s69"])
   })
@@ -351,8 +351,8 @@ test "invisible characters and twins don't split a tally, but accents and capita
 }
 
 test "every tally and every fit goes by how spellings look, as in the plain model" (
-  spelled: List<(model.Slot, [model.Way; 3])>,
-  chosen: [model.Way; 3],
+  spelled: List<(model.Slot, [model.Typing; 3])>,
+  chosen: [model.Typing; 3],
 ) {
   words = List.filled_by(2, i => Word {
     id: "{i}",
@@ -360,16 +360,19 @@ test "every tally and every fit goes by how spellings look, as in the plain mode
     sounds: model.sounds[i].map(sound => Text(sound)),
   })
 
-  attempts =
-    spelled.map(((word, ways)) => Attempt { word_id: "{word}", spelling: model.as_typed(ways) })
+  attempts = spelled.map(((word, typings)) => Attempt {
+    word_id: "{word}",
+    spelling: model.as_typed(typings),
+  })
+
   found = results_of(words, attempts, spelled.size)
   model.compare_tallies(found, spelled)
 
   var sounds_matched = 0, words_matched = 0
-  for (word, ways) in spelled {
+  for (word, typings) in spelled {
     wanted = model.sounds[word].map(sound => chosen[Int(sound[0] - 'a')])
-    sounds_matched += [0, 1, 2].count(i => ways[i].look == wanted[i].look)
-    if model.written_as(ways).look == model.written_as(wanted).look { words_matched += 1 }
+    sounds_matched += [0, 1, 2].count(i => typings[i].look == wanted[i].look)
+    if model.written_as(typings).look == model.written_as(wanted).look { words_matched += 1 }
   }
 
   choices = List.filled_by(3, i => Choice { sound: ["a", "b", "c"][i], letters: chosen[i].typed })
@@ -381,12 +384,12 @@ test "swapping an alphabet's letter for its twin never changes its fit" {
   word = Word { id: "w", meaning: "a word", sounds: ["x", "y"] }
   for family in twins.map(it => characters(it)) {
     for accent in ["", "\u{301}", "\u{308}"] {
-      ways = family.map(letter => unicode.nfc("{letter}{accent}"))
-      for typed in ways {
+      forms = family.map(letter => unicode.nfc("{letter}{accent}"))
+      for typed in forms {
         attempts =
           [copy typed, "t"].map(it => Attempt { word_id: word.id, spelling: [it, "\u{323}"] })
         found = results_of([word], attempts, 2)
-        for letters in ways {
+        for letters in forms {
           choices = [Choice { sound: "x", letters }, Choice { sound: "y", letters: "\u{323}" }]
           expect sound_fit(choices, found) == Share { part: 3, whole: 4 }
           expect word_fit(choices, found) == Share { part: 1, whole: 2 }

@@ -102,15 +102,15 @@ test "any part of a spelling or a meaning finds it, however each is encoded"
     with scenarios, test_tabs {
   set_time_limit(5m)
   play(() => {
-    ways = encodings(each(Sample.all).typed)
-    meanings = ways.map(way => "{way} = 1") + List.filled(3, Text("2 = 2")) + ["3 = 3"]
-    tab = words_screen(meanings.join("\n"), ["", "", "", ways[0], ways[1], ways[2], "3"])
+    forms = encodings(each(Sample.all).typed)
+    meanings = forms.map(form => "{form} = 1") + List.filled(3, Text("2 = 2")) + ["3 = 3"]
+    tab = words_screen(meanings.join("\n"), ["", "", "", forms[0], forms[1], forms[2], "3"])
     var searches = Set<Text>()
-    for way in ways {
-      edges = unicode.char_indices("{way} ").map(it => it.0)
+    for form in forms {
+      edges = unicode.char_indices("{form} ").map(it => it.0)
       for i, end in edges {
         for start in edges[..i] {
-          for search in encodings(way[start..end]) { searches.add(search) }
+          for search in encodings(form[start..end]) { searches.add(search) }
         }
       }
     }

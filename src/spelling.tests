@@ -28,9 +28,9 @@ test "speakers who spell at the same time each get back only their own" with sce
     admin = signed_in("admin")
     id = opened_round(admin, "moon = ŋ a")
     speakers = ["ann", "bo", "cy"].map(name => invited(name).0)
-    ways = ["ng|a", "ŋ|á", "n|"]
-    _ = tasks.map_index(3, i => spell(speakers[i], id, [ways[i]]))
-    for i in 0..3 { expect saved_by(speakers[i], id) == [ways[i]] }
+    typed = ["ng|a", "ŋ|á", "n|"]
+    _ = tasks.map_index(3, i => spell(speakers[i], id, [typed[i]]))
+    for i in 0..3 { expect saved_by(speakers[i], id) == [typed[i]] }
     expect saved_by(admin, id) == ["|"]
   })
 }
