@@ -127,6 +127,22 @@ test "an alphabet's page has its chart, its words, and each set that looks alike
   })
 }
 
+test "a lone accent has a dotted circle on its tile, but not in the chart"
+    with scenarios, test_tabs {
+  play(() => {
+    admin = signed_in("admin")
+    id = closed_round(admin, "high = a H\nlow = a L", ["a|\u{301}", "a|"])
+    tab = admin.open_tab("/rounds/{id}/sounds")
+    expect tab.texts(css(".bars .tile")) == ["◌\u{301}", "no letter", "a"]
+
+    toned = draft(admin, id, alphabet_of("Toned", "H=\u{301},L=,a=a"))
+    tab.visit("/rounds/{id}/alphabets/{toned}")
+    expect tab.texts(css(".chart .letter")) == ["\u{301}", "no letter", "a"]
+    expect tab.texts(css(".chart > li:first-child :is(.key-word, mark)"))
+      == ["a\u{301}", "a\u{301}"]
+  })
+}
+
 test "a stray space in a box doesn't stop a word from fitting" with scenarios, test_tabs {
   play(() => {
     admin = signed_in("admin")
@@ -172,6 +188,18 @@ test "a new alphabet breaks a tie by the form shown, and has no invisible letter
     (typed, letters) = each((three_apostrophes, "h"), (hidden_differences, ""))
     tab = new_alphabet(admin, round_of_no(admin, typed))
     expect tab.value("Letters for ʔ") == letters and tab.value("Letters for a") == "a"
+  })
+}
+
+test "Sounds shows all of a sound's rows, and the editor suggests the first five"
+    with scenarios, test_tabs {
+  play(() => {
+    admin = signed_in("admin")
+    id = closed_round(admin, "knock = k k k k k k k k", ["q|q|x|k|g|ck|ch|c"])
+    tab = admin.open_tab("/rounds/{id}/sounds")
+    expect tab.count(css(".bars .tile")) == 7 and tab.texts(css("li .badge")) == ["Divided"]
+    expect new_alphabet(admin, id).texts(css(".suggestions button"))
+      == ["q 25%", "c 13%", "ch 13%", "ck 13%", "g 13%"]
   })
 }
 
@@ -499,5 +527,19 @@ test "a pair has the same true reasons on an alphabet's page and in its editor"
         expect tab.texts(css(".look-alikes small")) == reasons
       }
     }
+  })
+}
+
+test "words that differ only in twins each show their own, under the first one's spelling"
+    with scenarios, test_tabs {
+  play(() => {
+    admin = signed_in("admin")
+    round_id = closed_round(admin, "one = ʔ a\ntwo = h a\nthree = q a", ["'|a"])
+    id = draft(admin, round_id, alphabet_of("Twins", "a=a,h=',q=\u{2bc},ʔ=\u{2019}"))
+    tab = admin.open_tab("/rounds/{round_id}/alphabets/{id}/edit")
+    expect tab.is_visible("3 pairs") and alikes(tab) == ["\u{2019}a", "one", "two", "three", shared]
+    expect tab.texts(css(".pieces .written")) == ["\u{2019}", "a", "'", "a", "\u{2bc}", "a"]
+    expect tab.texts(css(".choice:nth-child(2) :is(.sound, .badge)"))
+      == ["h", "Same as /q/ and /ʔ/"]
   })
 }

@@ -259,6 +259,34 @@ test "School's copy is an ordinary alphabet of Second, and is the same after a r
   })
 }
 
+test "a copy in the only closed round has every exception and no note, and each dialog says its origin"
+    with scenarios, test_tabs {
+  play(() => {
+    admin = signed_in("admin")
+    id = closed_round(admin, "cheese = k e s o\nhere = a k i\nsquash = k w i s", ["k|e|s|o"])
+    var original = alphabet_of("School", "a=a,e=e,i=i,k=c,o=o,s=s,w=u")
+    original.note = "As taught"
+    original = with_exceptions(original, "k", [qu(), exception("q", before: "w")])
+    original = with_exceptions(original, "s", [exception("z", after: "i")])
+    original = with_exceptions(original, "w", [exception("w", after: "o")])
+
+    tab = admin.open_tab("/rounds/{id}/alphabets/{draft(admin, id, original)}")
+    tab.click("Make a copy")
+    expect tab.is_visible("It starts with the letters of “School”, and you can change any of them.")
+    tab.type("What will you call it?", "Copy")
+    tab.click("Create alphabet")
+    tab.click("Cancel")
+    expect alphabets_in(admin, id)[1] == Alphabet { name: "Copy", choices: original.choices }
+    expect spellings(tab) == "queso aqui quiz"
+
+    tab.click("All alphabets")
+    tab.click("New alphabet")
+    expect tab.is_visible(
+      "It starts with the most common letters for each sound, and you can change any of them."
+    )
+  })
+}
+
 test "a copy's exceptions keep their order" with scenarios, test_tabs {
   set_time_limit(2m)
   play(() => {

@@ -79,6 +79,16 @@ test "a Hebrew spelling reads from the right on each screen, and is downloaded a
   })
 }
 
+test "a title and a meaning keep reading from the left" with scenarios, test_tabs {
+  play(() => {
+    (admin, door) = (signed_in("admin"), "{beh}{alef}{beh}")
+    id = closed_round(admin, "{door} = b a b", ["{beh}|{alef}|{beh}"], title: door)
+    tab = admin.open_tab("/rounds/{id}/words")
+    expect tab.texts(css("h1, td:first-child")) == [door, door]
+    expect from_right(tab, ".tile") == [door] and tab.count(css(":dir(rtl)")) == 1
+  })
+}
+
 // ## Every screen
 
 // Whatever shows `letter` has to read from the right, and no other text may. It looks at the whole

@@ -124,3 +124,13 @@ test "a round with a slip in it can be copied for correcting, and deleted"
     expect tab.texts(css("li h2")) == ["First words (copy)"]
   })
 }
+
+test "a copy's title says that it's one, if there's room" with scenarios {
+  play(() => {
+    admin = signed_in("admin")
+    (size, added) = each((73, " (copy)"), (74, ""))
+    title = "ŋ".repeat(size)
+    id = admin.send(Server.rounds.duplicate(new_round(admin, title: title)))
+    expect admin.send(Server.rounds.one(id)).details.title == "{title}{added}"
+  })
+}

@@ -6,12 +6,12 @@ import server/scenarios { wait }
 import ./account { signed_in }
 import ./helpers/steps { closed_round }
 import ./main { play }
+import ./people { invited }
 
 // Words, in a closed round that has these words and one person's spellings of them.
 fn words_screen(words: Str, spellings: [Str]) -> BrowserTab {
   admin = signed_in("admin")
-  id = closed_round(admin, words, spellings)
-  admin.open_tab("/rounds/{id}/words")
+  admin.open_tab("/rounds/{closed_round(admin, words, spellings)}/words")
 }
 
 // The meanings of the words that a search finds. It has to stay in its box as it was typed.
@@ -23,6 +23,27 @@ fn found_by(tab: BrowserTab, search: Str) -> List<Text> {
 }
 
 fn shown(tab: BrowserTab) -> List<Text> { tab.texts(css("tr:has(.sound) > td:first-child")) }
+
+test "a word is found by its sounds or spellings, even in a hidden column, but not by its agreement"
+    with scenarios, test_tabs {
+  play(() => {
+    (admin, (ann, _), (bo, _)) = (signed_in("admin"), invited("ann"), invited("bo"))
+    id = closed_round(admin, "moon = a ŋ a\nwater = m aː", ["a|ng|a", "m|aa"], others: [
+      (ann, ["a|ng|a"]),
+      (bo, ["a|n|a"]),
+    ])
+
+    tab = admin.open_tab("/rounds/{id}/words")
+    for search in ["ŋa", "aŋa", "ANGA", "nga moon"] { expect found_by(tab, search) == ["moon"] }
+    for search in ["maa", "maː"] { expect found_by(tab, search) == ["water"] }
+    for search in ["anga water", "67"] { expect found_by(tab, search).is_empty() }
+
+    tab.click("Columns")
+    tab.click(css("label", text: "As written"))
+    tab.press("escape")
+    expect found_by(tab, "ANGA") == ["moon"] and tab.count(css(".tile")) == 0
+  })
+}
 
 const home = "\u{9ac}\u{9be}\u{9dc}\u{9bf}"
 const home_in_parts = "\u{9ac}\u{9be}\u{9a1}\u{9bc}\u{9bf}"

@@ -195,6 +195,23 @@ test "someone with only a keyboard puts an extra letter in the first box"
   })
 }
 
+test "an unsaved spelling is still in its box after a reload, but doesn't count"
+    with scenarios, test_tabs {
+  play(() => {
+    (admin, (ann, _)) = (signed_in("admin"), invited("ann"))
+    id = opened_round(admin, "moon = ŋ a")
+    tab = ann.open_tab("/rounds/{id}/spell/1")
+    tab.type("Sound 1, ŋ", "ng")
+    wait(5s)
+    tab.reload()
+    expect tab.value("Sound 1, ŋ") == "ng" and saved_by(ann, id) == ["|"]
+
+    // The facilitator hasn't started either.
+    progress = admin.open_tab("/rounds/{id}/progress")
+    expect progress.texts(css(".stats > :last-child > *")) == ["Not started", "2"]
+  })
+}
+
 test "the next person on a shared device sees nothing of what was typed there"
     with scenarios, test_tabs {
   play(() => {
