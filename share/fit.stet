@@ -1,7 +1,7 @@
 // How well an alphabet fits what people wrote.
 import ./alphabet { Choice, piece, spell }
+import ./appearance { appearance }
 import ./letters { Letters }
-import ./look_alikes { appearance }
 import ./places { Place }
 import ./tally { Count, Results, Share, SoundTally, WordTally, tallied, total }
 

@@ -1,5 +1,5 @@
 // What a closed round found. The server counts it, and the page measures alphabets against it.
-import ./look_alikes { appearance }
+import ./appearance { appearance }
 import ./word
 import ./word { Sound, Word }
 

@@ -1,6 +1,7 @@
 // A test word is a meaning and a sequence of sounds. A sound's symbol is whatever the facilitator
 // likes to write for it, such as "ŋ", "tʃ" or "aː".
 import unicode
+import ./characters { visible_part }
 
 pub const max_sounds = 16
 pub const max_words = 200
@@ -31,15 +32,6 @@ pub fn split_sounds(typed: Str) -> List<Text> {
 // Linguists put sounds between slashes or square brackets, which aren't part of any symbol.
 pub fn replace_delimiters(typed: Str, replacement: Str) -> Text {
   typed.replace("/", replacement).replace("[", replacement).replace("]", replacement)
-}
-
-fn visible_part(text: Str) -> Text {
-  var visible = ""
-  for char in text.chars {
-    if not unicode.is_default_ignorable(char) { visible.push_char(char) }
-  }
-
-  visible
 }
 
 // Returns none if there are no sounds or too many, or if a symbol is too long.

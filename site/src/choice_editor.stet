@@ -3,8 +3,8 @@ import editing { Draft }
 import icons { Icon }
 import extra/sortable { Sortable }
 import ../../share/alphabet { Choice, Exception, Side, max_exceptions, too_many_exceptions }
+import ../../share/appearance { appearance }
 import ../../share/letters { Letters }
-import ../../share/look_alikes { appearance }
 import ../../share/places { Habit, Place, habits, places_by_way, tally_of }
 import ../../share/tally { Share, SoundTally, total }
 import ../../share/word { Sound }

@@ -1,7 +1,8 @@
 // The words that an alphabet would spell alike, with the letters under each of their sounds.
 import icons { Icon }
 import ../../share/alphabet { Choice, piece, spell }
-import ../../share/look_alikes { Cause, causes, look_alikes }
+import ../../share/causes { Cause, causes }
+import ../../share/look_alikes { look_alikes }
 import ../../share/word { Word }
 import ./direction { direction }
 

@@ -2,6 +2,7 @@
 // and accents are ignored.
 import text_search
 import unicode
+import ../../share/characters { is_sorted_mark }
 
 // What a search compares. Taking letters apart lets it find part of one, such as the start of a
 // Korean syllable. They're kept whole too, since with a second accent, folding can take й for и.
@@ -36,19 +37,16 @@ fn has_part(text: Str, part: Str) -> Bool {
 
 fn has_all(text: Str, wanted: Str) -> Bool { wanted.chars.all(char => text.contains("{char}")) }
 
-// U+0345 goes after every other mark that's sorted.
-fn is_sorted_mark(char: Char) -> Bool { unicode.nfd("\u{345}{char}").ends_with("\u{345}") }
-
 type Pick = Int where 0 <= it <= 9
 type Picks = List<Pick> where it.size <= 4
 
 // Letters that normalizing joins or splits, and marks that it sorts.
-const characters: [Str] = [
+const samples: [Str] = [
   "\u{91c}", "\u{95b}", "\u{928}", "\u{93c}", "\u{94d}", "\u{951}", "\u{93f}", "\u{d558}",
   "\u{11ab}", "\u{301}",
 ]
 
-fn text_of(picks: Picks) -> Text { picks.map(pick => characters[pick]).join("") }
+fn text_of(picks: Picks) -> Text { picks.map(pick => samples[pick]).join("") }
 
 test "whatever is typed within a text is found in it" (before: Picks, part: Picks, after: Picks) {
   text: Text = "{text_of(before)}{text_of(part)}{text_of(after)}"
