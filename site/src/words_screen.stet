@@ -2,49 +2,30 @@
 import browser
 import fields
 import icons { Icon }
-import unicode
 import extra/data_table
 import ../../share/tally { WordTally, agreement }
 import ../../src/account
 import ../../src/results
 import ../../src/rounds
 import ../../src/sheet
-import ./direction { direction }
 import ./layout { Shell }
 import ./round_header { RoundHeader }
-import ./search { has_word, search_keys }
+import ./search { word_search }
 import ./sounds { CountRow, SoundRow }
 
 // What the table sorts and searches. `agreement` is none if nobody spelled the word.
-data Row {
-  position: Size,
-  meaning: Text,
-  sounds: Text,
-  spellings: Text,
-  agreement: Int?,
-  matched: Text = "",
-}
+data Row { position: Size, meaning: Text, sounds: Text, search_text: Text, agreement: Int? }
 
 Row is fields.Fields
 
-fn row_for(position: Size, tally: WordTally) -> Row {
+fn row_for(position: Size, tally: WordTally, search_text: Str) -> Row {
   Row {
     position,
     meaning: tally.word.meaning,
     sounds: tally.word.sounds.join(""),
-    spellings: tally.counts.flat_map(count => count.forms.map(form => form.letters)).join(" "),
+    search_text,
     agreement: if tally.counts.is_empty() { none } else { agreement(tally.counts).percent() },
   }
-}
-
-// The table's search depends on encoding. So each row is also given the search's words that it has
-// in any encoding, just as they were typed, which the table then finds.
-fn with_matches(rows: [Row], keys: [List<Text>], search: Str) -> List<Row> {
-  wanted = unicode.words(search).map(word => (word, search_keys(word)))
-  List.filled_by(rows.size, i => Row {
-    ..rows[i],
-    matched: wanted.filter(it => has_word(keys[i], it.1)).map(it => it.0).join(" "),
-  })
 }
 
 view WordsScreen(id: Text) at "/rounds/{id}/words" in Shell {
@@ -52,27 +33,21 @@ view WordsScreen(id: Text) at "/rounds/{id}/words" in Shell {
   live round = await Server.rounds.one(id)
   live found = await Server.results.of_round(id)
   live altered = await Server.sheet.altered_words(id)
-  live rows = List.filled_by(@found.words.size, i => row_for(i, @found.words[i]))
   var query = data_table.Query {}
-  live search = @query.search
-  live keys = @rows.map(row => search_keys("{row.meaning} {row.sounds} {row.spellings}"))
-  live searched = if @search.is_empty() { @rows } else { with_matches(@rows, @keys, @search) }
+  live search = word_search(@found.words, @query.search)
+  live rows =
+    List.filled_by(@found.words.size, i => row_for(i, @found.words[i], @search.table_texts[i]))
+
+  // "As written" isn't sorted, and is drawn from the tallies, so its field can be the one that's
+  // searched.
   live columns = [
-    data_table.column("meaning", "Meaning", cell_class: "wrap", also_shows: ["matched"]),
-    data_table.column("sounds", "Sounds"),
-    data_table.column("spellings", "As written", sortable: false, cell_class: "wrap"),
+    data_table.column("meaning", "Meaning", cell_class: "wrap", searchable: false),
+    data_table.column("sounds", "Sounds", searchable: false),
+    data_table.column("search_text", "As written", sortable: false, cell_class: "wrap"),
     data_table.column("agreement", "Agreement", searchable: false),
   ]
   live table =
-    data_table.table(@searched, row => "{row.position}", @columns, @query, on.query: @query = value)
-  live search_direction = direction(@search)
-
-  // The table draws its own search box.
-  task turn_search_box {
-    restart on @search_direction
-
-    document.query_selector("input[type=search]")?.set_attribute("dir", @search_direction)
-  }
+    data_table.table(@rows, row => "{row.position}", @columns, @query, on.query: @query = value)
 
   fn download() {
     text = await Server.sheet.of_round(id)
@@ -95,7 +70,7 @@ view WordsScreen(id: Text) at "/rounds/{id}/words" in Shell {
       match field {
         "meaning" => "{row.meaning}"
         "sounds" => <div class="sounds"><SoundRow sounds={tally.word.sounds}/></div>
-        "spellings" => <CountRow counts={tally.counts}/>
+        "search_text" => <CountRow counts={tally.counts}/>
         else => if row.agreement is some(percent) { "{percent}%" }
       }
     }
