@@ -61,7 +61,8 @@ test "a Hebrew spelling reads from the right on each screen, and is downloaded a
     (last, beach) = ("{tsadi}'", "{bet}{yod}{tsadi}'")
     tab = admin.open_tab("/rounds/{id}/spell/1")
     for i, letters in [bet, yod, last[..]] { tab.type(css("#letters-{i}"), letters) }
-    expect tab.count(css(".letter-box:dir(rtl)")) == 3 and from_right(tab, "output") == [copy beach]
+    expect tab.count(css(".letter-box:dir(rtl)")) == 3
+      and from_right(tab, "output .written") == [copy beach]
     [first, second, third] = tab.bounding_boxes(css(".letter-box")) else panic("three boxes")
     expect first.x < second.x < third.x
 

@@ -8,9 +8,9 @@ import ../../share/alphabet { spell }
 import ../../src/alphabets { ShownCandidate }
 import ../../src/results
 import ./chart { Chart }
-import ./direction { direction }
 import ./fit_figures { FitFigures }
 import ./layout { Shell }
+import ./lettering { Written }
 import ./look_alike_list { LookAlikeList }
 import ./new_alphabet { CopyDialog }
 
@@ -41,9 +41,8 @@ view AlphabetScreen(round_id: Text, id: Text) at "/rounds/{round_id}/alphabets/{
       <h2 class="later">"The test words in this alphabet"</h2>
       <ul class="word-list">
         for word in @words {
-          written = spell(@shown.choices, word)
           <li>
-            <span class="written" dir={direction(written)}>{written}</span>
+            <Written class="spelling" letters={spell(@shown.choices, word)}/>
             <span class="muted">" {word.meaning}"</span>
           </li>
         }

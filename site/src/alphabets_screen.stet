@@ -12,10 +12,10 @@ import ../../src/results
 import ../../src/rounds
 import ./fit_figures { FitFigures }
 import ./layout { Shell }
+import ./lettering { NeverUsed, Tile }
 import ./new_alphabet { NewAlphabetDialog }
 import ./round_header { RoundHeader }
 import ./sides { in_words }
-import ./sounds { NeverUsed, Tile }
 
 view AlphabetsScreen(id: Text) at "/rounds/{id}/alphabets" in Shell {
   live me = await Server.account.me()

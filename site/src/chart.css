@@ -14,8 +14,8 @@
 }
 
 .chart .sound { justify-self: start; font-size: 0.8125rem }
-.letter { font-size: 2.25rem; line-height: 3.25rem }
-.letter.unwritten { color: var(--muted-foreground); font-size: 1rem; font-style: italic }
+.chart :global(.letter) { font-size: 2.25rem; line-height: 3.25rem }
+.chart :global(.letter.unwritten) { color: var(--muted-foreground); font-size: 1rem; font-style: italic }
 .key-word { color: var(--primary-text); font-size: 1.125rem }
 
 /* An underline could be taken for the accent that's a line below. */
@@ -32,8 +32,8 @@ mark.left-out::after { content: ""; position: absolute; bottom: -0.15em; left: -
 .exceptions { justify-self: stretch; padding: 0; list-style: none; text-align: start }
 .exceptions li { display: flex; flex-wrap: wrap; gap: 0 0.6rem; align-items: center; margin: 0.4rem 0 0; padding: 0.3rem 0.3rem 0; border-top: 1px solid var(--border) }
 .exceptions li > div { flex: 1 1 6rem }
-.exceptions .letter { line-height: 1.4 }
-.exceptions .letter.written { font-size: 1.75rem }
+.exceptions :global(.letter) { line-height: 1.4 }
+.exceptions :global(.letter.written) { font-size: 1.75rem }
 .where { display: block; font-size: 0.875rem }
 
 @media print {

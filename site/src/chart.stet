@@ -2,9 +2,8 @@
 import ../../share/alphabet { Choice, pieces }
 import ../../share/places { Place, in_key_word, places_by_sound, places_by_way }
 import ../../share/tally { Results }
-import ./direction { direction }
+import ./lettering { NeverUsed, Tile, Written, starts_with_accent }
 import ./sides { in_words }
-import ./sounds { NeverUsed, starts_with_accent }
 
 pub view Chart(choices: [Choice], found: Results) {
   live places = places_by_sound(found)
@@ -14,13 +13,13 @@ pub view Chart(choices: [Choice], found: Results) {
       decided = places_by_way(choice, @places[choice.sound])
       <li>
         <span class="sound">{choice.sound}</span>
-        <Letter letters={choice.letters_of(choice.usual_way())}/>
+        <Tile letters={choice.letters_of(choice.usual_way())} is_large/>
         <KeyWord choices={choices} found={found} decided={decided[choice.usual_way()]}/>
         if not choice.exceptions.is_empty() {
           <ol class="exceptions" aria-label="Exceptions for {choice.sound}">
             for way, exception in choice.exceptions {
               <li>
-                <Letter letters={choice.letters_of(way)}/>
+                <Tile letters={choice.letters_of(way)} is_large/>
                 <div>
                   <span class="where">{in_words(exception.left, exception.right)}</span>
                   <KeyWord choices={choices} found={found} decided={decided[way]}/>
@@ -34,21 +33,13 @@ pub view Chart(choices: [Choice], found: Results) {
   </ul>
 }
 
-view Letter(letters: Str) {
-  if letters.is_empty() {
-    <span class="letter unwritten">"no letter"</span>
-  } else {
-    <span class="letter written" dir={direction(letters)}>{letters}</span>
-  }
-}
-
 view KeyWord(choices: [Choice], found: Results, decided: [Place]) {
   shown = in_key_word(decided)
 
   if shown.first() is some(first) {
     word = found.words[first.word].word
     written = pieces(choices, word)
-    <span class="key-word written" dir={direction(written.join(""))}>
+    <Written class="key-word" letters={written.join("")}>
       for i, run in runs(written, shown.map(place => place.position)) key i {
         if run.is_marked {
           <mark class.left-out={run.letters.is_empty()}>{run.letters}</mark>
@@ -56,7 +47,7 @@ view KeyWord(choices: [Choice], found: Results, decided: [Place]) {
           {run.letters}
         }
       }
-    </span>
+    </Written>
     <small>" {word.meaning}"</small>
   } else {
     <NeverUsed/>

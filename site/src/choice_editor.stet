@@ -8,9 +8,10 @@ import ../../share/letters { Letters }
 import ../../share/places { Habit, Place, habits, places_by_way, tally_of }
 import ../../share/tally { Share, SoundTally, total }
 import ../../share/word { Sound }
+import ./letter_box { LetterBox }
+import ./lettering { NeverUsed, Tile, letters_label }
 import ./side_picker { SidePicker }
 import ./sides { in_words }
-import ./sounds { LetterBox, NeverUsed, Tile }
 
 // `row` is this sound's position among `sounds`. `on.enter` is given the id of the box that the
 // extra keys should type in.
@@ -168,7 +169,7 @@ fn place_of(exception: Exception) -> Text {
 view Habits(sound: Str, offered: [Habit], on.pick: Habit) {
   <div class="habits" role="group" aria-label="Habits for {sound}">
     for i, habit in offered key i {
-      letters = if habit.row.letters.is_empty() { "no letter" } else { habit.row.letters }
+      letters = letters_label(habit.row.letters)
       place = in_words(habit.left, habit.right)
       <button
         type="button"

@@ -1,4 +1,4 @@
-// Which way letters read. Each element that shows or takes some has this as its `dir`.
+// Which way letters read. The views in lettering.stet have this as their `dir`.
 import unicode
 
 // `dir="auto"` won't do, since it goes by the first letter, and takes ʼ for a left-to-right one.

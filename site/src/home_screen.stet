@@ -5,12 +5,12 @@ import ../../share/word { inventory }
 import ../../src/account
 import ../../src/people
 import ../../src/rounds { ShownRound }
+import ../../src/spelling
 import ./layout { Shell }
 import ./people_screen { is_waiting }
 import ./round_forms { NewRoundDialog }
 import ./round_header { StageBadge }
-import ./sounds { SoundRow }
-import ../../src/spelling
+import ./sound_row { SoundRow }
 
 view HomeScreen() at "/" in Shell {
   live me = await Server.account.me()

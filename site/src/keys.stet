@@ -1,7 +1,7 @@
 // Buttons for the letters and accents that an ordinary keyboard lacks.
 import browser
 import unicode
-import ./direction { direction }
+import ./lettering { Written }
 
 // Each of these goes on the letter before it.
 table Accent | mark: Str | title: Str {
@@ -25,14 +25,8 @@ pub view Keys(letters: Str, field_id: Str) {
   <div class="keys" role="group" aria-label="Extra letters and accents" on.mousedown.prevent={}>
     <div>
       for i, letter in unicode.words(letters).map(it => Text(it)) key i {
-        <button
-          type="button"
-          class="written"
-          dir={direction(letter)}
-          aria-label="Type {letter}"
-          on.click={await insert(field_id, letter)}
-        >
-          {letter}
+        <button type="button" aria-label="Type {letter}" on.click={await insert(field_id, letter)}>
+          <Written letters={letter}/>
         </button>
       }
     </div>
@@ -40,12 +34,11 @@ pub view Keys(letters: Str, field_id: Str) {
       for accent in Accent.all {
         <button
           type="button"
-          class="written"
           aria-label="Add {accent.title}"
           data-tip="Add {accent.title}"
           on.click={await insert(field_id, accent.mark, replaces: false)}
         >
-          "◌{accent.mark}"
+          <Written letters="◌{accent.mark}"/>
         </button>
       }
     </div>

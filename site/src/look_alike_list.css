@@ -9,6 +9,7 @@
 }
 
 h3 { color: var(--destructive); font-size: 1.5rem; font-weight: 400; justify-self: start }
+.spelling { display: block }
 ul { display: flex; flex-wrap: wrap; gap: 0.5rem 1.75rem; margin: 0; padding: 0; list-style: none }
 li { display: grid; gap: 0.25rem; align-content: start; margin: 0; overflow-wrap: anywhere }
 .pieces { display: flex; flex-wrap: wrap; gap: 0.2rem }

@@ -4,7 +4,7 @@ import ../../share/alphabet { Choice, piece, spell }
 import ../../share/causes { Cause, causes }
 import ../../share/look_alikes { look_alikes }
 import ../../share/word { Word }
-import ./direction { direction }
+import ./lettering { Written }
 
 table explanation(cause: Cause) -> Str {
   :same_sounds         => "They sound the same too, so no alphabet can tell them apart."
@@ -27,8 +27,11 @@ view LookAlikes(choices: [Choice], words: [Word]) {
   written = spell(choices, first)
 
   <div class="look-alikes">
-    <h3 class="written" dir={direction(written)}>
-      if written.is_empty() { "(nothing written)" } else { "{written}" }
+    <h3>
+      <Written
+        class="spelling"
+        letters={if written.is_empty() { "(nothing written)" } else { written }}
+      />
     </h3>
     <ul>
       for word in words {
@@ -36,10 +39,9 @@ view LookAlikes(choices: [Choice], words: [Word]) {
           <strong>{word.meaning}</strong>
           <span class="pieces">
             for i, sound in word.sounds key i {
-              letters = piece(choices, word, i)
               <span>
                 <span class="sound">{sound}</span>
-                <span class="written" dir={direction(letters)}>{letters}</span>
+                <Written letters={piece(choices, word, i)}/>
               </span>
             }
           </span>

@@ -11,8 +11,8 @@ import ../../src/alphabets
 import ../../src/results
 import ../../src/rounds { ShownRound }
 import ./layout { Field }
+import ./lettering { Tile }
 import ./sides { in_words }
-import ./sounds { Tile }
 
 // `choices` are for this round, and `origin` says in words where they came from. A copy may go to
 // any of the `offered` rounds instead.

@@ -2,8 +2,8 @@
 import icons { Icon }
 import ../../src/rounds { ShownRound }
 import ../../src/spelling { OwnWord }
-import ./direction { direction }
-import ./sounds { SoundRow }
+import ./lettering { Written }
+import ./sound_row { SoundRow }
 
 pub view OwnWords(round: ShownRound, words: [OwnWord]) {
   if round.stage is :open { <Invitation round={round} words={words}/> }
@@ -16,8 +16,7 @@ pub view OwnWords(round: ShownRound, words: [OwnWord]) {
           <span>{own.word.meaning}</span>
         }
         if own.is_spelled {
-          written = own.spelling.join("")
-          <p class="written" dir={direction(written)}>{written}</p>
+          <p><Written class="spelling" letters={own.spelling.join("")}/></p>
         } else {
           <p class="muted">"Not spelled"</p>
         }

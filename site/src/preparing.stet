@@ -5,7 +5,7 @@ import extra/sortable { Sortable }
 import ../../share/word { Word, inventory }
 import ../../src/rounds { ShownRound }
 import ../../src/words
-import ./sounds { SoundRow }
+import ./sound_row { SoundRow }
 import ./word_forms { NewWordForm, WordDialog }
 
 pub view Preparing(round: ShownRound) {

@@ -4,8 +4,8 @@ import router
 import widgets/dialog
 import ../../share/round { Details }
 import ../../src/rounds { ShownRound }
-import ./direction { direction }
 import ./layout { Field }
+import ./lettering { WrittenInput }
 
 pub view NewRoundDialog(on.close) {
   var draft = Draft<Details>.blank()
@@ -59,12 +59,11 @@ view DetailFields(edit details: Draft<Details>) {
     </label>
   </div>
   <div>
-    <Field
-      label="Extra letters"
-      class="written"
-      dir={direction(@details.keys.text())}
-      value={edit @details.keys}
-    />
+    <div>
+      <label>
+        "Extra letters" <WrittenInput letters={@details.keys.text()} value={edit @details.keys}/>
+      </label>
+    </div>
     <small class="muted">
       "Speakers get a button for each of these, and for the common accents. Put spaces between them."
     </small>

@@ -4,10 +4,11 @@ import ../../share/tally { Results, Share, SoundTally, WordTally, agreement, fav
 import ../../src/account
 import ../../src/results
 import ../../src/rounds
+import ./count_row { CountRow, Forms }
 import ./layout { Shell }
+import ./lettering { Tile }
 import ./round_header { RoundHeader }
 import ./sides { in_words }
-import ./sounds { CountRow, Forms, Tile }
 
 // They're in the order in which they need the committee's attention.
 table Verdict | title: Str            | tone: Literal {

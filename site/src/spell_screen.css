@@ -8,3 +8,4 @@ h1 { font-size: 2.5rem }
 /* A box that gets the focus keeps its sound in view. */
 .boxes :global(input) { scroll-margin-top: 4rem }
 output { display: block; min-height: 1.4em; color: var(--primary-text); font-size: 2.5rem; line-height: 1.4; overflow-wrap: anywhere }
+.spelling { display: block }

@@ -6,10 +6,10 @@ import widgets/dialog
 import ../../share/letters { Spelling, is_unwritten }
 import ../../src/rounds { ShownRound }
 import ../../src/spelling { OwnWord }
-import ./direction { direction }
 import ./keys { Keys, keyboard_advice }
 import ./layout { Shell }
-import ./sounds { LetterBox }
+import ./letter_box { LetterBox }
+import ./lettering { Written }
 
 view SpellScreen(id: Text, number: u16) at "/rounds/{id}/spell/{number}" in Shell {
   live round = await Server.rounds.one(id)
@@ -49,7 +49,6 @@ view SpellingForm(round: ShownRound, own: OwnWord, on.done) {
   var draft = Draft.of(own.spelling)
   var focused = 0
   live typed: List<Text> = @draft.map(letters => letters.text())
-  live written = @typed.join("")
 
   <form
     class="card"
@@ -86,7 +85,9 @@ view SpellingForm(round: ShownRound, own: OwnWord, on.done) {
         </label>
       }
     </div>
-    <output class="written" dir={direction(@written)} aria-label="Your spelling">{@written}</output>
+    <output aria-label="Your spelling">
+      <Written class="spelling" letters={@typed.join("")}/>
+    </output>
     <Keys letters={round.details.keys} field_id="letters-{@focused}"/>
     <small class="muted">
       "Type one or more letters under each sound, and press an accent after its letter. If you wouldn't write a sound, leave its box empty."

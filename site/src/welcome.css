@@ -12,6 +12,6 @@
 
 h1 { font-size: clamp(2rem, 5vw, 3.25rem); line-height: 1.1 }
 .lead { color: var(--muted-foreground); font-size: 1.125rem }
-.ways { display: flex; gap: 0.75rem; margin-bottom: 1rem; font-size: clamp(1.25rem, 4vw, 2rem) }
-.ways span { padding: 0.3em 0.6em; border: 1px solid var(--border); border-radius: var(--radius); background: var(--tile); rotate: -3deg }
-.ways span:nth-child(2) { border-color: var(--primary); background: var(--primary); color: var(--primary-foreground); rotate: 2deg }
+.spellings { display: flex; gap: 0.75rem; margin-bottom: 1rem; font-size: clamp(1.25rem, 4vw, 2rem) }
+.spelling { padding: 0.3em 0.6em; border: 1px solid var(--border); border-radius: var(--radius); background: var(--tile); rotate: -3deg }
+.spelling:nth-child(2) { border-color: var(--primary); background: var(--primary); color: var(--primary-foreground); rotate: 2deg }

@@ -1,11 +1,12 @@
 // What a visitor sees: what the app is for, and the form to sign in.
+import ./lettering { Written }
 import ./sign_in { SignInForm }
 
 pub view Welcome() {
   <main class="welcome">
     <div class="stack">
-      <p class="ways" aria-hidden="true">
-        for way in ["ŋɔʼa", "ngo'a", "ngòa"] { <span class="written">{way}</span> }
+      <p class="spellings" aria-hidden="true">
+        for letters in ["ŋɔʼa", "ngo'a", "ngòa"] { <Written class="spelling" letters={letters}/> }
       </p>
       <h1>"How would you spell it?"</h1>
       <p class="lead">

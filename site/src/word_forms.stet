@@ -5,7 +5,7 @@ import ../../share/word { Word, split_sounds }
 import ../../src/words { Entry }
 import ./keys { Keys, phonetic_keys }
 import ./layout { Field }
-import ./sounds { SoundRow }
+import ./sound_row { SoundRow }
 
 pub view NewWordForm(round_id: Text) {
   var draft = Draft<Entry>.blank()

@@ -8,10 +8,11 @@ import ../../src/account
 import ../../src/results
 import ../../src/rounds
 import ../../src/sheet
+import ./count_row { CountRow }
 import ./layout { Shell }
 import ./round_header { RoundHeader }
 import ./search { word_search }
-import ./sounds { CountRow, SoundRow }
+import ./sound_row { SoundRow }
 
 // What the table sorts and searches. `agreement` is none if nobody spelled the word.
 data Row { position: Size, meaning: Text, sounds: Text, search_text: Text, agreement: Int? }
