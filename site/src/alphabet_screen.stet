@@ -8,11 +8,11 @@ import ../../share/alphabet { spell }
 import ../../src/alphabets { ShownCandidate }
 import ../../src/results
 import ./chart { Chart }
+import ./copy_dialog { CopyDialog }
 import ./fit_figures { FitFigures }
 import ./layout { Shell }
 import ./lettering { Written }
 import ./look_alike_list { LookAlikeList }
-import ./new_alphabet { CopyDialog }
 
 view AlphabetScreen(round_id: Text, id: Text) at "/rounds/{round_id}/alphabets/{id}" in Shell {
   live candidate = await Server.alphabets.one(round_id, id)

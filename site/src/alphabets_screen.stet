@@ -3,7 +3,7 @@ import fields
 import icons { Icon }
 import extra/data_table
 import ../../share/alphabet { Choice, choice_for }
-import ../../share/fit { fit_in, most_common, sound_fit }
+import ../../share/fit { fit_in, sound_fit }
 import ../../share/places { Place, is_disputed, places_by_sound, places_by_way }
 import ../../share/tally { Results }
 import ../../src/account
@@ -49,12 +49,7 @@ view AlphabetsScreen(id: Text) at "/rounds/{id}/alphabets" in Shell {
   </ul>
   if @ranked.size > 1 { <Differences candidates={@ranked} found={@found}/> }
   if @is_adding {
-    <NewAlphabetDialog
-      round_id={id}
-      choices={most_common(@found)}
-      origin="the most common letters for each sound"
-      on.close={@is_adding = false}
-    />
+    <NewAlphabetDialog round_id={id} found={@found} on.close={@is_adding = false}/>
   }
 }
 
