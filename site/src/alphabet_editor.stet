@@ -7,11 +7,12 @@ import ../../share/tally { Results }
 import ../../src/alphabets { ShownCandidate }
 import ../../src/results
 import ../../src/rounds { ShownRound }
-import ./choice_editor { ChoiceEditor, looks_of }
+import ./choice_editor { ChoiceEditor }
 import ./fit_figures { FitFigures, FitInBrief }
 import ./keys { Keys, keyboard_advice }
 import ./layout { Field, Shell }
 import ./look_alike_list { LookAlikeList }
+import ./same_as { used_letters }
 
 view EditorScreen(round_id: Text, id: Text) at "/rounds/{round_id}/alphabets/{id}/edit" in Shell {
   live candidate = await Server.alphabets.one(round_id, id)
@@ -40,7 +41,7 @@ view Editor(round: ShownRound, candidate: ShownCandidate, found: Results) {
   live choices = @draft.choices.filter_map(choice => choice.value())
   live is_complete = @choices.size == found.sounds.size
   live places = places_by_sound(found)
-  live looks = @choices.flat_map(choice => looks_of(choice, @places[choice.sound]))
+  live used = @choices.flat_map(choice => used_letters(choice, @places[choice.sound]))
 
   fn leave() { router.push("/rounds/{round.id}/alphabets/{candidate.id}") }
 
@@ -72,7 +73,7 @@ view Editor(round: ShownRound, candidate: ShownCandidate, found: Results) {
             tally={tally}
             places={@places[tally.sound]}
             sounds={@sounds}
-            looks={@looks}
+            used={@used}
             on.enter={@focused = value}
           />
         }

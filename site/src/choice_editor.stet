@@ -1,40 +1,45 @@
 // One sound in an alphabet's editor: its usual letters, and then its exceptions.
 import editing { Draft }
 import icons { Icon }
-import extra/sortable { Sortable }
 import ../../share/alphabet { Choice, Exception, Side, max_exceptions, too_many_exceptions }
-import ../../share/appearance { appearance }
-import ../../share/letters { Letters }
-import ../../share/places { Habit, Place, habits, places_by_way, tally_of }
-import ../../share/tally { Share, SoundTally, total }
+import ../../share/places { Habit, Place, habits, places_by_way }
+import ../../share/tally { SoundTally }
 import ../../share/word { Sound }
+import ./exception_editor { ExceptionList }
 import ./letter_box { LetterBox }
-import ./lettering { NeverUsed, Tile, letters_label }
-import ./side_picker { SidePicker }
-import ./sides { in_words }
+import ./same_as { SameAs, UsedLetters }
+import ./suggestions { Habits, Suggestions }
 
-// `row` is this sound's position among `sounds`. `on.enter` is given the id of the box that the
-// extra keys should type in.
+// An exception's id has to differ from every other in its alphabet, including any that's being
+// added in another tab, so it's random. With this many a clash is very unlikely, and each is still
+// small enough for JavaScript to hold exactly.
+const possible_ids = 1 << 50
+
+// `row` is this sound's position among `sounds`, and `used` is for the whole alphabet. `on.enter`
+// is given the id of the box that the extra keys should type in.
 pub view ChoiceEditor(
   edit choice: Draft<Choice>,
   row: Size,
   tally: SoundTally,
   places: [Place],
   sounds: [Sound],
-  looks: [Look],
+  used: [UsedLetters],
   on.enter: Text,
 ) {
   var was_refused = false
-  live exceptions = @choice.exceptions.map(exception => without_letters(exception))
-  live decided =
-    places_by_way(Choice { sound: tally.sound, letters: "", exceptions: @exceptions }, places)
-  live usual_way = @exceptions.size
+  live outline = Choice {
+    sound: tally.sound,
+    letters: "",
+    exceptions: @choice.exceptions.map(exception => without_letters(exception)),
+  }
+
+  live decided = places_by_way(@outline, places)
   live offered = habits(tally, places)
 
   fn add(left: Side, right: Side) -> Int? {
-    @was_refused = @exceptions.size >= max_exceptions
+    @was_refused = @choice.exceptions.size >= max_exceptions
     if @was_refused { return none }
-    id = Random.below(1 << 50)
+    id = Random.below(possible_ids)
     @choice.exceptions.push(Draft.of(Exception { id, letters: "", left, right }))
     id
   }
@@ -42,12 +47,7 @@ pub view ChoiceEditor(
   // Letters that are too long for a box still go in it, where the author is asked to shorten them.
   fn add_habit(habit: Habit) {
     if add(habit.left, habit.right) is none { return }
-    editing.enter(edit @choice.exceptions[@exceptions.size - 1].letters, habit.row.letters)
-  }
-
-  fn move(moved: sortable.Move<Int>) {
-    exception = @choice.exceptions.remove(moved.from.index)
-    @choice.exceptions.insert(moved.to.index, exception)
+    editing.enter(edit @choice.exceptions[@choice.exceptions.size - 1].letters, habit.row.letters)
   }
 
   fn remove(way: Size) {
@@ -64,8 +64,12 @@ pub view ChoiceEditor(
         aria-label="Letters for {tally.sound}"
         letters={edit @choice.letters}
       />
-      <Suggestions name={tally.sound} decided={@decided[@usual_way]} typed={edit @choice.letters}/>
-      <SharedWith looks={looks} sound={tally.sound} way={@usual_way}/>
+      <Suggestions
+        name={tally.sound}
+        decided={@decided[@outline.usual_way()]}
+        typed={edit @choice.letters}
+      />
+      <SameAs used={used} sound={tally.sound} way={@outline.usual_way()}/>
       <button
         type="button"
         id="add-exception-{row}"
@@ -82,68 +86,16 @@ pub view ChoiceEditor(
     if @was_refused {
       <p class="alert warning" role="alert">{too_many_exceptions(tally.sound)}</p>
     }
-    if not @exceptions.is_empty() {
-      <Sortable
-        items={@exceptions}
-        id={exception => exception.id}
-        name={exception => "{tally.sound} {place_of(exception)}"}
-        label="Exceptions for {tally.sound}"
-        by_handle_only
-        on.move={move(value)}
-      >
-        view row(exception) {
-          way = @exceptions.find_where(it => it.id == exception.id) else return
-          name = "exception {way + 1} of {tally.sound}"
-          <div class="exception" on.focusin={on.enter("exception-{exception.id}")}>
-            <div class="line">
-              <LetterBox
-                id="exception-{exception.id}"
-                aria-label="Letters for {name}"
-                letters={edit @choice.exceptions[way].letters}
-              />
-              <span class="where" class.warning={not exception.has_side()}>
-                {place_of(exception)}
-              </span>
-              <button
-                type="button"
-                class="ghost icon"
-                aria-label="Remove {name}"
-                on.click={remove(way)}
-              >
-                <Icon name={icons.x}/>
-              </button>
-            </div>
-            if exception.has_side() {
-              <div class="line">
-                <Suggestions
-                  name={name}
-                  decided={@decided[way]}
-                  typed={edit @choice.exceptions[way].letters}
-                />
-                <SharedWith looks={looks} sound={tally.sound} way={way}/>
-              </div>
-            }
-            <div class="sides">
-              <SidePicker
-                label="Left side"
-                of={name}
-                edge="the start"
-                sounds={sounds}
-                side={exception.left}
-                on.change={@choice.exceptions[way].left.set(value)}
-              />
-              <SidePicker
-                label="Right side"
-                of={name}
-                edge="the end"
-                sounds={sounds}
-                side={exception.right}
-                on.change={@choice.exceptions[way].right.set(value)}
-              />
-            </div>
-          </div>
-        }
-      </Sortable>
+    if not @outline.exceptions.is_empty() {
+      <ExceptionList
+        choice={edit @choice}
+        outline={@outline}
+        decided={@decided}
+        sounds={sounds}
+        used={used}
+        on.enter={on.enter(value)}
+        on.remove={remove(value)}
+      />
     }
   </li>
 }
@@ -156,78 +108,4 @@ fn without_letters(exception: Draft<Exception>) -> Exception {
     exception.right.value(),
   ) else panic("only the letters are typed")
   Exception { id, letters: "", left, right }
-}
-
-fn place_of(exception: Exception) -> Text {
-  if exception.has_side() {
-    in_words(exception.left, exception.right)
-  } else {
-    "needs a left side, a right side or both"
-  }
-}
-
-view Habits(sound: Str, offered: [Habit], on.pick: Habit) {
-  <div class="habits" role="group" aria-label="Habits for {sound}">
-    for i, habit in offered key i {
-      letters = letters_label(habit.row.letters)
-      place = in_words(habit.left, habit.right)
-      <button
-        type="button"
-        class="plain"
-        aria-label="Add {letters} {place} for {sound}"
-        on.click={on.pick(habit)}
-      >
-        <Icon name={icons.plus}/>
-        <Tile letters={habit.row.letters}/>
-        " {place}, {habit.row.times.with_commas()} of {habit.whole.with_commas()}"
-      </button>
-    }
-  </div>
-}
-
-const max_suggestions = 5
-
-// What people wrote in the places that these letters decide.
-view Suggestions(name: Str, decided: [Place], edit typed: Draft<Letters>) {
-  live counts = tally_of(decided)
-  live whole = total(@counts)
-
-  <div class="suggestions">
-    if decided.is_empty() { <NeverUsed/> }
-    for count in @counts.first_items(max_suggestions) {
-      letters = Letters.of(count.letters) else continue
-      <button
-        type="button"
-        class="plain"
-        aria-label={
-          if letters.is_empty() { "Leave {name} unwritten" } else { "Write {name} as {letters}" }
-        }
-        aria-pressed={appearance(@typed.text()) == count.look}
-        on.click={@typed.set(letters)}
-      >
-        <Tile letters={letters}/>
-        "{Share { part: count.times, whole: @whole }.percent()}%"
-      </button>
-    }
-  </div>
-}
-
-// How one way of writing a sound looks to a reader.
-pub data Look { sound: Text, way: Size, shape: Text }
-
-// Letters that are never used can't confuse anyone, so they're left out.
-pub fn looks_of(choice: Choice, places: [Place]) -> List<Look> {
-  Set.of(places.map(place => choice.way_at(place.neighbors)))
-    .map(way => Look { sound: choice.sound, way, shape: appearance(choice.letters_of(way)) })
-}
-
-// Two sounds whose letters look the same can confuse readers, even if no two test words show it.
-view SharedWith(looks: [Look], sound: Str, way: Size) {
-  own = looks.first_where(look => look.sound == sound and look.way == way) else return
-  others =
-    Set.of(looks.filter(it => it.shape == own.shape and it.sound != sound).map(it => it.sound))
-
-  if not own.shape.is_empty() and not others.is_empty() {
-    <span class="badge warning">"Same as {others.map(it => "/{it}/").join(" and ")}"</span>
-  }
 }
