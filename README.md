@@ -1,20 +1,49 @@
 # How Would You Spell It
 
-A web app for a community that's choosing an alphabet for its language, written in Stet.
+This is a web app for a community that's choosing an alphabet for its language. A facilitator enters test words, each as a meaning and a sequence of sounds, and speakers privately type the letters that they'd use for each sound. Once that round closes, everyone sees which letters people favor. Committee members then draft alphabets, and see how well each fits people's habits, and which words it would make look the same.
 
-1. A **facilitator** enters test words, each as a meaning and a sequence of sounds, and opens the round.
-2. **Speakers** privately type the letters that they'd use for each sound.
-3. The facilitator closes the round, and everyone sees the tallies for each sound and each word. Spellings that look the same, such as ' and ’, are counted together. Each sound also lists its habits, such as qu before /i/.
-4. **Committee members** draft alphabets, in which a sound may have exceptions for certain places in a word. As they type, they see how well one fits people's habits, and which words would look the same and why. They can copy an alphabet to another closed round, to see how it fits that round's words and speakers, and are told first which exceptions the copy would narrow or leave out.
+## Trying it
+You need Stet, and Node 22.15 or later. Start the app from this folder:
 
-## Starting it
-    ADMIN_EMAIL=you@example.com ADMIN_PASSWORD=… stet run --watch
+    ADMIN_EMAIL=you@example.com ADMIN_PASSWORD=a-long-password stet run --watch
 
-That needs Node 22.15 or later. Open http://127.0.0.1:8081, and sign in as the first facilitator. Invite people on the People screen, or let them in there once they've joined. `stet run` prints the mail that it would send.
+Open http://127.0.0.1:8081, and sign in with that address and password. You're the first facilitator, who can also spell and draft alphabets.
 
-NOTES.md has the rules. The server is in src/: start at state.stet for what's saved, and access.stet for who may see it. The page is in site/, and share/ has the tallies, the habits, the fit, the search for look-alikes and the copying between rounds.
+1. Press **New round**, give it a title, and press **Create round**.
+2. Press **Paste a list**, paste these lines, and press **Add words**.
 
-## Right-to-left scripts
+       moon = a ŋ a
+       root = a n g a
+       sky = ŋ i
+       fish = i ŋ
+
+3. Press **Open for spelling**, **Open it**, and then **Start spelling**. Each sound has a box. Fill them as below, and press **Save and go on** after each word. There's a button for ŋ under the boxes.
+
+   | Word | Boxes |
+   |-|-|
+   | moon | `a` `ng` `a` |
+   | root | `a` `n` `g` `a` |
+   | sky | `ng` `i` |
+   | fish | `i` `ŋ` |
+
+4. Press **Close round**, **Close it**, and then **Sounds**, which shows the tallies. The sound /ŋ/ is "Leaning", with ng at 67% and ŋ at 33%. The other four sounds are "Agreed".
+5. Press **Alphabets** and **New alphabet**, give it a name, and press **Create alphabet**. It starts with the most common letters, so it has ng for /ŋ/. Beside the editor are its fit and its look-alikes, which change if you pick ŋ instead.
+
+   | Letters for /ŋ/ | Sounds as people wrote them | Words as people wrote them | Words that look alike |
+   |-|-|-|-|
+   | ng | 10 of 11, 91% | 3 of 4, 75% | 1 pair |
+   | ŋ | 9 of 11, 82% | 2 of 4, 50% | None |
+
+   The pair is "moon" and "root", which are both spelled anga. The reason given is "The same letters divide into different sounds."
+
+An alphabet can also give a sound *exceptions*, such as qu for /k/ before /i/, and Sounds lists the habits that suggest them. **Make a copy** takes an alphabet to another closed round, to see how it fits that round's words and speakers.
+
+For a real round, invite people on the People screen, or let them in there once they've joined. `stet run` prints the mail that it would send.
+
+## Limits
+- **Spellings have no names on them, but people can sometimes work out who wrote one.** No word is hidden from the results, however few people spelled it, and Progress shows a facilitator how many words each person spelled. Whoever can read the server's data folder can see who wrote what.
+- **The app can miss letters that a font draws alike.** It counts *twins* such as ' and ’ as the same, but they were listed by hand, in NOTES.md.
+
 A spelling that has a right-to-left letter, such as an Arabic or Hebrew one, reads from the right, whichever apostrophe it has. There are some limits:
 - **Mixed scripts.** One such letter turns the whole spelling, even if the rest is Latin. Within it, a run of left-to-right letters or digits keeps its own order, along with any punctuation inside the run. Unicode counts ʼ, ʻ and ꞌ as left-to-right letters, so one of those joins a run that it touches, and ʼ beside ʻ makes a run too.
 - **Look-alikes** compare letters in the order that they're written. So two words that mix directions can be drawn alike without being reported.
@@ -22,61 +51,23 @@ A spelling that has a right-to-left letter, such as an Arabic or Hebrew one, rea
 - **The download** has just the characters that were typed, so a spreadsheet chooses its own direction.
 
 ## What's proved, and what's only tested
-`stet prove --thorough` proves the rules below. It takes the word of Stet's store, sign-in and Unicode library, and says nothing of a call that panics. Two gaps run through them all:
-- **The page is only tested.** The rules are about what's saved and worked out, and not about whether a screen sends what was typed, or shows the answer properly.
-- **What "looks the same" is only tested.** One function, `appearance`, decides that for tallies, fit and look-alikes, and the proofs take its word. It ignores invisible characters, how accents are encoded, and *twins* such as ' and ’. The twins in NOTES.md were listed by hand, so it misses some letters that a font draws alike.
+`stet prove --thorough` proves the rules below. It takes the word of Stet's store, sign-in and Unicode library, and says nothing of a call that panics. Two gaps run through them all. The page is only tested, so nothing proves that a screen sends what was typed, or shows the answer properly. What "looks the same" is only tested too, and the proofs take the word of the one function that decides it.
 
-**Privacy** (src/privacy.stet and src/access.stet)
-- Until a round closes, what someone else has written in it makes no difference to what I'm told, whatever my role. That covers every round's tallies, download and download notice, as well as my spellings, my account, the rounds and the alphabets, even when I'm refused. It's only tested for the replies to changes, and for the People and Progress screens. Nothing checks how long a reply takes.
-- After it closes, its tallies, download and notice show how many people spelled, but not who wrote which spelling. Progress shows a facilitator how many words each person spelled, so they can sometimes still work that out.
-- The server opens a spelling for anyone but its writer only if its round has closed, and they've been let in.
-- Someone who's waiting to be let in gets no rounds, and only a facilitator gets one that hasn't opened. The list of rounds has all the rest. Only the committee and facilitators get alphabets. This is proved of the functions that hand them out, and it's only tested that each route uses those.
+- **Privacy.** Until a round closes, what someone else wrote in it makes no difference to what I'm told, whatever my role. That's only tested for the replies to changes, and for People and Progress, and nothing checks how long a reply takes. After it closes, its tallies and download don't show who wrote which spelling.
+- **Roles.** Someone who's waiting to be let in gets no rounds, only a facilitator gets one that hasn't opened, and only the committee and facilitators get alphabets. It's only tested that each route uses the functions that this is proved of.
+- **Spellings.** A save that succeeds stores exactly the spelling that was sent, and touches no other. Only its speaker writes one, and only while the round is open. Nobody deletes one. That it survives a restart is only tested.
+- **Rounds and alphabets.** Only a facilitator changes a round. It only moves forward, and its words are fixed once it opens. Only the committee and facilitators draft alphabets, for a closed round, and each changes only their own. This covers this build's changes, and not rows that another build saved.
+- **Tallies.** The count for each way of typing is a plain count of the round's saved spellings. Two share a row exactly when they look the same, and the most common goes first. That no word is counted twice through a shared id is checked on every change.
+- **Exceptions.** Each sound of a word is written by its first matching exception, or else by its usual letters. Removing an exception that's never used changes no spelling, look-alike or fit. Joining the letters into a word is only tested.
+- **Fit.** It's the share of tallied sounds, or of whole words, that look the same as the alphabet would write them. A percentage is less than one point out, and is 100 only for all, and 0 only for none.
+- **Look-alikes.** Two test words are reported together exactly when their spellings look the same, however their sounds divide. The count of pairs and the reasons are only tested.
+- **Copies.** In its round's test words, a copy writes each sound that both rounds have just as the original would. Its author is warned of just those exceptions of shared sounds that it doesn't keep as they were. Their order is only tested, and so is that nothing remains of one that's said to be left out.
 
-**Spellings** (src/spelling.stet)
-- A save that succeeds stores exactly the spelling that was sent, and touches no other. No other route makes one, and its speaker reads back just what was stored, for as long as they're let in. That it survives a restart is only tested.
-- A speaker's save in an open round is accepted if it has an entry for each sound, has a letter, and isn't from an out-of-date screen. What counts as a letter is only tested.
+For everything else, rely only on the tests. That includes how sounds and pasted lists are read, habits, suggestions, key words, "Same as", "Where they differ", which way letters read, the search on Words, the download's rows, and the example above. The tests also compare the app with two plain models. `stet test --thorough --scripts` runs them all. Some use Chromium, and one script needs Python 3.
 
-**Changes to the saved data** (src/state.stet). No route can break these. They cover this build's changes, and not rows that another build saved.
-- Only its speaker writes a spelling, only while the round is open, and with an entry for each sound. Nobody deletes one.
-- Only a facilitator changes a round. It only moves forward, its words are fixed once it opens, and it isn't deleted once it has spellings or has closed.
-- Only the committee and facilitators draft alphabets, for a closed round, and each changes only their own.
-- An alphabet has one entry for each of its round's sounds. A sound has up to six exceptions. Each asks for a neighbor on the left, the right or both, and names only the round's sounds.
-- Only a facilitator sets someone else's name.
+## The code
+NOTES.md has the rules, and AGENTS.md says how to work on them. The server is in src/, where state.stet has what's saved, and access.stet says who may see it. The page is in site/. What both use is in share/, which has the tallies, the habits, the fit, the look-alikes and the copying between rounds.
 
-**Tallies** (src/results.stet, src/counting.stet and share/tally.stet). A row of a tally counts together the *forms*, or ways of typing, that look the same.
-- Anyone who has been let in gets the tallies of a closed round, which list each of its sounds and words.
-- Each form's count is a plain count of that round's saved spellings, and so is the number of people who spelled. Spaces around a box and an accent's encoding don't make another form, and it's only tested that they never change how a spelling looks. That no two words share an id, which would count their spellings twice, is checked on every change.
-- Each form is in just one row, two share a row exactly when they look the same, and a row's forms add up to its count.
-- A row shows its most common form, or no letter if nothing in it is visible. Rows and forms go with the most common first, and then in Unicode's order.
-
-**Exceptions** (share/alphabet.stet, share/places.stet and share/unused.stet). A *place* is one sound of one test word.
-- Each place is written by its sound's first matching exception, or else by its usual letters. Fit and look-alikes go by those same letters. Joining them into a word is only tested.
-- The places that are found for an exception are just those that it writes. The habits, suggestions, key words and "Never used" marks are only tested.
-- Removing an exception that writes no place changes no word's spelling, and so no look-alikes and no fit. That it doesn't change "Same as" or "Where they differ" is only tested.
-
-**Fit** (share/fit.stet)
-- An alphabet's fit for sounds is the share of tallied sounds that look the same as it would write them in their places. Its fit for words is the same share of whole words.
-- Letters that look the same fit the same spellings of a sound. That they fit the same whole words is only tested.
-- A percentage is less than one point out, and is 100 only for all, and 0 only for none.
-- A new alphabet leaves a sound unwritten only if someone wrote no letter for it, or its symbol can't go in a box. Which letters it starts with is only tested.
-- These are only tested: the figures in "Where they differ", that an alphabet without exceptions fits as its sounds' own tallies say, and that people who type every sound as an alphabet does also match its word.
-
-**Look-alikes** (share/look_alikes.stet)
-- Every two test words that an alphabet spells the same are reported together, however their sounds divide.
-- A pair is reported exactly when the two look the same, and no word is listed twice. The count of pairs and the reasons are only tested.
-
-**Copies** (share/copying.stet and src/alphabets.stet)
-- A copy has an entry for each sound of the round that it goes to. In that round's test words, it writes each sound that both rounds have just as the original would. Any other sound starts as in a new alphabet.
-- Its exceptions name no sound that its round lacks. So it may have narrower or fewer exceptions than the original, and copying it back doesn't restore them. It's only tested that it keeps those that its test words don't use.
-- For the sounds that both rounds have, the author is warned of just those exceptions that the copy doesn't keep as they were, and the copy has whatever is said to be left of one. Their order is only tested, and so is that nothing remains of one that's said to be left out.
-- The sounds that the author is asked to check are just those that the original lacks. Their order is only tested.
-- Saving a new alphabet or a copy adds just what was sent, as its sender's, and changes no other alphabet, round, spelling or name. That the server accepts a copy, and the limit of ten, are only tested.
-
-Everything else is only tested, including how sounds and pasted lists are read, which way letters read, the search on Words, the download's rows, and which words its notice names. The tests cover each twin, that no other character has one, and which of Unicode's marks hide an i's dot. They read back every look-alike of a 200-word round from the page, and compare the server with a plain model (src/model.tests). Another (src/place_model.tests) covers exceptions, habits, suggestions, key words, copies, their warnings and where alphabets differ. `stet test --thorough --scripts` runs them. Some use Chromium, and one script needs Python 3.
-
-Whoever can read the server's data folder can see who wrote what.
-
-## Stet's parts
 The page uses the starter's look, data_table, sortable, icons, avatars, dialogs, drafts, menus, MultiSelect (for an exception's sides), popovers, toasts and tooltips. It leaves two where they might fit:
 - **tabs**, since each part of a round is a screen with its own address and permissions, so those are links.
 - **combobox** for a word's sounds and an alphabet's letters, since a word can have a sound twice, which doesn't suit a MultiSelect, and an alphabet's suggestions should stay in view for comparing. A copy's round is a plain select, since there are too few to search.
